@@ -1,0 +1,39 @@
+// Shows each name in brackets, and each line's end as a period.
+fn shown(input: Str, separator: Separator = :comma) -> Text {
+  var text = copy input.bytes
+  spans = split(edit text, separator.byte, 1)
+  spans
+    .map(span => {
+      if span.ends_line() { "." } else { "[{text[span.start..span.end].utf8_lossy()}]" }
+    })
+    .join("")
+}
+
+test "names are split at the separator, and trimmed" {
+  expect shown("") == ""
+  expect shown("Rose,Oud Noir\nIris\n") == "[Rose][Oud Noir].[Iris]."
+  expect shown(" Rose ,\tOud\r\n\r\n,,Iris,") == "[Rose][Oud]..[Iris]."
+  expect shown("a,b;c", :semicolon) == "[a,b][c]."
+  expect shown("a b\t\tc", :tab) == "[a b][c]."
+  expect shown("1  2 3 \n4", :space) == "[1][2][3].[4]."
+}
+
+test "a quoted name can hold separators and quotes" {
+  expect shown(`"Oud, Intense",Rose`) == "[Oud, Intense][Rose]."
+  expect shown(`Rose, "The ""One""" ,"",5" vial`) == `[Rose][The "One"][5" vial].`
+  expect shown("\" Rose \"\r\n\"Iris\"") == "[Rose].[Iris]."
+}
+
+test "broken quotes are refused, with their line" {
+  expect shown("a\n\n\"b,c\nd\"") fails BadQuotes { line_number: 3 }
+  expect shown(`"a`) fails BadQuotes { line_number: 1 }
+  expect shown(`"a""`) fails BadQuotes { line_number: 1 }
+  expect shown(`"a"b,c`) fails BadQuotes { line_number: 1 }
+}
+
+test "names of every length around a vector's width" {
+  for size in 1..100 {
+    name = "x".repeat(size)
+    expect shown("{name},{name}\n{name}") == "[{name}][{name}].[{name}]."
+  }
+}
