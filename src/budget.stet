@@ -1,0 +1,10 @@
+// How large each piece of the work may be. These sizes affect speed and memory, and never the
+// report, so tests make them tiny.
+
+pub type Positive = Size where it > 0
+
+pub data Budget {
+  chunk_bytes: Positive = 1 << 20,  // of input, for one core to parse at a time
+  batch_bytes: Positive = 1 << 24,  // of saved baskets, to count at a time
+  tile_cells: Positive = 1 << 19,   // in one tile of the triangle
+}
