@@ -1,0 +1,119 @@
+// A run is a series of entries in a scratch file, in rising order of key. Each entry is:
+//
+//   1 byte        the sizes of the next two numbers, in its low and its high four bits
+//   0 to 8 bytes  the key, less the one before it
+//   0 to 8 bytes  the count, less 1
+//
+// The numbers are little-endian. An entry typically takes three bytes, and no branch to code.
+import ./budget { Positive }
+import ./scratch { Extent, Scratch }
+
+// Numbers are loaded and stored eight bytes at a time, so an entry needs this much room.
+const max_entry_bytes = 17
+
+fn size_of(number: u64) -> Int { (number.bit_width() + 7) / 8 }
+
+const masks: [u64; 9] = [
+  0,
+  0xff,
+  0xffff,
+  0xff_ffff,
+  0xffff_ffff,
+  0xff_ffff_ffff,
+  0xffff_ffff_ffff,
+  0xff_ffff_ffff_ffff,
+  0xffff_ffff_ffff_ffff,
+]
+
+// Returns the entry's size.
+inline fn encode(edit bytes: [u8], gap: u64, extra: u64) -> Size {
+  require bytes.size == max_entry_bytes
+
+  gap_size = size_of(gap)
+  extra_size = size_of(extra)
+  bytes[0] = u8(gap_size + 16 * extra_size)
+  bytes.store_le64(1, gap)
+  bytes.store_le64(1 + gap_size, extra)
+  1 + gap_size + extra_size
+}
+
+// Returns the entry's two numbers and its size.
+inline fn decode(bytes: [u8]) -> (u64, u64, Size) {
+  require bytes.size == max_entry_bytes
+
+  gap_size = Int(bytes[0] % 16)
+  extra_size = Int(bytes[0] / 16)
+  gap = bytes.load_le64(1) & masks[gap_size]
+  extra = bytes.load_le64(1 + gap_size) & masks[extra_size]
+  (gap, extra, 1 + gap_size + extra_size)
+}
+
+// Nothing else may be appended to the file until the writer has finished.
+pub type Writer { start: Size, buffer: List<u8>, used: Size = 0, last_key: u64 = 0 }
+
+pub fn Writer.new(file: Scratch, buffer_bytes: Positive) -> Writer {
+  Writer { start: file.size(), buffer: List.filled(buffer_bytes + max_entry_bytes, u8(0)) }
+}
+
+pub inline fn Writer.add(edit self, file: Scratch, key: u64, count: Int) {
+  require key >= @last_key, count >= 1
+
+  if @used + max_entry_bytes > @buffer.size { @flush(file) }
+  @used += encode(edit @buffer[@used..@used + max_entry_bytes], key - @last_key, u64(count - 1))
+  @last_key = key
+}
+
+fn Writer.flush(edit self, file: Scratch) {
+  file.append(@buffer[..@used])
+  @used = 0
+}
+
+pub fn Writer.finish(take self, file: Scratch) -> Extent {
+  @flush(file)
+  Extent { at: @start, size: file.size() - @start }
+}
+
+// The key of a Reader that has passed its last entry. No entry may have it.
+pub const past_end = u64.max_value()
+
+pub type Reader {
+  pub readonly key: u64 = 0,
+  pub readonly count: Int = 0,
+  unread: Extent,    // the part of the run that isn't in the buffer yet
+  buffer: List<u8>,  // has room for an entry beyond `filled`
+  at: Size = 0,
+  filled: Size = 0,
+}
+
+// Returns a reader that's at the run's first entry.
+pub fn Reader.new(file: Scratch, run: Extent, buffer_bytes: Positive) -> Reader {
+  buffer = List.filled(min(buffer_bytes, run.size) + 2 * max_entry_bytes, u8(0))
+  var reader = Reader { unread: run, buffer }
+  reader.advance(file)
+  reader
+}
+
+pub inline fn Reader.advance(edit self, file: Scratch) {
+  if @at + max_entry_bytes > @filled {
+    if @unread.size > 0 { @refill(file) }
+    if @at == @filled {
+      @key = past_end
+      return
+    }
+  }
+
+  (gap, extra, size) = decode(@buffer[@at..@at + max_entry_bytes])
+  @key += gap
+  @count = Int(extra) + 1
+  @at += size
+}
+
+fn Reader.refill(edit self, file: Scratch) {
+  kept = @filled - @at
+  @buffer.copy_items(@at, 0, kept)
+  size = min(@unread.size, @buffer.size - max_entry_bytes - kept)
+  file.read_into(@unread.at, edit @buffer[kept..kept + size])
+  @unread = Extent { at: @unread.at + size, size: @unread.size - size }
+  @at = 0
+  @filled = kept + size
+}
