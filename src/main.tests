@@ -51,13 +51,19 @@ test "--all lists more than --top would" with scenarios {
 type Scent = rose | oud | iris | musk | amber | neroli
 type Small = Int where 1 <= it <= 4
 
-test "the report matches the model's" (baskets: List<List<Scent>>, min_count: Small, top: Small)
-    with scenarios {
+test "the report matches the model's, wherever the boundary is" (
+  baskets: List<List<Scent>>,
+  min_count: Small,
+  top: Small,
+) with scenarios {
   named: List<List<Text>> = baskets.map(basket => basket.map(scent => "{scent.name}"))
   input = named.map(basket => basket.join(",")).join("\n")
+  expected = CommandResult { stdout: model.expected_report(named, min_count, top) }
   with_tool(() => {
-    expect run_command("-m {min_count} -t {top}", input: input)
-      == CommandResult { stdout: model.expected_report(named, min_count, top) }
+    expect run_command("-m {min_count} -t {top}", input: input) == expected
+    for dense in 0..=Scent.all.size + 1 {
+      expect run_command("-m {min_count} -t {top} --dense {dense}", input: input) == expected
+    }
   })
 }
 

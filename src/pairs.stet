@@ -2,31 +2,44 @@
 import cores
 import ./batch { BandIndex, Block }
 import ./budget { Budget }
-import ./catalog { Catalog, Rank }
-import ./plan
+import ./catalog { Rank }
+import ./plan { Plan }
 import ./scratch { Extent, Scratch }
+import ./spill { Spill }
 import ./tile { Tile }
 
+// The baskets that the first pass saved.
+pub data Baskets { file: read Scratch, blocks: [Extent], ranks: [Rank] }
+
 // Calls `found` once for each pair that reaches `min_count`, with its two ranks and its total.
+// Spills go in `folder`.
 pub fn count(
-  saved: Scratch,
-  blocks: [Extent],
-  catalog: Catalog,
+  baskets: Baskets,
+  plan: Plan,
   budget: Budget,
+  folder: Path,
   min_count: Int,
   found: fn(Rank, Rank, Size),
 ) {
-  bands = plan.tiles(catalog, budget)
-  index = BandIndex.new(bands)
-  var tiles = bands.map(band => Tile.new(band))
-  for extents in batches(blocks, budget.batch_bytes) {
-    baskets = cores.map(extents, extent => Block.new(saved.read(extent), catalog.ranks, index))
+  index = BandIndex.new(plan.tiles + plan.spills)
+  var tiles = plan.tiles.map(band => Tile.new(band))
+  spills = plan.spills.map(band => Spill.new(band, folder))
+  spill_numbers = List.filled_by(spills.size, number => number)
+  var runs = List.filled(spills.size, List<Extent>())
+
+  for extents in batches(baskets.blocks, budget.batch_bytes) {
+    blocks = cores.map(extents, at => Block.new(baskets.file.read(at), baskets.ranks, index))
     tiles.parallel_each((band, edit tile) => {
-      batch.each_row(baskets, band, (row, columns) => tile.add(row, columns))
+      batch.each_row(blocks, band, (row, columns) => tile.add(row, columns))
     })
+
+    new_runs = cores.map(spill_numbers, n => spills[n].add(blocks, plan.tiles.size + n, budget))
+    for n, written in new_runs { runs[n].extend(written) }
   }
 
-  for tile in tiles { tile.each_pair(min_count, found) }
+  for tile in take tiles { tile.each_pair(min_count, found) }
+  totals = cores.map(spill_numbers, n => spills[n].total(runs[n], min_count, budget))
+  for n, spill in spills { spill.each_pair(totals[n], budget, found) }
 }
 
 // Groups the blocks, so that only the last block of a group takes it past `batch_bytes`.

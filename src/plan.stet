@@ -1,4 +1,5 @@
-// Cuts the table of pairs into bands of rows.
+// Cuts the table of pairs into bands of rows, and chooses which are dense and which are spilled.
+// The estimates here affect only speed.
 import ./batch { Band }
 import ./budget { Budget }
 import ./catalog { Catalog }
@@ -7,10 +8,36 @@ import ./tile { cells_before }
 // The work is cut into about this many shares, so that the cores finish together.
 const share_count = 32
 
-// Returns bands that cover every row in order.
-pub fn tiles(catalog: Catalog, budget: Budget) -> List<Band> {
-  cut(expected_pairs(catalog), 0, catalog.size(), budget.tile_cells)
+// Spilling one pair costs about as much as clearing and scanning this many counters.
+const cells_per_spilled_pair = 32.0
+
+// The tiles and then the spills cover every row once, in order.
+pub data Plan { tiles: List<Band>, spills: List<Band> }
+
+// The rows before `boundary` are dense.
+pub fn Plan.new(catalog: Catalog, boundary: Size, budget: Budget) -> Plan {
+  require boundary <= catalog.size()
+
+  work = expected_pairs(catalog)
+  Plan {
+    tiles: cut(work, 0, boundary, budget.tile_cells),
+    spills: cut(work, boundary, catalog.size(), Int.max_value()),
+  }
 }
+
+// Makes rows dense for as long as they fit, and are busy enough to be worth their counters.
+pub fn best_boundary(catalog: Catalog, budget: Budget) -> Size {
+  work = expected_pairs(catalog)
+  most = min(catalog.size(), most_dense_rows(budget.triangle_cells))
+  for row in 0..most {
+    if work[row] * cells_per_spilled_pair < F64(row) { return row }
+  }
+
+  most
+}
+
+// Returns the number of rows in the largest triangle that has at most this many cells.
+pub fn most_dense_rows(cells: Size) -> Size { ((8 * cells + 1).isqrt() + 1) / 2 }
 
 // Estimates how many pairs each row will count, supposing that products are bought independently.
 fn expected_pairs(catalog: Catalog) -> List<F64> {

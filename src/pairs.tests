@@ -1,0 +1,58 @@
+import io
+import random
+import system { FakeDisk }
+import ./catalog { Catalog }
+import ./companions { Companions }
+import ./model
+import ./report
+import ./survey
+
+with Fs, Disk, FileInfo, FileControl = FakeDisk.new()
+
+// Lists every companion, so that each pair's total is in the report.
+fn full_report(baskets: [List<Text>], min_count: Int, dense: Size, budget: Budget) -> Text {
+  Fs.files["baskets"] = baskets.map(basket => basket.join(",")).join("\n").into_bytes()
+  saved = Scratch.new(".")
+  found = survey.read(io.reader("baskets"), :comma, budget.chunk_bytes, saved)
+  catalog = Catalog.new(found.names, found.sales, found.basket_count, min_count)
+  bands = Plan.new(catalog, min(dense, catalog.size()), budget)
+
+  var best = Companions.new(catalog.size(), Int.max_value()), text = List<u8>()
+  saved_baskets = Baskets { file: saved, blocks: found.blocks, ranks: catalog.ranks }
+  count(saved_baskets, bands, budget, ".", min_count, (a, b, together) => {
+    best.add_pair(a, b, together, catalog.sales)
+  })
+
+  report.write(catalog, best, bytes => text.extend(bytes))
+  text.utf8_lossy()
+}
+
+const product_count = 40
+
+// A few products are popular, and a few baskets are large.
+fn random_baskets(edit rng: random.Rng) -> List<List<Text>> {
+  List.filled_by(rng.below(60), _ => {
+    size = rng.below(if rng.chance(0.05) { 100 } else { 8 })
+    List.filled_by(size, _ => "p{rng.below(1 + rng.below(product_count))}")
+  })
+}
+
+test "tiny chunks, batches, tiles, buffers and merges give the model's report" (seed: u32) {
+  var rng = random.new(seed)
+  var baskets = random_baskets(edit rng)
+  min_count = 1 + rng.below(4)
+  budget = Budget {
+    chunk_bytes: 1 + rng.below(200),
+    batch_bytes: 1 + rng.below(500),
+    tile_cells: 1 + rng.below(100),
+    buffer_keys: 1 + rng.below(30),
+    run_buffer_bytes: 1 + rng.below(40),
+    fan_in: 2 + rng.below(4),
+  }
+
+  expected = model.expected_report(baskets, min_count, Int.max_value())
+  for dense in [0, rng.below(product_count), product_count] {
+    rng.shuffle(edit baskets)
+    expect full_report(baskets, min_count, dense, budget) == expected
+  }
+}
