@@ -1,5 +1,6 @@
 // How large each piece of the work may be. These sizes affect speed and memory, and never the
 // report, so tests make them tiny.
+import ./tile
 
 pub type Positive = Size where it > 0
 
@@ -11,4 +12,29 @@ pub data Budget {
   buffer_keys: Positive = 1 << 18,       // for one core to sort at a time
   run_buffer_bytes: Positive = 1 << 16,  // for each run that's being read or written
   fan_in: Int where it >= 2 = 128,       // the most runs that one core merges at a time
+}
+
+// The least memory that can be shared out, and the most cores that the runtime starts.
+pub const least_memory = 1 << 20
+pub const most_cores = 256
+
+// Shares out `memory` bytes. Half is for the triangle, a quarter for a batch, and a quarter for the
+// cores' own buffers. No piece is larger than its default, which suits the caches.
+pub fn Budget.within(memory: Size, core_count: Int) -> Budget {
+  require memory >= least_memory, 1 <= core_count <= most_cores
+
+  usual = Budget {}
+  per_core = memory / 4 / core_count
+  run_buffer_bytes = min(per_core / 32, usual.run_buffer_bytes)
+  Budget {
+    // A core may hold four chunks, and each is several times as large once it's parsed.
+    chunk_bytes: min(per_core / 16, usual.chunk_bytes),
+    // A saved product takes 4 bytes, and then 12 once it's filed under its band.
+    batch_bytes: min(memory / 4 / 4, usual.batch_bytes),
+    triangle_cells: memory / 2 / tile.bytes_per_cell,
+    // A key takes 8 bytes, twice over while it's sorted, and lists have spare room.
+    buffer_keys: min(per_core / 40, usual.buffer_keys),
+    run_buffer_bytes,
+    fan_in: per_core / run_buffer_bytes - 1,
+  }
 }

@@ -2,7 +2,9 @@
 //
 // Reads baskets, counts the pairs of products in them, and prints each product's best companions.
 import cli
+import cores
 import io
+import settings
 import ./budget { Budget }
 import ./catalog { Catalog }
 import ./companions { Companions }
@@ -15,6 +17,21 @@ import ./survey { TooManyProducts }
 
 type AtLeastOne = Int where it >= 1, "must be at least 1"
 
+type Memory { bytes: Size } where bytes >= budget.least_memory
+
+Memory is Shown {
+  fn text(self) -> Text { "{@bytes}" }
+}
+
+Memory is FromText {
+  misfit = "must be a size of at least 1M, such as 64M or 2G"
+
+  fn read(text: Str) -> Memory? {
+    bytes = try Size.of(try settings.SizeBase.binary.parse_size(text))
+    if bytes >= budget.least_memory { Memory { bytes } } else { none }
+  }
+}
+
 // Lists the products that are bought together. Each line of FILE, or of standard input, is a basket
 // of product names.
 data Options {
@@ -23,7 +40,9 @@ data Options {
   top: AtLeastOne = 5,  // how many companions to list for each product
   all: Bool,  // list every companion, in place of --top
   separator: Separator = :comma,  // what's between the names in a basket
+  memory: Memory = Memory { bytes: 256 << 20 },  // how much to use for counting pairs
   dense: Size?,  // count this many best sellers in the triangle, and spill the rest
+  stats: Bool,  // say on standard error how the counting was divided
 }
 
 Options is cli.Cli {
@@ -31,24 +50,46 @@ Options is cli.Cli {
   min_count as "-m --min-count N",
   top as "-t --top N",
   separator as "-s --separator",
+  memory as "--memory SIZE",
   dense as "--dense N"
 }
 
 data OutputLost { cause: io.Error }
 
-fn run(options: Options, budget: Budget) {
+data TriangleTooLarge { most_rows: Size }
+
+fn choose_boundary(dense: Size?, catalog: Catalog, sizes: Budget) -> Size {
+  wanted = dense else return plan.best_boundary(catalog, sizes)
+  boundary = min(wanted, catalog.size())
+  most_rows = plan.most_dense_rows(sizes.triangle_cells)
+  if boundary > most_rows { fail TriangleTooLarge { most_rows } }
+  boundary
+}
+
+fn run(options: Options) {
+  sizes = Budget.within(options.memory.bytes, min(cores.count(), budget.most_cores))
   input = io.reader_or_stdin(options.file?.path())
   folder = io.temp_folder()
   saved = Scratch.new(folder)
-  found = survey.read(input, options.separator, budget.chunk_bytes, saved)
+  found = survey.read(input, options.separator, sizes.chunk_bytes, saved)
   catalog = Catalog.new(found.names, found.sales, found.basket_count, options.min_count)
 
-  boundary = min(options.dense else plan.best_boundary(catalog, budget), catalog.size())
-  bands = Plan.new(catalog, boundary, budget)
+  boundary = choose_boundary(options.dense, catalog, sizes)
+  bands = Plan.new(catalog, boundary, sizes)
+  if options.stats {
+    io.print_error("baskets: {catalog.basket_count}")
+    io.print_error("products: {found.sales.size}")
+    io.print_error("too rare: {found.sales.size - catalog.size()}")
+    io.print_error("dense: {boundary} in {bands.tiles.size.with_noun("tile", "tiles")}")
+    io.print_error(
+      "spilled: {catalog.size() - boundary} in {bands.spills.size.with_noun("band", "bands")}"
+    )
+  }
+
   baskets = pairs.Baskets { file: saved, blocks: found.blocks, ranks: catalog.ranks }
   top = if options.all { Int.max_value() } else { options.top }
   var best = Companions.new(catalog.size(), top)
-  pairs.count(baskets, bands, budget, folder, options.min_count, (a, b, together) => {
+  pairs.count(baskets, bands, sizes, folder, options.min_count, (a, b, together) => {
     best.add_pair(a, b, together, catalog.sales)
   })
 
@@ -57,13 +98,15 @@ fn run(options: Options, budget: Budget) {
 
 fn main() -> u8 {
   options = cli.read<Options>("together") catch e { return cli.report(e) }
-  run(options, Budget {}) catch failure {
+  run(options) catch failure {
     return match failure {
       BadQuotes(bad) => io.report(
         1,
         "together: line {bad.line_number}: a quoted name must end at its closing quote",
       )
       TooManyProducts(_) => io.report(1, "together: there are too many different products")
+      TriangleTooLarge(e) =>
+        io.report(2, "together: --dense can be at most {e.most_rows} with this much --memory")
       io.Error(e) => io.report(2, "together: {e}")
       ScratchFailed(e) => io.report(3, "together: can't use a temporary file: {e.cause}")
       OutputLost(e) => io.report(3, "together: the report is incomplete: {e.cause}")

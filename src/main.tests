@@ -82,6 +82,33 @@ test "bad input and bad options get a message and no report" with scenarios {
   })
 }
 
+test "--stats says where the boundary is" with scenarios {
+  with_tool(() => {
+    stderr = """
+      baskets: 6
+      products: 5
+      too rare: 1
+      dense: 2 in 1 tile
+      spilled: 2 in 2 bands
+
+      """
+    expect run_command("-m 2 --dense 2 --stats in")
+      == CommandResult { stdout: sample_report, stderr }
+  })
+}
+
+test "a triangle that wouldn't fit in --memory is refused" with scenarios {
+  input = List.filled_by(800, i => "{i}\n").join("")
+  with_tool(() => {
+    expect run_command("-m 1 --memory 1M --dense 725", input: input)
+      == refusal(2, "--dense can be at most 724 with this much --memory")
+    expect run_command("-m 1 --memory 1M --dense 724", input: input)
+      == CommandResult { stdout: header }
+    expect run_command("-m 2 --memory 1M --dense 725 in") == CommandResult { stdout: sample_report }
+    expect run_command("--memory 1023K in").exit_code == 2
+  })
+}
+
 test "a reader that goes away ends the tool with 141" with scenarios {
   with_tool(() => {
     process = start_command("in")
