@@ -108,11 +108,17 @@ type Found { ids: List<Id>, unknown: List<lines.Span>, text: List<u8> }
 fn look_up(take chunk: Chunk, separator: Separator, known: Names) -> Found {
   var text = take chunk.text, unknown = List<lines.Span>()
   spans = lines.split(edit text, separator.byte, chunk.first_line_number)
-  ids = spans.map(span => {
-    if span.ends_line() { return end_of_basket }
-    if known.find(text[span.start..span.end]) is some(number) { return Id(number) }
-    unknown.push(span)
-    not_known
+  var ids = List<Id>()
+  ids.reserve(spans.size)
+  known.find_each(text, spans, (span, number) => {
+    if span.ends_line() {
+      ids.push(end_of_basket)
+    } else if number is some(id) {
+      ids.push(Id(id))
+    } else {
+      ids.push(not_known)
+      unknown.push(span)
+    }
   })
 
   Found { ids, unknown, text }
