@@ -20,7 +20,9 @@ type AtLeastOne = Int where it >= 1, "must be at least 1"
 type Memory { bytes: Size } where bytes >= budget.least_memory
 
 Memory is Shown {
-  fn text(self) -> Text { "{@bytes}" }
+  fn text(self) -> Text {
+    if @bytes % (1 << 20) == 0 { "{@bytes >> 20}M" } else { "{@bytes}" }
+  }
 }
 
 Memory is FromText {

@@ -78,7 +78,7 @@ test "bad input and bad options get a message and no report" with scenarios {
     expect run_command("x") == refusal(2, `"x": no such file or folder`)
     expect run_command("-m 0 in").exit_code == 2
     expect run_command("--top 0 in").exit_code == 2
-    expect run_command("--help").stdout.contains("usage")
+    expect run_command("--help").stdout.contains("(256M by default)")
   })
 }
 
