@@ -19,28 +19,46 @@ fn is_weaker(a: Companion, b: Companion) -> Bool { is_stronger(b, a) }
 
 pub type Companions {
   top: Int where it >= 1,
+  standings: List<Standing>,    // by Rank
   kept: List<Heap<Companion>>,  // by Rank, with the weakest first
 }
 
-pub fn Companions.new(product_count: Size, top: Int) -> Companions {
+// Most pairs are turned away, and this has all that it takes to do so, in one place in memory.
+// `to_beat` is the weakest companion that's kept, or `nobody` while there's room for more.
+type Standing { sales: Size, to_beat: Companion }
+
+const nobody = Companion { rank: 0, sales: 1, together: 0 }
+
+// `sales` is by Rank.
+pub fn Companions.new(sales: [Size], top: Int) -> Companions {
   require top >= 1
 
-  Companions { top, kept: List.filled_by(product_count, _ => Heap<Companion>()) }
+  Companions {
+    top,
+    standings: sales.map(count => Standing { sales: count, to_beat: nobody }),
+    kept: List.filled_by(sales.size, _ => Heap<Companion>()),
+  }
 }
 
-// Offers each product of a pair as a companion of the other. `sales` is by Rank.
-pub fn Companions.add_pair(edit self, a: Rank, b: Rank, together: Size, sales: [Size]) {
-  @offer(a, Companion { rank: b, sales: sales[b], together })
-  @offer(b, Companion { rank: a, sales: sales[a], together })
+// Offers each product of a pair as a companion of the other.
+pub inline fn Companions.add_pair(edit self, a: Rank, b: Rank, together: Size) {
+  @offer(a, Companion { rank: b, sales: @standings[b].sales, together })
+  @offer(b, Companion { rank: a, sales: @standings[a].sales, together })
 }
 
-fn Companions.offer(edit self, product: Rank, companion: Companion) {
+inline fn Companions.offer(edit self, product: Rank, companion: Companion) {
+  if is_stronger(companion, @standings[product].to_beat) { @keep(product, companion) }
+}
+
+fn Companions.keep(edit self, product: Rank, companion: Companion) {
   edit kept = @kept[product]
   if kept.size < @top {
     kept.push(companion, is_weaker)
-  } else if kept.peek() is some(weakest) and is_stronger(companion, weakest) {
+  } else {
     kept.replace_first(companion, is_weaker)
   }
+
+  if kept.size == @top and kept.peek() is some(weakest) { @standings[product].to_beat = weakest }
 }
 
 // Returns a product's companions, strongest first.

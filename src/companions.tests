@@ -1,10 +1,10 @@
 test "a rare companion beats a common one that's in more of the baskets" {
   sales: List<Size> = [1000, 100, 20, 10, 10]
-  var companions = Companions.new(sales.size, 3)
-  companions.add_pair(4, 1, 5, sales)
-  companions.add_pair(1, 0, 90, sales)
-  companions.add_pair(2, 1, 10, sales)
-  companions.add_pair(3, 1, 6, sales)
+  var companions = Companions.new(sales, 3)
+  companions.add_pair(4, 1, 5)
+  companions.add_pair(1, 0, 90)
+  companions.add_pair(2, 1, 10)
+  companions.add_pair(3, 1, 6)
 
   expect companions.of(1).map(companion => companion.rank) == [3, 2, 4]
   expect companions.of(0) == [Companion { rank: 1, sales: 100, together: 90 }]

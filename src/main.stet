@@ -90,9 +90,9 @@ fn run(options: Options) {
 
   baskets = pairs.Baskets { file: saved, blocks: found.blocks, ranks: catalog.ranks }
   top = if options.all { Int.max_value() } else { options.top }
-  var best = Companions.new(catalog.size(), top)
+  var best = Companions.new(catalog.sales, top)
   pairs.count(baskets, bands, sizes, folder, options.min_count, (a, b, together) => {
-    best.add_pair(a, b, together, catalog.sales)
+    best.add_pair(a, b, together)
   })
 
   io.with_stdout(add => report.write(catalog, best, add)) catch cause { fail OutputLost { cause } }

@@ -37,9 +37,11 @@ pub fn count(
     for n, written in new_runs { runs[n].extend(written) }
   }
 
-  for tile in take tiles { tile.each_pair(min_count, found) }
+  // A rare companion tends to be a strong one. If those are found first, most later pairs can be
+  // turned away with one comparison.
   totals = cores.map(spill_numbers, n => spills[n].total(runs[n], min_count, budget))
-  for n, spill in spills { spill.each_pair(totals[n], budget, found) }
+  for n, spill in reverse spills { spill.each_pair(totals[n], budget, found) }
+  for tile in reverse tiles { tile.each_pair(min_count, found) }
 }
 
 // Groups the blocks, so that only the last block of a group takes it past `batch_bytes`.

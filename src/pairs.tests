@@ -17,10 +17,10 @@ fn full_report(baskets: [List<Text>], min_count: Int, dense: Size, budget: Budge
   catalog = Catalog.new(found.names, found.sales, found.basket_count, min_count)
   bands = Plan.new(catalog, min(dense, catalog.size()), budget)
 
-  var best = Companions.new(catalog.size(), Int.max_value()), text = List<u8>()
+  var best = Companions.new(catalog.sales, Int.max_value()), text = List<u8>()
   saved_baskets = Baskets { file: saved, blocks: found.blocks, ranks: catalog.ranks }
   count(saved_baskets, bands, budget, ".", min_count, (a, b, together) => {
-    best.add_pair(a, b, together, catalog.sales)
+    best.add_pair(a, b, together)
   })
 
   report.write(catalog, best, bytes => text.extend(bytes))

@@ -14,7 +14,9 @@ pub fn Spill.new(band: Band, folder: Path) -> Spill {
   Spill { layout: Layout.new(band), file: Scratch.new(folder) }
 }
 
-// A key has a pair's row, counted from the band's start, above its column. Short keys sort faster.
+// A key has the number of the band's rows that come after the pair's row, and in its low bits the
+// number of that row's columns that come after the pair's column. So keys are short, which makes
+// them quick to sort, and the rarest products come first.
 type Layout { band: Band, column_bits: Int where 1 <= it <= 32 }
 
 fn Layout.new(band: Band) -> Layout {
@@ -23,23 +25,26 @@ fn Layout.new(band: Band) -> Layout {
 
 fn Layout.key_bits(self) -> Int { u64(@band.end - @band.start - 1).bit_width() + @column_bits }
 
-fn Layout.key(self, row: Rank, column: Rank) -> u64 {
-  (u64(row - @band.start) << @column_bits) + column
+// A row's keys are the `row` numbers from this one on.
+fn Layout.first_key(self, row: Rank) -> u64 { u64(@band.end - 1 - row) << @column_bits }
+
+fn Layout.key(self, row: Rank, column: Rank) -> u64 { @first_key(row) + (row - 1 - column) }
+
+fn Layout.row(self, key: u64) -> Rank { Rank(u64(@band.end - 1) - (key >> @column_bits)) }
+
+fn Layout.column(self, key: u64) -> Rank {
+  row = @row(key)
+  row - 1 - Rank(key - @first_key(row))
 }
-
-fn Layout.row(self, key: u64) -> Rank { Rank(u64(@band.start) + (key >> @column_bits)) }
-
-fn Layout.column(self, key: u64) -> Rank { Rank(key & ((u64(1) << @column_bits) - 1)) }
 
 // Writes out the pairs that a batch has in this band, which is its `band_number`, and returns the
 // new runs. The buffer may fill in the middle of a basket, so a basket can be of any size.
 pub fn Spill.add(self, baskets: [Block], band_number: Int, budget: Budget) -> List<Extent> {
   var keys = List<u64>(), spare = List<u64>(), written = List<Extent>()
   batch.each_row(baskets, band_number, (row, columns) => {
-    row_key = @layout.key(row, 0)
     for column in columns {
       if keys.size == budget.buffer_keys { written.push(@write_run(edit keys, edit spare, budget)) }
-      keys.push(row_key + column)
+      keys.push(@layout.key(row, column))
     }
   })
 
@@ -81,47 +86,47 @@ fn Spill.merge(self, written: [Extent], min_count: Int, budget: Budget) -> Exten
   var totals = RowTotals.new(@layout.band.end)
   while readers.min_by(reader => reader.key)?.key is some(lowest) and lowest != past_end {
     row = @layout.row(lowest)
-    row_start = @layout.key(row, 0)
-    row_end = row_start + row
+    first_key = @layout.first_key(row)
     for edit reader in readers {
-      while reader.key < row_end {
-        totals.add(Rank(reader.key - row_start), reader.count)
+      while reader.key < first_key + row {
+        totals.add(u32(reader.key - first_key), reader.count)
         reader.advance(@file)
       }
     }
 
-    totals.drain(min_count, (column, total) => writer.add(@file, row_start + column, total))
+    totals.drain(min_count, (place, total) => writer.add(@file, first_key + place, total))
   }
 
   writer.finish(@file)
 }
 
-// One row's totals. The first `used` of `columns` are the ones whose totals aren't zero.
-type RowTotals { by_column: List<Int>, columns: List<Rank>, used: Size = 0 }
+// One row's totals, by the place of their keys in the row. The first `used` of `places` are those
+// whose totals aren't zero.
+type RowTotals { by_place: List<Int>, places: List<u32>, used: Size = 0 }
 
-fn RowTotals.new(column_count: Size) -> RowTotals {
-  RowTotals { by_column: List.filled(column_count, 0), columns: List.filled(column_count + 1, 0) }
+fn RowTotals.new(size: Size) -> RowTotals {
+  RowTotals { by_place: List.filled(size, 0), places: List.filled(size + 1, 0) }
 }
 
-inline fn RowTotals.add(edit self, column: Rank, count: Int) {
-  @columns[@used] = column
-  @used += Int(@by_column[column] == 0)
-  @by_column[column] += count
+inline fn RowTotals.add(edit self, place: u32, count: Int) {
+  @places[@used] = place
+  @used += Int(@by_place[place] == 0)
+  @by_place[place] += count
 }
 
-// Passes on the totals that reach `min_count`, in order of column, and sets them all back to zero.
-fn RowTotals.drain<E>(edit self, min_count: Int, found: fn(Rank, Int) fails E) {
+// Passes on the totals that reach `min_count`, in order of place, and sets them all back to zero.
+fn RowTotals.drain<E>(edit self, min_count: Int, found: fn(u32, Int) fails E) {
   var kept = 0
   for i in 0..@used {
-    column = @columns[i]
-    qualifies = Int(@by_column[column] >= min_count)
-    @by_column[column] *= qualifies
-    @columns[kept] = column
+    place = @places[i]
+    qualifies = Int(@by_place[place] >= min_count)
+    @by_place[place] *= qualifies
+    @places[kept] = place
     kept += qualifies
   }
 
-  @columns[..kept].sort_by_int(column => column)
-  for column in @columns[..kept] { found(column, replace(edit @by_column[column], 0)) }
+  @places[..kept].sort_by_int(place => place)
+  for place in @places[..kept] { found(place, replace(edit @by_place[place], 0)) }
   @used = 0
 }
 

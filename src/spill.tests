@@ -21,7 +21,7 @@ fn spilled_twice(ids: [u32], min_count: Int, budget: Budget) -> List<(Int, Int, 
 test "a pair that's rare in every run still reaches the minimum" {
   budget = Budget { buffer_keys: each(1, 2, 100), fan_in: each(2, 3, 100) }
   ids: List<u32> = [4, 3, 0, end_of_basket, 1, 2, 0, end_of_basket, 3, 4, end_of_basket]
-  expect spilled_twice(ids, 2, budget) == [(2, 0, 2), (2, 1, 2), (3, 0, 2), (4, 0, 2), (4, 3, 4)]
+  expect spilled_twice(ids, 2, budget) == [(4, 3, 4), (4, 0, 2), (3, 0, 2), (2, 1, 2), (2, 0, 2)]
   expect spilled_twice(ids, 4, budget) == [(4, 3, 4)]
   expect spilled_twice(ids, 5, budget).is_empty()
 }
@@ -30,9 +30,11 @@ test "a band may have no pairs" {
   expect spilled_twice([0, 1, end_of_basket], 1, Budget {}).is_empty()
 }
 
-test "the last pair of the largest catalog has a key" {
-  layout = Layout.new(Band { start: 0, end: Int(u32.max_value()) })
-  key = layout.key(u32.max_value() - 1, u32.max_value() - 2)
+test "the corners of the largest catalog have keys" {
+  last = u32.max_value() - 1
+  (row, column) = each((u32(1), u32(0)), (last, u32(0)), (last, last - 1))
+  layout = Layout.new(Band { start: 0, end: Int(last) + 1 })
+  key = layout.key(row, column)
   expect key != past_end and layout.key_bits() == 64
-  expect layout.row(key) == u32.max_value() - 1 and layout.column(key) == u32.max_value() - 2
+  expect layout.row(key) == row and layout.column(key) == column
 }

@@ -30,19 +30,19 @@ pub inline fn Tile.add(edit self, row: Rank, columns: [Rank]) {
 }
 
 // Calls `found` with the row, the column and the total of each pair that reaches `min_count`.
+// The rarest products come first.
 pub fn Tile.each_pair(self, min_count: Int, found: fn(Rank, Rank, Size)) {
-  carries = @carries.sorted()
-  var cell: Size = 0, next_carry: Size = 0
-  for row in @band.start..@band.end {
-    for column in 0..row {
+  var carries = @carries.sorted(), cell = @cells.size
+  for row in reverse @band.start..@band.end {
+    for column in reverse 0..row {
+      cell -= 1
       var total = Int(@cells[cell])
-      while carries.get(next_carry) == cell {
+      while carries.last() == cell {
         total += carry_value
-        next_carry += 1
+        carries.pop()
       }
 
       if total >= min_count { found(Rank(row), Rank(column), total) }
-      cell += 1
     }
   }
 }

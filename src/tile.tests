@@ -10,7 +10,7 @@ test "each pair has its own counter" {
   tile.add(2, [0, 1])
   tile.add(3, [2])
   tile.add(4, [3])
-  expect pairs_of(tile, 1) == [(2, 0, 1), (2, 1, 1), (3, 2, 1), (4, 0, 1), (4, 3, 2)]
+  expect pairs_of(tile, 1) == [(4, 3, 2), (4, 0, 1), (3, 2, 1), (2, 1, 1), (2, 0, 1)]
   expect pairs_of(tile, 2) == [(4, 3, 2)]
 }
 
@@ -23,6 +23,6 @@ test "totals are exact beyond 16 bits" {
   }
 
   tile.add(3, [0, 2])
-  expect pairs_of(tile, 1) == [(2, 1, times), (3, 0, 1), (3, 1, times), (3, 2, 1)]
+  expect pairs_of(tile, 1) == [(3, 2, 1), (3, 1, times), (3, 0, 1), (2, 1, times)]
   expect pairs_of(tile, times).size == 2 and pairs_of(tile, times + 1).is_empty()
 }
