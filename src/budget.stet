@@ -28,7 +28,7 @@ pub fn Budget.within(memory: Size, core_count: Int) -> Budget {
   run_buffer_bytes = min(per_core / 32, usual.run_buffer_bytes)
   Budget {
     // A core may hold four chunks, and each is several times as large once it's parsed.
-    chunk_bytes: min(per_core / 16, usual.chunk_bytes),
+    chunk_bytes: min(per_core / 32, usual.chunk_bytes),
     // A saved product takes 4 bytes, and then 12 once it's filed under its band.
     batch_bytes: min(memory / 4 / 4, usual.batch_bytes),
     triangle_cells: memory / 2 / tile.bytes_per_cell,
