@@ -1,5 +1,5 @@
 // These tests run the real main on a simulated machine.
-import server/scenarios { CommandResult, run_command, start_command }
+import server/scenarios { CommandResult, run_command, set_disk_fault, start_command }
 import ./model
 
 const header = "product,companion,together,product_baskets,companion_baskets,lift\n"
@@ -106,6 +106,15 @@ test "a triangle that wouldn't fit in --memory is refused" with scenarios {
       == CommandResult { stdout: header }
     expect run_command("-m 2 --memory 1M --dense 725 in") == CommandResult { stdout: sample_report }
     expect run_command("--memory 1023K in").exit_code == 2
+  })
+}
+
+test "a full disk gets a message and no report" with scenarios {
+  with_tool(() => {
+    set_disk_fault(:full)
+    result = run_command("-m 2 in")
+    expect result.exit_code == 3 and result.stdout == ""
+    expect result.stderr.starts_with("together: can't use a temporary file: ")
   })
 }
 

@@ -5,6 +5,7 @@ import ./catalog { Catalog }
 import ./companions { Companions }
 import ./model
 import ./report
+import ./scratch { ScratchFailed }
 import ./survey
 
 with Fs, Disk, FileInfo, FileControl = FakeDisk.new()
@@ -55,4 +56,46 @@ test "tiny chunks, batches, tiles, buffers and merges give the model's report" (
     rng.shuffle(edit baskets)
     expect full_report(baskets, min_count, dense, budget) == expected
   }
+}
+
+const few_baskets: List<List<Text>> = [
+  ["a", "b", "c", "d"],
+  ["b", "d"],
+  ["d", "c", "a"],
+  ["c", "d"],
+]
+
+const tiny = Budget {
+  chunk_bytes: 8,
+  batch_bytes: 16,
+  buffer_keys: 2,
+  run_buffer_bytes: 1,
+  fan_in: 2,
+}
+
+test "wherever the disk fills up, counting fails and leaves no file" {
+  expected = model.expected_report(few_baskets, 2, Int.max_value())
+  var failures = 0
+  loop {
+    Fs.free_bytes = failures
+    text = full_report(few_baskets, 2, 2, tiny) catch ScratchFailed(e) {
+      expect e.cause.reason == :full and io.list_names(".") == ["baskets"]
+      failures += 1
+      continue
+    }
+
+    expect text == expected and io.list_names(".") == ["baskets"]
+    break
+  }
+
+  // The saved baskets take 60 bytes, so the later failures were in spills.
+  expect failures > 60
+}
+
+test "whatever goes wrong on the disk, there's the right report or a failure" {
+  expected = model.expected_report(few_baskets, 2, Int.max_value())
+  simulate(() => {
+    text = full_report(few_baskets, 2, 2, tiny) catch _ { return }
+    expect text == expected
+  })
 }
