@@ -22,6 +22,8 @@ pub const most_cores = 256
 // cores' own buffers. No piece is larger than its default, which suits the caches.
 pub fn Budget.within(memory: Size, core_count: Int) -> Budget {
   require memory >= least_memory, 1 <= core_count <= most_cores
+  claim never panics
+  claim result.triangle_cells * 2 <= memory / 2
 
   usual = Budget {}
   per_core = memory / 4 / core_count

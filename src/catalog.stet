@@ -24,14 +24,40 @@ pub fn Catalog.new(
   basket_count: Size,
   min_count: Int,
 ) -> Catalog {
+  claim result.ranks.size == sales.size
+  claim every id in 0..sales.size {
+    if sales[id] >= min_count {
+      result.ranks[id] < result.sales.size and result.sales[result.ranks[id]] == sales[id]
+    } else {
+      result.ranks[id] == discarded
+    }
+  }
+
   var ids = List<Id>()
   for id, count in sales {
+    invariant every kept in ids { kept < id and sales[kept] >= min_count }
+    invariant every earlier in 0..id {
+      if sales[earlier] >= min_count {
+        any kept in ids { kept == earlier }
+      }
+    }
+
     if count >= min_count { ids.push(Id(id)) }
   }
 
   ids.sort_by(id => (-sales[id], names.name(id)))
   var ranks = List.filled(sales.size, discarded)
-  for rank, id in ids { ranks[id] = Rank(rank) }
+  for rank, id in ids {
+    invariant ranks.size == sales.size
+    invariant every other in 0..sales.size {
+      if sales[other] < min_count { ranks[other] == discarded }
+    }
+
+    invariant every done in ids[..rank] { ranks[done] < rank and ids[ranks[done]] == done }
+
+    ranks[id] = Rank(rank)
+  }
+
   Catalog { basket_count, sales: ids.map(id => sales[id]), ranks, ids, names }
 }
 

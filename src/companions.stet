@@ -10,9 +10,21 @@ pub data Companion {
 // Among one product's companions, lift is proportional to `together / sales`, which is compared
 // exactly. A tie goes to the better seller, which has more evidence behind it, and then by name.
 fn is_stronger(a: Companion, b: Companion) -> Bool {
+  // Selling less alone, or more with the product, never counts against a companion.
+  claim if 0 < a.sales < b.sales and a.together >= b.together > 0 { result }
+  claim if 0 < a.sales <= b.sales and a.together > b.together { result }
+
   left = i128(a.together) * b.sales
   right = i128(b.together) * a.sales
   left > right or (left == right and a.rank < b.rank)
+}
+
+// Any two companions come in one order, and no three form a cycle. So the strongest few are the
+// same whichever order the pairs arrive in.
+pub proof fn strength_is_a_total_order(a: Companion, b: Companion, c: Companion) {
+  require a.sales > 0, b.sales > 0, c.sales > 0
+  claim if a.rank != b.rank { is_stronger(a, b) != is_stronger(b, a) }
+  claim if is_stronger(a, b) and is_stronger(b, c) { is_stronger(a, c) }
 }
 
 fn is_weaker(a: Companion, b: Companion) -> Bool { is_stronger(b, a) }

@@ -25,6 +25,9 @@ pub fn write<E>(catalog: Catalog, companions: Companions, add: fn([u8]) fails E)
 // A half rounds up.
 fn lift_in_thousandths(together: Size, sales: Size, other_sales: Size, basket_count: Size) -> i128 {
   require sales > 0, other_sales > 0
+  claim (2 * result - 1) * sales * other_sales
+    <= 2000 * together * basket_count
+    < (2 * result + 1) * sales * other_sales
 
   by_chance = i128(sales) * other_sales
   (i128(together) * basket_count * 2000 + by_chance) / (2 * by_chance)

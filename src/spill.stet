@@ -37,6 +37,17 @@ fn Layout.column(self, key: u64) -> Rank {
   row - 1 - Rank(key - @first_key(row))
 }
 
+// A key gives its pair back, so no two pairs are ever combined. It also fits in the bits that are
+// sorted.
+pub proof fn key_identifies_pair(band: Band, row: Rank, column: Rank) {
+  require band.start <= row < band.end <= u32.max_value(), column < row
+
+  spec layout = Layout.new(band)
+  spec key = layout.key(row, column)
+  claim layout.row(key) == row and layout.column(key) == column
+  claim Int(key) < 1 << layout.key_bits()
+}
+
 // Writes out the pairs that a batch has in this band, which is its `band_number`, and returns the
 // new runs. The buffer may fill in the middle of a basket, so a basket can be of any size.
 pub fn Spill.add(self, baskets: [Block], band_number: Int, budget: Budget) -> List<Extent> {

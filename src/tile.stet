@@ -14,6 +14,12 @@ pub type Tile { band: Band, cells: List<u16>, carries: List<Size> }
 // Returns the number of pairs in the rows before this one, which is also where its cells start.
 pub fn cells_before(row: Size) -> Int { row * (row - 1) / 2 }
 
+// No two pairs share a counter, since a pair's cell comes before every later row's.
+pub proof fn rows_do_not_overlap(row: Rank, column: Rank, later_row: Rank) {
+  require column < row < later_row
+  claim cells_before(row) + column < cells_before(later_row)
+}
+
 pub fn Tile.new(band: Band) -> Tile {
   cell_count = cells_before(band.end) - cells_before(band.start)
   Tile { band, cells: List.filled(cell_count, u16(0)), carries: [] }
