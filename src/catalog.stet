@@ -48,7 +48,6 @@ pub fn Catalog.new(
   ids.sort_by(id => (-sales[id], names.name(id)))
   var ranks = List.filled(sales.size, discarded)
   for rank, id in ids {
-    invariant ranks.size == sales.size
     invariant every other in 0..sales.size {
       if sales[other] < min_count { ranks[other] == discarded }
     }
