@@ -13,6 +13,20 @@
 3. Moving the boundary between dense and spilled counting never changes the report. Nor does the
    amount of memory, the number of cores or the order of the baskets.
 4. No companion is left out for a weaker one, or listed below a weaker one.
-5. Counting pairs stays within the memory that I gave it, however many pairs there are.
+5. Counting pairs takes about the memory that I gave it, even when they'd need far more.
 6. If my input can't be read or the disk fails, I'm told, and never get a wrong report as if it were
    right. No temporary file is left behind.
+
+## Other rules
+- Names are compared byte for byte, so case matters, and they're printed as they came. Blanks around
+  a name are ignored, even inside quotes, and so are empty names and a byte-order mark.
+- There's no header line, and a name can't span lines. Lines end with LF or CR LF.
+- A line with no names isn't a basket. One with a single product is, and counts toward lift.
+- A quoted name that isn't closed, or has text after it, stops the run and gives its line number.
+- Companions are ordered by exact lift, and not the rounded one. A tie goes to the better seller,
+  and then to the name that's first in byte order. Products that sell equally are in that order too.
+- A lift below 1 is still listed. A product with no qualifying pair has no line.
+- The report has commas, whatever `--separator` is.
+- A `--dense` above the number of products that were kept means all of them. One whose counters need
+  more than half of `--memory` is refused, after the input has been read.
+- Product numbers have 32 bits, so more than 4,294,967,294 different names are refused.
