@@ -3,8 +3,6 @@
 // Blanks around a name are ignored, and so are empty names. As in CSV, a name that holds the
 // separator goes in double quotes, with each of its own quotes doubled. No name spans two lines.
 
-import hint
-
 pub table Separator | byte: u8 {
   comma             | ','
   semicolon         | ';'
@@ -30,7 +28,6 @@ pub simd fn split(edit text: [u8], separator: u8, first_line_number: Int) -> Lis
     var stop = field_end(text, at, separator)
     var name = trimmed(text, at, stop)
     if name.start < name.end and text[name.start] == '"' {
-      hint.cold_path()
       (name, stop) = unquote(edit text, name.start, separator) else fail BadQuotes { line_number }
     }
 
