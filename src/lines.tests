@@ -1,3 +1,6 @@
+import random
+import ./model
+
 // Shows each name in brackets, and each line's end as a period.
 fn shown(input: Str, separator: Separator = :comma) -> Text {
   var text = copy input.bytes
@@ -36,4 +39,38 @@ test "names of every length around a vector's width" {
     name = "x".repeat(size)
     expect shown("{name},{name}\n{name}") == "[{name}][{name}].[{name}]."
   }
+}
+
+const pieces: List<Text> = [
+  "a",
+  "Oud Noir",
+  "Eau de Parfum Intense, Édition Limitée; 100 ml, with a travel spray",
+  "!",
+  ",",
+  ",",
+  ";",
+  " ",
+  "\t",
+  "\r",
+  "\n",
+  "\n",
+  `"a,b; c"`,
+  `" ""x"" "`,
+  `5" vial`,
+]
+
+test "any text is split as the model splits it" (seed: u32, separator: Separator) {
+  var rng = random.new(seed), input = "", expected = ""
+  for _ in 0..rng.below(200) {
+    line = List.filled_by(rng.below(8), _ => pieces[rng.below(pieces.size)]).join("") + "\n"
+    baskets = model.baskets_in(line, separator.byte) catch bad {
+      expect shown(line, separator) fails BadQuotes { line_number: bad.number }
+      continue
+    }
+
+    input.add(line)
+    for basket in baskets { expected.add(basket.map(name => "[{name}]").join("") + ".") }
+  }
+
+  expect shown(input, separator) == expected
 }

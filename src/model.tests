@@ -34,3 +34,42 @@ pub fn expected_report(baskets: [List<Text>], min_count: Int, top: Int) -> Text 
 
   report
 }
+
+// The first line whose quotes are broken.
+pub data BadLine { number: Int }
+
+// Returns each line's names, reading one byte at a time.
+pub fn baskets_in(text: [u8], separator: u8) -> List<List<Text>> {
+  var baskets = List<List<Text>>()
+  for line in text.split_inclusive('\n') {
+    baskets.push(names_in(line, separator) else fail BadLine { number: baskets.size + 1 })
+  }
+
+  baskets
+}
+
+type Place = before_name | in_name | in_quotes | at_quote | after_quotes
+
+fn names_in(line: [u8], separator: u8) -> List<Text>? {
+  var names = List<Text>(), name = List<u8>(), place = Place.before_name
+  for byte in concat([line, [separator]]) {
+    if byte == separator and place != :in_quotes {
+      if not name.trim().is_empty() { names.push(name.trim().utf8_lossy()) }
+      name.clear()
+      place = :before_name
+    } else if byte == '"' and place is :before_name | :at_quote {
+      if place == :at_quote { name.push(byte) }
+      place = :in_quotes
+    } else if byte == '"' and place == :in_quotes {
+      place = :at_quote
+    } else if place is :at_quote | :after_quotes {
+      if not byte.is_space() { return none }
+      place = :after_quotes
+    } else {
+      name.push(byte)
+      if place == :before_name and not byte.is_space() { place = :in_name }
+    }
+  }
+
+  if place == :in_quotes { none } else { names }
+}
