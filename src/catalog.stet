@@ -1,6 +1,5 @@
 // The products that are common enough to be in a qualifying pair, renumbered by popularity.
-import ./names { Names }
-import ./survey { Id }
+import ./names { Id, Names }
 
 // The best seller has rank 0. Products that sell equally are ranked by name, so that a rank doesn't
 // depend on the order of the baskets.

@@ -2,6 +2,7 @@
 //
 // Blanks around a name are ignored, and so are empty names. As in CSV, a name that holds the
 // separator goes in double quotes, with each of its own quotes doubled. No name spans two lines.
+import masks
 
 pub table Separator | byte: u8 {
   comma             | ','
@@ -10,53 +11,105 @@ pub table Separator | byte: u8 {
   space             | ' '
 }
 
-// Where a name is in the text. An empty span marks the end of a line.
-pub data Span { start: Size, end: Size }
-
-pub fn Span.ends_line(self) -> Bool { @start == @end }
+// Where a name is in the text, and how many lines come before its own.
+pub data Span { start: Size, end: Size, line: Size = 0 }
 
 // A quoted name that isn't closed, or that has more text after its closing quote.
 pub data BadQuotes { line_number: Int }
 
-const end_of_line = Span { start: 0, end: 0 }
+// The fields' ends are found for this much text at a time.
+const window_bytes = 4096
 
-// Returns each line's names, followed by its end. Quoted names are unescaped in place, so that they
-// are spans of the text too.
-pub simd fn split(edit text: [u8], separator: u8, first_line_number: Int) -> List<Span> {
-  var spans = List<Span>(), at: Size = 0, line_number = first_line_number
-  while at < text.size {
-    var stop = field_end(text, at, separator)
-    var name = trimmed(text, at, stop)
-    if name.start < name.end and text[name.start] == '"' {
-      (name, stop) = unquote(edit text, name.start, separator) else fail BadQuotes { line_number }
-    }
+// Positions in a window, with room for the few that are written ahead.
+type Stops = [u16; window_bytes + 4]
 
-    if name.start < name.end { spans.push(name) }
-    at = stop + 1
-    if at >= text.size or text[stop] == '\n' {
-      spans.push(end_of_line)
-      line_number += 1
+// Replaces `spans` with the text's names, and returns the number of line feeds. Quoted names are
+// unescaped in place, so that they are spans of the text too.
+pub simd fn split(edit text: [u8], separator: u8, edit spans: List<Span>) -> Size {
+  var stops: Stops = [0; window_bytes + 4], at: Size = 0, line: Size = 0, count: Size = 0
+  for base in 0..text.size by window_bytes {
+    stop_count = find_stops(text[base..].first_items(window_bytes), separator, edit stops)
+    spans.grow_to(count + stop_count, Span { start: 0, end: 0 })
+    edit room = spans[..]
+    for offset in stops[..stop_count] {
+      stop = base + offset
+      ends_line = text[stop] == '\n'
+
+      // Every blank is below the quote in ASCII. A stop before `at` was inside quotes.
+      if at < stop and text[at] > '"' and text[stop - 1] > ' ' {
+        room[count] = Span { start: at, end: stop, line }
+        count += 1
+        at = stop + 1
+      } else if at <= stop {
+        (name, next) = unusual_field(edit text, at, stop, separator, line)
+        room[count] = name
+        count += Int(name.start < name.end)
+        at = next
+      }
+
+      line += Int(ends_line)
     }
   }
 
-  spans
+  spans.truncate(count)
+  if at < text.size {
+    (name, _) = unusual_field(edit text, at, text.size, separator, line)
+    if name.start < name.end { spans.push(name) }
+  }
+
+  line
 }
 
-// Returns the position of the next separator or line feed, or the text's size if there's none.
-inline fn field_end(text: [u8], from: Size, separator: u8) -> Size {
-  var at = from
-  while at + 32 <= text.size {
-    var found: u32 = 0
-    for k in 0..32 {
-      found |= if (text[at + k] == separator) | (text[at + k] == '\n') { u32(1) << k } else { 0 }
+// Lists the positions of the separators and line feeds, and returns how many there are.
+inline fn find_stops(window: [u8], separator: u8, edit stops: Stops) -> Size {
+  require window.size <= window_bytes
+
+  var count: Size = 0, at: Size = 0
+  while at + 64 <= window.size {
+    block = window[at..at + 64]
+    var found = masks.bitmask_x64(k => (block[k] == separator) | (block[k] == '\n'))
+    end = count + found.count_ones()
+
+    // Writing four whether or not they're there saves a branch that can't be predicted.
+    loop {
+      edit four = stops[count..count + 4]
+      for k in 0..4 {
+        four[k] = u16(at + masks.first_set_bit(found))
+        found = masks.clear_first_set_bit(found)
+      }
+
+      if found == 0 { break }
+      count += 4
     }
 
-    if found != 0 { return at + found.trailing_zeros() }
-    at += 32
+    count = end
+    at += 64
   }
 
-  while at < text.size and text[at] != separator and text[at] != '\n' { at += 1 }
-  at
+  for rest in at..window.size {
+    stops[count] = u16(rest)
+    count += Int((window[rest] == separator) | (window[rest] == '\n'))
+  }
+
+  count
+}
+
+// Reads a field that may be empty, padded or quoted, and that ends at `stop` unless that's in
+// quotes. Returns its name, and where the next field starts.
+inline fn unusual_field(
+  edit text: [u8],
+  from: Size,
+  stop: Size,
+  separator: u8,
+  line: Size,
+) -> (Span, Size) {
+  var name = trimmed(text, from, stop), end = stop
+  if name.start < name.end and text[name.start] == '"' {
+    (name, end) = unquote(edit text, name.start, separator)
+      else fail BadQuotes { line_number: line + 1 }
+  }
+
+  (Span { ..name, line }, end + 1)
 }
 
 inline fn trimmed(text: [u8], from: Size, to: Size) -> Span {
@@ -66,9 +119,13 @@ inline fn trimmed(text: [u8], from: Size, to: Size) -> Span {
   Span { start, end }
 }
 
+const quote_or_line_feed = ascii_set("\"\n")
+
 // Unescapes the name whose opening quote is at `start`, and returns it with the end of its field.
 fn unquote(edit text: [u8], start: Size, separator: u8) -> (Span, Size)? {
-  var from = start + 1, to = start
+  // Nothing has to move before the first doubled quote.
+  var from = start + 1 + text[start + 1..].find_in_or_end(quote_or_line_feed)
+  var to = from
   loop {
     byte = try text.get(from)
     if byte == '\n' { return none }
@@ -82,7 +139,10 @@ fn unquote(edit text: [u8], start: Size, separator: u8) -> (Span, Size)? {
     to += 1
   }
 
-  stop = field_end(text, from, separator)
-  if not text[from..stop].trim().is_empty() { return none }
-  (trimmed(text, start, to), stop)
+  while text.get(from) is some(byte) and byte != separator and byte != '\n' {
+    if not byte.is_space() { return none }
+    from += 1
+  }
+
+  (trimmed(text, start + 1, to), from)
 }

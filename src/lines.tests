@@ -3,13 +3,16 @@ import ./model
 
 // Shows each name in brackets, and each line's end as a period.
 fn shown(input: Str, separator: Separator = :comma) -> Text {
-  var text = copy input.bytes
-  spans = split(edit text, separator.byte, 1)
-  spans
-    .map(span => {
-      if span.ends_line() { "." } else { "[{text[span.start..span.end].utf8_lossy()}]" }
-    })
-    .join("")
+  var text = copy input.bytes, spans = [Span { start: 0, end: 0 }].list()
+  line_feeds = split(edit text, separator.byte, edit spans)
+  expect line_feeds == input.count("\n")
+
+  var lines = List<Text>.filled(input.bytes.split_inclusive('\n').size, "")
+  for span in spans {
+    lines[span.line].add("[{text[span.start..span.end].utf8_lossy()}]")
+  }
+
+  lines.map(line => line + ".").join("")
 }
 
 test "names are split at the separator, and trimmed" {

@@ -9,11 +9,12 @@ import ./budget { Budget }
 import ./catalog { Catalog }
 import ./companions { Companions }
 import ./lines { BadQuotes, Separator }
+import ./names { TooManyProducts }
 import ./pairs
 import ./plan { Plan }
 import ./report
 import ./scratch { Scratch, ScratchFailed }
-import ./survey { TooManyProducts }
+import ./survey
 
 type AtLeastOne = Int where it >= 1, "must be at least 1"
 

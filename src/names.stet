@@ -1,109 +1,166 @@
 // Gives each distinct name a number, counting from 0 in the order that they're added.
 //
 // It's a hash table with linear probing. A large catalog doesn't fit in the cache, so a lookup is
-// mostly two waits for memory, one for the slot and one for the name. `find_each` overlaps those
+// mostly two waits for memory, one for the slot and one for the name. `find_all` overlaps those
 // waits for many names, which is why this isn't a Map.
+import masks
 import ./lines { Span }
 
+pub type Id = u32
+
+// No name has this number, or a higher one.
+pub const not_known: Id = u32.max_value() - 1
+
+// The numbers have run out.
+pub data TooManyProducts {}
+
 pub type Names {
-  slots: List<u64>,    // 0, or the top of a name's hash above where its entry starts
-  entries: List<u8>,   // a byte of padding, and then each name's number, its size and its bytes
-  starts: List<Size>,  // where each entry starts, by number
+  // A slot is 0 if it's free. Otherwise the bits of `id_mask` have an Id plus 1, and the others are
+  // a tag from the name's hash.
+  slots: List<u32>,
+  cards: List<Card>,  // by Id
+  long_names: List<u8>,
 } where slots.size.is_power_of_two()
 
-const start_bits = 48
-const start_mask = (u64(1) << start_bits) - 1
-const header_bytes = 16
+// A name's size in one byte, and then the name, in one cache line. If the name doesn't fit, there's
+// `is_long`, and then its start and its end in `long_names`.
+type Card = [u8; card_bytes]
+
+const card_bytes = 64
+const is_long: u8 = 255
 
 pub fn Names.new() -> Names {
-  Names { slots: List.filled(16, u64(0)), entries: [0], starts: [] }
+  Names { slots: List.filled(16, u32(0)), cards: [], long_names: [] }
 }
 
-pub fn Names.size(self) -> Size { @starts.size }
+pub fn Names.size(self) -> Size { @cards.size }
 
-pub fn Names.name(self, number: Int) -> [u8] { @name_at(@starts[number]) }
+pub fn Names.name(self, id: Int) -> [u8] {
+  card = @cards[id][..]
+  if card[0] == is_long {
+    return @long_names[Int(card.load_le64(1))..Int(card.load_le64(9))]
+  }
 
-inline fn Names.name_at(self, start: Size) -> [u8] {
-  @entries[start + header_bytes..][..Int(@entries.load_le64(start + 8))]
+  card[1..1 + card[0]]
 }
 
 inline fn Names.home(self, hash: u64) -> Size { Int(hash & u64(@slots.size - 1)) }
 
-inline fn Names.find(self, name: [u8], hash: u64) -> Int? {
+inline fn Names.id_mask(self) -> u32 { u32.wrap(@slots.size - 1) }
+
+inline fn Names.tag(self, hash: u64) -> u32 { u32(hash >> 32) & ~@id_mask() }
+
+// Returns the first Id that has this hash's tag and that `is_wanted`, or else `not_known`.
+inline fn Names.probe(self, hash: u64, is_wanted: fn(Id) -> Bool) -> Id {
   var at = @home(hash)
   while @slots[at] != 0 {
-    start = Int(@slots[at] & start_mask)
-    if (@slots[at] ^ hash) >> start_bits == 0 and @name_at(start) == name {
-      return Int(@entries.load_le64(start))
-    }
-
+    untagged = @slots[at] ^ @tag(hash)
+    if untagged <= @id_mask() and is_wanted(untagged - 1) { return untagged - 1 }
     at = (at + 1) & (@slots.size - 1)
   }
 
-  none
+  not_known
 }
 
-const group_size = 64
+fn Names.find(self, name: [u8], hash: u64) -> Id { @probe(hash, id => @name(id) == name) }
 
-// Calls `f` with each span in turn, and the number of the name that it spans, if that has one.
-pub inline fn Names.find_each(self, text: [u8], spans: [Span], f: fn(Span, Int?)) {
-  var hashes = [u64(0); group_size]
-  for group in spans.chunks(group_size) {
+const group_size = 128
+
+// Sets each of `ids` to the number of the name that its span has, or to `not_known`. Returns the
+// positions of those that aren't known.
+pub simd fn Names.find_all(self, text: [u8], spans: [Span], edit ids: [Id]) -> List<Size> {
+  require ids.size == spans.size
+
+  var hashes = [u64(0); group_size], unknown = List<Size>()
+  for first in 0..spans.size by group_size {
+    size = min(group_size, spans.size - first)
+    group = spans[first..first + size]
+    edit guesses = ids[first..first + size]
     for i, span in group {
       hashes[i] = hash_of(text[span.start..span.end])
       @slots.prefetch(@home(hashes[i]))
     }
 
-    for hash in hashes[..group.size] {
-      start = Int(@slots[@home(hash)] & start_mask)
-      @entries.prefetch(start)
-      @entries.prefetch(start + 2 * header_bytes)
+    for i in 0..size {
+      guesses[i] = @probe(hashes[i], _ => true)
+      @cards.prefetch(guesses[i])
     }
 
-    for i, span in group { f(span, @find(text[span.start..span.end], hashes[i])) }
+    for i, span in group {
+      if guesses[i] < @cards.size and is_on_card(text, span, @cards[guesses[i]]) { continue }
+      guesses[i] = @find(text[span.start..span.end], hashes[i])
+      if guesses[i] == not_known { unknown.push(first + i) }
+    }
   }
+
+  unknown
+}
+
+// Compares a whole card at once. It may miss a name that's long, or is at either end of the text.
+inline fn is_on_card(text: [u8], span: Span, card: Card) -> Bool {
+  if span.start == 0 or span.start - 1 + card_bytes > text.size { return false }
+  beside = text[span.start - 1..][..card_bytes]
+  same_bytes = masks.first_set_bit(masks.bitmask_x64(k => beside[k] != card[k]) >> 1)
+  size = span.end - span.start
+  size == card[0] and size <= same_bytes
 }
 
 // Returns the name's number, and adds the name if it's new.
-pub fn Names.add(edit self, name: [u8]) -> ignorable Int {
-  if @find(name, hash_of(name)) is some(known) { return known }
+pub fn Names.add(edit self, name: [u8]) -> ignorable Id {
+  hash = hash_of(name)
+  known = @find(name, hash)
+  if known != not_known { return known }
 
-  number = @size()
-  @starts.push(@entries.size)
-  @entries.put_le64(u64(number))
-  @entries.put_le64(u64(name.size))
-  @entries.extend(name)
+  id = @size()
+  if id >= not_known { fail TooManyProducts {} }
+  @add_card(name)
   if 2 * @size() <= @slots.size {
-    @give_slot(number)
+    @give_slot(id, hash)
   } else {
-    @slots = List.filled(2 * @slots.size, u64(0))
-    for each_number in 0..@size() { @give_slot(each_number) }
+    @slots = List.filled(2 * @slots.size, u32(0))
+    for each_id in 0..@size() { @give_slot(each_id, hash_of(@name(each_id))) }
   }
 
-  number
+  Id(id)
 }
 
-fn Names.give_slot(edit self, number: Int) {
-  hash = hash_of(@name(number))
+fn Names.add_card(edit self, name: [u8]) {
+  var card: Card = [0; card_bytes]
+  if name.size < card_bytes {
+    card[0] = u8(name.size)
+    card[1..1 + name.size].copy_from(name)
+  } else {
+    card[0] = is_long
+    card.store_le64(1, u64(@long_names.size))
+    @long_names.extend(name)
+    card.store_le64(9, u64(@long_names.size))
+  }
+
+  @cards.push(card)
+}
+
+fn Names.give_slot(edit self, id: Int, hash: u64) {
   var at = @home(hash)
   while @slots[at] != 0 { at = (at + 1) & (@slots.size - 1) }
-  @slots[at] = (hash & ~start_mask) | u64(@starts[number])
+  @slots[at] = @tag(hash) | u32(id + 1)
 }
 
-// A name of 8 to 32 bytes is read as four words, which may overlap, so that no branch depends on
-// its exact size.
+// A name of 8 to 48 bytes is read as three pairs of words, which may overlap, so that no branch
+// depends on its exact size.
 inline fn hash_of(name: [u8]) -> u64 {
-  var hash = u64(name.size), rest = name
+  var hash = u64(name.size) *% 0x9e37_79b9_7f4a_7c15, rest = name
   if name.size < 8 { return mix(mix(name.load_le64_padded(), hash), 0) }
-  while rest.size > 32 {
+  while rest.size > 48 {
     hash = mix(mix(rest.load_le64(0), hash), rest.load_le64(8))
     rest = rest[16..]
   }
 
-  last = rest.size - 8
-  front = mix(rest.load_le64(0), rest.load_le64(min(8, last)))
-  back = mix(rest.load_le64(max(last - 8, 0)), rest.load_le64(last))
-  mix(front ^ hash, back)
+  step = min(8, rest.size - 8)
+  last = rest.size - 8 - step
+  front = mix(rest.load_le64(0), rest.load_le64(step))
+  middle = mix(rest.load_le64(last / 2), rest.load_le64(last / 2 + step))
+  back = mix(rest.load_le64(last) ^ hash, rest.load_le64(last + step))
+  (front ^ middle.rotate_left(23)) +% back
 }
 
 // Folds a 128-bit product in half. The constants are arbitrary.

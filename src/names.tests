@@ -1,7 +1,11 @@
 fn Names.look_up(self, name: [u8]) -> Int? {
-  var found: Int? = none
-  @find_each(name, [Span { start: 0, end: name.size }], (_, number) => { found = number })
-  found
+  // A name is compared in another way if there's text on both sides of it.
+  text = concat([name, name, ",".repeat(card_bytes)])
+  spans = [Span { start: 0, end: name.size }, Span { start: name.size, end: 2 * name.size }]
+  var ids = [Id(0); 2]
+  unknown = @find_all(text, spans, edit ids)
+  expect ids[0] == ids[1] and unknown.size == ids.count(id => id == not_known)
+  if ids[0] == not_known { none } else { Int(ids[0]) }
 }
 
 test "Names agrees with a plain list" (added: List<List<u8>>, other: List<u8>) {
@@ -9,7 +13,7 @@ test "Names agrees with a plain list" (added: List<List<u8>>, other: List<u8>) {
   for name in added + added {
     expect names.look_up(name) == model.find(name)
     model.push_unique(name)
-    expect names.add(name) == model.find(name)
+    expect Int(names.add(name)) == model.find(name)
   }
 
   expect names.size() == model.size and names.look_up(other) == model.find(other)
@@ -28,14 +32,30 @@ test "every byte of a name affects its hash" {
     }
   }
 
-  var found = List<Int?>()
-  names.find_each(text, spans, (_, number) => found.push(number))
+  var found = List.filled(spans.size, not_known)
+  expect names.find_all(text, spans, edit found).is_empty()
   expect hashes.size == spans.size
-  expect found == List.filled_by(spans.size, number => some(number))
+  expect found == List.filled_by(spans.size, number => Id(number))
 }
 
 test "a name isn't mistaken for another that has the same hash" {
   var names = Names.new()
   names.add("rose")
-  expect names.find("iris", hash_of("rose")) is none
+  expect names.find("iris", hash_of("rose")) == not_known
+}
+
+test "a card matches only its own name" {
+  size = each(1, 31, 32, 63, 64, 255)
+  var names = Names.new(), text = List.filled(300, u8('a'))
+  names.add(text[..size])
+  for end in 1..text.size {
+    is_same = end == 1 + size and size < card_bytes
+    expect is_on_card(text, Span { start: 1, end }, names.cards[0]) == is_same
+  }
+
+  for at in 1..=size {
+    text[at] = 'b'
+    expect not is_on_card(text, Span { start: 1, end: 1 + size }, names.cards[0])
+    text[at] = 'a'
+  }
 }

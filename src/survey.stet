@@ -8,16 +8,11 @@ import io
 import streams
 import system
 import ./lines { Separator }
-import ./names { Names }
+import ./names { Id, Names, TooManyProducts, not_known }
 import ./scratch { Extent, Scratch }
-
-// A product's number, in order of first appearance.
-pub type Id = u32
 
 // Each saved block is a series of little-endian Ids, with this after each basket.
 pub const end_of_basket: Id = u32.max_value()
-
-const not_known: Id = end_of_basket - 1
 
 pub data Survey {
   names: Names,
@@ -25,9 +20,6 @@ pub data Survey {
   basket_count: Size,    // leaves out empty baskets
   blocks: List<Extent>,  // the baskets that have a pair, each with no product repeated
 }
-
-// The Ids have run out.
-pub data TooManyProducts {}
 
 // The first rounds are short, since most of their names are new.
 const longest_round = 64
@@ -106,20 +98,17 @@ fn Source.next(edit self) -> Chunk? {
 type Found { ids: List<Id>, unknown: List<lines.Span>, text: List<u8> }
 
 fn look_up(take chunk: Chunk, separator: Separator, known: Names) -> Found {
-  var text = take chunk.text, unknown = List<lines.Span>()
-  spans = lines.split(edit text, separator.byte, chunk.first_line_number)
-  var ids = List<Id>()
-  ids.reserve(spans.size)
-  known.find_each(text, spans, (span, number) => {
-    if span.ends_line() {
-      ids.push(end_of_basket)
-    } else if number is some(id) {
-      ids.push(Id(id))
-    } else {
-      ids.push(not_known)
-      unknown.push(span)
-    }
-  })
+  var text = take chunk.text, spans = List<lines.Span>()
+  _ = lines.split(edit text, separator.byte, edit spans) catch bad {
+    fail lines.BadQuotes { line_number: chunk.first_line_number - 1 + bad.line_number }
+  }
+
+  var numbers = List.filled(spans.size, not_known), ids = List<Id>()
+  unknown = known.find_all(text, spans, edit numbers).map(at => spans[at])
+  for i, span in spans {
+    ids.push(numbers[i])
+    if spans.get(i + 1)?.line != span.line { ids.push(end_of_basket) }
+  }
 
   Found { ids, unknown, text }
 }
