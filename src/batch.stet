@@ -4,7 +4,7 @@
 // cut into bands of whole rows, which are counted independently. So each basket is sorted by rank,
 // and then each of its products is filed under its row's band, with the products before it.
 import ./catalog { Rank, discarded }
-import ./survey { end_of_basket }
+import ./saved { Width }
 
 // The rows from `start` up to `end`.
 pub data Band { start: Size, end: Size }
@@ -29,21 +29,22 @@ pub type Block {
 // One basket's pairs in one row. The row is `items[at]`, and the columns are `items[first..at]`.
 type Visit { first: u32, at: u32 }
 
-// `saved` is a block from the survey, and `ranks` has the Rank of each Id.
-pub fn Block.new(saved: [u8], ranks: [Rank], index: BandIndex) -> Block {
-  var items = List.filled(saved.size / 4, Rank(0)), size: Size = 0
+// `bytes` is a saved block and its slack, and `ranks` has the Rank of each Id.
+pub fn Block.new(bytes: [u8], width: Width, ranks: [Rank], index: BandIndex) -> Block {
+  count = (bytes.size - saved.slack_bytes) / width
+  var items = List.filled(count, Rank(0)), size: Size = 0
   var basket_ends = List<u32>(), basket_start: Size = 0
-  for at in 0..saved.size / 4 {
-    id = saved.load_le32(4 * at)
-    if id != end_of_basket {
-      items[size] = ranks[id]
-      size += Int(ranks[id] != discarded)
-    } else if size - basket_start < 2 {
-      size = basket_start
-    } else {
+  for i in 0..=count {
+    (id, is_first) = saved.load(bytes, i * width, width)
+    if is_first or i == count {
       items[basket_start..size].sort()
       basket_ends.push(u32(size))
       basket_start = size
+    }
+
+    if i < count {
+      items[size] = ranks[id]
+      size += Int(ranks[id] != discarded)
     }
   }
 

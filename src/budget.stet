@@ -5,7 +5,9 @@ import ./tile
 pub type Positive = Size where it > 0
 
 pub data Budget {
-  chunk_bytes: Positive = 1 << 20,       // of input, for one core to parse at a time
+  chunk_bytes: Positive = 1 << 17,       // of input, for one core to parse at a time
+  write_bytes: Positive = 1 << 17,       // for one core to write to a file at a time
+  block_bytes: Positive = 1 << 14,       // of saved baskets, for one core to sort at a time
   batch_bytes: Positive = 1 << 24,       // of saved baskets, to count at a time
   triangle_cells: Size = 1 << 26,        // in the whole dense triangle
   tile_cells: Positive = 1 << 19,        // in one tile of the triangle
@@ -29,8 +31,10 @@ pub fn Budget.within(memory: Size, core_count: Int) -> Budget {
   per_core = memory / 4 / core_count
   run_buffer_bytes = min(per_core / 32, usual.run_buffer_bytes)
   Budget {
-    // A core may hold four chunks, and each is several times as large once it's parsed.
-    chunk_bytes: min(per_core / 32, usual.chunk_bytes),
+    // A chunk is many times as large once it's parsed, if its names are short.
+    chunk_bytes: min(per_core / 8, usual.chunk_bytes),
+    write_bytes: min(per_core / 8, usual.write_bytes),
+    block_bytes: min(per_core / 32, usual.block_bytes),
     // A saved product takes 4 bytes, and then 12 once it's filed under its band.
     batch_bytes: min(memory / 4 / 4, usual.batch_bytes),
     triangle_cells: memory / 2 / tile.bytes_per_cell,

@@ -7,6 +7,7 @@ import io
 import settings
 import ./budget { Budget }
 import ./catalog { Catalog }
+import ./chunks
 import ./companions { Companions }
 import ./lines { BadQuotes, Separator }
 import ./names { TooManyProducts }
@@ -71,10 +72,9 @@ fn choose_boundary(dense: Size?, catalog: Catalog, sizes: Budget) -> Size {
 
 fn run(options: Options) {
   sizes = Budget.within(options.memory.bytes, min(cores.count(), budget.most_cores))
-  input = io.reader_or_stdin(options.file?.path())
+  input = chunks.open(options.file?.path(), sizes.chunk_bytes)
   folder = io.temp_folder()
-  saved = Scratch.new(folder)
-  found = survey.read(input, options.separator, sizes.chunk_bytes, saved)
+  found = survey.read(input, options.separator, sizes, folder)
   catalog = Catalog.new(found.names, found.sales, found.basket_count, options.min_count)
 
   boundary = choose_boundary(options.dense, catalog, sizes)
@@ -89,7 +89,7 @@ fn run(options: Options) {
     )
   }
 
-  baskets = pairs.Baskets { file: saved, blocks: found.blocks, ranks: catalog.ranks }
+  baskets = pairs.Baskets { saved: found.baskets, ranks: catalog.ranks }
   top = if options.all { Int.max_value() } else { options.top }
   var best = Companions.new(catalog.sales, top)
   pairs.count(baskets, bands, sizes, folder, options.min_count, (a, b, together) => {

@@ -4,12 +4,13 @@ import ./batch { BandIndex, Block }
 import ./budget { Budget }
 import ./catalog { Rank }
 import ./plan { Plan }
-import ./scratch { Extent, Scratch }
+import ./saved { Saved }
+import ./scratch { Extent }
 import ./spill { Spill }
 import ./tile { Tile }
 
 // The baskets that the first pass saved.
-pub data Baskets { file: read Scratch, blocks: [Extent], ranks: [Rank] }
+pub data Baskets { saved: read Saved, ranks: [Rank] }
 
 // Calls `found` once for each pair that reaches `min_count`, with its two ranks and its total.
 // Spills go in `folder`.
@@ -27,8 +28,13 @@ pub fn count(
   spill_numbers = List.filled_by(spills.size, number => number)
   var runs = List.filled(spills.size, List<Extent>())
 
-  for extents in batches(baskets.blocks, budget.batch_bytes) {
-    blocks = cores.map(extents, at => Block.new(baskets.file.read(at), baskets.ranks, index))
+  for group in batches(baskets.saved.blocks, budget.batch_bytes) {
+    blocks = cores.map(group, block => {
+      var bytes = List<u8>()
+      baskets.saved.read(block, edit bytes)
+      Block.new(bytes, block.width, baskets.ranks, index)
+    })
+
     tiles.parallel_each((band, edit tile) => {
       batch.each_row(blocks, band, (row, columns) => tile.add(row, columns))
     })
@@ -45,10 +51,10 @@ pub fn count(
 }
 
 // Groups the blocks, so that only the last block of a group takes it past `batch_bytes`.
-fn batches(blocks: [Extent], batch_bytes: Size) -> List<[Extent]> {
-  var groups = List<[Extent]>(), first = 0, bytes = 0
+fn batches(blocks: [saved.Block], batch_bytes: Size) -> List<[saved.Block]> {
+  var groups = List<[saved.Block]>(), first = 0, bytes = 0
   for i, block in blocks {
-    bytes += block.size
+    bytes += block.extent.size
     if bytes >= batch_bytes or i + 1 == blocks.size {
       groups.push(blocks[first..i + 1])
       first = i + 1

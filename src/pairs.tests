@@ -2,6 +2,7 @@ import io
 import random
 import system { FakeDisk }
 import ./catalog { Catalog }
+import ./chunks
 import ./companions { Companions }
 import ./model
 import ./report
@@ -13,13 +14,12 @@ with Fs, Disk, FileInfo, FileControl = FakeDisk.new()
 // Lists every companion, so that each pair's total is in the report.
 fn full_report(baskets: [List<Text>], min_count: Int, dense: Size, budget: Budget) -> Text {
   Fs.files["baskets"] = baskets.map(basket => basket.join(",")).join("\n").into_bytes()
-  saved = Scratch.new(".")
-  found = survey.read(io.reader("baskets"), :comma, budget.chunk_bytes, saved)
+  found = survey.read(chunks.open("baskets", budget.chunk_bytes), :comma, budget, ".")
   catalog = Catalog.new(found.names, found.sales, found.basket_count, min_count)
   bands = Plan.new(catalog, min(dense, catalog.size()), budget)
 
   var best = Companions.new(catalog.sales, Int.max_value()), text = List<u8>()
-  saved_baskets = Baskets { file: saved, blocks: found.blocks, ranks: catalog.ranks }
+  saved_baskets = Baskets { saved: found.baskets, ranks: catalog.ranks }
   count(saved_baskets, bands, budget, ".", min_count, (a, b, together) => {
     best.add_pair(a, b, together)
   })
@@ -44,6 +44,8 @@ test "tiny chunks, batches, tiles, buffers and merges give the model's report" (
   min_count = 1 + rng.below(4)
   budget = Budget {
     chunk_bytes: 1 + rng.below(200),
+    write_bytes: 1 + rng.below(100),
+    block_bytes: 1 + rng.below(100),
     batch_bytes: 1 + rng.below(500),
     tile_cells: 1 + rng.below(100),
     buffer_keys: 1 + rng.below(30),
@@ -88,8 +90,8 @@ test "wherever the disk fills up, counting fails and leaves no file" {
     break
   }
 
-  // The saved baskets take 60 bytes, so the later failures were in spills.
-  expect failures > 60
+  // The saved baskets take 11 bytes, so the later failures were in spills.
+  expect failures > 11
 }
 
 test "whatever goes wrong on the disk, there's the right report or a failure" {

@@ -1,4 +1,5 @@
 // Temporary files that only grow. They have no names, so they vanish however the program ends.
+import cores
 import file_changes
 import io
 
@@ -35,4 +36,39 @@ pub fn Scratch.read(self, extent: Extent) -> List<u8> {
   var bytes = List.filled(extent.size, u8(0))
   @read_into(extent.at, edit bytes)
   bytes
+}
+
+// Frees the files' space on all cores, which is quicker than dropping them in turn.
+pub fn discard(take files: List<Scratch>) {
+  _ = cores.map(files, scratch => scratch.file.resize(0)) catch cause {
+    fail ScratchFailed { cause }
+  }
+}
+
+// Fills a new Scratch a whole buffer at a time, since the system is quickest at aligned writes.
+pub unique type Appender { scratch: Scratch, buffer: List<u8>, size: Size = 0 }
+
+pub fn Appender.new(folder: Path, buffer_bytes: Size) -> Appender {
+  require buffer_bytes > 0
+
+  Appender { scratch: Scratch.new(folder), buffer: List.filled(buffer_bytes, u8(0)) }
+}
+
+pub fn Appender.append(edit self, bytes: [u8]) -> Extent {
+  var rest = bytes
+  while not rest.is_empty() {
+    used = @size % @buffer.size
+    size = min(rest.size, @buffer.size - used)
+    @buffer[used..used + size].copy_from(rest[..size])
+    if used + size == @buffer.size { @scratch.append(@buffer) }
+    @size += size
+    rest = rest[size..]
+  }
+
+  Extent { at: @size - bytes.size, size: bytes.size }
+}
+
+pub fn Appender.finish(take self) -> Scratch {
+  @scratch.append(@buffer[..@size % @buffer.size])
+  take @scratch
 }

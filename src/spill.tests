@@ -1,15 +1,19 @@
 import system { FakeDisk }
 import ./batch { BandIndex }
-import ./survey { end_of_basket }
+import ./helpers
 
 with Fs, Disk, FileInfo, FileControl = FakeDisk.new()
 
 // Spills rows 2 to 4 of a batch twice, and returns the pairs that reach `min_count`.
-fn spilled_twice(ids: [u32], min_count: Int, budget: Budget) -> List<(Int, Int, Int)> {
+fn spilled_twice(ids: [List<u32>], min_count: Int, budget: Budget) -> List<(Int, Int, Int)> {
   band = Band { start: 2, end: 5 }
-  var saved = List<u8>(), pairs = List<(Int, Int, Int)>()
-  saved.put_le32s(ids, id => id)
-  baskets = [Block.new(saved, [0, 1, 2, 3, 4], BandIndex.new([Band { start: 0, end: 2 }, band]))]
+  var pairs = List<(Int, Int, Int)>()
+  baskets = [
+    Block.new(helpers.saved_bytes(ids), 5, [0, 1, 2, 3, 4], BandIndex.new([
+      Band { start: 0, end: 2 },
+      band,
+    ])),
+  ]
 
   spill = Spill.new(band, ".")
   written = spill.add(baskets, 1, budget) + spill.add(baskets, 1, budget)
@@ -20,15 +24,13 @@ fn spilled_twice(ids: [u32], min_count: Int, budget: Budget) -> List<(Int, Int, 
 
 test "a pair that's rare in every run still reaches the minimum" {
   budget = Budget { buffer_keys: each(1, 2, 100), fan_in: each(2, 3, 100) }
-  ids: List<u32> = [4, 3, 0, end_of_basket, 1, 2, 0, end_of_basket, 3, 4, end_of_basket]
+  ids: List<List<u32>> = [[4, 3, 0], [1, 2, 0], [3, 4]]
   expect spilled_twice(ids, 2, budget) == [(4, 3, 4), (4, 0, 2), (3, 0, 2), (2, 1, 2), (2, 0, 2)]
   expect spilled_twice(ids, 4, budget) == [(4, 3, 4)]
   expect spilled_twice(ids, 5, budget).is_empty()
 }
 
-test "a band may have no pairs" {
-  expect spilled_twice([0, 1, end_of_basket], 1, Budget {}).is_empty()
-}
+test "a band may have no pairs" { expect spilled_twice([[0, 1]], 1, Budget {}).is_empty() }
 
 test "the corners of the largest catalog have keys" {
   last = u32.max_value() - 1

@@ -4,158 +4,216 @@
 // All cores look names up in one table, which can't change while they do. So the input is read in
 // rounds, and the names that are new in a round join that table when the round ends.
 import cores
-import io
-import streams
-import system
-import ./lines { Separator }
+import ./budget { Budget }
+import ./chunks { Chunk, Input, Source }
+import ./lines { BadQuotes, Separator, Span }
 import ./names { Id, Names, TooManyProducts, not_known }
-import ./scratch { Extent, Scratch }
-
-// Each saved block is a series of little-endian Ids, with this after each basket.
-pub const end_of_basket: Id = u32.max_value()
+import ./pool { Pool }
+import ./saved { Block, Saved, Width }
+import ./scratch { Appender }
 
 pub data Survey {
   names: Names,
-  sales: List<Size>,     // the number of baskets that have each product, by Id
-  basket_count: Size,    // leaves out empty baskets
-  blocks: List<Extent>,  // the baskets that have a pair, each with no product repeated
+  sales: List<Size>,   // the number of baskets that have each product, by Id
+  basket_count: Size,  // leaves out empty baskets
+  baskets: Saved,      // in no particular order, and each with no product repeated
 }
+
+locked port Workers = Pool<Worker>
+locked port Newcomers = NewNames
 
 // The first rounds are short, since most of their names are new.
-const longest_round = 64
+const longest_round = 1024
 
-pub fn read(
-  take input: io.Reader,
-  separator: Separator,
-  chunk_bytes: Size,
-  saved: Scratch,
-) -> Survey {
-  var source = Source {
-    input,
-    lines: streams.LineReader.new_batching(system.no_limit, chunk_bytes),
-  }
+// The saved baskets go in `folder`.
+pub fn read(take input: Input, separator: Separator, budget: Budget, folder: Path) -> Survey {
+  Input { source, file } = take input
+  var round = Round { source }, known = Names.new(), round_size = 1, line_count = 0
+  with Workers = Pool<Worker>.new(), Newcomers = NewNames {} {
+    while round.chunks_left == 0 {
+      round.chunks_left = round_size
+      (line_count, round) = cores.fold_stream(
+        round,
+        Round.next,
+        :in_order,
+        line_count,
+        (take chunk) => {
+          var worker = Workers.borrow()
+            else Worker { file: Appender.new(folder, budget.write_bytes) }
+          (start, end) = chunk.load(file, edit worker.text)
+          outcome = worker.add_lines(start, end, separator, known, budget)
+          Workers.put_back(worker)
+          outcome
+        },
+        (edit total, take outcome) => match outcome {
+          :lines(count) => total += count
+          :bad_line(number) => fail BadQuotes { line_number: total + number }
+        },
+      )
 
-  var tally = Tally {}, known = Names.new(), round_size = 1
-  while not source.has_ended {
-    source.chunks_left = round_size
-    (tally, source) = cores.fold_stream(
-      source,
-      Source.next,
-      :in_order,
-      tally,
-      (take chunk) => look_up(chunk, separator, known),
-      (edit total, take found) => total.add(found, known.size(), saved),
-    )
+      new_names = Newcomers.take_all()
+      for id in 0..new_names.size() { known.add(new_names.name(id)) }
+      round_size = min(round_size + round_size.ceil_div(2), longest_round)
+    }
 
-    for number in 0..tally.new_names.size() { known.add(tally.new_names.name(number)) }
-    tally.new_names = Names.new()
-    round_size = min(2 * round_size, longest_round)
-  }
-
-  Survey {
-    names: known,
-    sales: tally.products.map(product => product.sales),
-    basket_count: tally.basket_count,
-    blocks: tally.blocks,
+    combine(known, Workers.take_all())
   }
 }
 
-type Source {
-  input: io.Reader,
-  lines: streams.LineReader,
-  chunks_left: Size = 0,  // in this round
-  has_ended: Bool = false,
-}
+// A round that ends with chunks left has reached the end of the input.
+type Round { source: Source, chunks_left: Size = 0 }
 
-// Whole lines of the input.
-type Chunk { text: List<u8>, first_line_number: Int }
-
-const byte_order_mark: [u8] = [0xef, 0xbb, 0xbf]
-
-fn Source.next(edit self) -> Chunk? {
+fn Round.next(edit self) -> Chunk? {
   if @chunks_left == 0 { return none }
+  chunk = try @source.next()
   @chunks_left -= 1
-
-  first_line_number = @lines.number + 1
-  has_lines = @lines.next(() => @input.next()) catch streams.LineTooLong(_) {
-    panic("lines have no limit")
-  }
-
-  if not has_lines {
-    @has_ended = true
-    return none
-  }
-
-  var text = @lines.take_line_with_ending()
-  if first_line_number == 1 and text.starts_with(byte_order_mark) {
-    text.remove_range(0, byte_order_mark.size)
-  }
-
-  Chunk { text, first_line_number }
+  chunk
 }
 
-// A chunk's baskets. There's an entry in `unknown` for each `not_known` in `ids`.
-type Found { ids: List<Id>, unknown: List<lines.Span>, text: List<u8> }
+// A core can only count lines from the start of its chunk.
+type Outcome = lines(Size) | bad_line(Int)
 
-fn look_up(take chunk: Chunk, separator: Separator, known: Names) -> Found {
-  var text = take chunk.text, spans = List<lines.Span>()
-  _ = lines.split(edit text, separator.byte, edit spans) catch bad {
-    fail lines.BadQuotes { line_number: chunk.first_line_number - 1 + bad.line_number }
+// The names that are new in this round. Their Ids follow those of the known names.
+port type NewNames { names: Names = Names.new() }
+
+// Sets the `ids` at the `unknown` positions, and returns the number of Ids that are now in use.
+pub fn NewNames.number(
+  edit self,
+  text: [u8],
+  spans: [Span],
+  unknown: [Size],
+  known_count: Size,
+  edit ids: [Id],
+) -> Size fails TooManyProducts {
+  for at in unknown {
+    id = known_count + @names.add(text[spans[at].start..spans[at].end])
+    if id >= not_known { fail TooManyProducts {} }
+    ids[at] = Id(id)
   }
 
-  var numbers = List.filled(spans.size, not_known), ids = List<Id>()
-  unknown = known.find_all(text, spans, edit numbers).map(at => spans[at])
-  for i, span in spans {
-    ids.push(numbers[i])
-    if spans.get(i + 1)?.line != span.line { ids.push(end_of_basket) }
-  }
-
-  Found { ids, unknown, text }
+  known_count + @names.size()
 }
 
+pub fn NewNames.take_all(edit self) -> Names { replace(edit @names, Names.new()) }
+
+// One core's share of the survey, and the buffers that it uses for each chunk.
+type Worker {
+  file: Appender,
+  blocks: List<Block> = [],
+  tally: Tally = Tally {},
+  text: List<u8> = [],
+  spans: List<Span> = [],
+  ids: List<Id> = [],
+  numbers: List<u8> = [],
+}
+
+// Counts and saves the baskets in a part of `text`.
+fn Worker.add_lines(
+  edit self,
+  start: Size,
+  end: Size,
+  separator: Separator,
+  known: Names,
+  budget: Budget,
+) -> Outcome {
+  edit text = @text[start..end]
+  line_count = lines.split(edit text, separator.byte, edit @spans) catch bad {
+    return :bad_line(bad.line_number)
+  }
+
+  @ids.grow_to(@spans.size, 0)
+  edit ids = @ids[..@spans.size]
+  unknown = known.find_all(text, @spans, edit ids)
+  var id_count = known.size()
+  if not unknown.is_empty() {
+    id_count = Newcomers.number(text, @spans, unknown, id_count, edit ids)
+  }
+
+  width = saved.width_for(Id(id_count))
+  @numbers.grow_to(width * ids.size + saved.slack_bytes, 0)
+  @tally.make_room(id_count, line_count + 1)
+  size = @tally.add(ids, @spans, width, edit @numbers)
+  @save(size, width, budget)
+  :lines(line_count)
+}
+
+// Saves the first `size` bytes of `numbers`.
+fn Worker.save(edit self, size: Size, width: Width, budget: Budget) {
+  extent = @file.append(@numbers[..size])
+  if edit @blocks.last() is some(last)
+      and last.width == width
+      and last.extent.size < budget.block_bytes {
+    last.extent.size += size
+  } else {
+    @blocks.push(Block { file: 0, extent, width })
+  }
+}
+
+fn combine(take names: Names, take workers: List<Worker>) -> Survey {
+  var sales = List<Size>.filled(names.size(), 0), basket_count = 0
+  var baskets = Saved { files: [], blocks: [] }
+  for worker in take workers {
+    worker.tally.add_sales_to(edit sales)
+    basket_count += worker.tally.basket_count()
+    baskets.blocks.extend(worker.blocks.map(block => Block { ..block, file: baskets.files.size }))
+    baskets.files.push((take worker.file).finish())
+  }
+
+  Survey { names, sales, basket_count, baskets }
+}
+
+// Counts in 32 bits, to make the most of the cache, and settles those counts before they overflow.
 type Tally {
-  new_names: Names = Names.new(),  // their Ids follow those of the known names
-  products: List<ProductTally> = [],
-  basket_count: Size = 0,
-  blocks: List<Extent> = [],
+  recent: List<ProductTally> = [],
+  recent_baskets: u32 = 0,
+  settled: List<Size> = [],
+  settled_baskets: Size = 0,
 }
 
 // Baskets are numbered from 1, so a new product's `last_basket` matches none of them.
-type ProductTally { sales: Size = 0, last_basket: Size = 0 }
+type ProductTally { sales: u32 = 0, last_basket: u32 = 0 }
 
-fn Tally.add(edit self, take found: Found, known_count: Size, saved: Scratch) {
-  var ids = take found.ids, next = 0
-  for span in found.unknown {
-    number = known_count + @new_names.add(found.text[span.start..span.end])
-    if number >= not_known { fail TooManyProducts {} }
-    while ids[next] != not_known { next += 1 }
-    ids[next] = Id(number)
-  }
+fn Tally.basket_count(self) -> Size { @settled_baskets + @recent_baskets }
 
-  @products.grow_to(known_count + @new_names.size(), ProductTally {})
-  block = @count_sales(ids)
-  if not block.is_empty() { @blocks.push(saved.append(block)) }
+fn Tally.add_sales_to(self, edit sales: [Size]) {
+  for id, product in @recent { sales[id] += product.sales }
+  for id, count in @settled { sales[id] += count }
 }
 
-// Counts each product once for each basket that it's in, and returns the block to save.
-fn Tally.count_sales(edit self, ids: [Id]) -> List<u8> {
-  var block = List.filled(4 * ids.size, u8(0)), basket_start: Size = 0, end: Size = 0
-  for id in ids {
-    block.store_le32(end, id)
-    if id == end_of_basket {
-      product_count = (end - basket_start) / 4
-      @basket_count += Int(product_count > 0)
-      if product_count >= 2 { basket_start = end + 4 }
-      end = basket_start
-    } else {
-      edit product = @products[id]
-      is_first = Int(product.last_basket != @basket_count + 1)
-      product.last_basket = @basket_count + 1
-      product.sales += is_first
-      end += 4 * is_first
-    }
+fn Tally.make_room(edit self, id_count: Size, more_baskets: Size) {
+  if more_baskets + @recent_baskets > u32.max_value() {
+    var settled = List<Size>.filled(max(@recent.size, @settled.size), 0)
+    @add_sales_to(edit settled)
+    self = Tally { settled, settled_baskets: @basket_count() }
   }
 
-  block.truncate(end)
-  block
+  @recent.grow_to(id_count, ProductTally {})
+}
+
+// How many names ahead a product's tally is fetched.
+const prefetch_distance = 32
+
+// Counts each product once for each basket that it's in, and writes it to `numbers` once. Returns
+// the size of those.
+fn Tally.add(edit self, ids: [Id], spans: [Span], width: Width, edit numbers: [u8]) -> Size {
+  require ids.size == spans.size
+
+  edit products = @recent[..]
+  var basket = @recent_baskets, line = -1, size = 0
+  for i, id in ids {
+    if ids.get(i + prefetch_distance) is some(later) { products.prefetch(later) }
+    starts_basket = spans[i].line != line
+    line = spans[i].line
+    basket += u32(Int(starts_basket))
+    saved.store(edit numbers, size, id, starts_basket)
+
+    edit product = products[id]
+    is_new = Int(product.last_basket != basket)
+    product.last_basket = basket
+    product.sales += u32(is_new)
+    size += width * is_new
+  }
+
+  @recent_baskets = basket
+  size
 }

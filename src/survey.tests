@@ -1,34 +1,82 @@
+import io
+import random
 import system { FakeDisk }
 
 with Fs, Disk, FileInfo, FileControl = FakeDisk.new()
 
-fn survey_of(text: Str, chunk_bytes: Size, saved: Scratch) -> Survey {
+fn survey_of(text: Str, chunk_bytes: Size) -> Survey {
   Fs.files["baskets"] = copy text.bytes
-  read(io.reader("baskets"), :comma, chunk_bytes, saved)
+  read(chunks.open("baskets", chunk_bytes), :comma, Budget { write_bytes: 16 }, ".")
+}
+
+fn Survey.sales_by_name(self) -> List<(Text, Int)> {
+  List.filled_by(@names.size(), id => (@names.name(id).utf8_lossy(), Int(@sales[id]))).sorted()
+}
+
+fn Survey.sorted_baskets(self) -> List<List<Text>> {
+  var baskets = List<List<Text>>(), bytes = List<u8>()
+  for block in @baskets.blocks {
+    @baskets.read(block, edit bytes)
+    for at in 0..block.extent.size by block.width {
+      (id, is_first) = saved.load(bytes, at, block.width)
+      if is_first { baskets.push([]) }
+      baskets[baskets.size - 1].push(@names.name(id).utf8_lossy())
+    }
+  }
+
+  baskets.sorted()
 }
 
 test "a product counts once in a basket, wherever the chunks end" {
-  saved = Scratch.new(".")
   text = "\u{feff}rose,oud,rose\n\niris,iris\r\noud,musk,iris\n,\nmusk,rose"
-  found = survey_of(text, each(1, 7, 20, 1000), saved)
+  found = survey_of(text, each(1, 2, 3, 7, 20, 1000))
 
-  expect List.filled_by(found.names.size(), id => found.names.name(id).utf8_lossy())
-    == ["rose", "oud", "iris", "musk"]
-  expect found.sales == [2, 2, 2, 2]
+  expect found.sales_by_name() == [("iris", 2), ("musk", 2), ("oud", 2), ("rose", 2)]
   expect found.basket_count == 4
+  expect found.sorted_baskets()
+    == [["iris"], ["musk", "rose"], ["oud", "musk", "iris"], ["rose", "oud"]]
+}
 
-  ids = found.blocks.flat_map(block => saved.read(block).load_le32s(id => id))
-  expect ids == [0, 1, end_of_basket, 1, 3, 2, end_of_basket, 3, 0, end_of_basket]
+test "cores that meet the same new names give each one Id" {
+  baskets: List<List<Text>> = List.filled_by(12, n => ["p{n / 3}", "q{n / 2}"])
+  simulate(() => {
+    found = survey_of(baskets.map(basket => basket.join(",")).join("\n"), 6) catch _ { return }
+    read_back = found.sorted_baskets() catch _ { return }
+    expect found.names.size() == 10 and read_back == baskets
+  })
+}
+
+test "long lines are read whole, and Ids widen as the catalog grows" (seed: u32) {
+  var rng = random.new(seed)
+  baskets: List<List<Text>> =
+    List.filled_by(4, _ => List.filled_by(1 + rng.below(600), n => "p{n}"))
+  found = survey_of(baskets.map(basket => basket.join(",")).join("\n"), 100 + rng.below(1000))
+  expect found.sorted_baskets() == baskets.sorted()
+}
+
+test "sales and baskets are counted beyond 32 bits" {
+  most = u32.max_value()
+  var tally = Tally { recent: [ProductTally { sales: most, last_basket: 1 }], recent_baskets: most }
+  var numbers = [u8(0); 16], sales = List<Size>.filled(2, 0)
+  tally.make_room(2, 1)
+  expect tally.add([0, 1, 0], [Span { start: 0, end: 1 }; 3], 1, edit numbers) == 2
+  tally.add_sales_to(edit sales)
+  expect sales == [1 << 32, 1] and tally.basket_count() == 1 << 32
 }
 
 test "a bad line is numbered from the start of the input" {
   text = "a,b\n\n".repeat(100) + "\"c\na,b\n\"d\n"
-  expect survey_of(text, each(1, 16, 1000), Scratch.new(".")) fails lines.BadQuotes {
-    line_number: 201,
-  }
+  expect survey_of(text, each(1, 16, 1000)) fails BadQuotes { line_number: 201 }
+}
+
+test "a file that shrinks while it's read is a failure" {
+  Fs.files["baskets"] = "a,b\n".repeat(10).into_bytes()
+  input = chunks.open("baskets", 8)
+  io.open_to_write("baskets").resize(20)
+  expect read(input, :comma, Budget {}, ".") fails io.Error { reason: :busy, .. }
 }
 
 test "empty input has no baskets" {
-  found = survey_of("", 10, Scratch.new("."))
-  expect found.basket_count == 0 and found.sales.is_empty() and found.blocks.is_empty()
+  found = survey_of("", 10)
+  expect found.basket_count == 0 and found.sales.is_empty() and found.baskets.blocks.is_empty()
 }

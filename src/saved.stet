@@ -1,0 +1,35 @@
+// The baskets, as the first pass saves them for the second.
+//
+// Each product of each basket is a little-endian number, which is twice its Id, plus 1 if it's the
+// first in its basket. The numbers in one block all have the same width.
+import ./names { Id }
+import ./scratch { Extent, Scratch }
+
+pub data Saved { files: List<Scratch>, blocks: List<Block> }
+
+// Some whole baskets, in one of the files.
+pub data Block { file: Size, extent: Extent, width: Width }
+
+pub type Width = Int where 1 <= it <= 5
+
+// Numbers are loaded and stored eight bytes at a time, so a buffer needs this many to spare.
+pub const slack_bytes = 8
+
+// Returns the width that holds each Id up to this one.
+pub fn width_for(highest: Id) -> Width { u64(highest).bit_width() / 8 + 1 }
+
+pub inline fn store(edit bytes: [u8], at: Size, id: Id, is_first: Bool) {
+  bytes.store_le64(at, 2 * u64(id) + u64(Int(is_first)))
+}
+
+// Returns the Id, and whether it's the first in its basket.
+pub inline fn load(bytes: [u8], at: Size, width: Width) -> (Size, Bool) {
+  number = bytes.load_le64(at) & ((u64(1) << (8 * width)) - 1)
+  (Int(number >> 1), number & 1 == 1)
+}
+
+// Reads a block into the start of `buffer`.
+pub fn Saved.read(self, block: Block, edit buffer: List<u8>) {
+  buffer.grow_to(block.extent.size + slack_bytes, 0)
+  @files[block.file].read_into(block.extent.at, edit buffer[..block.extent.size])
+}
