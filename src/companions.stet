@@ -1,6 +1,9 @@
 // Keeps each product's strongest companions, as the pairs' totals arrive in any order.
 import ./catalog { Rank }
 
+// The number of baskets that have both some product and the one with this rank.
+pub data Total { rank: Rank, together: Size }
+
 pub data Companion {
   rank: Rank,
   sales: Size,     // the number of baskets that have the companion

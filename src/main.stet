@@ -11,7 +11,7 @@ import ./chunks
 import ./companions { Companions }
 import ./lines { BadQuotes, Separator }
 import ./names { TooManyProducts }
-import ./pairs
+import ./pairs { Pairs }
 import ./plan { Plan }
 import ./report
 import ./scratch { Scratch, ScratchFailed }
@@ -62,8 +62,8 @@ data OutputLost { cause: io.Error }
 
 data TriangleTooLarge { most_rows: Size }
 
-fn choose_boundary(dense: Size?, catalog: Catalog, sizes: Budget) -> Size {
-  wanted = dense else return plan.best_boundary(catalog, sizes)
+fn choose_boundary(dense: Size?, catalog: Catalog, pair_rate: F64, sizes: Budget) -> Size {
+  wanted = dense else return plan.best_boundary(catalog, pair_rate, sizes)
   boundary = min(wanted, catalog.size())
   most_rows = plan.most_dense_rows(sizes.triangle_cells)
   if boundary > most_rows { fail TriangleTooLarge { most_rows } }
@@ -77,8 +77,8 @@ fn run(options: Options) {
   found = survey.read(input, options.separator, sizes, folder)
   catalog = Catalog.new(found.names, found.sales, found.basket_count, options.min_count)
 
-  boundary = choose_boundary(options.dense, catalog, sizes)
-  bands = Plan.new(catalog, boundary, sizes)
+  boundary = choose_boundary(options.dense, catalog, found.pair_rate, sizes)
+  bands = Plan.new(catalog, found.pair_rate, boundary, sizes)
   if options.stats {
     io.print_error("baskets: {catalog.basket_count}")
     io.print_error("products: {found.sales.size}")
@@ -89,13 +89,9 @@ fn run(options: Options) {
     )
   }
 
-  baskets = pairs.Baskets { saved: found.baskets, ranks: catalog.ranks }
+  counted = Pairs.of(take found.baskets, catalog.ranks, bands, sizes, folder)
   top = if options.all { Int.max_value() } else { options.top }
-  var best = Companions.new(catalog.sales, top)
-  pairs.count(baskets, bands, sizes, folder, options.min_count, (a, b, together) => {
-    best.add_pair(a, b, together)
-  })
-
+  best = counted.offer_to(Companions.new(catalog.sales, top), options.min_count, sizes, folder)
   io.with_stdout(add => report.write(catalog, best, add)) catch cause { fail OutputLost { cause } }
 }
 

@@ -1,66 +1,146 @@
-// The second pass, which counts pairs in the saved baskets, a batch at a time.
+// The second pass, which counts the pairs in the saved baskets.
+//
+// Each core sorts baskets, and buffers their pairs in a bin for each band. It adds a full bin to
+// its band's tile, or spills it to its band's shelf. The bands are then totaled independently.
 import cores
-import ./batch { BandIndex, Block }
+import ./baskets { Baskets }
 import ./budget { Budget }
 import ./catalog { Rank }
+import ./companions { Companions, Total }
 import ./plan { Plan }
+import ./pool { Pool }
 import ./saved { Saved }
-import ./scratch { Extent }
-import ./spill { Spill }
+import ./scratch { ScratchFailed }
+import ./shelves { Filer, Shelves }
+import ./spill { Counter, Spill }
+import ./strips { Band, Bins }
 import ./tile { Tile }
 
-// The baskets that the first pass saved.
-pub data Baskets { saved: read Saved, ranks: [Rank] }
+// Every pair, either counted or spilled.
+pub unique type Pairs { tiles: List<Tile>, spills: List<Band>, shelves: Shelves }
 
-// Calls `found` once for each pair that reaches `min_count`, with its two ranks and its total.
-// Spills go in `folder`.
-pub fn count(
-  baskets: Baskets,
+// The cores share the tiles, and each tile has its own lock.
+port Triangle {
+  add(band: Int, strips: [u8])
+  remove(band: Int) -> Tile
+}
+
+locked type SharedTile { tile: Tile = Tile.new(Band { start: 0, end: 0 }) }
+
+SharedTile is Triangle {
+  fn add(edit self, _band: Int, strips: [u8]) { @tile.add(strips) }
+
+  fn remove(edit self, _band: Int) -> Tile {
+    replace(edit @tile, Tile.new(Band { start: 0, end: 0 }))
+  }
+}
+
+locked port Workers = Pool<Worker>
+
+type Worker { bins: Bins, filer: Filer, block: List<u8> = [], baskets: Baskets = Baskets.new() }
+
+// `ranks` has the Rank of each Id. Spills go in `folder`.
+pub fn Pairs.of(
+  take baskets: Saved,
+  ranks: [Rank],
   plan: Plan,
   budget: Budget,
   folder: Path,
-  min_count: Int,
-  found: fn(Rank, Rank, Size),
-) {
-  index = BandIndex.new(plan.tiles + plan.spills)
-  var tiles = plan.tiles.map(band => Tile.new(band))
-  spills = plan.spills.map(band => Spill.new(band, folder))
-  spill_numbers = List.filled_by(spills.size, number => number)
-  var runs = List.filled(spills.size, List<Extent>())
+) -> Pairs {
+  band_of = strips.band_of_each_row(plan.tiles + plan.spills)
+  var triangle = plan.tiles.map(band => SharedTile { tile: Tile.new(band) })
+  if triangle.is_empty() { triangle.push(SharedTile {}) }  // A port needs a provider.
+  with Workers = Pool<Worker>.new(), Triangle = take triangle {
+    _ = cores.map(baskets.blocks, block => {
+      var worker = Workers.borrow() else Worker {
+        bins: Bins.new(plan.bin_sizes(budget)),
+        filer: Filer.new(folder, plan.spills.size, budget.write_bytes),
+      }
 
-  for group in batches(baskets.saved.blocks, budget.batch_bytes) {
-    blocks = cores.map(group, block => {
-      var bytes = List<u8>()
-      baskets.saved.read(block, edit bytes)
-      Block.new(bytes, block.width, baskets.ranks, index)
+      baskets.read(block, edit worker.block)
+      worker.baskets.load(worker.block, block.extent.size / block.width, block.width, ranks)
+      worker.bins.add(
+        worker.baskets,
+        band_of,
+        (band, full) => pass_on(band, full, plan, edit worker.filer),
+      )
+      Workers.put_back(worker)
     })
 
-    tiles.parallel_each((band, edit tile) => {
-      batch.each_row(blocks, band, (row, columns) => tile.add(row, columns))
-    })
+    scratch.discard(take baskets.files)
+    var filers = List<Filer>()
+    for idle in take Workers.take_all() {
+      var worker = idle
+      worker.bins.flush((band, rest) => pass_on(band, rest, plan, edit worker.filer))
+      filers.push(take worker.filer)
+    }
 
-    new_runs = cores.map(spill_numbers, n => spills[n].add(blocks, plan.tiles.size + n, budget))
-    for n, written in new_runs { runs[n].extend(written) }
+    tiles = List.filled_by(plan.tiles.size, band => Triangle.remove(band))
+    Pairs { tiles, spills: plan.spills, shelves: Shelves.of(filers) }
   }
-
-  // A rare companion tends to be a strong one. If those are found first, most later pairs can be
-  // turned away with one comparison.
-  totals = cores.map(spill_numbers, n => spills[n].total(runs[n], min_count, budget))
-  for n, spill in reverse spills { spill.each_pair(totals[n], budget, found) }
-  for tile in reverse tiles { tile.each_pair(min_count, found) }
 }
 
-// Groups the blocks, so that only the last block of a group takes it past `batch_bytes`.
-fn batches(blocks: [saved.Block], batch_bytes: Size) -> List<[saved.Block]> {
-  var groups = List<[saved.Block]>(), first = 0, bytes = 0
-  for i, block in blocks {
-    bytes += block.extent.size
-    if bytes >= batch_bytes or i + 1 == blocks.size {
-      groups.push(blocks[first..i + 1])
-      first = i + 1
-      bytes = 0
-    }
+fn pass_on(band: Int, strips: [u8], plan: Plan, edit filer: Filer) {
+  if band < plan.tiles.size {
+    Triangle.add(band, strips)
+  } else {
+    filer.add(band - plan.tiles.size, strips)
   }
+}
 
-  groups
+pub fn Pairs.band_count(self) -> Size { @tiles.size + @spills.size }
+
+// Calls `found` with each of the band's rows that has pairs that reach `min_count`, in order, and
+// with their totals.
+pub fn Pairs.each_row(
+  self,
+  band: Int,
+  min_count: Int,
+  edit counter: Counter,
+  budget: Budget,
+  folder: Path,
+  found: fn(Rank, [Total]) fails ScratchFailed,
+) {
+  if band < @tiles.size { return @tiles[band].each_row(min_count, found) }
+  shelf = band - @tiles.size
+  counter.count(
+    Spill { band: @spills[shelf], shelves: @shelves, shelf },
+    min_count,
+    budget,
+    folder,
+    found,
+  )
+}
+
+pub fn Pairs.discard(take self) { (take @shelves).discard() }
+
+// Offers every pair that reaches `min_count` to `best`. A rare companion tends to be a strong one.
+// If those are found first, most later pairs can be turned away with one comparison.
+pub fn Pairs.offer_to(
+  self,
+  take best: Companions,
+  min_count: Int,
+  budget: Budget,
+  folder: Path,
+) -> Companions {
+  cores.fold(
+    List.filled_by(@band_count(), band => band).reversed(),
+    :any_order,
+    best,
+    band => {
+      var counter = Counter.new(), rows = List<(Rank, List<Total>)>()
+      @each_row(
+        band,
+        min_count,
+        edit counter,
+        budget,
+        folder,
+        (row, totals) => rows.push((row, copy totals)),
+      )
+      rows
+    },
+    (edit kept, take rows) => for (row, totals) in rows {
+      for total in totals { kept.add_pair(row, total.rank, total.together) }
+    },
+  )
 }

@@ -3,10 +3,8 @@ import random
 import system { FakeDisk }
 import ./catalog { Catalog }
 import ./chunks
-import ./companions { Companions }
 import ./model
 import ./report
-import ./scratch { ScratchFailed }
 import ./survey
 
 with Fs, Disk, FileInfo, FileControl = FakeDisk.new()
@@ -16,14 +14,11 @@ fn full_report(baskets: [List<Text>], min_count: Int, dense: Size, budget: Budge
   Fs.files["baskets"] = baskets.map(basket => basket.join(",")).join("\n").into_bytes()
   found = survey.read(chunks.open("baskets", budget.chunk_bytes), :comma, budget, ".")
   catalog = Catalog.new(found.names, found.sales, found.basket_count, min_count)
-  bands = Plan.new(catalog, min(dense, catalog.size()), budget)
+  bands = Plan.new(catalog, found.pair_rate, min(dense, catalog.size()), budget)
 
-  var best = Companions.new(catalog.sales, Int.max_value()), text = List<u8>()
-  saved_baskets = Baskets { saved: found.baskets, ranks: catalog.ranks }
-  count(saved_baskets, bands, budget, ".", min_count, (a, b, together) => {
-    best.add_pair(a, b, together)
-  })
-
+  counted = Pairs.of(take found.baskets, catalog.ranks, bands, budget, ".")
+  best = counted.offer_to(Companions.new(catalog.sales, Int.max_value()), min_count, budget, ".")
+  var text = List<u8>()
   report.write(catalog, best, bytes => text.extend(bytes))
   text.utf8_lossy()
 }
@@ -46,9 +41,9 @@ test "tiny chunks, batches, tiles, buffers and merges give the model's report" (
     chunk_bytes: 1 + rng.below(200),
     write_bytes: 1 + rng.below(100),
     block_bytes: 1 + rng.below(100),
-    batch_bytes: 1 + rng.below(500),
+    packet_bytes: 1 + rng.below(100),
     tile_cells: 1 + rng.below(100),
-    buffer_keys: 1 + rng.below(30),
+    buffer_bytes: 1 + rng.below(200),
     run_buffer_bytes: 1 + rng.below(40),
     fan_in: 2 + rng.below(4),
   }
@@ -69,8 +64,8 @@ const few_baskets: List<List<Text>> = [
 
 const tiny = Budget {
   chunk_bytes: 8,
-  batch_bytes: 16,
-  buffer_keys: 2,
+  packet_bytes: 4,
+  buffer_bytes: 2,
   run_buffer_bytes: 1,
   fan_in: 2,
 }

@@ -1,35 +1,102 @@
-// A radix sort, from the lowest digit up.
+// The rest of a radix sort of pairs, from the highest digit down. The first digit was the band, and
+// the others are the row and the column. Pairs that agree in the last digit are equal, so its
+// histogram combines them, and they needn't be moved again.
+import ./catalog { Rank }
+import ./companions { Total }
+import ./strips { Band, column_bytes, header_at }
 
-// A digit's 2,048 positions, and a cache line for each, fit in a core's own caches.
-const max_digit_bits = 11
+// Working space, which is worth using again.
+pub type Sorter {
+  // Each row of the band has a bucket for its narrow columns, and then one for its wide ones.
+  starts: List<Size> = [],
+  ends: List<Size> = [],
+  columns: List<u8> = [],
+  counts: List<u32> = [],  // by column, and all 0 between rows
+  totals: List<Total> = [],
+}
 
-// Sorts keys that have at most `key_bits` bits. `spare` is working space, which is worth reusing.
-pub fn sort(edit keys: List<u64>, edit spare: List<u64>, key_bits: Int) {
-  require 1 <= key_bits <= 64
+pub fn Sorter.new() -> Sorter { Sorter {} }
 
-  digit_bits = key_bits.ceil_div(key_bits.ceil_div(max_digit_bits))
-  spare.grow_to(keys.size, 0)
-  spare.truncate(keys.size)
-  for shift in 0..key_bits by digit_bits {
-    sort_by_digit(keys, edit spare, shift, digit_bits)
-    swap(edit keys, edit spare)
+// `strips` has `size` bytes of this band's strips, and `column_bytes` to spare. Calls `found` with
+// each row in order that has pairs that reach `min_count`, and with their totals in any order.
+pub inline fn Sorter.combine<E>(
+  edit self,
+  band: Band,
+  strips: [u8],
+  size: Size,
+  min_count: Int,
+  found: fn(Rank, [Total]) fails E,
+) {
+  @sort_by_row(band, strips, size)
+  @counts.grow_to(max(band.end, 1 << 16), 0)
+  for row in band.start..band.end {
+    count = @combine_row(2 * (row - band.start), min_count)
+    if count > 0 { found(Rank(row), @totals[..count]) }
   }
 }
 
-// Keys that have the same digit stay in order.
-fn sort_by_digit(keys: [u64], edit sorted: [u64], shift: Int, digit_bits: Int) {
-  require 0 <= shift < 64, 1 <= digit_bits <= max_digit_bits
+fn Sorter.sort_by_row(edit self, band: Band, strips: [u8], size: Size) {
+  @starts.clear()
+  @starts.grow_to(2 * (band.end - band.start), 0)
+  measure(band, strips[..size], edit @starts)
 
-  mask = (u64(1) << digit_bits) - 1
-  var places = [0; 1 << max_digit_bits]
-  for key in keys { places[Int((key >> shift) & mask)] += 1 }
-
-  var total = 0
-  for edit place in places[..1 << digit_bits] { total += replace(edit place, total) }
-
-  for key in keys {
-    edit place = places[Int((key >> shift) & mask)]
-    sorted[place] = key
-    place += 1
+  var total: Size = 0
+  for edit start in @starts {
+    bytes = replace(edit start, total)
+    total += bytes + column_bytes * min(bytes, 1)
   }
+
+  @ends.clear()
+  @ends.extend(@starts)
+  @columns.grow_to(total, 0)
+  distribute(band, strips, size, edit @ends, edit @columns)
+}
+
+fn measure(band: Band, strips: [u8], edit sizes: [Size]) {
+  var at: Size = 0
+  while at < strips.size {
+    header = header_at(strips, at)
+    sizes[2 * Int(header.row_in(band)) + header.wideness()] += Int(header.size) - header.own_size()
+    at += header.size
+  }
+}
+
+simd fn distribute(band: Band, strips: [u8], size: Size, edit ends: [Size], edit columns: [u8]) {
+  var at: Size = 0
+  while at < size {
+    header = header_at(strips, at)
+    edit end = ends[2 * Int(header.row_in(band)) + header.wideness()]
+    columns.prefetch(end + 96)
+    columns[end..end + column_bytes].copy_from(strips[at + header.own_size()..][..column_bytes])
+    end += Int(header.size) - header.own_size()
+    at += header.size
+  }
+}
+
+// Puts the totals of the row whose first bucket this is in `totals`, and returns their number.
+simd fn Sorter.combine_row(edit self, bucket: Size, min_count: Int) -> Size {
+  narrow = @columns[@starts[bucket]..@ends[bucket]]
+  wide = @columns[@starts[bucket + 1]..@ends[bucket + 1]]
+  @totals.grow_to(min((narrow.size + wide.size) / 2 / min_count, @counts.size) + 1, Total {
+    rank: 0,
+    together: 0,
+  })
+
+  edit counts = @counts[..]
+  edit totals = @totals[..]
+  each_column(narrow, wide, column => { counts[column] += 1 })
+
+  var kept: Size = 0
+  each_column(narrow, wide, column => {
+    together = replace(edit counts[column], 0)
+    totals[kept] = Total { rank: column, together }
+    kept += Int(together >= min_count)
+  })
+
+  kept
+}
+
+inline fn each_column(narrow: [u8], wide: [u8], f: fn(Rank)) {
+  for i in 0..narrow.size / 2 { f(narrow.load_le16(2 * i)) }
+  for i in 0..wide.size / 4 { f(wide.load_le32(4 * i)) }
 }

@@ -1,11 +1,36 @@
 import random
+import ./helpers
 
-test "it agrees with the library's sort, at every width" (seed: u32, size: u8) {
-  var rng = random.new(seed), spare = List.filled(100, u64(7))
-  for key_bits in 1..=64 {
-    var keys = List.filled_by(size, _ => rng.next() >> (64 - key_bits))
-    expected = keys.sorted()
-    sort(edit keys, edit spare, key_bits)
-    expect keys == expected
+const band = Band { start: 65_530, end: 65_560 }
+const band_of = strips.band_of_each_row([Band { start: 0, end: band.start }, band])
+
+test "narrow and wide pairs are combined as a Map would count them" (seed: u32) {
+  var rng = random.new(seed), sorter = Sorter.new()
+  var ranks = List.filled_by(50, i => u32(if i < 20 { i } else { band.start - 20 + i }))
+  for min_count in 1..=3 {
+    baskets = List.filled_by(rng.below(8), _ => {
+      rng.shuffle(edit ranks)
+      copy ranks[..1 + rng.below(1 + rng.below(ranks.size))]
+    })
+
+    var expected = Map<(Rank, Rank), Int>(), found = Map<(Rank, Rank), Int>()
+    for basket in baskets {
+      for row in basket.filter(rank => rank >= band.start) {
+        for column in basket.filter(rank => rank < row) { expected.increment((row, column)) }
+      }
+    }
+
+    var bytes = List<u8>()
+    for (number, packet) in helpers.packets_of(baskets, band_of, 100) {
+      if number == 1 { bytes.extend(packet) }
+    }
+
+    bytes.grow_by(column_bytes, 0xff)
+    sorter.combine(band, bytes, bytes.size - column_bytes, min_count, (row, totals) => {
+      for total in totals { found.get_or_insert((row, total.rank), 0) += total.together }
+    })
+
+    expected.retain((_, count) => count >= min_count)
+    expect found == expected
   }
 }

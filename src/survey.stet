@@ -16,6 +16,7 @@ pub data Survey {
   names: Names,
   sales: List<Size>,   // the number of baskets that have each product, by Id
   basket_count: Size,  // leaves out empty baskets
+  pair_rate: F64,      // a pair's usual total, divided by the sales of both its products
   baskets: Saved,      // in no particular order, and each with no product repeated
 }
 
@@ -151,6 +152,7 @@ fn Worker.save(edit self, size: Size, width: Width, budget: Budget) {
 
 fn combine(take names: Names, take workers: List<Worker>) -> Survey {
   var sales = List<Size>.filled(names.size(), 0), basket_count = 0
+  pair_count = workers.sum(worker => worker.tally.pair_count)
   var baskets = Saved { files: [], blocks: [] }
   for worker in take workers {
     worker.tally.add_sales_to(edit sales)
@@ -159,7 +161,8 @@ fn combine(take names: Names, take workers: List<Worker>) -> Survey {
     baskets.files.push((take worker.file).finish())
   }
 
-  Survey { names, sales, basket_count, baskets }
+  pair_rate = 2.0 * pair_count / max(sales.sum(count => F64(count)), 1.0).powi(2)
+  Survey { names, sales, basket_count, pair_rate, baskets }
 }
 
 // Counts in 32 bits, to make the most of the cache, and settles those counts before they overflow.
@@ -168,6 +171,7 @@ type Tally {
   recent_baskets: u32 = 0,
   settled: List<Size> = [],
   settled_baskets: Size = 0,
+  pair_count: F64 = 0.0,
 }
 
 // Baskets are numbered from 1, so a new product's `last_basket` matches none of them.
@@ -184,7 +188,7 @@ fn Tally.make_room(edit self, id_count: Size, more_baskets: Size) {
   if more_baskets + @recent_baskets > u32.max_value() {
     var settled = List<Size>.filled(max(@recent.size, @settled.size), 0)
     @add_sales_to(edit settled)
-    self = Tally { settled, settled_baskets: @basket_count() }
+    self = Tally { settled, settled_baskets: @basket_count(), pair_count: @pair_count }
   }
 
   @recent.grow_to(id_count, ProductTally {})
@@ -199,7 +203,7 @@ fn Tally.add(edit self, ids: [Id], spans: [Span], width: Width, edit numbers: [u
   require ids.size == spans.size
 
   edit products = @recent[..]
-  var basket = @recent_baskets, line = -1, size = 0
+  var basket = @recent_baskets, line = -1, size = 0, basket_size = 0, pair_count = 0
   for i, id in ids {
     if ids.get(i + prefetch_distance) is some(later) { products.prefetch(later) }
     starts_basket = spans[i].line != line
@@ -212,8 +216,12 @@ fn Tally.add(edit self, ids: [Id], spans: [Span], width: Width, edit numbers: [u
     product.last_basket = basket
     product.sales += u32(is_new)
     size += width * is_new
+    basket_size = basket_size * (1 - Int(starts_basket))
+    pair_count += basket_size * is_new
+    basket_size += is_new
   }
 
   @recent_baskets = basket
+  @pair_count += F64(pair_count)
   size
 }

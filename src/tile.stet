@@ -2,8 +2,9 @@
 //
 // A counter has 16 bits, so that as many pairs as possible fit in memory and in the cache. Each
 // time that one wraps, its position is noted as a carry, and so totals are exact at any size.
-import ./batch { Band }
 import ./catalog { Rank }
+import ./companions { Total }
+import ./strips { Band, column_bytes, header_at, most_strip_bytes }
 
 pub const bytes_per_cell = 2
 
@@ -25,30 +26,61 @@ pub fn Tile.new(band: Band) -> Tile {
   Tile { band, cells: List.filled(cell_count, u16(0)), carries: [] }
 }
 
-// Counts one more basket for the pair of `row` with each of `columns`, which are lower than it.
-pub inline fn Tile.add(edit self, row: Rank, columns: [Rank]) {
-  start = cells_before(row) - cells_before(@band.start)
-  edit cells = @cells[start..start + row]
-  for column in columns {
-    cells[column] = cells[column] +% 1
-    if cells[column] == 0 { @carries.push(start + column) }
+// Strips are turned into this many positions at a time, so that no loop depends on a strip's size.
+const group_size = 1024
+
+// Counts one more basket for each pair in these strips, which are in the tile's band.
+pub simd fn Tile.add(edit self, bytes: [u8]) {
+  band = @band
+  first_cell = cells_before(band.start)
+  edit cells = @cells[..]
+  var group = [u32(0); group_size + column_bytes], at: Size = 0
+  while at < bytes.size {
+    var count: Size = 0
+    while at < bytes.size and count < group_size {
+      header = header_at(bytes, at)
+      start = u32(cells_before(band.start + header.row_in(band)) - first_cell)
+      if header.wideness() == 0 and at + most_strip_bytes <= bytes.size {
+        // The lanes beyond the strip's end are overwritten, so it doesn't matter if those wrap.
+        columns = bytes[at + 3..at + 3 + column_bytes]
+        for k in 0..column_bytes / 2 { group[count + k] = start +% u32(columns.load_le16(2 * k)) }
+        count += header.size / 2 - 1
+      } else {
+        strips.each_column(bytes, at, column => {
+          group[count] = start + column
+          count += 1
+        })
+      }
+
+      at += header.size
+    }
+
+    for cell in group[..count] {
+      cells[cell] = cells[cell] +% 1
+      if cells[cell] == 0 { @carries.push(cell) }
+    }
   }
 }
 
-// Calls `found` with the row, the column and the total of each pair that reaches `min_count`.
-// The rarest products come first.
-pub fn Tile.each_pair(self, min_count: Int, found: fn(Rank, Rank, Size)) {
-  var carries = @carries.sorted(), cell = @cells.size
-  for row in reverse @band.start..@band.end {
-    for column in reverse 0..row {
-      cell -= 1
-      var total = Int(@cells[cell])
+// Calls `found` with each row in order that has pairs that reach `min_count`, and with their
+// totals.
+pub fn Tile.each_row<E>(self, min_count: Int, found: fn(Rank, [Total]) fails E) {
+  var carries = @carries.sorted().reversed(), cell = 0
+  var totals = List.filled(@band.end, Total { rank: 0, together: 0 })
+  for row in @band.start..@band.end {
+    var kept = 0
+    for column in 0..row {
+      var together = Int(@cells[cell])
       while carries.last() == cell {
-        total += carry_value
+        together += carry_value
         carries.pop()
       }
 
-      if total >= min_count { found(Rank(row), Rank(column), total) }
+      totals[kept] = Total { rank: Rank(column), together }
+      kept += Int(together >= min_count)
+      cell += 1
     }
+
+    if kept > 0 { found(Rank(row), totals[..kept]) }
   }
 }
