@@ -16,6 +16,10 @@ pub data Budget {
   buffer_bytes: Positive = 1 << 24,      // of strips, for one core to sort at a time
   run_buffer_bytes: Positive = 1 << 16,  // for each run that's being read or written
   fan_in: Int where it >= 2 = 128,       // the most runs that one core merges at a time
+  most_bars: Size = 1 << 16,             // products whose weak companions one core turns away early
+  section_count: Positive = 256,         // in the report
+  batch_lines: Positive = 1 << 19,       // of the report, for all cores to sort at a time
+  page_lines: Positive = 1 << 11,        // of the report, for one core to format at a time
 }
 
 // The least memory that can be shared out, and the most cores that the runtime starts.
@@ -45,5 +49,7 @@ pub fn Budget.within(memory: Size, core_count: Int) -> Budget {
     buffer_bytes: min(per_core * 3 / 4, usual.buffer_bytes),
     run_buffer_bytes,
     fan_in: per_core / run_buffer_bytes - 1,
+    most_bars: min(per_core / 128, usual.most_bars),
+    batch_lines: min(memory / 32, usual.batch_lines),
   }
 }

@@ -1,4 +1,5 @@
-// Keeps each product's strongest companions, as the pairs' totals arrive in any order.
+// Compares a product's companions, and puts them in order.
+import sorted/numbers
 import ./catalog { Rank }
 
 // The number of baskets that have both some product and the one with this rank.
@@ -30,55 +31,67 @@ pub proof fn strength_is_a_total_order(a: Companion, b: Companion, c: Companion)
   claim if is_stronger(a, b) and is_stronger(b, c) { is_stronger(a, c) }
 }
 
-fn is_weaker(a: Companion, b: Companion) -> Bool { is_stronger(b, a) }
+// Turns away most of a product's companions that can't be among its top few, without keeping those.
+// Each time that it has admitted that many, it rises to the weakest of them.
+pub type Bar { to_beat: Companion, weakest: Companion, admitted: Size }
 
-pub type Companions {
-  top: Int where it >= 1,
-  standings: List<Standing>,    // by Rank
-  kept: List<Heap<Companion>>,  // by Rank, with the weakest first
+pub fn Bar.new() -> Bar {
+  nobody = Companion { rank: 0, sales: 1, together: 0 }
+  Bar { to_beat: nobody, weakest: nobody, admitted: 0 }
 }
 
-// Most pairs are turned away, and this has all that it takes to do so, in one place in memory.
-// `to_beat` is the weakest companion that's kept, or `nobody` while there's room for more.
-type Standing { sales: Size, to_beat: Companion }
-
-const nobody = Companion { rank: 0, sales: 1, together: 0 }
-
-// `sales` is by Rank.
-pub fn Companions.new(sales: [Size], top: Int) -> Companions {
-  require top >= 1
-
-  Companions {
-    top,
-    standings: sales.map(count => Standing { sales: count, to_beat: nobody }),
-    kept: List.filled_by(sales.size, _ => Heap<Companion>()),
-  }
-}
-
-// Offers each product of a pair as a companion of the other.
-pub inline fn Companions.add_pair(edit self, a: Rank, b: Rank, together: Size) {
-  @offer(a, Companion { rank: b, sales: @standings[b].sales, together })
-  @offer(b, Companion { rank: a, sales: @standings[a].sales, together })
-}
-
-inline fn Companions.offer(edit self, product: Rank, companion: Companion) {
-  if is_stronger(companion, @standings[product].to_beat) { @keep(product, companion) }
-}
-
-fn Companions.keep(edit self, product: Rank, companion: Companion) {
-  edit kept = @kept[product]
-  if kept.size < @top {
-    kept.push(companion, is_weaker)
-  } else {
-    kept.replace_first(companion, is_weaker)
+pub inline fn Bar.admits(edit self, companion: Companion, top: Int) -> Bool {
+  if not is_stronger(companion, @to_beat) { return false }
+  if @admitted == 0 or is_stronger(@weakest, companion) { @weakest = companion }
+  @admitted += 1
+  if @admitted == top {
+    @to_beat = @weakest
+    @admitted = 0
   }
 
-  if kept.size == @top and kept.peek() is some(weakest) { @standings[product].to_beat = weakest }
+  true
 }
 
-// Returns a product's companions, strongest first.
-pub fn Companions.of(self, product: Int) -> List<Companion> {
-  var companions = copy @kept[product].unordered()
-  companions.sort_with(is_stronger)
-  companions
+// Returns `together / sales` in 32 bits, turned around so that the strongest is the lowest.
+// Rounding can make two companions tie, but never swaps them.
+inline fn weakness(companion: Companion) -> u32 {
+  require 0 < companion.together <= companion.sales
+
+  scale = u64(u32.max_value())
+  together = u64(companion.together)
+  (share, _) = together.mul_high(scale).div_wide(together *% scale, u64(companion.sales))
+  u32(scale - share)
+}
+
+// Each handle is a 32-bit number that stands for a companion. Puts those of the `top` strongest
+// first, in order, and leaves the rest of the slice meaningless.
+//
+// It sorts plain numbers, with a key above each handle, and compares exactly only where keys tie.
+pub inline fn put_strongest_first(edit handles: [u64], top: Int, companion: fn(Size) -> Companion) {
+  for edit handle in handles { handle += u64(weakness(companion(u32(handle)))) << 32 }
+  numbers.sort_u64s(edit handles)
+
+  var start: Size = 0
+  while start < min(top, handles.size) {
+    var end = start + 1
+    while end < handles.size and handles[end] >> 32 == handles[start] >> 32 { end += 1 }
+    edit tied = handles[start..end]
+    if tied.size > 1 {
+      for edit handle in tied {
+        handle = (u64(companion(u32.wrap(handle)).rank) << 32) + u32.wrap(handle)
+      }
+
+      numbers.sort_u64s(edit tied)
+      for i in 1..tied.size {
+        if is_stronger(companion(u32.wrap(tied[i])), companion(u32.wrap(tied[i - 1]))) {
+          tied.sort_with((a, b) => is_stronger(companion(u32.wrap(a)), companion(u32.wrap(b))))
+          break
+        }
+      }
+    }
+
+    start = end
+  }
+
+  for edit handle in handles[..start] { handle = u32.wrap(handle) }
 }

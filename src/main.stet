@@ -8,10 +8,10 @@ import settings
 import ./budget { Budget }
 import ./catalog { Catalog }
 import ./chunks
-import ./companions { Companions }
 import ./lines { BadQuotes, Separator }
 import ./names { TooManyProducts }
 import ./pairs { Pairs }
+import ./picks { Picks, Wanted }
 import ./plan { Plan }
 import ./report
 import ./scratch { Scratch, ScratchFailed }
@@ -91,8 +91,11 @@ fn run(options: Options) {
 
   counted = Pairs.of(take found.baskets, catalog.ranks, bands, sizes, folder)
   top = if options.all { Int.max_value() } else { options.top }
-  best = counted.offer_to(Companions.new(catalog.sales, top), options.min_count, sizes, folder)
-  io.with_stdout(add => report.write(catalog, best, add)) catch cause { fail OutputLost { cause } }
+  wanted = Wanted { sales: catalog.sales, min_count: options.min_count, top }
+  chosen = Picks.of(counted, wanted, sizes, folder)
+  io.with_stdout(add => report.write(catalog, chosen, wanted, sizes, add)) catch io.Error(cause) {
+    fail OutputLost { cause }
+  }
 }
 
 fn main() -> u8 {

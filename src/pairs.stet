@@ -6,7 +6,7 @@ import cores
 import ./baskets { Baskets }
 import ./budget { Budget }
 import ./catalog { Rank }
-import ./companions { Companions, Total }
+import ./companions { Total }
 import ./plan { Plan }
 import ./pool { Pool }
 import ./saved { Saved }
@@ -113,34 +113,3 @@ pub fn Pairs.each_row(
 }
 
 pub fn Pairs.discard(take self) { (take @shelves).discard() }
-
-// Offers every pair that reaches `min_count` to `best`. A rare companion tends to be a strong one.
-// If those are found first, most later pairs can be turned away with one comparison.
-pub fn Pairs.offer_to(
-  self,
-  take best: Companions,
-  min_count: Int,
-  budget: Budget,
-  folder: Path,
-) -> Companions {
-  cores.fold(
-    List.filled_by(@band_count(), band => band).reversed(),
-    :any_order,
-    best,
-    band => {
-      var counter = Counter.new(), rows = List<(Rank, List<Total>)>()
-      @each_row(
-        band,
-        min_count,
-        edit counter,
-        budget,
-        folder,
-        (row, totals) => rows.push((row, copy totals)),
-      )
-      rows
-    },
-    (edit kept, take rows) => for (row, totals) in rows {
-      for total in totals { kept.add_pair(row, total.rank, total.together) }
-    },
-  )
-}

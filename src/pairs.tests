@@ -4,22 +4,30 @@ import system { FakeDisk }
 import ./catalog { Catalog }
 import ./chunks
 import ./model
+import ./picks { Picks, Wanted }
 import ./report
 import ./survey
 
 with Fs, Disk, FileInfo, FileControl = FakeDisk.new()
 
-// Lists every companion, so that each pair's total is in the report.
-fn full_report(baskets: [List<Text>], min_count: Int, dense: Size, budget: Budget) -> Text {
+// By default it lists every companion, so that each pair's total is in the report.
+fn full_report(
+  baskets: [List<Text>],
+  min_count: Int,
+  dense: Size,
+  budget: Budget,
+  top: Int = Int.max_value(),
+) -> Text {
   Fs.files["baskets"] = baskets.map(basket => basket.join(",")).join("\n").into_bytes()
   found = survey.read(chunks.open("baskets", budget.chunk_bytes), :comma, budget, ".")
   catalog = Catalog.new(found.names, found.sales, found.basket_count, min_count)
   bands = Plan.new(catalog, found.pair_rate, min(dense, catalog.size()), budget)
 
   counted = Pairs.of(take found.baskets, catalog.ranks, bands, budget, ".")
-  best = counted.offer_to(Companions.new(catalog.sales, Int.max_value()), min_count, budget, ".")
+  wanted = Wanted { sales: catalog.sales, min_count, top }
+  chosen = Picks.of(counted, wanted, budget, ".")
   var text = List<u8>()
-  report.write(catalog, best, bytes => text.extend(bytes))
+  report.write(catalog, chosen, wanted, budget, bytes => text.extend(bytes))
   text.utf8_lossy()
 }
 
@@ -46,6 +54,10 @@ test "tiny chunks, batches, tiles, buffers and merges give the model's report" (
     buffer_bytes: 1 + rng.below(200),
     run_buffer_bytes: 1 + rng.below(40),
     fan_in: 2 + rng.below(4),
+    most_bars: rng.below(product_count),
+    section_count: 1 + rng.below(10),
+    batch_lines: 1 + rng.below(500),
+    page_lines: 1 + rng.below(100),
   }
 
   expected = model.expected_report(baskets, min_count, Int.max_value())
@@ -53,6 +65,10 @@ test "tiny chunks, batches, tiles, buffers and merges give the model's report" (
     rng.shuffle(edit baskets)
     expect full_report(baskets, min_count, dense, budget) == expected
   }
+
+  top = 1 + rng.below(6)
+  expect full_report(baskets, min_count, rng.below(product_count), budget, top)
+    == model.expected_report(baskets, min_count, top)
 }
 
 const few_baskets: List<List<Text>> = [

@@ -45,6 +45,15 @@ pub fn Plan.bin_sizes(self, budget: Budget) -> List<Size> {
   for_tiles + List<Size>.filled(@spills.size, budget.packet_bytes)
 }
 
+// Cuts the products into sections of the report. Each has about the same number of lines, whether
+// that depends on how many products it has or on how well they sell.
+pub fn sections(sales: [Size], count: Int) -> List<Band> {
+  tested claim covers(result, 0, sales.size)
+
+  average = sales.sum(each_count => F64(each_count)) / F64(sales.size)
+  cut(sales.map(each_count => F64(each_count) + average), 0, sales.size, count, Int.max_value())
+}
+
 // Whether the bands follow each other from `start` to `end`, with no gap or overlap.
 spec fn covers(bands: [Band], start: Int, end: Int) -> Bool {
   if bands.size == 0 { return start == end }

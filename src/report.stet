@@ -1,22 +1,33 @@
 // Writes the report as CSV, with a line for each companion of each product.
+import ./budget { Budget }
 import ./catalog { Catalog }
-import ./companions { Companions }
+import ./picks { Picks, Wanted }
 
 const header = "product,companion,together,product_baskets,companion_baskets,lift\n"
 
 // Lists the products from the best seller down, and each one's companions from the strongest down.
-pub fn write<E>(catalog: Catalog, companions: Companions, add: fn([u8]) fails E) {
+pub fn write<E>(
+  catalog: Catalog,
+  chosen: Picks,
+  wanted: Wanted,
+  budget: Budget,
+  add: fn([u8]) fails E,
+) {
   add(header)
-  var line = List<u8>()
-  for rank, sales in catalog.sales {
-    for companion in companions.of(rank) {
-      lift = lift_in_thousandths(companion.together, sales, companion.sales, catalog.basket_count)
-      line.clear()
-      add_name(edit line, catalog.name(rank))
-      add_name(edit line, catalog.name(companion.rank))
-      line.extend("{companion.together},{sales},{companion.sales},")
-      line.extend("{lift / 1000}.{Int(lift % 1000).zero_pad(3)}\n")
-      add(line)
+  for section in 0..chosen.section_count() {
+    for page in chosen.pages(section, wanted, budget) {
+      var text = List<u8>()
+      picks.each_entry(page.entries, page.section, (entry, _) => {
+        sales = catalog.sales[entry.product]
+        other_sales = catalog.sales[entry.companion]
+        lift = lift_in_thousandths(entry.together, sales, other_sales, catalog.basket_count)
+        add_name(edit text, catalog.name(entry.product))
+        add_name(edit text, catalog.name(entry.companion))
+        text.extend("{entry.together},{sales},{other_sales},")
+        text.extend("{lift / 1000}.{Int(lift % 1000).zero_pad(3)}\n")
+      })
+
+      add(text)
     }
   }
 }

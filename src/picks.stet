@@ -1,0 +1,206 @@
+// Picks each product's strongest companions from the pairs' totals.
+//
+// The totals come a row at a time, but a pair belongs to its column's product too. So those that
+// may be listed are spilled, to a shelf for each section of the report, and are sorted as each
+// section is needed. Memory never holds the whole report.
+import cores
+import ./budget { Budget }
+import ./catalog { Rank }
+import ./companions { Bar, Companion, Total }
+import ./pairs { Pairs }
+import ./plan
+import ./pool { Pool }
+import ./shelves { Filer, Shelves }
+import ./spill { Counter }
+import ./strips { Band }
+
+// Which pairs to list. `sales` is by Rank.
+pub data Wanted { sales: [Size], min_count: Int, top: Int }
+
+// An entry is a little-endian word, with the low half of a product's rank in 16 bits, the pair's
+// total in 16 and the companion's rank in 32. If the total is `large`, the real one is the next
+// word.
+const word_bytes = 8
+const large = 0xffff
+
+pub data Entry { product: Size, companion: Rank, together: Size }
+
+inline fn put_entry(edit bytes: List<u8>, entry: Entry) {
+  total = u64(min(entry.together, large))
+  bytes.put_le64(u64(u16.wrap(entry.product)) | (total << 16) | (u64(entry.companion) << 32))
+  if total == large { bytes.put_le64(u64(entry.together)) }
+}
+
+inline fn entry_at(bytes: [u8], at: Size, section: Band) -> Entry {
+  word = bytes.load_le64(at)
+  total = u16.wrap(word >> 16)
+  Entry {
+    product: section.start + Int(u16.wrap(word) -% u16.wrap(section.start)),
+    companion: Rank(word >> 32),
+    together: if total == large { Size(bytes.load_le64(at + word_bytes)) } else { Size(total) },
+  }
+}
+
+// Calls `f` with each entry, and where it starts.
+pub inline fn each_entry(bytes: [u8], section: Band, f: fn(Entry, Size)) {
+  var at: Size = 0
+  while at < bytes.size {
+    entry = entry_at(bytes, at, section)
+    f(entry, at)
+    at += word_bytes
+    if entry.together >= large { at += word_bytes }
+  }
+}
+
+pub unique type Picks { sections: List<Band>, shelves: Shelves }
+
+locked port Workers = Pool<Worker>
+
+type Worker { picker: Picker, counter: Counter = Counter.new() }
+
+pub fn Picks.of(take pairs: Pairs, wanted: Wanted, budget: Budget, folder: Path) -> Picks {
+  sections = plan.sections(wanted.sales, budget.section_count)
+  section_of = strips.band_of_each_row(sections)
+  with Workers = Pool<Worker>.new() {
+    // A rare companion tends to be a strong one. If those are found first, most later pairs can be
+    // turned away with one comparison.
+    _ = cores.map(List.filled_by(pairs.band_count(), band => band).reversed(), band => {
+      var worker = Workers.borrow()
+        else Worker { picker: Picker.new(sections.size, budget, folder) }
+      edit picker = worker.picker
+      pairs.each_row(band, wanted.min_count, edit worker.counter, budget, folder, (row, totals) => {
+        picker.add_row(row, totals, wanted, section_of)
+      })
+
+      Workers.put_back(worker)
+    })
+
+    pairs.discard()
+    var filers = List<Filer>()
+    for worker in take Workers.take_all() { filers.push((take worker.picker).finish()) }
+    Picks { sections, shelves: Shelves.of(filers) }
+  }
+}
+
+// One core's entries, on their way to the shelves.
+type Picker {
+  budget: Budget,
+  filer: Filer,
+  packets: List<List<u8>>,  // by section
+  bars: List<Bar> = [],     // by Rank, for the best sellers
+  order: List<u64> = [],
+}
+
+fn Picker.new(section_count: Size, budget: Budget, folder: Path) -> Picker {
+  filer = Filer.new(folder, section_count, budget.write_bytes)
+  Picker { budget, filer, packets: List.filled(section_count, List<u8>()) }
+}
+
+fn Picker.add_row(edit self, row: Rank, totals: [Total], wanted: Wanted, section_of: [u32]) {
+  // About as many columns are crowded as the longest row has.
+  if wanted.top < wanted.sales.size {
+    @bars.grow_to(min(2 * totals.size, @budget.most_bars), Bar.new())
+  }
+
+  sales = wanted.sales[row]
+  for total in totals {
+    together = total.together
+    if edit @bars.get(total.rank) is some(bar) {
+      if not bar.admits(Companion { rank: row, sales, together }, wanted.top) { continue }
+    }
+
+    @add(section_of[total.rank], Entry { product: total.rank, companion: row, together })
+  }
+
+  @order.clear()
+  for i in 0..totals.size { @order.push(u64(i)) }
+  if totals.size > wanted.top {
+    companions.put_strongest_first(edit @order, wanted.top, i => {
+      Total { rank, together } = totals[i]
+      Companion { rank, sales: wanted.sales[rank], together }
+    })
+  }
+
+  for i in 0..min(totals.size, wanted.top) {
+    Total { rank, together } = totals[Int(@order[i])]
+    @add(section_of[row], Entry { product: row, companion: rank, together })
+  }
+}
+
+inline fn Picker.add(edit self, section: Int, entry: Entry) {
+  edit packet = @packets[section]
+  put_entry(edit packet, entry)
+  if packet.size >= @budget.packet_bytes {
+    @filer.add(section, packet)
+    packet.clear()
+  }
+}
+
+fn Picker.finish(take self) -> Filer {
+  for section, packet in @packets {
+    if not packet.is_empty() { @filer.add(section, packet) }
+  }
+
+  take @filer
+}
+
+pub fn Picks.section_count(self) -> Size { @sections.size }
+
+// Returns about how many entries a section has on its shelf.
+pub fn Picks.size(self, section: Int) -> Size { @shelves.size(section) / word_bytes }
+
+// Some consecutive lines of the report, as entries.
+pub data Page { section: Band, entries: List<u8> }
+
+// Returns a section's lines in order.
+pub fn Picks.pages(self, section: Int, wanted: Wanted, budget: Budget) -> List<Page> {
+  var cursor = @shelves.open(section), bytes = List<u8>(), pages = List<Page>()
+  while cursor.unread > 0 {
+    // A shelf that's too large for the buffer is thinned out as it's read.
+    kept_bytes = pages.sum(page => Int(page.entries.size))
+    size = @shelves.read(edit cursor, max(budget.buffer_bytes, 3 * kept_bytes), 0, edit bytes)
+    bytes.truncate(size)
+    for page in take pages.take() { bytes.extend(page.entries) }
+    pages = paginate(bytes, @sections[section], wanted, budget.page_lines)
+  }
+
+  pages
+}
+
+fn paginate(bytes: [u8], section: Band, wanted: Wanted, page_lines: Size) -> List<Page> {
+  // This is a counting sort by product, of the number of each entry's first word.
+  var ends = List<Size>.filled(section.end - section.start, 0), count: Size = 0
+  each_entry(bytes, section, (entry, _) => { ends[entry.product - section.start] += 1 })
+  for edit end in ends { count += replace(edit end, count) }
+
+  var words = List.filled(count, u64(0))
+  each_entry(bytes, section, (entry, at) => {
+    edit end = ends[entry.product - section.start]
+    words[end] = u64(at / word_bytes)
+    end += 1
+  })
+
+  var pages = List<Page>(), entries = List<u8>(), start: Size = 0
+  for end in ends {
+    companions.put_strongest_first(edit words[start..end], wanted.top, word => {
+      entry = entry_at(bytes, word * word_bytes, section)
+      Companion {
+        rank: entry.companion,
+        sales: wanted.sales[entry.companion],
+        together: entry.together,
+      }
+    })
+
+    for word in words[start..end].first_items(wanted.top) {
+      put_entry(edit entries, entry_at(bytes, Size(word) * word_bytes, section))
+      if entries.size >= page_lines * word_bytes {
+        pages.push(Page { section, entries: entries.take() })
+      }
+    }
+
+    start = end
+  }
+
+  if not entries.is_empty() { pages.push(Page { section, entries }) }
+  pages
+}
