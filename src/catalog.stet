@@ -11,8 +11,8 @@ pub type Catalog {
   pub readonly basket_count: Size,
   pub readonly sales: List<Size>,  // the number of baskets that have each product, by Rank
   pub readonly ranks: List<Rank>,  // by Id
-  ids: List<Id>,                   // by Rank
-  names: Names,
+  pub readonly ids: List<Id>,      // by Rank
+  pub readonly names: Names,
 }
 
 // A pair is in no more baskets than either of its products, so none that reaches `min_count` is

@@ -60,6 +60,13 @@ Options is cli.Cli {
 
 data OutputLost { cause: io.Error }
 
+fn print(text: [u8]) {
+  io.write_stdout(text) catch cause { fail OutputLost { cause } }
+}
+
+// What a shell reports for a program whose reader went away, as after `| head`.
+const broken_pipe = 141
+
 data TriangleTooLarge { most_rows: Size }
 
 fn choose_boundary(dense: Size?, catalog: Catalog, pair_rate: F64, sizes: Budget) -> Size {
@@ -93,9 +100,7 @@ fn run(options: Options) {
   top = if options.all { Int.max_value() } else { options.top }
   wanted = Wanted { sales: catalog.sales, min_count: options.min_count, top }
   chosen = Picks.of(counted, wanted, sizes, folder)
-  io.with_stdout(add => report.write(catalog, chosen, wanted, sizes, add)) catch io.Error(cause) {
-    fail OutputLost { cause }
-  }
+  report.write(catalog, chosen, wanted, sizes, print)
 }
 
 fn main() -> u8 {
@@ -111,6 +116,7 @@ fn main() -> u8 {
         io.report(2, "together: --dense can be at most {e.most_rows} with this much --memory")
       io.Error(e) => io.report(2, "together: {e}")
       ScratchFailed(e) => io.report(3, "together: can't use a temporary file: {e.cause}")
+      OutputLost(e) if e.cause.reason is :closed => broken_pipe
       OutputLost(e) => io.report(3, "together: the report is incomplete: {e.cause}")
     }
   }

@@ -18,15 +18,16 @@ pub type Names {
   // A slot is 0 if it's free. Otherwise the bits of `id_mask` have an Id plus 1, and the others are
   // a tag from the name's hash.
   slots: List<u32>,
-  cards: List<Card>,  // by Id
+  pub readonly cards: List<Card>,  // by Id
   long_names: List<u8>,
 } where slots.size.is_power_of_two()
 
-// A name's size in one byte, and then the name, in one cache line. If the name doesn't fit, there's
-// `is_long`, and then its start and its end in `long_names`.
-type Card = [u8; card_bytes]
+// A name, padded with zeros, and its size in the last byte of a cache line. If the name doesn't
+// fit, the card has its start and its end in `long_names`, and `is_long` for a size.
+pub type Card = [u8; card_bytes]
 
-const card_bytes = 64
+pub const card_bytes = 64
+pub const size_at = card_bytes - 1
 const is_long: u8 = 255
 
 pub fn Names.new() -> Names {
@@ -37,11 +38,11 @@ pub fn Names.size(self) -> Size { @cards.size }
 
 pub fn Names.name(self, id: Int) -> [u8] {
   card = @cards[id][..]
-  if card[0] == is_long {
-    return @long_names[Int(card.load_le64(1))..Int(card.load_le64(9))]
+  if card[size_at] == is_long {
+    return @long_names[Int(card.load_le64(0))..Int(card.load_le64(8))]
   }
 
-  card[1..1 + card[0]]
+  card[..card[size_at]]
 }
 
 inline fn Names.home(self, hash: u64) -> Size { Int(hash & u64(@slots.size - 1)) }
@@ -96,13 +97,13 @@ pub simd fn Names.find_all(self, text: [u8], spans: [Span], edit ids: [Id]) -> L
   unknown
 }
 
-// Compares a whole card at once. It may miss a name that's long, or is at either end of the text.
+// Compares a whole card at once. It may miss a name that's long, or is at the end of the text.
 inline fn is_on_card(text: [u8], span: Span, card: Card) -> Bool {
-  if span.start == 0 or span.start - 1 + card_bytes > text.size { return false }
-  beside = text[span.start - 1..][..card_bytes]
-  same_bytes = masks.first_set_bit(masks.bitmask_x64(k => beside[k] != card[k]) >> 1)
+  if span.start + card_bytes > text.size { return false }
+  beside = text[span.start..][..card_bytes]
+  same_bytes = masks.first_set_bit(masks.bitmask_x64(k => beside[k] != card[k]))
   size = span.end - span.start
-  size == card[0] and size <= same_bytes
+  size == card[size_at] and size <= same_bytes
 }
 
 // Returns the name's number, and adds the name if it's new.
@@ -127,13 +128,13 @@ pub fn Names.add(edit self, name: [u8]) -> ignorable Id {
 fn Names.add_card(edit self, name: [u8]) {
   var card: Card = [0; card_bytes]
   if name.size < card_bytes {
-    card[0] = u8(name.size)
-    card[1..1 + name.size].copy_from(name)
+    card[size_at] = u8(name.size)
+    card[..name.size].copy_from(name)
   } else {
-    card[0] = is_long
-    card.store_le64(1, u64(@long_names.size))
+    card[size_at] = is_long
+    card.store_le64(0, u64(@long_names.size))
     @long_names.extend(name)
-    card.store_le64(9, u64(@long_names.size))
+    card.store_le64(8, u64(@long_names.size))
   }
 
   @cards.push(card)

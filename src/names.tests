@@ -1,7 +1,7 @@
 fn Names.look_up(self, name: [u8]) -> Int? {
-  // A name is compared in another way if there's text on both sides of it.
-  text = concat([name, name, ",".repeat(card_bytes)])
-  spans = [Span { start: 0, end: name.size }, Span { start: name.size, end: 2 * name.size }]
+  // A name is compared in another way at the end of the text.
+  text = concat([name, ",".repeat(card_bytes), name])
+  spans = [Span { start: 0, end: name.size }, Span { start: text.size - name.size, end: text.size }]
   var ids = [Id(0); 2]
   unknown = @find_all(text, spans, edit ids)
   expect ids[0] == ids[1] and unknown.size == ids.count(id => id == not_known)

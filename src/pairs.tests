@@ -10,6 +10,8 @@ import ./survey
 
 with Fs, Disk, FileInfo, FileControl = FakeDisk.new()
 
+locked port Printed = Pool<List<u8>>
+
 // By default it lists every companion, so that each pair's total is in the report.
 fn full_report(
   baskets: [List<Text>],
@@ -26,9 +28,10 @@ fn full_report(
   counted = Pairs.of(take found.baskets, catalog.ranks, bands, budget, ".")
   wanted = Wanted { sales: catalog.sales, min_count, top }
   chosen = Picks.of(counted, wanted, budget, ".")
-  var text = List<u8>()
-  report.write(catalog, chosen, wanted, budget, bytes => text.extend(bytes))
-  text.utf8_lossy()
+  with Printed = pool.Pool<List<u8>>.new() {
+    report.write(catalog, chosen, wanted, budget, bytes => Printed.put_back(copy bytes))
+    Printed.take_all().flatten().utf8_lossy()
+  }
 }
 
 const product_count = 40

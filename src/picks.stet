@@ -152,6 +152,9 @@ pub fn Picks.size(self, section: Int) -> Size { @shelves.size(section) / word_by
 // Some consecutive lines of the report, as entries.
 pub data Page { section: Band, entries: List<u8> }
 
+// Returns what's likely to be the companion of an entry at `at`, for prefetching.
+pub inline fn Page.guess_companion(self, at: Int) -> Rank { @entries.le32(at + 4) else 0 }
+
 // Returns a section's lines in order.
 pub fn Picks.pages(self, section: Int, wanted: Wanted, budget: Budget) -> List<Page> {
   var cursor = @shelves.open(section), bytes = List<u8>(), pages = List<Page>()

@@ -1,35 +1,145 @@
 // Writes the report as CSV, with a line for each companion of each product.
+import cores
+import masks
 import ./budget { Budget }
 import ./catalog { Catalog }
-import ./picks { Picks, Wanted }
+import ./names { card_bytes }
+import ./picks { Page, Picks, Wanted }
+import ./pool { Pool }
 
 const header = "product,companion,together,product_baskets,companion_baskets,lift\n"
 
+// Texts are used again, since fresh memory costs more than formatting does.
+locked port Texts = Pool<List<u8>>
+
 // Lists the products from the best seller down, and each one's companions from the strongest down.
-pub fn write<E>(
+pub fn write<E: Copy>(
   catalog: Catalog,
   chosen: Picks,
   wanted: Wanted,
   budget: Budget,
-  add: fn([u8]) fails E,
+  add: concurrent fn([u8]) fails E,
 ) {
   add(header)
-  for section in 0..chosen.section_count() {
-    for page in chosen.pages(section, wanted, budget) {
-      var text = List<u8>()
-      picks.each_entry(page.entries, page.section, (entry, _) => {
-        sales = catalog.sales[entry.product]
-        other_sales = catalog.sales[entry.companion]
-        lift = lift_in_thousandths(entry.together, sales, other_sales, catalog.basket_count)
-        add_name(edit text, catalog.name(entry.product))
-        add_name(edit text, catalog.name(entry.companion))
-        text.extend("{entry.together},{sales},{other_sales},")
-        text.extend("{lift / 1000}.{Int(lift % 1000).zero_pad(3)}\n")
-      })
+  with Texts = Pool<List<u8>>.new() {
+    for batch in batches(chosen, budget.batch_lines) {
+      var pages = List<Page>()
+      for some_pages in take cores.map(batch, section => chosen.pages(section, wanted, budget)) {
+        pages.append(some_pages)
+      }
 
-      add(text)
+      _ = cores.fold(
+        pages,
+        :in_order,
+        0,
+        page => {
+          var text = Texts.borrow() else []
+          size = format(catalog, page, edit text)
+          (text, size)
+        },
+        (edit _, take formatted) => {
+          add(formatted.0[..formatted.1])
+          Texts.put_back(take formatted.0)
+        },
+      )
     }
   }
+}
+
+// Groups the sections that have any lines, so that only the last of a group takes it past `lines`.
+fn batches(chosen: Picks, lines: Size) -> List<List<Int>> {
+  var groups = List<List<Int>>(), size = lines
+  for section in 0..chosen.section_count() {
+    if chosen.size(section) == 0 { continue }
+    if size >= lines {
+      groups.push([])
+      size = 0
+    }
+
+    groups[groups.size - 1].push(section)
+    size += chosen.size(section)
+  }
+
+  groups
+}
+
+// Names and numbers are copied in whole cards and words. This is room for two cards and four
+// numbers.
+const line_room = 256
+
+// How many bytes of entries ahead a companion's name is fetched. Its Id is fetched twice as early.
+const prefetch_bytes = 64
+
+// Writes a page's lines at the start of `text`, and returns their size.
+simd fn format(catalog: Catalog, page: Page, edit text: List<u8>) -> Size {
+  var at: Size = 0
+  picks.each_entry(page.entries, page.section, (entry, entry_at) => {
+    catalog.ids.prefetch(page.guess_companion(entry_at + 2 * prefetch_bytes))
+    soon = page.guess_companion(entry_at + prefetch_bytes)
+    catalog.sales.prefetch(soon)
+    if catalog.ids.get(soon) is some(id) { catalog.names.cards.prefetch(id) }
+
+    sales = catalog.sales[entry.product]
+    other_sales = catalog.sales[entry.companion]
+    if text.size < at + line_room { text.grow_by(16 * line_room, 0) }
+    at = put_name(edit text, at, catalog, entry.product)
+    at = put_name(edit text, at, catalog, entry.companion)
+    at = put_number(edit text, at, entry.together, ',')
+    at = put_number(edit text, at, sales, ',')
+    at = put_number(edit text, at, other_sales, ',')
+    (whole, thousandths) = split_lift(entry.together, sales, other_sales, catalog.basket_count)
+    at = put_number(edit text, at, whole, '.')
+    text.store_le32(at, (four_digits[thousandths] >> 8) | (u32('\n') << 24))
+    at += 4
+  })
+
+  at
+}
+
+// Each number below 10,000 in ASCII, with its first digit in the lowest byte.
+const four_digits = List.filled_by(10_000, n => n.zero_pad(4).bytes.load_le32(0))
+
+// Writes a number and the byte that follows it, and returns where they end.
+inline fn put_number(edit text: [u8], at: Size, number: Size, after: u8) -> Size {
+  var end = at
+  if number < 100_000_000 {
+    digits = u64(four_digits[number / 10_000]) | (u64(four_digits[number % 10_000]) << 32)
+
+    // The last digit is never taken for a leading zero.
+    zeros = (digits ^ 0x0030_3030_3030_3030).trailing_zeros() / 8
+    text.store_le64(at, digits >> (8 * zeros))
+    end += 8 - zeros
+  } else {
+    digits = "{number}"
+    end += digits.size
+    text[at..end].copy_from(digits.bytes)
+  }
+
+  text[end] = after
+  end + 1
+}
+
+// Returns the whole part of a lift and its thousandths, in 64 bits where the numbers allow.
+inline fn split_lift(
+  together: Size,
+  sales: Size,
+  other_sales: Size,
+  basket_count: Size,
+) -> (Size, Size) {
+  require sales > 0, other_sales > 0
+  tested claim i128(result.0) * 1000 + result.1
+    == lift_in_thousandths(together, sales, other_sales, basket_count)
+  tested claim result.1 < 1000
+
+  by_chance = i128(sales) * other_sales
+  observed = i128(together) * basket_count
+  if by_chance < 1 << 60 and observed < 1 << 51 {
+    lift = (Int(observed) * 2000 + Int(by_chance)) / (2 * Int(by_chance))
+    return (lift / 1000, lift % 1000)
+  }
+
+  lift = lift_in_thousandths(together, sales, other_sales, basket_count)
+  (Size(lift / 1000), Size(lift % 1000))
 }
 
 // Lift is how many times more often two products are bought together than they would be by chance.
@@ -52,20 +162,41 @@ test lift_in_thousandths {
   1 << 55, 1 << 55, 1 << 55, 1 << 56 => 2000
 }
 
-const needs_quotes = ascii_set(",\"\r")
+inline fn needs_quotes(byte: u8) -> Bool { (byte == ',') | (byte == '"') | (byte == '\r') }
 
-fn add_name(edit line: List<u8>, name: [u8]) {
-  if name.find_in(needs_quotes) is none {
-    line.extend(name)
-  } else {
-    line.extend(concat(["\"", name.replace("\"", "\"\""), "\""]))
+// Writes a product's name and a comma, and returns where they end.
+inline fn put_name(edit text: List<u8>, at: Size, catalog: Catalog, rank: Int) -> Size {
+  card = catalog.names.cards[catalog.ids[rank]][..]
+  size = card[names.size_at]
+  if size >= masks.first_set_bit(masks.bitmask_x64(k => needs_quotes(card[k]))) {
+    return put_any_name(edit text, at, catalog.name(rank))
   }
 
-  line.push(',')
+  text[at..at + card_bytes].copy_from(card)
+  text[at + size] = ','
+  at + size + 1
 }
 
-test "a name is quoted only if it has to be" {
-  var line = List<u8>()
-  for name in ["No. 5", "Oud, Intense", `5" vial`] { add_name(edit line, name) }
-  expect line == `No. 5,"Oud, Intense","5"" vial",`.bytes
+// Does the same for a name that may be long or need quotes, and leaves room for the rest of a line.
+fn put_any_name(edit text: List<u8>, at: Size, name: [u8]) -> Size {
+  text.grow_to(at + 2 * name.size + line_room, 0)
+  var end = at
+  if name.count(needs_quotes) == 0 {
+    end += name.size
+    text[at..end].copy_from(name)
+  } else {
+    text[at] = '"'
+    end += 1
+    for byte in name {
+      text[end] = byte
+      text[end + 1] = '"'
+      end += 1 + Int(byte == '"')
+    }
+
+    text[end] = '"'
+    end += 1
+  }
+
+  text[end] = ','
+  end + 1
 }
