@@ -44,6 +44,9 @@ pub fn Baskets.load(edit self, bytes: [u8], count: Size, width: Width, rank_of: 
   )
 }
 
+// How many products ahead a rank is fetched.
+const prefetch_distance = 64
+
 // Leaves out discarded products. Returns the number of baskets, and ends `starts` with one more.
 simd fn unpack(
   bytes: [u8],
@@ -57,6 +60,10 @@ simd fn unpack(
 
   var size: Size = 0, basket_count: Size = 0
   for i in 0..count {
+    if i + prefetch_distance < count {
+      rank_of.prefetch(saved.load(bytes, (i + prefetch_distance) * width, width).0)
+    }
+
     (id, is_first) = saved.load(bytes, i * width, width)
     rank = rank_of[id]
     starts[basket_count] = size

@@ -1,4 +1,5 @@
 // The products that are common enough to be in a qualifying pair, renumbered by popularity.
+import parallel
 import ./names { Id, Names }
 
 // The best seller has rank 0. Products that sell equally are ranked by name, so that a rank doesn't
@@ -23,8 +24,8 @@ pub fn Catalog.new(
   basket_count: Size,
   min_count: Int,
 ) -> Catalog {
-  claim result.ranks.size == sales.size
-  claim every id in 0..sales.size {
+  tested claim result.ranks.size == sales.size
+  tested claim every id in 0..sales.size {
     if sales[id] >= min_count {
       result.ranks[id] < result.sales.size and result.sales[result.ranks[id]] == sales[id]
     } else {
@@ -44,7 +45,7 @@ pub fn Catalog.new(
     if count >= min_count { ids.push(Id(id)) }
   }
 
-  ids.sort_by(id => (-sales[id], names.name(id)))
+  sort_by_popularity(edit ids, sales, names)
   var ranks = List.filled(sales.size, discarded)
   for rank, id in ids {
     invariant every other in 0..sales.size {
@@ -57,6 +58,17 @@ pub fn Catalog.new(
   }
 
   Catalog { basket_count, sales: ids.map(id => sales[id]), ranks, ids, names }
+}
+
+fn sort_by_popularity(edit ids: [Id], sales: [Size], names: Names) {
+  ids.sort_by_int(id => -sales[id])
+
+  var bounds: List<Int> = [0]
+  for end in 1..=ids.size {
+    if end == ids.size or sales[ids[end]] != sales[ids[end - 1]] { bounds.push(end) }
+  }
+
+  parallel.parts(edit ids, bounds, (_, edit tied) => tied.sort_by(id => names.name(id)))
 }
 
 pub fn Catalog.size(self) -> Size { @sales.size }

@@ -72,26 +72,32 @@ const group_size = 128
 pub simd fn Names.find_all(self, text: [u8], spans: [Span], edit ids: [Id]) -> List<Size> {
   require ids.size == spans.size
 
-  var hashes = [u64(0); group_size], unknown = List<Size>()
+  // A prefetch holds up the core until its page is found, so each has a short loop to itself, where
+  // several can look for theirs at once.
+  var hashes = [u64(0); group_size]
   for first in 0..spans.size by group_size {
     size = min(group_size, spans.size - first)
     group = spans[first..first + size]
     edit guesses = ids[first..first + size]
+    for i, span in group { hashes[i] = hash_in(text, span) }
+    for hash in hashes[..size] { @slots.prefetch(@home(hash)) }
+    for i in 0..size { guesses[i] = @probe(hashes[i], _ => true) }
+    for id in guesses { @cards.prefetch(id) }
     for i, span in group {
-      hashes[i] = hash_of(text[span.start..span.end])
-      @slots.prefetch(@home(hashes[i]))
+      if guesses[i] >= @cards.size or not is_on_card(text, span, @cards[guesses[i]]) {
+        guesses[i] = not_known
+      }
     }
+  }
 
-    for i in 0..size {
-      guesses[i] = @probe(hashes[i], _ => true)
-      @cards.prefetch(guesses[i])
-    }
-
-    for i, span in group {
-      if guesses[i] < @cards.size and is_on_card(text, span, @cards[guesses[i]]) { continue }
-      guesses[i] = @find(text[span.start..span.end], hashes[i])
-      if guesses[i] == not_known { unknown.push(first + i) }
-    }
+  var unknown = List<Size>()
+  var at: Size = 0
+  while ids[at..].find(not_known) is some(skipped) {
+    at += skipped
+    name = text[spans[at].start..spans[at].end]
+    ids[at] = @find(name, hash_of(name))
+    if ids[at] == not_known { unknown.push(at) }
+    at += 1
   }
 
   unknown
@@ -146,22 +152,56 @@ fn Names.give_slot(edit self, id: Int, hash: u64) {
   @slots[at] = @tag(hash) | u32(id + 1)
 }
 
-// A name of 8 to 48 bytes is read as three pairs of words, which may overlap, so that no branch
-// depends on its exact size.
-inline fn hash_of(name: [u8]) -> u64 {
-  var hash = u64(name.size) *% 0x9e37_79b9_7f4a_7c15, rest = name
-  if name.size < 8 { return mix(mix(name.load_le64_padded(), hash), 0) }
-  while rest.size > 48 {
-    hash = mix(mix(rest.load_le64(0), hash), rest.load_le64(8))
-    rest = rest[16..]
+// Returns `hash_of` the span's name, and is quicker if there's a card's worth of text from its
+// start.
+inline fn hash_in(text: [u8], span: Span) -> u64 {
+  size = span.end - span.start
+  if 0 <= size <= card_bytes and span.start + card_bytes <= text.size {
+    return hash_block(text[span.start..][..card_bytes], size, u64(size))
   }
 
-  step = min(8, rest.size - 8)
-  last = rest.size - 8 - step
-  front = mix(rest.load_le64(0), rest.load_le64(step))
-  middle = mix(rest.load_le64(last / 2), rest.load_le64(last / 2 + step))
-  back = mix(rest.load_le64(last) ^ hash, rest.load_le64(last + step))
-  (front ^ middle.rotate_left(23)) +% back
+  hash_of(text[span.start..span.end])
+}
+
+simd fn hash_of(name: [u8]) -> u64 {
+  var hash = u64(name.size)
+  if name.size < card_bytes {
+    var padded: Card = [0; card_bytes]
+    padded[..name.size].copy_from(name)
+    return hash_block(padded, name.size, hash)
+  }
+
+  // The last block may overlap the one before it.
+  for at in 0..name.size by card_bytes {
+    hash = hash_block(name[min(at, name.size - card_bytes)..][..card_bytes], card_bytes, hash)
+  }
+
+  hash
+}
+
+const words_per_card = card_bytes / 8
+
+// For each size, the bits of a block's words that are in its first that many bytes.
+const size_masks = List.filled_by(card_bytes + 1, size => {
+  var words = [u64(0); words_per_card]
+  for at in 0..size { words[at / 8] |= u64(0xff) << (8 * (at % 8)) }
+  words
+})
+
+// These are arbitrary.
+const word_keys = List.filled_by(words_per_card, k => mix(mix(u64(k), 1), 2))
+
+// Hashes the first `size` bytes, a word in each lane, so that no branch depends on the size.
+inline fn hash_block(block: [u8], size: Size, seed: u64) -> u64 {
+  require block.size == card_bytes, size <= card_bytes
+
+  var words = [u64(0); words_per_card], sum = u64(0)
+  for k in 0..words_per_card {
+    words[k] = (block.load_le64(8 * k) & size_masks[size][k]) ^ word_keys[k]
+  }
+
+  for k in 0..words_per_card { sum = sum +% ((words[k] & 0xffff_ffff) * (words[k] >> 32)) }
+  mix(sum, seed)
 }
 
 // Folds a 128-bit product in half. The constants are arbitrary.

@@ -3,6 +3,7 @@
 // histogram combines them, and they needn't be moved again.
 import ./catalog { Rank }
 import ./companions { Total }
+import ./loops
 import ./strips { Band, column_bytes, header_at }
 
 // Working space, which is worth using again.
@@ -11,7 +12,11 @@ pub type Sorter {
   starts: List<Size> = [],
   ends: List<Size> = [],
   columns: List<u8> = [],
-  counts: List<u32> = [],  // by column, and all 0 between rows
+  // The histogram is never cleared between rows. Instead a column's count is how far it is above
+  // `floor`, which rises past all of them.
+  counts: List<u32> = [],
+  floor: u32 = 0,
+  qualified: List<Rank> = [],
   totals: List<Total> = [],
 }
 
@@ -77,26 +82,46 @@ simd fn distribute(band: Band, strips: [u8], size: Size, edit ends: [Size], edit
 simd fn Sorter.combine_row(edit self, bucket: Size, min_count: Int) -> Size {
   narrow = @columns[@starts[bucket]..@ends[bucket]]
   wide = @columns[@starts[bucket + 1]..@ends[bucket + 1]]
-  @totals.grow_to(min((narrow.size + wide.size) / 2 / min_count, @counts.size) + 1, Total {
-    rank: 0,
-    together: 0,
-  })
+  pair_count = narrow.size / 2 + wide.size / 4
+  if pair_count < min_count { return 0 }
+  if pair_count + @floor > u32.max_value() {
+    @counts.fill(0)
+    @floor = 0
+  }
 
-  edit counts = @counts[..]
-  edit totals = @totals[..]
-  each_column(narrow, wide, column => { counts[column] += 1 })
+  floor = @floor
+  @floor += u32(pair_count)
+  @qualified.grow_to(min(pair_count / min_count, @counts.size) + 1, 0)
+  kept = count_columns(narrow, wide, floor, floor + u32(min_count), edit @counts, edit @qualified)
+
+  @totals.grow_to(kept, Total { rank: 0, together: 0 })
+  for i, rank in @qualified[..kept] { @totals[i] = Total { rank, together: @counts[rank] - floor } }
+  kept
+}
+
+// Lists the columns whose counts reach `goal`, and returns how many there are.
+simd fn count_columns(
+  narrow: [u8],
+  wide: [u8],
+  floor: u32,
+  goal: u32,
+  edit counts: [u32],
+  edit qualified: [Rank],
+) -> Size {
+  require counts.size >= 1 << 16
 
   var kept: Size = 0
   each_column(narrow, wide, column => {
-    together = replace(edit counts[column], 0)
-    totals[kept] = Total { rank: column, together }
-    kept += Int(together >= min_count)
+    count = max(counts[column], floor) + 1
+    counts[column] = count
+    qualified[kept] = column
+    kept += Int(count == goal)
   })
 
   kept
 }
 
 inline fn each_column(narrow: [u8], wide: [u8], f: fn(Rank)) {
-  for i in 0..narrow.size / 2 { f(narrow.load_le16(2 * i)) }
+  loops.unrolled(narrow.size / 2, i => f(narrow.load_le16(2 * i)))
   for i in 0..wide.size / 4 { f(wide.load_le32(4 * i)) }
 }

@@ -10,6 +10,7 @@
 // products, so nearly all are narrow.
 import ./baskets { Baskets }
 import ./catalog { Rank }
+import ./loops
 
 // The rows from `start` up to `end`.
 pub data Band { start: Size, end: Size }
@@ -47,7 +48,12 @@ pub fn band_of_each_row(bands: [Band]) -> List<u32> {
 }
 
 // One core's buffers, with a bin of strips for each band.
-pub type Bins { bytes: List<u8>, starts: List<Size>, levels: List<Level> }
+pub type Bins {
+  bytes: List<u8>,
+  starts: List<Size>,
+  levels: List<Level>,
+  routes: List<Route> = [],  // for each product of the baskets that are being added
+}
 
 // A bin has room for one more strip for as long as `at` is below `full`.
 type Level { at: Size, full: Size }
@@ -72,9 +78,24 @@ pub inline fn Bins.add<E>(
   band_of: [u32],
   empty: fn(Int, [u8]) fails E,
 ) {
-  var next = Place { product: 0, column: 0 }
-  while fill(baskets, band_of, edit next, edit @levels, edit @bytes) is some(band) {
-    @empty_bin(band, empty)
+  @routes.grow_to(baskets.size, Route { band: 0, header: 0 })
+  find_routes(baskets, band_of, edit @routes[..baskets.size])
+
+  var product: Size = 0
+  while product < baskets.size {
+    product =
+      put_usual(@routes[..baskets.size], baskets.low_halves, product, edit @levels, edit @bytes)
+    if product == baskets.size { break }
+
+    band = @routes[product].band
+    var column: Size = product - baskets.earlier[product]
+    loop {
+      if @levels[band].at >= @levels[band].full { @empty_bin(band, empty) }
+      if column == product { break }
+      column = put_many(baskets, product, column, edit @levels[band], edit @bytes)
+    }
+
+    product += 1
   }
 }
 
@@ -90,70 +111,68 @@ inline fn Bins.empty_bin<E>(edit self, band: Int, empty: fn(Int, [u8]) fails E) 
   @levels[band].at = @starts[band]
 }
 
-// A position in `Baskets.ranks`, and how many of that product's pairs are in the bins already.
-type Place { product: Size, column: Size }
+// A product's band, and the first bytes of its strip. The size there is 3 if it has no pairs, and
+// `unusual` if they aren't one narrow strip.
+type Route { band: u32, header: u32 }
+
+const unusual = 255
+
+inline fn header_word(row: Rank, size: Size) -> u32 { (row <<% 8) | u32(size) }
+
+simd fn find_routes(baskets: Baskets, band_of: [u32], edit routes: [Route]) {
+  ranks = baskets.ranks[..routes.size]
+  earlier = baskets.earlier[..routes.size]
+  if routes.is_empty() { return }
+  routes[0].header = header_word(ranks[0], 3)
+  for i in 1..routes.size {
+    count = min(earlier[i], 1 + column_bytes / 2)
+    is_usual = (count == 0) | ((count <= column_bytes / 2) & (ranks[i - 1] < first_wide_column))
+    routes[i] = Route {
+      band: 0,
+      header: (ranks[i] <<% 8) | (if is_usual { 3 + 2 * count } else { unusual }),
+    }
+  }
+
+  loops.unrolled(routes.size, i => { routes[i].band = band_of[ranks[i]] })
+}
 
 // How far beyond a bin's level its bytes are fetched.
 const prefetch_bytes = 128
 
-// Adds strips from `next` on. Returns the band whose bin is full, or none if the baskets end first.
-simd fn fill(
-  baskets: Baskets,
-  band_of: [u32],
-  edit next: Place,
+// Adds a strip for each product from `first` on. Stops at one that's unusual or whose bin is full,
+// and returns its position.
+simd fn put_usual(
+  routes: [Route],
+  low_halves: [u8],
+  first: Size,
   edit levels: [Level],
   edit bytes: [u8],
-) -> Int? {
-  ranks = baskets.ranks[..baskets.size]
-  earlier = baskets.earlier[..baskets.size]
-  low_halves = baskets.low_halves[..]
-  var product = next.product, column = next.column
-  while product < ranks.size {
-    row = ranks[product]
-    count = Int(earlier[product])
-    band = band_of[row]
-    edit level = levels[band]
-    if count <= column_bytes / 2
-        and column == 0
-        and ranks[product - min(count, 1)] < first_wide_column {
-      // A basket's first product has no columns, and its strip is overwritten.
-      size = put_narrow(edit bytes, level.at, row, low_halves[2 * (product - count)..], count)
-      level.at += size * min(count, 1)
-    } else {
-      column = put_many(baskets, product, column, edit level, edit bytes)
-      if column < count {
-        next = Place { product, column }
-        return band
-      }
+) -> Size {
+  for product in first..routes.size {
+    header = routes[product].header
+    size = Int(u8.wrap(header))
+    edit level = levels[routes[product].band]
+    at = level.at
+    if size == unusual or at >= level.full { return product }
+    put_narrow(edit bytes, at, header, low_halves[2 * product + 3 - size..])
 
-      column = 0
-    }
-
-    product += 1
-    if level.at >= level.full {
-      next = Place { product, column: 0 }
-      return band
-    }
+    // A strip with no pairs is overwritten.
+    level.at = at + size * Int(size > 3)
   }
 
-  none
+  routes.size
 }
 
-// Writes a strip of the first `count` of `columns`, and returns its size.
-inline fn put_narrow(edit bytes: [u8], at: Size, row: Rank, columns: [u8], count: Size) -> Size {
-  require count <= column_bytes / 2
-
-  size = 3 + 2 * count
+inline fn put_narrow(edit bytes: [u8], at: Size, header: u32, columns: [u8]) {
   bytes.prefetch(at + prefetch_bytes)
   edit strip = bytes[at..at + 3 + column_bytes]
-  strip.store_le32(0, (row <<% 8) | u32(size))
+  strip.store_le32(0, header)
   strip[3..].copy_from(columns[..column_bytes])
-  size
 }
 
-// Adds a product's strips from its column number `from`, until they end or the bin is full. Returns
-// the column number that it reached.
-inline fn put_many(
+// Adds a product's pairs with those from position `from` on, until they end or the bin is full.
+// Returns the position that it reached.
+simd fn put_many(
   baskets: Baskets,
   product: Size,
   from: Size,
@@ -162,24 +181,29 @@ inline fn put_many(
 ) -> Size {
   ranks = baskets.ranks[..]
   row = ranks[product]
-  first = product - baskets.earlier[product]
-  var at = first + from
+  var at = from
   while at < product and level.at < level.full {
     if ranks[at] < first_wide_column {
       var count = min(product - at, column_bytes / 2)
       while ranks[at + count - 1] >= first_wide_column { count -= 1 }
-      level.at += put_narrow(edit bytes, level.at, row, baskets.low_halves[2 * at..], count)
+      put_narrow(
+        edit bytes,
+        level.at,
+        header_word(row, 3 + 2 * count),
+        baskets.low_halves[2 * at..],
+      )
+      level.at += 3 + 2 * count
       at += count
     } else {
       count = min(product - at, column_bytes / 4)
-      bytes.store_le32(level.at, (row <<% 8) | u32(4 + 4 * count))
+      bytes.store_le32(level.at, header_word(row, 4 + 4 * count))
       for k in 0..count { bytes.store_le32(level.at + 4 + 4 * k, ranks[at + k]) }
       level.at += 4 + 4 * count
       at += count
     }
   }
 
-  at - first
+  at
 }
 
 // Calls `f` with each column of the strip that's at `at`.

@@ -132,7 +132,7 @@ fn Worker.add_lines(
 
   width = saved.width_for(Id(id_count))
   @numbers.grow_to(width * ids.size + saved.slack_bytes, 0)
-  @tally.make_room(id_count, line_count + 1)
+  @tally.products.grow_to(id_count, ProductTally {})
   size = @tally.add(ids, @spans, width, edit @numbers)
   @save(size, width, budget)
   :lines(line_count)
@@ -156,7 +156,7 @@ fn combine(take names: Names, take workers: List<Worker>) -> Survey {
   var baskets = Saved { files: [], blocks: [] }
   for worker in take workers {
     worker.tally.add_sales_to(edit sales)
-    basket_count += worker.tally.basket_count()
+    basket_count += worker.tally.basket_count
     baskets.blocks.extend(worker.blocks.map(block => Block { ..block, file: baskets.files.size }))
     baskets.files.push((take worker.file).finish())
   }
@@ -165,63 +165,81 @@ fn combine(take names: Names, take workers: List<Worker>) -> Survey {
   Survey { names, sales, basket_count, pair_rate, baskets }
 }
 
-// Counts in 32 bits, to make the most of the cache, and settles those counts before they overflow.
+// A product takes two bytes, so that a large catalog's stay in one core's cache.
 type Tally {
-  recent: List<ProductTally> = [],
-  recent_baskets: u32 = 0,
-  settled: List<Size> = [],
-  settled_baskets: Size = 0,
-  pair_count: F64 = 0.0,
+  products: List<ProductTally> = [],
+  carries: Map<Id, Int> = Map(),  // how often a product's `sales` has wrapped
+  is_new: List<Bool> = [],        // whether each name of a group is new to its basket
+  basket_count: Size = 0,
+  pair_count: F64 = 0.0,  // an estimate, since it supposes that repeats are spread evenly
 }
 
-// Baskets are numbered from 1, so a new product's `last_basket` matches none of them.
-type ProductTally { sales: u32 = 0, last_basket: u32 = 0 }
-
-fn Tally.basket_count(self) -> Size { @settled_baskets + @recent_baskets }
+// Lines are tallied in groups, and numbered from 1 in each. `last_line` is 0 between groups.
+type ProductTally { sales: u8 = 0, last_line: u8 = 0 }
 
 fn Tally.add_sales_to(self, edit sales: [Size]) {
-  for id, product in @recent { sales[id] += product.sales }
-  for id, count in @settled { sales[id] += count }
+  for id, product in @products { sales[id] += product.sales }
+  for id, count in @carries { sales[id] += count * 256 }
 }
-
-fn Tally.make_room(edit self, id_count: Size, more_baskets: Size) {
-  if more_baskets + @recent_baskets > u32.max_value() {
-    var settled = List<Size>.filled(max(@recent.size, @settled.size), 0)
-    @add_sales_to(edit settled)
-    self = Tally { settled, settled_baskets: @basket_count(), pair_count: @pair_count }
-  }
-
-  @recent.grow_to(id_count, ProductTally {})
-}
-
-// How many names ahead a product's tally is fetched.
-const prefetch_distance = 32
 
 // Counts each product once for each basket that it's in, and writes it to `numbers` once. Returns
 // the size of those.
 fn Tally.add(edit self, ids: [Id], spans: [Span], width: Width, edit numbers: [u8]) -> Size {
   require ids.size == spans.size
 
-  edit products = @recent[..]
-  var basket = @recent_baskets, line = -1, size = 0, basket_size = 0, pair_count = 0
-  for i, id in ids {
-    if ids.get(i + prefetch_distance) is some(later) { products.prefetch(later) }
-    starts_basket = spans[i].line != line
-    line = spans[i].line
-    basket += u32(Int(starts_basket))
-    saved.store(edit numbers, size, id, starts_basket)
-
-    edit product = products[id]
-    is_new = Int(product.last_basket != basket)
-    product.last_basket = basket
-    product.sales += u32(is_new)
-    size += width * is_new
-    basket_size = basket_size * (1 - Int(starts_basket))
-    pair_count += basket_size * is_new
-    basket_size += is_new
+  var first: Size = 0, size: Size = 0
+  while first < ids.size {
+    count = spans[first..].partition_point(span => span.line - spans[first].line < u8.max_value())
+    size += @add_group(
+      ids[first..first + count],
+      spans[first..first + count],
+      width,
+      edit numbers[size..],
+    )
+    first += count
   }
 
-  @recent_baskets = basket
-  @pair_count += F64(pair_count)
+  size
+}
+
+simd fn Tally.add_group(
+  edit self,
+  ids: [Id],
+  spans: [Span],
+  width: Width,
+  edit numbers: [u8],
+) -> Size {
+  require ids.size == spans.size, ids.size > 0
+
+  @is_new.grow_to(ids.size, false)
+  edit is_new = @is_new[..ids.size]
+  edit products = @products[..]
+  for id in ids { products.prefetch(id) }
+
+  line_before = spans[0].line - 1
+  for i, id in ids {
+    line = u8(spans[i].line - line_before)
+    edit product = products[id]
+    is_new[i] = product.last_line != line
+    sales = Int(product.last_line != line) + product.sales
+    product = ProductTally { sales: u8.wrap(sales), last_line: line }
+    if sales == 256 { @carries.increment(id) }
+  }
+
+  // If this were in the loop above, each tally would have to wait for the one before it.
+  var size = 0, basket_count = 0, basket_start = 0, pair_count = 0, line = line_before
+  for i, id in ids {
+    products[id].last_line = 0
+    starts_basket = spans[i].line != line
+    line = spans[i].line
+    saved.store(edit numbers, size, id, starts_basket)
+    size += width * Int(is_new[i])
+    basket_count += Int(starts_basket)
+    basket_start = if starts_basket { i } else { basket_start }
+    pair_count += i - basket_start
+  }
+
+  @basket_count += basket_count
+  @pair_count += F64(pair_count) * (F64(size / width) / F64(ids.size)).powi(2)
   size
 }

@@ -54,14 +54,11 @@ test "long lines are read whole, and Ids widen as the catalog grows" (seed: u32)
   expect found.sorted_baskets() == baskets.sorted()
 }
 
-test "sales and baskets are counted beyond 32 bits" {
-  most = u32.max_value()
-  var tally = Tally { recent: [ProductTally { sales: most, last_basket: 1 }], recent_baskets: most }
-  var numbers = [u8(0); 16], sales = List<Size>.filled(2, 0)
-  tally.make_room(2, 1)
-  expect tally.add([0, 1, 0], [Span { start: 0, end: 1 }; 3], 1, edit numbers) == 2
-  tally.add_sales_to(edit sales)
-  expect sales == [1 << 32, 1] and tally.basket_count() == 1 << 32
+test "sales are exact beyond 8 bits, and a product counts again a whole group later" {
+  times = each(254, 255, 256, 512)
+  found = survey_of(("b\n" + "a,a\n".repeat(times)).repeat(2), 1 << 16)
+  expect found.sales_by_name() == [("a", 2 * times), ("b", 2)]
+  expect found.basket_count == 2 * times + 2
 }
 
 test "a bad line is numbered from the start of the input" {
