@@ -10,6 +10,7 @@ pub data Budget {
   block_bytes: Positive = 1 << 14,       // of saved baskets, for one core to sort at a time
   triangle_cells: Size = 1 << 26,        // in the whole dense triangle
   tile_cells: Positive = 1 << 17,        // in one tile of the triangle
+  store_bytes: u32 = 1 << 26,            // of large baskets, that all cores keep in memory
   bins_bytes: Positive = 1 << 25,        // in all of one core's bins
   packet_bytes: Positive = 1 << 12,      // in one bin that's spilled
   band_bytes: Positive = 1 << 20,        // of strips, that one spilled band should have
@@ -42,7 +43,8 @@ pub fn Budget.within(memory: Size, core_count: Int) -> Budget {
     write_bytes: min(per_core / 8, usual.write_bytes),
     block_bytes: min(per_core / 64, usual.block_bytes),
     triangle_cells: memory / 2 / tile.bytes_per_cell,
-    bins_bytes: min(per_core, usual.bins_bytes),
+    store_bytes: u32(min(memory / 4, Int(usual.store_bytes))),
+    bins_bytes: min(per_core * 3 / 4, usual.bins_bytes),
     packet_bytes: min(per_core / 64, usual.packet_bytes),
     // Strips are held twice while they're sorted, and a band may be larger than was planned.
     band_bytes: min(per_core / 2, usual.band_bytes),

@@ -1,5 +1,6 @@
 import ./baskets { Baskets }
 import ./saved
+import ./store { Store }
 import ./strips { Bins }
 
 // Returns the bytes of a saved block whose width is 5, with their slack.
@@ -17,13 +18,31 @@ pub fn saved_bytes(baskets: [List<u32>]) -> List<u8> {
 
 // Returns each bin of strips as it's emptied, with its band's number. The baskets hold ranks.
 pub fn packets_of(ranked: [List<u32>], band_of: [u32], bin_bytes: Size) -> List<(Int, List<u8>)> {
+  var full = Store.new(0)
+  packets_with_store(ranked, band_of, bin_bytes, band_of.size, edit full)
+}
+
+// The same, where the rows from `boundary` on may use the store.
+pub fn packets_with_store(
+  ranked: [List<u32>],
+  band_of: [u32],
+  bin_bytes: Size,
+  boundary: Size,
+  edit large: Store,
+) -> List<(Int, List<u8>)> {
   rank_of = ranked.flatten()
   ids = ranked.map(basket => basket.map(rank => u32(rank_of.find(rank) else panic("it's there"))))
   var baskets = Baskets.new(), packets = List<(Int, List<u8>)>()
   baskets.load(saved_bytes(ids), rank_of.size, 5, rank_of)
 
   var bins = Bins.new(List.filled(band_of[band_of.size - 1] + 1, bin_bytes))
-  bins.add(baskets, band_of, (band, bytes) => packets.push((band, copy bytes)))
+  bins.add(
+    baskets,
+    band_of,
+    boundary,
+    columns => large.keep(columns),
+    (band, bytes) => packets.push((band, copy bytes)),
+  )
   bins.flush((band, bytes) => packets.push((band, copy bytes)))
   packets
 }

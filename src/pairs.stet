@@ -13,11 +13,12 @@ import ./saved { Saved }
 import ./scratch { ScratchFailed }
 import ./shelves { Filer, Shelves }
 import ./spill { Counter, Spill }
+import ./store { Store }
 import ./strips { Band, Bins }
 import ./tile { Tile }
 
 // Every pair, either counted or spilled.
-pub unique type Pairs { tiles: List<Tile>, spills: List<Band>, shelves: Shelves }
+pub unique type Pairs { tiles: List<Tile>, spills: List<Band>, shelves: Shelves, store: List<u8> }
 
 // The cores share the tiles, and each tile has its own lock.
 port Triangle {
@@ -35,6 +36,7 @@ SharedTile is Triangle {
   }
 }
 
+locked port LargeBaskets = Store
 locked port Workers = Pool<Worker>
 
 type Worker { bins: Bins, filer: Filer, block: List<u8> = [], baskets: Baskets = Baskets.new() }
@@ -50,7 +52,9 @@ pub fn Pairs.of(
   band_of = strips.band_of_each_row(plan.tiles + plan.spills)
   var triangle = plan.tiles.map(band => SharedTile { tile: Tile.new(band) })
   if triangle.is_empty() { triangle.push(SharedTile {}) }  // A port needs a provider.
-  with Workers = Pool<Worker>.new(), Triangle = take triangle {
+  large = Store.new(budget.store_bytes)
+  boundary = plan.tiles.last()?.end else 0
+  with Workers = Pool<Worker>.new(), Triangle = take triangle, LargeBaskets = take large {
     _ = cores.map(baskets.blocks, block => {
       var worker = Workers.borrow() else Worker {
         bins: Bins.new(plan.bin_sizes(budget)),
@@ -62,6 +66,8 @@ pub fn Pairs.of(
       worker.bins.add(
         worker.baskets,
         band_of,
+        boundary,
+        columns => LargeBaskets.keep(columns),
         (band, full) => pass_on(band, full, plan, edit worker.filer),
       )
       Workers.put_back(worker)
@@ -76,7 +82,12 @@ pub fn Pairs.of(
     }
 
     tiles = List.filled_by(plan.tiles.size, band => Triangle.remove(band))
-    Pairs { tiles, spills: plan.spills, shelves: Shelves.of(filers) }
+    Pairs {
+      tiles,
+      spills: plan.spills,
+      shelves: Shelves.of(filers),
+      store: LargeBaskets.take_all(),
+    }
   }
 }
 
@@ -104,7 +115,7 @@ pub fn Pairs.each_row(
   if band < @tiles.size { return @tiles[band].each_row(min_count, found) }
   shelf = band - @tiles.size
   counter.count(
-    Spill { band: @spills[shelf], shelves: @shelves, shelf },
+    Spill { band: @spills[shelf], shelves: @shelves, shelf, store: @store },
     min_count,
     budget,
     folder,

@@ -52,6 +52,7 @@ test "tiny chunks, batches, tiles, buffers and merges give the model's report" (
     chunk_bytes: 1 + rng.below(200),
     write_bytes: 1 + rng.below(100),
     block_bytes: 1 + rng.below(100),
+    store_bytes: u32(rng.below(200)),
     packet_bytes: 1 + rng.below(100),
     tile_cells: 1 + rng.below(100),
     buffer_bytes: 1 + rng.below(200),

@@ -12,7 +12,7 @@ import ./shelves { Shelves }
 import ./strips { Band, column_bytes }
 
 // One band, and where its strips are.
-pub data Spill { band: Band, shelves: read Shelves, shelf: Int }
+pub data Spill { band: Band, shelves: read Shelves, shelf: Int, store: [u8] }
 
 // One core's working space.
 pub type Counter { strips: List<u8> = [], sorter: Sorter = Sorter.new() }
@@ -33,7 +33,7 @@ pub fn Counter.count(
   if cursor.unread == 0 { return }
   if cursor.unread <= budget.buffer_bytes {
     size = spill.shelves.read(edit cursor, budget.buffer_bytes, column_bytes, edit @strips)
-    return @sorter.combine(spill.band, @strips, size, min_count, found)
+    return @sorter.combine(spill.band, @strips, size, spill.store, min_count, found)
   }
 
   // A run's totals are partial, so even the smallest has to be kept.
@@ -46,6 +46,7 @@ pub fn Counter.count(
       spill.band,
       @strips,
       size,
+      spill.store,
       1,
       (row, totals) => write_row(edit writer, file, row, totals),
     )

@@ -14,7 +14,7 @@ fn spilled_twice(ids: [List<u32>], min_count: Int, budget: Budget) -> List<(Int,
 
   filled = Shelves.of([filer])
   counter.count(
-    Spill { band, shelves: filled, shelf: 1 },
+    Spill { band, shelves: filled, shelf: 1, store: [] },
     min_count,
     budget,
     ".",

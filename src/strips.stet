@@ -1,13 +1,12 @@
 // Buffers the baskets' pairs by band, which is the first digit of their radix sort.
 //
 // The table of pairs is a triangle, with a row for each rank and a column for each lower rank. A
-// basket's pairs in one row move together, as strips of up to one vector:
+// basket's pairs in one row move together, as strips. A strip has 1 byte for its whole size, 2 for
+// the row's low half, and then one of these, with padding so that its size tells which:
 //
-//   narrow: 1 byte of size, 2 for the row's low half, and 2 for each column
-//   wide:   1 byte of size, 2 for the row's low half, 1 unused, and 4 for each column
-//
-// The size is the whole strip's, so it's odd just for a narrow one. Columns are the more popular
-// products, so nearly all are narrow.
+//   narrow  up to 16 columns of 2 bytes. Columns are the more popular products, so most fit.
+//   wide    up to 8 columns of 4 bytes
+//   stored  the start and the end, in 4 bytes each, of any number of narrow columns in the Store
 import ./baskets { Baskets }
 import ./catalog { Rank }
 import ./loops
@@ -32,10 +31,21 @@ pub inline fn header_at(strips: [u8], at: Size) -> Header {
   Header { low_half: strips.load_le16(at + 1), size: strips[at] }
 }
 
-// Returns 1 for a wide strip, and 0 for a narrow one.
-pub inline fn Header.wideness(self) -> Int { 1 - @size % 2 }
+pub table Kind | padding: u8 {
+  narrow       | 0
+  wide         | 1
+  stored       | 3
+}
 
-pub inline fn Header.own_size(self) -> Int { 3 + @wideness() }
+pub const header_bytes = 3
+pub const reference_bytes = 8
+
+const kind_by_size: [Kind; 4] = [:wide, :narrow, :stored, :narrow]
+
+pub inline fn Header.kind(self) -> Kind { kind_by_size[@size % 4] }
+
+// Returns the strip's size without its header and its padding.
+pub inline fn Header.content_bytes(self) -> Int { Int(@size) - header_bytes - @kind().padding }
 
 // Returns how many of the band's rows come before the strip's.
 pub inline fn Header.row_in(self, band: Band) -> u16 { @low_half -% u16.wrap(band.start) }
@@ -71,17 +81,19 @@ pub fn Bins.new(sizes: [Size]) -> Bins {
 }
 
 // Adds every pair in the baskets. Each time that a bin fills, it passes `empty` the number of that
-// bin's band and its strips.
+// bin's band and its strips. The rows from `boundary` on may refer to columns that `keep` stores.
 pub inline fn Bins.add<E>(
   edit self,
   baskets: Baskets,
   band_of: [u32],
+  boundary: Size,
+  keep: fn([u8]) -> u32?,
   empty: fn(Int, [u8]) fails E,
 ) {
   @routes.grow_to(baskets.size, Route { band: 0, header: 0 })
   find_routes(baskets, band_of, edit @routes[..baskets.size])
 
-  var product: Size = 0
+  var product: Size = 0, stored: Stored? = none
   while product < baskets.size {
     product =
       put_usual(@routes[..baskets.size], baskets.low_halves, product, edit @levels, edit @bytes)
@@ -89,14 +101,54 @@ pub inline fn Bins.add<E>(
 
     band = @routes[product].band
     var column: Size = product - baskets.earlier[product]
-    loop {
+    if @levels[band].at >= @levels[band].full { @empty_bin(band, empty) }
+    if baskets.ranks[product] >= boundary and product - column >= least_stored_columns {
+      if stored?.first != column { stored = Stored.new(baskets, column, keep) }
+      if stored is some(Stored { first, end, at: some(start) }) {
+        column = min(product, end)
+        put_stored(
+          edit @bytes,
+          edit @levels[band],
+          baskets.ranks[product],
+          start,
+          start + u32(2 * (column - first)),
+        )
+      }
+    }
+
+    while column < product {
       if @levels[band].at >= @levels[band].full { @empty_bin(band, empty) }
-      if column == product { break }
       column = put_many(baskets, product, column, edit @levels[band], edit @bytes)
     }
 
     product += 1
   }
+}
+
+// Fewer columns are quicker to copy than to fetch from the Store.
+const least_stored_columns = 24
+
+// A basket's narrow columns are the products from `first` up to `end`. They're at `at` in the
+// Store, if it had room.
+type Stored { first: Size, end: Size, at: u32? }
+
+fn Stored.new(baskets: Baskets, first: Size, keep: fn([u8]) -> u32?) -> Stored {
+  var end = first
+  while end < baskets.size
+      and baskets.earlier[end] == end - first
+      and baskets.ranks[end] < first_wide_column {
+    end += 1
+  }
+
+  Stored { first, end, at: keep(baskets.low_halves[2 * first..2 * end]) }
+}
+
+fn put_stored(edit bytes: [u8], edit level: Level, row: Rank, start: u32, end: u32) {
+  size = header_bytes + reference_bytes + Int(Kind.stored.padding)
+  bytes.store_le32(level.at, header_word(row, size))
+  bytes.store_le32(level.at + header_bytes, start)
+  bytes.store_le32(level.at + header_bytes + 4, end)
+  level.at += size
 }
 
 // Passes on the strips that are left.
@@ -197,7 +249,10 @@ simd fn put_many(
     } else {
       count = min(product - at, column_bytes / 4)
       bytes.store_le32(level.at, header_word(row, 4 + 4 * count))
-      for k in 0..count { bytes.store_le32(level.at + 4 + 4 * k, ranks[at + k]) }
+      for k in 0..count {
+        bytes.store_le32(level.at + header_bytes + 4 * k, ranks[at + k])
+      }
+
       level.at += 4 + 4 * count
       at += count
     }
@@ -206,12 +261,13 @@ simd fn put_many(
   at
 }
 
-// Calls `f` with each column of the strip that's at `at`.
+// Calls `f` with each column of the strip that's at `at`, which mustn't be a stored one.
 pub inline fn each_column(strips: [u8], at: Size, f: fn(Rank)) {
   header = header_at(strips, at)
-  if header.wideness() == 0 {
-    for from in at + 3..at + header.size by 2 { f(strips.load_le16(from)) }
-  } else {
-    for from in at + 4..at + header.size by 4 { f(strips.load_le32(from)) }
+  columns = strips[at + header_bytes..][..header.content_bytes()]
+  match header.kind() {
+    :narrow => for i in 0..columns.size / 2 { f(columns.load_le16(2 * i)) }
+    :wide => for i in 0..columns.size / 4 { f(columns.load_le32(4 * i)) }
+    :stored => panic("a stored strip's columns are elsewhere")
   }
 }

@@ -59,7 +59,7 @@ pub simd fn Tile.add(edit self, bytes: [u8]) {
       cells.prefetch(8 * at)  // Another core probably had the tile last.
       header = header_at(bytes, at)
       start = row_starts[header.row_in(band)]
-      if header.wideness() == 0 and at + most_strip_bytes <= bytes.size {
+      if header.kind() is :narrow and at + most_strip_bytes <= bytes.size {
         // The lanes beyond the strip's end are overwritten, so it doesn't matter if those wrap.
         columns = bytes[at + 3..at + 3 + column_bytes]
         for k in 0..column_bytes / 2 { group[count + k] = start +% u32(columns.load_le16(2 * k)) }
