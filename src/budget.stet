@@ -8,6 +8,7 @@ pub data Budget {
   chunk_bytes: Positive = 1 << 17,       // of input, for one core to parse at a time
   write_bytes: Positive = 1 << 17,       // for one core to write to a file at a time
   block_bytes: Positive = 1 << 14,       // of saved baskets, for one core to sort at a time
+  free_bytes: Positive = 1 << 22,        // of saved baskets, to free at a time
   triangle_cells: Size = 1 << 26,        // in the whole dense triangle
   tile_cells: Positive = 1 << 17,        // in one tile of the triangle
   store_bytes: u32 = 1 << 26,            // of large baskets, that all cores keep in memory

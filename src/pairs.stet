@@ -55,25 +55,32 @@ pub fn Pairs.of(
   large = Store.new(budget.store_bytes)
   boundary = plan.tiles.last()?.end else 0
   with Workers = Pool<Worker>.new(), Triangle = take triangle, LargeBaskets = take large {
-    _ = cores.map(baskets.blocks, block => {
-      var worker = Workers.borrow() else Worker {
-        bins: Bins.new(plan.bin_sizes(budget)),
-        filer: Filer.new(folder, plan.spills.size, budget.write_bytes),
-      }
+    // The files are read from their ends, so that the spills can reuse their space.
+    _ = cores.fold(
+      baskets.blocks.reversed(),
+      :in_order,
+      0,
+      block => {
+        var worker = Workers.borrow() else Worker {
+          bins: Bins.new(plan.bin_sizes(budget)),
+          filer: Filer.new(folder, plan.spills.size, budget.write_bytes),
+        }
 
-      baskets.read(block, edit worker.block)
-      worker.baskets.load(worker.block, block.extent.size / block.width, block.width, ranks)
-      worker.bins.add(
-        worker.baskets,
-        band_of,
-        boundary,
-        columns => LargeBaskets.keep(columns),
-        (band, full) => pass_on(band, full, plan, edit worker.filer),
-      )
-      Workers.put_back(worker)
-    })
+        baskets.read(block, edit worker.block)
+        worker.baskets.load(worker.block, block.extent.size / block.width, block.width, ranks)
+        worker.bins.add(
+          worker.baskets,
+          band_of,
+          boundary,
+          columns => LargeBaskets.keep(columns),
+          (band, full) => pass_on(band, full, plan, edit worker.filer),
+        )
+        Workers.put_back(worker)
+        block
+      },
+      (edit _, take done) => baskets.free_from(done, budget.free_bytes),
+    )
 
-    scratch.discard(take baskets.files)
     var filers = List<Filer>()
     for idle in take Workers.take_all() {
       var worker = idle

@@ -54,6 +54,7 @@ test "tiny chunks, batches, tiles, buffers and merges give the model's report" (
     block_bytes: 1 + rng.below(100),
     store_bytes: u32(rng.below(200)),
     packet_bytes: 1 + rng.below(100),
+    free_bytes: 1 + rng.below(100),
     tile_cells: 1 + rng.below(100),
     buffer_bytes: 1 + rng.below(200),
     run_buffer_bytes: 1 + rng.below(40),

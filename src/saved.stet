@@ -33,3 +33,11 @@ pub fn Saved.read(self, block: Block, edit buffer: List<u8>) {
   buffer.grow_to(block.extent.size + slack_bytes, 0)
   @files[block.file].read_into(block.extent.at, edit buffer[..block.extent.size])
 }
+
+// Frees the space of a block and of all that follow it in its file, `step` bytes at a time.
+pub fn Saved.free_from(self, block: Block, step: Size) {
+  require step > 0
+
+  size = block.extent.at.round_up(step)
+  if size < block.extent.at + block.extent.size { @files[block.file].truncate(size) }
+}

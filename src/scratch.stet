@@ -1,5 +1,4 @@
-// Temporary files that only grow. They have no names, so they vanish however the program ends.
-import cores
+// Temporary files. They have no names, so they vanish however the program ends.
 import file_changes
 import io
 
@@ -38,11 +37,8 @@ pub fn Scratch.read(self, extent: Extent) -> List<u8> {
   bytes
 }
 
-// Frees the files' space on all cores, which is quicker than dropping them in turn.
-pub fn discard(take files: List<Scratch>) {
-  _ = cores.map(files, scratch => scratch.file.resize(0)) catch cause {
-    fail ScratchFailed { cause }
-  }
+pub fn Scratch.truncate(self, size: Size) {
+  @file.resize(size) catch cause { fail ScratchFailed { cause } }
 }
 
 // Fills a new Scratch a whole buffer at a time, since the system is quickest at aligned writes.

@@ -3,6 +3,7 @@
 //
 // In a file, each packet is followed by the extent of the one before it on its shelf. So memory
 // holds only the last, however many packets there are.
+import cores
 import ./scratch { Appender, Extent, Scratch }
 
 const link_bytes = 16
@@ -41,7 +42,8 @@ pub fn Shelves.of(take filers: List<Filer>) -> Shelves {
   shelves
 }
 
-pub fn Shelves.discard(take self) { scratch.discard(take @files) }
+// Frees the files' space on all cores, which is quicker than dropping them in turn.
+pub fn Shelves.discard(take self) { _ = cores.map(@files, file => file.truncate(0)) }
 
 // Returns the number of bytes on a shelf.
 pub fn Shelves.size(self, shelf: Int) -> Size { @chains.sum(chains => Int(chains[shelf].size)) }
