@@ -13,17 +13,11 @@ pub type Catalog {
   pub readonly sales: List<Size>,  // the number of baskets that have each product, by Rank
   pub readonly ranks: List<Rank>,  // by Id
   pub readonly ids: List<Id>,      // by Rank
-  pub readonly names: Names,
 }
 
 // A pair is in no more baskets than either of its products, so none that reaches `min_count` is
 // lost when the products that don't reach it are discarded.
-pub fn Catalog.new(
-  take names: Names,
-  sales: [Size],
-  basket_count: Size,
-  min_count: Int,
-) -> Catalog {
+pub fn Catalog.new(names: Names, sales: [Size], basket_count: Size, min_count: Int) -> Catalog {
   tested claim result.ranks.size == sales.size
   tested claim every id in 0..sales.size {
     if sales[id] >= min_count {
@@ -57,7 +51,7 @@ pub fn Catalog.new(
     ranks[id] = Rank(rank)
   }
 
-  Catalog { basket_count, sales: ids.map(id => sales[id]), ranks, ids, names }
+  Catalog { basket_count, sales: ids.map(id => sales[id]), ranks, ids }
 }
 
 fn sort_by_popularity(edit ids: [Id], sales: [Size], names: Names) {
@@ -72,5 +66,3 @@ fn sort_by_popularity(edit ids: [Id], sales: [Size], names: Names) {
 }
 
 pub fn Catalog.size(self) -> Size { @sales.size }
-
-pub fn Catalog.name(self, rank: Int) -> [u8] { @names.name(@ids[rank]) }

@@ -5,6 +5,6 @@ test "rare products are discarded, and the rest are ranked by sales and then by 
 
   expect catalog.ranks == [2, discarded, 0, 1]
   expect catalog.sales == [7, 3, 3]
-  expect List.filled_by(catalog.size(), rank => catalog.name(rank).utf8_lossy())
+  expect List.filled_by(catalog.size(), rank => names.name(catalog.ids[rank]).utf8_lossy())
     == ["oud", "iris", "rose"]
 }

@@ -8,6 +8,7 @@ import settings
 import ./budget { Budget }
 import ./catalog { Catalog }
 import ./chunks
+import ./labels
 import ./lines { BadQuotes, Separator }
 import ./names { TooManyProducts }
 import ./pairs { Pairs }
@@ -96,11 +97,12 @@ fn run(options: Options) {
     )
   }
 
+  kept_names = labels.save(take found.names, catalog.ids, folder, sizes.page_lines)
   counted = Pairs.of(take found.baskets, catalog.ranks, bands, sizes, folder)
   top = if options.all { Int.max_value() } else { options.top }
   wanted = Wanted { sales: catalog.sales, min_count: options.min_count, top }
   chosen = Picks.of(counted, wanted, sizes, folder)
-  report.write(catalog, chosen, wanted, sizes, print)
+  report.write(catalog, kept_names.load(), chosen, wanted, sizes, print)
 }
 
 fn main() -> u8 {

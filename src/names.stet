@@ -18,16 +18,16 @@ pub type Names {
   // A slot is 0 if it's free. Otherwise the bits of `id_mask` have an Id plus 1, and the others are
   // a tag from the name's hash.
   slots: List<u32>,
-  pub readonly cards: List<Card>,  // by Id
+  cards: List<Card>,  // by Id
   long_names: List<u8>,
 } where slots.size.is_power_of_two()
 
 // A name, padded with zeros, and its size in the last byte of a cache line. If the name doesn't
 // fit, the card has its start and its end in `long_names`, and `is_long` for a size.
-pub type Card = [u8; card_bytes]
+type Card = [u8; card_bytes]
 
-pub const card_bytes = 64
-pub const size_at = card_bytes - 1
+const card_bytes = 64
+const size_at = card_bytes - 1
 const is_long: u8 = 255
 
 pub fn Names.new() -> Names {
@@ -44,6 +44,8 @@ pub fn Names.name(self, id: Int) -> [u8] {
 
   card[..card[size_at]]
 }
+
+pub inline fn Names.prefetch(self, id: Id) { @cards.prefetch(id) }
 
 inline fn Names.home(self, hash: u64) -> Size { Int(hash & u64(@slots.size - 1)) }
 

@@ -3,6 +3,7 @@ import random
 import system { FakeDisk }
 import ./catalog { Catalog }
 import ./chunks
+import ./labels
 import ./model
 import ./picks { Picks, Wanted }
 import ./report
@@ -25,11 +26,19 @@ fn full_report(
   catalog = Catalog.new(found.names, found.sales, found.basket_count, min_count)
   bands = Plan.new(catalog, found.pair_rate, min(dense, catalog.size()), budget)
 
+  names = labels.save(take found.names, catalog.ids, ".", budget.page_lines)
   counted = Pairs.of(take found.baskets, catalog.ranks, bands, budget, ".")
   wanted = Wanted { sales: catalog.sales, min_count, top }
   chosen = Picks.of(counted, wanted, budget, ".")
   with Printed = pool.Pool<List<u8>>.new() {
-    report.write(catalog, chosen, wanted, budget, bytes => Printed.put_back(copy bytes))
+    report.write(
+      catalog,
+      names.load(),
+      chosen,
+      wanted,
+      budget,
+      bytes => Printed.put_back(copy bytes),
+    )
     Printed.take_all().flatten().utf8_lossy()
   }
 }

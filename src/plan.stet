@@ -39,7 +39,7 @@ pub fn Plan.bin_sizes(self, budget: Budget) -> List<Size> {
   room = budget.bins_bytes - @spills.size * budget.packet_bytes
   for_tiles: List<Size> = @tiles.map(band => {
     cells = cells_before(band.end) - cells_before(band.start)
-    max(min(cells / 2, room / @tiles.size), budget.packet_bytes)
+    max(min(cells / 4, room / @tiles.size), budget.packet_bytes)
   })
 
   for_tiles + List<Size>.filled(@spills.size, budget.packet_bytes)

@@ -1,9 +1,8 @@
 // Writes the report as CSV, with a line for each companion of each product.
 import cores
-import masks
 import ./budget { Budget }
 import ./catalog { Catalog }
-import ./names { card_bytes }
+import ./labels { Labels }
 import ./picks { Page, Picks, Wanted }
 import ./pool { Pool }
 
@@ -15,6 +14,7 @@ locked port Texts = Pool<List<u8>>
 // Lists the products from the best seller down, and each one's companions from the strongest down.
 pub fn write<E: Copy>(
   catalog: Catalog,
+  names: Labels,
   chosen: Picks,
   wanted: Wanted,
   budget: Budget,
@@ -34,7 +34,7 @@ pub fn write<E: Copy>(
         0,
         page => {
           var text = Texts.borrow() else []
-          size = format(catalog, page, edit text)
+          size = format(catalog, names, page, edit text)
           (text, size)
         },
         (edit _, take formatted) => {
@@ -63,27 +63,27 @@ fn batches(chosen: Picks, lines: Size) -> List<List<Int>> {
   groups
 }
 
-// Names and numbers are copied in whole cards and words. This is room for two cards and four
-// numbers.
+// This is room for two short labels and four numbers.
 const line_room = 256
 
-// How many bytes of entries ahead a companion's name is fetched. Its Id is fetched twice as early.
+// How many bytes of entries ahead a companion's name is fetched. Its place is fetched twice as
+// early.
 const prefetch_bytes = 64
 
 // Writes a page's lines at the start of `text`, and returns their size.
-simd fn format(catalog: Catalog, page: Page, edit text: List<u8>) -> Size {
+simd fn format(catalog: Catalog, names: Labels, page: Page, edit text: List<u8>) -> Size {
   var at: Size = 0
   picks.each_entry(page.entries, page.section, (entry, entry_at) => {
-    catalog.ids.prefetch(page.guess_companion(entry_at + 2 * prefetch_bytes))
+    names.prefetch_bounds(page.guess_companion(entry_at + 2 * prefetch_bytes))
     soon = page.guess_companion(entry_at + prefetch_bytes)
     catalog.sales.prefetch(soon)
-    if catalog.ids.get(soon) is some(id) { catalog.names.cards.prefetch(id) }
+    names.prefetch_text(soon)
 
     sales = catalog.sales[entry.product]
     other_sales = catalog.sales[entry.companion]
     if text.size < at + line_room { text.grow_by(16 * line_room, 0) }
-    at = put_name(edit text, at, catalog, entry.product)
-    at = put_name(edit text, at, catalog, entry.companion)
+    at = names.put(entry.product, edit text, at, line_room)
+    at = names.put(entry.companion, edit text, at, line_room)
     at = put_number(edit text, at, entry.together, ',')
     at = put_number(edit text, at, sales, ',')
     at = put_number(edit text, at, other_sales, ',')
@@ -160,43 +160,4 @@ test lift_in_thousandths {
   1, 2000, 2000, 2000                => 1
   1, 2001, 2001, 2001                => 0
   1 << 55, 1 << 55, 1 << 55, 1 << 56 => 2000
-}
-
-inline fn needs_quotes(byte: u8) -> Bool { (byte == ',') | (byte == '"') | (byte == '\r') }
-
-// Writes a product's name and a comma, and returns where they end.
-inline fn put_name(edit text: List<u8>, at: Size, catalog: Catalog, rank: Int) -> Size {
-  card = catalog.names.cards[catalog.ids[rank]][..]
-  size = card[names.size_at]
-  if size >= masks.first_set_bit(masks.bitmask_x64(k => needs_quotes(card[k]))) {
-    return put_any_name(edit text, at, catalog.name(rank))
-  }
-
-  text[at..at + card_bytes].copy_from(card)
-  text[at + size] = ','
-  at + size + 1
-}
-
-// Does the same for a name that may be long or need quotes, and leaves room for the rest of a line.
-fn put_any_name(edit text: List<u8>, at: Size, name: [u8]) -> Size {
-  text.grow_to(at + 2 * name.size + line_room, 0)
-  var end = at
-  if name.count(needs_quotes) == 0 {
-    end += name.size
-    text[at..end].copy_from(name)
-  } else {
-    text[at] = '"'
-    end += 1
-    for byte in name {
-      text[end] = byte
-      text[end + 1] = '"'
-      end += 1 + Int(byte == '"')
-    }
-
-    text[end] = '"'
-    end += 1
-  }
-
-  text[end] = ','
-  end + 1
 }
