@@ -116,21 +116,27 @@ inline fn is_on_card(text: [u8], span: Span, card: Card) -> Bool {
 
 // Returns the name's number, and adds the name if it's new.
 pub fn Names.add(edit self, name: [u8]) -> ignorable Id {
-  hash = hash_of(name)
-  known = @find(name, hash)
+  known = @find(name, hash_of(name))
   if known != not_known { return known }
 
   id = @size()
-  if id >= not_known { fail TooManyProducts {} }
   @add_card(name)
-  if 2 * @size() <= @slots.size {
-    @give_slot(id, hash)
-  } else {
-    @slots = List.filled(2 * @slots.size, u32(0))
-    for each_id in 0..@size() { @give_slot(each_id, hash_of(@name(each_id))) }
+  @give_slots(id)
+  Id(id)
+}
+
+// Adds the names of `others`, in order. None of them may be here already.
+pub fn Names.add_all(edit self, others: Names) {
+  first = @size()
+  for id in 0..others.size() {
+    if others.cards[id][size_at] == is_long {
+      @add_card(others.name(id))
+    } else {
+      @cards.push(others.cards[id])
+    }
   }
 
-  Id(id)
+  @give_slots(first)
 }
 
 fn Names.add_card(edit self, name: [u8]) {
@@ -148,11 +154,39 @@ fn Names.add_card(edit self, name: [u8]) {
   @cards.push(card)
 }
 
-fn Names.give_slot(edit self, id: Int, hash: u64) {
-  var at = @home(hash)
-  while @slots[at] != 0 { at = (at + 1) & (@slots.size - 1) }
-  @slots[at] = @tag(hash) | u32(id + 1)
+// Finds slots for the cards from `first_new` on, or for all of them if the table has to grow.
+simd fn Names.give_slots(edit self, first_new: Size) {
+  if @size() > not_known { fail TooManyProducts {} }
+
+  var from = first_new
+  if 2 * @size() > @slots.size {
+    @slots = List.filled(1 << u64(2 * @size() - 1).bit_width(), u32(0))
+    from = 0
+  }
+
+  var hashes = [u64(0); slots_at_once]
+  for first in from..@size() by slots_at_once {
+    size = min(slots_at_once, @size() - first)
+    for i, card in @cards[first..first + size] {
+      name_size = card[size_at]
+      hashes[i] = if name_size == is_long {
+        hash_of(@name(first + i))
+      } else {
+        hash_block(card, name_size, name_size)
+      }
+
+      @slots.prefetch(@home(hashes[i]))
+    }
+
+    for i, hash in hashes[..size] {
+      var at = @home(hash)
+      while @slots[at] != 0 { at = (at + 1) & (@slots.size - 1) }
+      @slots[at] = @tag(hash) | u32(first + i + 1)
+    }
+  }
 }
+
+const slots_at_once = 32
 
 // Returns `hash_of` the span's name, and is quicker if there's a card's worth of text from its
 // start.

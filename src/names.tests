@@ -59,3 +59,15 @@ test "a card matches only its own name" {
     text[at] = 'a'
   }
 }
+
+test "short and long names are found after they've moved to another table" {
+  all: List<Text> = List.filled_by(100, size => "x".repeat(size + 1))
+  var names = Names.new()
+  for group in all.chunks(each(1, 7, 70)) {
+    var others = Names.new()
+    for name in group { others.add(name) }
+    names.add_all(others)
+  }
+
+  for id, name in all { expect names.look_up(name) == id }
+}

@@ -52,8 +52,7 @@ pub fn read(take input: Input, separator: Separator, budget: Budget, folder: Pat
         },
       )
 
-      new_names = Newcomers.take_all()
-      for id in 0..new_names.size() { known.add(new_names.name(id)) }
+      known.add_all(Newcomers.take_all())
       round_size = min(round_size + round_size.ceil_div(2), longest_round)
     }
 
