@@ -88,6 +88,7 @@ type Picker {
   filer: Filer,
   packets: List<List<u8>>,  // by section
   bars: List<Bar> = [],     // by Rank, for the best sellers
+  unbarred: Size = 0,       // the entries so far for columns that had no bar
   order: List<u64> = [],
 }
 
@@ -96,17 +97,19 @@ fn Picker.new(section_count: Size, budget: Budget, folder: Path) -> Picker {
   Picker { budget, filer, packets: List.filled(section_count, List<u8>()) }
 }
 
-fn Picker.add_row(edit self, row: Rank, totals: [Total], wanted: Wanted, section_of: [u32]) {
-  // About as many columns are crowded as the longest row has.
-  if wanted.top < wanted.sales.size {
-    @bars.grow_to(min(2 * totals.size, @budget.most_bars), Bar.new())
-  }
+// Few products need a bar, unless `min_count` is low. So there's one more each time that this many
+// entries for each place in the top have gone without.
+const entries_per_bar = 8
 
+fn Picker.add_row(edit self, row: Rank, totals: [Total], wanted: Wanted, section_of: [u32]) {
+  @bars.grow_to(min(@unbarred / wanted.top / entries_per_bar, @budget.most_bars), Bar.new())
   sales = wanted.sales[row]
   for total in totals {
     together = total.together
     if edit @bars.get(total.rank) is some(bar) {
       if not bar.admits(Companion { rank: row, sales, together }, wanted.top) { continue }
+    } else {
+      @unbarred += 1
     }
 
     @add(section_of[total.rank], Entry { product: total.rank, companion: row, together })
