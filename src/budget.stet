@@ -5,54 +5,65 @@ import ./tile
 pub type Positive = Size where it > 0
 
 pub data Budget {
-  chunk_bytes: Positive = 1 << 17,       // of input, for one core to parse at a time
-  write_bytes: Positive = 1 << 17,       // for one core to write to a file at a time
-  block_bytes: Positive = 1 << 14,       // of saved baskets, for one core to sort at a time
-  free_bytes: Positive = 1 << 22,        // of saved baskets, to free at a time
-  triangle_cells: Size = 1 << 26,        // in the whole dense triangle
-  tile_cells: Positive = 1 << 17,        // in one tile of the triangle
-  store_bytes: u32 = 1 << 26,            // of large baskets, that all cores keep in memory
-  bins_bytes: Positive = 1 << 25,        // in all of one core's bins
-  packet_bytes: Positive = 1 << 12,      // in one bin that's spilled
-  band_bytes: Positive = 1 << 20,        // of strips, that one spilled band should have
-  buffer_bytes: Positive = 1 << 24,      // of strips, for one core to sort at a time
+  chunk_bytes: Positive = 1 << 17,  // of input, for one core to parse at a time
+  write_bytes: Positive = 1 << 17,  // for one core to write to a file at a time
+  block_bytes: Positive = 1 << 14,  // of saved baskets, for one core to sort at a time
+  free_bytes: Positive = 1 << 22,  // of saved baskets, to free at a time
+  triangle_cells: Size = 1 << 26,  // in the whole dense triangle
+  tile_cells: Positive = 1 << 17,  // in one tile of the triangle
+  store_bytes: u32 = 1 << 26,  // of large baskets, that all cores keep in memory
+  bins_bytes: Positive = 1 << 25,  // in all of one core's bins
+  packet_bytes: Positive = 1 << 12,  // in one bin that's spilled
+  band_bytes: Positive = 1 << 20,  // of strips, that one spilled band should have
+  buffer_bytes: Positive = 1 << 24,  // of strips, for one core to sort at a time
   run_buffer_bytes: Positive = 1 << 16,  // for each run that's being read or written
-  fan_in: Int where it >= 2 = 128,       // the most runs that one core merges at a time
-  most_bars: Size = 1 << 16,             // products whose weak companions one core turns away early
-  section_count: Positive = 256,         // in the report
-  batch_lines: Positive = 1 << 19,       // of the report, for all cores to sort at a time
-  page_lines: Positive = 1 << 11,        // of the report, for one core to format at a time
+  fan_in: Int where it >= 2 = 128,  // the most runs that one core merges at a time
+  most_bars: Size = 1 << 16,  // products whose weak companions one core turns away early
+  section_count: Positive = 256,  // in the report
+  entry_packet_bytes: Positive = 1 << 11,  // that one core gathers for each section
+  section_bytes: Positive = 1 << 21,  // of a section, for one core to sort at a time
+  batch_lines: Positive = 1 << 19,  // of the report, for all cores to sort at a time
+  page_lines: Positive = 1 << 11,  // of the report, for one core to format at a time
 }
 
 // The least memory that can be shared out, and the most cores that the runtime starts.
 pub const least_memory = 1 << 20
 pub const most_cores = 256
 
-// Shares out `memory` bytes. Half is for the triangle, and half for the cores' own buffers, which
-// each stage frees for the next. No piece is larger than its default, which suits the caches.
-pub fn Budget.within(memory: Size, core_count: Int) -> Budget {
+// Each core has its own buffers and open files, so more than this many would cost too much.
+pub fn useful_cores(memory: Size) -> Int { (memory >> 22).clamp(4, 64) }
+
+// Shares out `memory` bytes. Up to half is for the triangle, and a quarter for the Store. The rest
+// is for the cores' own buffers, which get more once it's known that only `dense_cells` are needed.
+// No piece is larger than its default, which suits the caches.
+pub fn Budget.within(memory: Size, core_count: Int, dense_cells: Size? = none) -> Budget {
   require memory >= least_memory, 1 <= core_count <= most_cores
   tested claim never panics
   tested claim result.triangle_cells * 2 <= memory / 2
 
   usual = Budget {}
-  per_core = memory / 2 / core_count
-  run_buffer_bytes = min(per_core / 64, usual.run_buffer_bytes)
+  triangle_cells = memory / 2 / tile.bytes_per_cell
+  triangle_bytes = min(dense_cells else triangle_cells, triangle_cells) * tile.bytes_per_cell
+  per_core = (memory - triangle_bytes - memory / 4) / core_count
+  run_buffer_bytes = min(per_core / 256, usual.run_buffer_bytes)
   Budget {
     // A chunk or a block is many times as large once it's unpacked, if its names are short.
-    chunk_bytes: min(per_core / 16, usual.chunk_bytes),
+    chunk_bytes: min(per_core / 8, usual.chunk_bytes),
     write_bytes: min(per_core / 8, usual.write_bytes),
     block_bytes: min(per_core / 64, usual.block_bytes),
-    triangle_cells: memory / 2 / tile.bytes_per_cell,
+    triangle_cells,
     store_bytes: u32(min(memory / 4, Int(usual.store_bytes))),
-    bins_bytes: min(per_core * 3 / 4, usual.bins_bytes),
+    bins_bytes: min(per_core * 5 / 8, usual.bins_bytes),
     packet_bytes: min(per_core / 64, usual.packet_bytes),
     // Strips are held twice while they're sorted, and a band may be larger than was planned.
-    band_bytes: min(per_core / 2, usual.band_bytes),
-    buffer_bytes: min(per_core * 3 / 4, usual.buffer_bytes),
+    band_bytes: min(per_core / 4, usual.band_bytes),
+    buffer_bytes: min(per_core / 2, usual.buffer_bytes),
     run_buffer_bytes,
-    fan_in: per_core / run_buffer_bytes - 1,
-    most_bars: min(per_core / 128, usual.most_bars),
+    fan_in: per_core / 4 / run_buffer_bytes - 1,
+    most_bars: min(per_core / 256, usual.most_bars),
+    entry_packet_bytes: min(per_core / 1024, usual.entry_packet_bytes),
+    section_bytes: min(per_core / 8, usual.section_bytes),
     batch_lines: min(memory / 32, usual.batch_lines),
+    page_lines: min(per_core / 1024, usual.page_lines),
   }
 }

@@ -17,6 +17,7 @@ import ./plan { Plan }
 import ./report
 import ./scratch { Scratch, ScratchFailed }
 import ./survey
+import ./tile
 
 type AtLeastOne = Int where it >= 1, "must be at least 1"
 
@@ -79,13 +80,19 @@ fn choose_boundary(dense: Size?, catalog: Catalog, pair_rate: F64, sizes: Budget
 }
 
 fn run(options: Options) {
-  sizes = Budget.within(options.memory.bytes, min(cores.count(), budget.most_cores))
+  cores.at_most(budget.useful_cores(options.memory.bytes))
+  core_count = min(cores.count(), budget.most_cores)
+  var sizes = Budget.within(options.memory.bytes, core_count)
   input = chunks.open(options.file?.path(), sizes.chunk_bytes)
   folder = io.temp_folder()
   found = survey.read(input, options.separator, sizes, folder)
+
+  // A tiny input is counted sooner than other cores could be started.
+  if found.sales.size < 256 and found.baskets.blocks.size <= 1 { cores.at_most(1) }
   catalog = Catalog.new(found.names, found.sales, found.basket_count, options.min_count)
 
   boundary = choose_boundary(options.dense, catalog, found.pair_rate, sizes)
+  sizes = Budget.within(options.memory.bytes, core_count, Size(tile.cells_before(boundary)))
   bands = Plan.new(catalog, found.pair_rate, boundary, sizes)
   if options.stats {
     io.print_error("baskets: {catalog.basket_count}")

@@ -70,6 +70,8 @@ test "tiny chunks, batches, tiles, buffers and merges give the model's report" (
     fan_in: 2 + rng.below(4),
     most_bars: rng.below(product_count),
     section_count: 1 + rng.below(10),
+    entry_packet_bytes: 1 + rng.below(100),
+    section_bytes: 1 + rng.below(200),
     batch_lines: 1 + rng.below(500),
     page_lines: 1 + rng.below(100),
   }

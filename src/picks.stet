@@ -27,7 +27,8 @@ pub data Entry { product: Size, companion: Rank, together: Size }
 
 inline fn put_entry(edit bytes: List<u8>, entry: Entry) {
   total = u64(min(entry.together, large))
-  bytes.put_le64(u64(u16.wrap(entry.product)) | (total << 16) | (u64(entry.companion) << 32))
+  word = u64(u16.wrap(entry.product)) | (total << 16) | (u64(entry.companion) << 32)
+  bytes.extend(word.le_bytes())
   if total == large { bytes.put_le64(u64(entry.together)) }
 }
 
@@ -133,7 +134,7 @@ fn Picker.add_row(edit self, row: Rank, totals: [Total], wanted: Wanted, section
 inline fn Picker.add(edit self, section: Int, entry: Entry) {
   edit packet = @packets[section]
   put_entry(edit packet, entry)
-  if packet.size >= @budget.packet_bytes {
+  if packet.size >= @budget.entry_packet_bytes {
     @filer.add(section, packet)
     packet.clear()
   }
@@ -164,7 +165,7 @@ pub fn Picks.pages(self, section: Int, wanted: Wanted, budget: Budget) -> List<P
   while cursor.unread > 0 {
     // A shelf that's too large for the buffer is thinned out as it's read.
     kept_bytes = pages.sum(page => Int(page.entries.size))
-    size = @shelves.read(edit cursor, max(budget.buffer_bytes, 3 * kept_bytes), 0, edit bytes)
+    size = @shelves.read(edit cursor, max(budget.section_bytes, 3 * kept_bytes), 0, edit bytes)
     bytes.truncate(size)
     for page in take pages.take() { bytes.extend(page.entries) }
     pages = paginate(bytes, @sections[section], wanted, budget.page_lines)

@@ -9,7 +9,7 @@ import ./tile { cells_before }
 const least_shares = 32
 
 // A counter is quicker than spilling if it's expected to count this many baskets.
-const least_pairs_per_cell = 8.0
+const least_pairs_per_cell = 16.0
 
 // With its share of a strip's header.
 const bytes_per_spilled_pair = 2.5
@@ -25,7 +25,7 @@ pub fn Plan.new(catalog: Catalog, pair_rate: F64, boundary: Size, budget: Budget
 
   work = expected_pairs(catalog, pair_rate)
   spilled_bytes = work[boundary..].sum() * bytes_per_spilled_pair
-  most_shares = max(budget.bins_bytes / budget.packet_bytes * 3 / 4, least_shares)
+  most_shares = max(budget.bins_bytes / budget.packet_bytes * 7 / 8, least_shares)
   shares = (spilled_bytes / F64(budget.band_bytes)).to_int_clamped(least_shares, most_shares)
   Plan {
     tiles: cut(work, 0, boundary, least_shares, budget.tile_cells),

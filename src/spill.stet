@@ -53,7 +53,6 @@ pub fn Counter.count(
     written.push(writer.finish(file))
   }
 
-  self = Counter {}  // The merge needs the memory.
   while written.size > budget.fan_in {
     written = written.chunks(budget.fan_in).map(group => {
       var writer = Writer.new(file, budget.run_buffer_bytes)
