@@ -5,25 +5,30 @@ import ./tile
 pub type Positive = Size where it > 0
 
 pub data Budget {
+  // Reading the input, and saving the baskets.
   chunk_bytes: Positive = 1 << 17,  // of input, for one core to parse at a time
   write_bytes: Positive = 1 << 17,  // for one core to write to a file at a time
   block_bytes: Positive = 1 << 14,  // of saved baskets, for one core to sort at a time
-  free_bytes: Positive = 1 << 22,  // of saved baskets, to free at a time
-  triangle_cells: Size = 1 << 26,  // in the whole dense triangle
-  tile_cells: Positive = 1 << 17,  // in one tile of the triangle
-  store_bytes: u32 = 1 << 26,  // of large baskets, that all cores keep in memory
-  bins_bytes: Positive = 1 << 25,  // in all of one core's bins
-  packet_bytes: Positive = 1 << 12,  // in one bin that's spilled
-  band_bytes: Positive = 1 << 20,  // of strips, that one spilled band should have
-  buffer_bytes: Positive = 1 << 24,  // of strips, for one core to sort at a time
+  free_bytes: Positive = 1 << 22,   // of saved baskets, to free at a time
+
+  // Counting the pairs.
+  triangle_cells: Size = 1 << 26,        // in the whole dense triangle
+  tile_cells: Positive = 1 << 17,        // in one tile of the triangle
+  store_bytes: u32 = 1 << 26,            // of large baskets, that all cores keep in memory
+  bins_bytes: Positive = 1 << 25,        // in all of one core's bins
+  packet_bytes: Positive = 1 << 12,      // in one bin that's spilled
+  band_bytes: Positive = 1 << 20,        // of strips, that one spilled band should have
+  buffer_bytes: Positive = 1 << 24,      // of strips, for one core to sort at a time
   run_buffer_bytes: Positive = 1 << 16,  // for each run that's being read or written
-  fan_in: Int where it >= 2 = 128,  // the most runs that one core merges at a time
-  most_bars: Size = 1 << 16,  // products whose weak companions one core turns away early
-  section_count: Positive = 256,  // in the report
+  fan_in: Int where it >= 2 = 128,       // the most runs that one core merges at a time
+
+  // Picking companions, and writing the report.
+  most_bars: Size = 1 << 16,               // products for which one core keeps a Bar
+  section_count: Positive = 256,           // in the report
   entry_packet_bytes: Positive = 1 << 11,  // that one core gathers for each section
-  section_bytes: Positive = 1 << 21,  // of a section, for one core to sort at a time
-  batch_lines: Positive = 1 << 19,  // of the report, for all cores to sort at a time
-  page_lines: Positive = 1 << 11,  // of the report, for one core to format at a time
+  section_bytes: Positive = 1 << 21,       // of a section, for one core to sort at a time
+  batch_lines: Positive = 1 << 19,         // for all cores to sort at a time
+  page_lines: Positive = 1 << 11,          // for one core to format at a time
 }
 
 // The least memory that can be shared out, and the most cores that the runtime starts.
@@ -38,8 +43,8 @@ pub fn useful_cores(memory: Size) -> Int { (memory >> 22).clamp(4, 64) }
 // No piece is larger than its default, which suits the caches.
 pub fn Budget.within(memory: Size, core_count: Int, dense_cells: Size? = none) -> Budget {
   require memory >= least_memory, 1 <= core_count <= most_cores
-  tested claim never panics
-  tested claim result.triangle_cells * 2 <= memory / 2
+  claim never panics
+  claim result.triangle_cells * 2 <= memory / 2
 
   usual = Budget {}
   triangle_cells = memory / 2 / tile.bytes_per_cell

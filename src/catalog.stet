@@ -18,12 +18,14 @@ pub type Catalog {
 // A pair is in no more baskets than either of its products, so none that reaches `min_count` is
 // lost when the products that don't reach it are discarded.
 pub fn Catalog.new(names: Names, sales: [Size], basket_count: Size, min_count: Int) -> Catalog {
-  tested claim result.ranks.size == sales.size
+  claim result.ranks.size == sales.size
+  claim every id in 0..sales.size {
+    if sales[id] < min_count { result.ranks[id] == discarded }
+  }
+
   tested claim every id in 0..sales.size {
     if sales[id] >= min_count {
       result.ranks[id] < result.sales.size and result.sales[result.ranks[id]] == sales[id]
-    } else {
-      result.ranks[id] == discarded
     }
   }
 
@@ -55,6 +57,10 @@ pub fn Catalog.new(names: Names, sales: [Size], basket_count: Size, min_count: I
 }
 
 fn sort_by_popularity(edit ids: [Id], sales: [Size], names: Names) {
+  claim every id in ids {
+    any before in old ids { before == id }
+  }
+
   ids.sort_by_int(id => -sales[id])
 
   var bounds: List<Int> = [0]

@@ -92,8 +92,8 @@ pub simd fn Names.find_all(self, text: [u8], spans: [Span], edit ids: [Id]) -> L
     }
   }
 
-  var unknown = List<Size>()
-  var at: Size = 0
+  // Only a guess has been ruled out for these, so they get a full search.
+  var unknown = List<Size>(), at: Size = 0
   while ids[at..].find(not_known) is some(skipped) {
     at += skipped
     name = text[spans[at].start..spans[at].end]

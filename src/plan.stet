@@ -21,7 +21,7 @@ pub fn Plan.new(catalog: Catalog, pair_rate: F64, boundary: Size, budget: Budget
   require boundary <= catalog.size()
 
   // Wherever the boundary is, no row is counted twice or left out.
-  tested claim covers(result.tiles, 0, boundary) and covers(result.spills, boundary, catalog.size())
+  claim covers(result.tiles, 0, boundary) and covers(result.spills, boundary, catalog.size())
 
   work = expected_pairs(catalog, pair_rate)
   spilled_bytes = work[boundary..].sum() * bytes_per_spilled_pair
@@ -48,7 +48,7 @@ pub fn Plan.bin_sizes(self, budget: Budget) -> List<Size> {
 // Cuts the products into sections of the report. Each has about the same number of lines, whether
 // that depends on how many products it has or on how well they sell.
 pub fn sections(sales: [Size], count: Int) -> List<Band> {
-  tested claim covers(result, 0, sales.size)
+  claim covers(result, 0, sales.size)
 
   average = sales.sum(each_count => F64(each_count)) / F64(sales.size)
   cut(sales.map(each_count => F64(each_count) + average), 0, sales.size, count, Int.max_value())
@@ -65,7 +65,7 @@ spec fn covers(bands: [Band], start: Int, end: Int) -> Bool {
 
 // Makes rows dense for as long as they fit, and are busy enough to be worth their counters.
 pub fn best_boundary(catalog: Catalog, pair_rate: F64, budget: Budget) -> Size {
-  tested claim result <= catalog.size() and cells_before(result) <= budget.triangle_cells
+  claim result <= catalog.size() and cells_before(result) <= budget.triangle_cells
 
   work = expected_pairs(catalog, pair_rate)
   most = min(catalog.size(), most_dense_rows(budget.triangle_cells))
@@ -97,7 +97,7 @@ fn expected_pairs(catalog: Catalog, pair_rate: F64) -> List<F64> {
 // at least `most_cells` cells, or as many rows as a band can have.
 fn cut(work: [F64], start: Size, end: Size, share_count: Int, most_cells: Int) -> List<Band> {
   require start <= end
-  tested claim covers(result, start, end)
+  claim covers(result, start, end)
 
   share = work[start..end].sum() / F64(share_count)
   var bands = List<Band>(), first = start, band_work = 0.0

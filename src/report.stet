@@ -127,9 +127,9 @@ inline fn split_lift(
   basket_count: Size,
 ) -> (Size, Size) {
   require sales > 0, other_sales > 0
-  tested claim i128(result.0) * 1000 + result.1
+  claim i128(result.0) * 1000 + result.1
     == lift_in_thousandths(together, sales, other_sales, basket_count)
-  tested claim result.1 < 1000
+  claim result.1 < 1000
 
   by_chance = i128(sales) * other_sales
   observed = i128(together) * basket_count
