@@ -34,31 +34,51 @@ It exits with 1 for bad input, 2 for a bad option or input that can't be read, a
 file or the output fails.
 
 ## How it works
+Each step runs on all cores.
 1. It reads the input once, counts single products and saves the baskets as numbers (src/survey.stet).
 2. It discards the products that are below the minimum count, and ranks the rest (src/catalog.stet).
-3. It cuts the triangle of pairs into bands of rows, which cores count independently (src/plan.stet).
-   Popular bands are dense tiles of 16-bit counters, with carries (src/tile.stet). The others are
-   buffered, radix sorted, combined, spilled and merged (src/spill.stet).
-4. It keeps only each product's strongest companions as the totals come out (src/companions.stet).
+3. It cuts the triangle of pairs into bands of rows (src/plan.stet), and buffers each band's pairs
+   (src/strips.stet). Popular bands are dense tiles of 16-bit counters, with carries (src/tile.stet).
+4. The other pairs are radix sorted from the highest digit down: spilled by band, sorted by row and
+   combined by column (src/radix.stet). A band that outgrows its buffer is spilled as sorted runs,
+   which are merged (src/spill.stet).
+5. It spills the totals that may be listed, and sorts them a section of the report at a time
+   (src/picks.stet).
 
-Ten million baskets (1.7 GB, with 200,000 products) take 5 to 6 seconds and 270 MB on four cores.
-The product names, the longest line, the report and an index of the temporary files are held on top
-of `--memory`. Those files go in `$TMPDIR` or /tmp, which should be on a disk. They take 4 bytes for
-each product in a basket, and a few for each pair that's spilled.
+## Time and memory
+`bench/load.sh > tmp/baskets` makes ten million baskets (1.8 GB, with 200,000 products). On four
+cores, with that file in the system's cache and the report going to a file, they take about:
+
+| Options | Time | Memory | Report |
+|-|-|-|-|
+| none | 0.7 s | 41 MB | 76 MB |
+| `--all` | 1.2 s | 45 MB | 0.9 GB |
+| `--min-count 2 --top 20` | 0.8 s | 43 MB | 0.3 GB |
+| `--memory 16M` | 0.9 s | 44 MB | 76 MB |
+
+A busy machine can take half as long again. A pipe has to be read in order, and takes 1.7 s.
+
+These are held on top of `--memory`: the product names (64 bytes or more each), a few numbers for each
+product on each core, the longest line and the report's largest sections. The runtime also keeps some
+of what each step frees. Temporary files go in `$TMPDIR` or /tmp, which should be on a disk. They take
+about 3 bytes for each product in a basket, 2 to 4 for each pair that's spilled and 8 for each
+companion that may be listed. That's about 470 MB for the first run above, though not all at once.
 
 ## What's proved, and what's tested
 These parts are proved, for every call that doesn't panic:
-- A product is discarded exactly when its count is below the minimum, and the others keep their
-  counts when they're renumbered.
-- Wherever the boundary is, the planned bands cover each row exactly once.
-- The formula for a dense counter's position never lets two rows overlap. A spilled pair's key gives
-  that pair back, and fits in the bits that are sorted.
+- A product whose count is below the minimum is discarded. That the others are kept, with their
+  counts, is only tested.
+- Wherever the boundary is, the planned bands cover each row exactly once. The report's sections do
+  the same for the products.
+- The formula for a dense counter's position never lets two rows overlap. A pair's key in a sorted
+  run gives that pair back.
 - The automatic boundary's counters take at most half of `--memory`.
 - Strength puts companions in one consistent order, where selling more with the product, or less
   overall, never counts against one. Lift is rounded to the nearest thousandth.
 
 That the whole report is right, and is the same wherever the boundary is, is only tested. So are the
-parsing, counting, sorting, merging and choosing of the top few. The tests compare the report with a
-plain model's, at every boundary of a small catalog and with tiny buffers, and on full and failing
-disks. test/large.sh checks two million baskets at several boundaries, compares some products with
-awk's counts, and measures the memory that one basket with 50 million pairs takes.
+parsing, buffering, counting, sorting, merging, choosing of the top few and printing. The tests compare
+the parser and the report with plain models, at every boundary of a small catalog and with tiny
+buffers, and on full and failing disks. test/retail.sh compares every pair of 80,000 baskets with
+awk's counts. test/large.sh checks two million baskets at several boundaries, compares some products
+with awk's counts, and measures the memory that one basket with 50 million pairs takes.
