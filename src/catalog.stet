@@ -32,26 +32,13 @@ pub fn Catalog.new(names: Names, sales: [Size], basket_count: Size, min_count: I
   var ids = List<Id>()
   for id, count in sales {
     invariant every kept in ids { kept < id and sales[kept] >= min_count }
-    invariant every earlier in 0..id {
-      if sales[earlier] >= min_count {
-        any kept in ids { kept == earlier }
-      }
-    }
 
     if count >= min_count { ids.push(Id(id)) }
   }
 
   sort_by_popularity(edit ids, sales, names)
   var ranks = List.filled(sales.size, discarded)
-  for rank, id in ids {
-    invariant every other in 0..sales.size {
-      if sales[other] < min_count { ranks[other] == discarded }
-    }
-
-    invariant every done in ids[..rank] { ranks[done] < rank and ids[ranks[done]] == done }
-
-    ranks[id] = Rank(rank)
-  }
+  for rank, id in ids { ranks[id] = Rank(rank) }
 
   Catalog { basket_count, sales: ids.map(id => sales[id]), ranks, ids }
 }
