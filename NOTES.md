@@ -6,6 +6,9 @@
   each order line has to be grouped first.
 - **What does "sells alone" mean?** It's taken as the number of baskets that have the product, with
   or without others, and not as the baskets that have nothing else. So strength is the usual *lift*.
+- **Is "buffered, radix sorted, combined and spilled" a strict order?** It's taken as the method, and
+  not as the only point at which pairs may go to disk. They're also spilled after the sort's first
+  digit, before they're combined, so that each band's pairs can be finished in one core's cache.
 
 ## Rules that must always hold
 1. A pair counts once for each basket that has both products, however many of either it has.

@@ -52,8 +52,8 @@ cores, with that file in the system's cache and the report going to a file, they
 | Options | Time | Memory | Report |
 |-|-|-|-|
 | none | 0.7 s | 41 MB | 76 MB |
-| `--all` | 1.2 s | 45 MB | 0.9 GB |
-| `--min-count 2 --top 20` | 0.8 s | 43 MB | 0.3 GB |
+| `--all` | 1.2 s | 45 MB | 951 MB |
+| `--min-count 2 --top 20` | 0.8 s | 43 MB | 321 MB |
 | `--memory 16M` | 0.9 s | 44 MB | 76 MB |
 
 A busy machine can take half as long again. A pipe has to be read in order, and takes 1.7 s.
