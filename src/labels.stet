@@ -1,29 +1,48 @@
 // The products' names as the report prints them: quoted if they have to be, and with a comma after.
 // They wait in a temporary file while the pairs are counted.
 import cores
+import ./budget { Budget }
 import ./names { Id, Names }
-import ./scratch { Scratch }
+import ./scratch { Appender, Extent, Scratch, seal_bytes }
 
-// `text` has each label in order of rank, and `ends` has where each ends, in 8 bytes.
-pub unique type SavedLabels { text: Scratch, ends: Scratch }
+// `text` has each label in order of rank, and `bounds` has a zero and then where each ends, in 8
+// bytes.
+pub unique type SavedLabels { text: OnePiece, bounds: OnePiece }
 
-// `ids` is by Rank. A core takes `group_size` of them at a time.
-pub fn save(take names: Names, ids: [Id], folder: Path, group_size: Size) -> SavedLabels {
-  files = SavedLabels { text: Scratch.new(folder), ends: Scratch.new(folder) }
-  _ = cores.fold(
-    ids.chunks(group_size).list(),
+unique type OnePiece { piece: Extent, file: Scratch }
+
+fn OnePiece.of(take file: Appender) -> OnePiece {
+  piece = file.seal()
+  OnePiece { piece, file: file.finish() }
+}
+
+// Returns the piece, and `slack` more bytes.
+fn OnePiece.load(self, slack: Size) -> List<u8> {
+  var bytes = List.filled(@piece.size + max(slack, seal_bytes), u8(0))
+  @file.read_into(@piece, edit bytes)
+  bytes.truncate(@piece.size + slack)
+  bytes
+}
+
+// `ids` is by Rank. A core takes a page's worth of them at a time.
+pub fn save(take names: Names, ids: [Id], folder: Path, budget: Budget) -> SavedLabels {
+  var bounds_file = Appender.new(folder, budget.write_bytes)
+  bounds_file.add(u64(0).le_bytes())
+  (text, bounds) = cores.fold(
+    ids.chunks(budget.page_lines).list(),
     :in_order,
-    0,
+    (Appender.new(folder, budget.write_bytes), bounds_file),
     group => labels_of(names, group),
-    (edit _, take group) => {
-      start = files.text.append(group.text).at
+    (edit files, take group) => {
+      start = files.0.unsealed()
       var ends = List<u8>()
       ends.put_le64s(group.ends, end => u64(start + end))
-      _ = files.ends.append(ends)
+      files.0.add(group.text)
+      files.1.add(ends)
     },
   )
 
-  files
+  SavedLabels { text: OnePiece.of(text), bounds: OnePiece.of(bounds) }
 }
 
 type Group { text: List<u8>, ends: List<Size> }
@@ -54,11 +73,7 @@ pub const short_bytes = 64
 pub type Labels { text: List<u8>, bounds: List<u8> }
 
 pub fn SavedLabels.load(take self) -> Labels {
-  size = @text.size()
-  var text = List.filled(size + short_bytes, u8(0)), bounds = List.filled(8 + @ends.size(), u8(0))
-  @text.read_into(0, edit text[..size])
-  @ends.read_into(0, edit bounds[8..])
-  Labels { text, bounds }
+  Labels { text: @text.load(short_bytes), bounds: @bounds.load(0) }
 }
 
 // These two are only hints, so a rank may be out of range. The first should come well before.

@@ -6,7 +6,9 @@ fn written(name: Str) -> Text {
   var all = Names.new(), text = List.filled(1 + short_bytes, u8(0))
   all.add(name)
   all.add("a better seller")
-  end = save(all, [1, 0], ".", 1).load().put(1, edit text, 1, 0)
+  end = save(all, [1, 0], ".", Budget { page_lines: 1, write_bytes: 100 })
+    .load()
+    .put(1, edit text, 1, 0)
   text[1..end].utf8_lossy()
 }
 

@@ -104,7 +104,7 @@ fn run(options: Options) {
     )
   }
 
-  kept_names = labels.save(take found.names, catalog.ids, folder, sizes.page_lines)
+  kept_names = labels.save(take found.names, catalog.ids, folder, sizes)
   counted = Pairs.of(take found.baskets, catalog.ranks, bands, sizes, folder)
   top = if options.all { Int.max_value() } else { options.top }
   wanted = Wanted { sales: catalog.sales, min_count: options.min_count, top }
@@ -124,7 +124,8 @@ fn main() -> u8 {
       TriangleTooLarge(e) =>
         io.report(2, "together: --dense can be at most {e.most_rows} with this much --memory")
       io.Error(e) => io.report(2, "together: {e}")
-      ScratchFailed(e) => io.report(3, "together: can't use a temporary file: {e.cause}")
+      ScratchFailed(:refused(e)) => io.report(3, "together: can't use a temporary file: {e}")
+      ScratchFailed(:damaged) => io.report(3, "together: a temporary file was damaged")
       OutputLost(e) if e.cause.reason is :closed => broken_pipe
       OutputLost(e) => io.report(3, "together: the report is incomplete: {e.cause}")
     }

@@ -1,6 +1,6 @@
 import io
 import random
-import system { FakeDisk }
+import system { FakeDisk, OpenFile }
 import ./catalog { Catalog }
 import ./chunks
 import ./labels
@@ -26,7 +26,7 @@ fn full_report(
   catalog = Catalog.new(found.names, found.sales, found.basket_count, min_count)
   bands = Plan.new(catalog, found.pair_rate, min(dense, catalog.size()), budget)
 
-  names = labels.save(take found.names, catalog.ids, ".", budget.page_lines)
+  names = labels.save(take found.names, catalog.ids, ".", budget)
   counted = Pairs.of(take found.baskets, catalog.ranks, bands, budget, ".")
   wanted = Wanted { sales: catalog.sales, min_count, top }
   chosen = Picks.of(counted, wanted, budget, ".")
@@ -108,7 +108,7 @@ test "wherever the disk fills up, counting fails and leaves no file" {
   loop {
     Fs.free_bytes = failures
     text = full_report(few_baskets, 2, 2, tiny) catch ScratchFailed(e) {
-      expect e.cause.reason == :full and io.list_names(".") == ["baskets"]
+      expect e is :refused(io.Error { reason: :full, .. }) and io.list_names(".") == ["baskets"]
       failures += 1
       continue
     }
@@ -117,8 +117,8 @@ test "wherever the disk fills up, counting fails and leaves no file" {
     break
   }
 
-  // The saved baskets take 11 bytes, so the later failures were in spills.
-  expect failures > 11
+  // The saved baskets and the labels take under 100 bytes, so the later failures were in spills.
+  expect failures > 100
 }
 
 test "whatever goes wrong on the disk, there's the right report or a failure" {
@@ -127,4 +127,51 @@ test "whatever goes wrong on the disk, there's the right report or a failure" {
     text = full_report(few_baskets, 2, 2, tiny) catch _ { return }
     expect text == expected
   })
+}
+
+// Counts down the bytes that are written before one is damaged.
+port Fuse {
+  burn(size: Size) -> Int
+}
+
+shared type Countdown { sound_bytes: Int }
+
+Countdown is Fuse {
+  fn burn(edit self, size: Size) -> Int { replace(edit @sound_bytes, @sound_bytes - size) }
+}
+
+with Fuse = Countdown { sound_bytes: 0 }
+
+type RottingDisk {}
+
+RottingDisk is Disk {
+  fn write_at(self, file: OpenFile, at: Int, data: [u8]) -> Disk.write_at {
+    var bytes = copy data
+    damaged = Fuse.burn(data.size)
+    if edit bytes.get(damaged) is some(byte) { byte ^= u8(1 << (damaged % 8)) }
+    Disk.write_at(file, at, bytes)
+  }
+
+  forward create_to_replace, open, open_like, open_to_change, open_above, save_target, draft
+  forward draft_in_turn, draft_like, publish, copy_range, read_at, read_at_yielding, sync
+  forward sync_yielding, resize, reserve, truncate_and_reopen, size, stat_file, lock, is_locked
+  forward sync_parent, unlink, keep_open, free_space, close, real_path
+}
+
+test "whichever byte of a temporary file is damaged, counting fails and says so" {
+  var sound_bytes = 0
+  loop {
+    Fuse.sound_bytes = sound_bytes
+    with Disk = RottingDisk {} {
+      text = full_report(few_baskets, 2, 2, tiny) catch ScratchFailed(:damaged) {
+        sound_bytes += 1
+        continue
+      }
+
+      // It only succeeds once the damage is past the last byte that's written.
+      expect Fuse.sound_bytes == 0 and sound_bytes > 0
+      expect text == model.expected_report(few_baskets, 2, Int.max_value())
+      break
+    }
+  }
 }

@@ -5,8 +5,10 @@
 //   0 to 8 bytes  the count, less 1
 //
 // The numbers are little-endian. An entry typically takes three bytes, and no branch to code.
+//
+// All of a run's pieces but the last have the same size, so an entry may span two.
 import ./budget { Positive }
-import ./scratch { Extent, Scratch }
+import ./scratch { Extent, Scratch, seal_bytes }
 
 // Numbers are loaded and stored eight bytes at a time, so an entry needs this much room.
 const max_entry_bytes = 17
@@ -48,29 +50,35 @@ inline fn decode(bytes: [u8]) -> (u64, u64, Size) {
   (gap, extra, 1 + gap_size + extra_size)
 }
 
+// The pieces from `start` up to `end`, with their seals.
+pub type Run { start: Size, end: Size, piece_bytes: Size }
+
 // Nothing else may be appended to the file until the writer has finished.
-pub type Writer { start: Size, buffer: List<u8>, used: Size = 0, last_key: u64 = 0 }
+pub type Writer { run: Run, buffer: List<u8>, used: Size = 0, last_key: u64 = 0 }
 
 pub fn Writer.new(file: Scratch, buffer_bytes: Positive) -> Writer {
-  Writer { start: file.size(), buffer: List.filled(buffer_bytes + max_entry_bytes, u8(0)) }
+  start = file.size()
+  run = Run { start, end: start, piece_bytes: max(buffer_bytes, max_entry_bytes) }
+  Writer { run, buffer: List.filled(run.piece_bytes + max_entry_bytes, u8(0)) }
 }
 
 pub inline fn Writer.add(edit self, file: Scratch, key: u64, count: Int) {
   require key >= @last_key, count >= 1
 
-  if @used + max_entry_bytes > @buffer.size { @flush(file) }
   @used += encode(edit @buffer[@used..@used + max_entry_bytes], key - @last_key, u64(count - 1))
   @last_key = key
+  if @used >= @run.piece_bytes { @flush(file, @run.piece_bytes) }
 }
 
-fn Writer.flush(edit self, file: Scratch) {
-  file.append(@buffer[..@used])
-  @used = 0
+fn Writer.flush(edit self, file: Scratch, size: Size) {
+  @run.end = file.append(@run.end, @buffer[..size])
+  @used -= size
+  @buffer.copy_items(size, 0, @used)
 }
 
-pub fn Writer.finish(take self, file: Scratch) -> Extent {
-  @flush(file)
-  Extent { at: @start, size: file.size() - @start }
+pub fn Writer.finish(take self, file: Scratch) -> Run {
+  if @used > 0 { @flush(file, @used) }
+  @run
 }
 
 // The key of a Reader that has passed its last entry. No entry may have it.
@@ -79,15 +87,15 @@ pub const past_end = u64.max_value()
 pub type Reader {
   pub readonly key: u64 = 0,
   pub readonly count: Int = 0,
-  unread: Extent,    // the part of the run that isn't in the buffer yet
+  unread: Run,       // the part of the run that isn't in the buffer yet
   buffer: List<u8>,  // has room for an entry beyond `filled`
   at: Size = 0,
   filled: Size = 0,
 }
 
 // Returns a reader that's at the run's first entry.
-pub fn Reader.new(file: Scratch, run: Extent, buffer_bytes: Positive) -> Reader {
-  buffer = List.filled(min(buffer_bytes, run.size) + 2 * max_entry_bytes, u8(0))
+pub fn Reader.new(file: Scratch, run: Run) -> Reader {
+  buffer = List.filled(min(run.piece_bytes, run.end - run.start) + 2 * max_entry_bytes, u8(0))
   var reader = Reader { unread: run, buffer }
   reader.advance(file)
   reader
@@ -95,7 +103,7 @@ pub fn Reader.new(file: Scratch, run: Extent, buffer_bytes: Positive) -> Reader 
 
 pub inline fn Reader.advance(edit self, file: Scratch) {
   if @at + max_entry_bytes > @filled {
-    if @unread.size > 0 { @refill(file) }
+    if @unread.start < @unread.end { @refill(file) }
     if @at == @filled {
       @key = past_end
       return
@@ -111,9 +119,9 @@ pub inline fn Reader.advance(edit self, file: Scratch) {
 fn Reader.refill(edit self, file: Scratch) {
   kept = @filled - @at
   @buffer.copy_items(@at, 0, kept)
-  size = min(@unread.size, @buffer.size - max_entry_bytes - kept)
-  file.read_into(@unread.at, edit @buffer[kept..kept + size])
-  @unread = Extent { at: @unread.at + size, size: @unread.size - size }
+  size = min(@unread.piece_bytes, @unread.end - @unread.start - seal_bytes)
+  file.read_into(Extent { at: @unread.start, size }, edit @buffer[kept..])
+  @unread.start += size + seal_bytes
   @at = 0
   @filled = kept + size
 }

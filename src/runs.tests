@@ -4,13 +4,13 @@ with Fs, Disk, FileInfo, FileControl = FakeDisk.new()
 
 fn read_back(entries: [(u64, Int)], buffer_bytes: Positive) -> List<(u64, Int)> {
   file = Scratch.new(".")
-  file.append("an earlier run")
+  _ = file.append(0, "an earlier run")
   var writer = Writer.new(file, buffer_bytes)
   for (key, count) in entries { writer.add(file, key, count) }
   run = writer.finish(file)
-  file.append("a later run")
+  _ = file.append(file.size(), "a later run")
 
-  var reader = Reader.new(file, run, buffer_bytes), found = List<(u64, Int)>()
+  var reader = Reader.new(file, run), found = List<(u64, Int)>()
   while reader.key != past_end {
     found.push((reader.key, reader.count))
     reader.advance(file)

@@ -3,7 +3,7 @@
 // Each product of each basket is a little-endian number, which is twice its Id, plus 1 if it's the
 // first in its basket. The numbers in one block all have the same width.
 import ./names { Id }
-import ./scratch { Extent, Scratch }
+import ./scratch { Extent, Scratch, seal_bytes }
 
 pub data Saved { files: List<Scratch>, blocks: List<Block> }
 
@@ -30,8 +30,8 @@ pub inline fn load(bytes: [u8], at: Size, width: Width) -> (Size, Bool) {
 
 // Reads a block into the start of `buffer`.
 pub fn Saved.read(self, block: Block, edit buffer: List<u8>) {
-  buffer.grow_to(block.extent.size + slack_bytes, 0)
-  @files[block.file].read_into(block.extent.at, edit buffer[..block.extent.size])
+  buffer.grow_to(block.extent.size + max(slack_bytes, seal_bytes), 0)
+  @files[block.file].read_into(block.extent, edit buffer)
 }
 
 // Frees the space of a block and of all that follow it in its file, `step` bytes at a time.
@@ -39,5 +39,5 @@ pub fn Saved.free_from(self, block: Block, step: Size) {
   require step > 0
 
   size = block.extent.at.round_up(step)
-  if size < block.extent.at + block.extent.size { @files[block.file].truncate(size) }
+  if size < block.extent.at + block.extent.size + seal_bytes { @files[block.file].truncate(size) }
 }

@@ -1,48 +1,65 @@
 // Temporary files. They have no names, so they vanish however the program ends.
+//
+// They're written in pieces, and each piece is followed by a seal, which is a checksum of its
+// position and its bytes. A piece can only be read whole, and so damage is found before it's used.
+import crc
 import file_changes
 import io
 
 // Only one job may append to a Scratch at a time, though any number may read it.
 pub unique type Scratch { file: io.File }
 
-// A range of a scratch file's bytes.
+// Where a piece is, without its seal.
 pub data Extent { at: Size, size: Size }
 
+pub const seal_bytes = 4
+
 // This is a type of its own so that it can't be mistaken for a failure to read the input.
-pub data ScratchFailed { cause: io.Error }
+pub type ScratchFailed = refused(io.Error) | damaged
+
+// A piece that turns up in the wrong place has the wrong seal.
+fn first_checksum(at: Size) -> u32 { u32.wrap(at) }
 
 pub fn Scratch.new(folder: Path) -> Scratch {
-  Scratch { file: file_changes.create_unnamed(folder) catch cause { fail ScratchFailed { cause } } }
+  Scratch { file: file_changes.create_unnamed(folder) catch e { fail ScratchFailed.refused(e) } }
 }
 
 pub fn Scratch.size(self) -> Size {
-  @file.size() catch cause { fail ScratchFailed { cause } }
+  @file.size() catch e { fail ScratchFailed.refused(e) }
 }
 
-pub fn Scratch.append(self, bytes: [u8]) -> ignorable Extent {
-  at = @size()
-  @file.write_at(at, bytes) catch cause { fail ScratchFailed { cause } }
-  Extent { at, size: bytes.size }
+fn Scratch.write(self, at: Size, bytes: [u8]) {
+  @file.write_at(at, bytes) catch e { fail ScratchFailed.refused(e) }
 }
 
-// Fills `into` with the bytes from `at` on, which must have been appended.
-pub fn Scratch.read_into(self, at: Size, edit into: [u8]) {
-  size = @file.read_at(at, edit into) catch cause { fail ScratchFailed { cause } }
-  if size < into.size { fail ScratchFailed { cause: @file.error(:changed) } }
+// Writes a piece at `at`, which is the file's end, and returns the new end.
+pub fn Scratch.append(self, at: Size, piece: [u8]) -> Size {
+  @write(at, concat([piece, crc.crc32c(first_checksum(at), piece).le_bytes()]))
+  at + piece.size + seal_bytes
 }
 
-pub fn Scratch.read(self, extent: Extent) -> List<u8> {
-  var bytes = List.filled(extent.size, u8(0))
-  @read_into(extent.at, edit bytes)
-  bytes
+// Reads a piece and its seal into the start of `into`.
+pub fn Scratch.read_into(self, piece: Extent, edit into: [u8]) {
+  edit sealed = into[..piece.size + seal_bytes]
+  size = @file.read_at(piece.at, edit sealed) catch e { fail ScratchFailed.refused(e) }
+  if size < sealed.size { fail ScratchFailed.damaged }
+  if crc.crc32c(first_checksum(piece.at), sealed[..piece.size]) != sealed.load_le32(piece.size) {
+    fail ScratchFailed.damaged
+  }
 }
 
 pub fn Scratch.truncate(self, size: Size) {
-  @file.resize(size) catch cause { fail ScratchFailed { cause } }
+  @file.resize(size) catch e { fail ScratchFailed.refused(e) }
 }
 
 // Fills a new Scratch a whole buffer at a time, since the system is quickest at aligned writes.
-pub unique type Appender { scratch: Scratch, buffer: List<u8>, size: Size = 0 }
+pub unique type Appender {
+  scratch: Scratch,
+  buffer: List<u8>,
+  size: Size = 0,
+  piece_at: Size = 0,                 // where the piece that isn't sealed yet starts
+  checksum: u32 = first_checksum(0),  // of that piece so far
+}
 
 pub fn Appender.new(folder: Path, buffer_bytes: Size) -> Appender {
   require buffer_bytes > 0
@@ -50,21 +67,38 @@ pub fn Appender.new(folder: Path, buffer_bytes: Size) -> Appender {
   Appender { scratch: Scratch.new(folder), buffer: List.filled(buffer_bytes, u8(0)) }
 }
 
-pub fn Appender.append(edit self, bytes: [u8]) -> Extent {
+// Returns the size of the piece that isn't sealed yet.
+pub fn Appender.unsealed(self) -> Size { @size - @piece_at }
+
+// Adds to that piece.
+pub fn Appender.add(edit self, bytes: [u8]) {
+  @checksum = crc.crc32c(@checksum, bytes)
+  @put(bytes)
+}
+
+// Ends that piece, and starts another.
+pub fn Appender.seal(edit self) -> Extent {
+  piece = Extent { at: @piece_at, size: @unsealed() }
+  @put(@checksum.le_bytes())
+  @piece_at = @size
+  @checksum = first_checksum(@size)
+  piece
+}
+
+fn Appender.put(edit self, bytes: [u8]) {
   var rest = bytes
   while not rest.is_empty() {
     used = @size % @buffer.size
     size = min(rest.size, @buffer.size - used)
     @buffer[used..used + size].copy_from(rest[..size])
-    if used + size == @buffer.size { @scratch.append(@buffer) }
+    if used + size == @buffer.size { @scratch.write(@size - used, @buffer) }
     @size += size
     rest = rest[size..]
   }
-
-  Extent { at: @size - bytes.size, size: bytes.size }
 }
 
 pub fn Appender.finish(take self) -> Scratch {
-  @scratch.append(@buffer[..@size % @buffer.size])
+  used = @size % @buffer.size
+  @scratch.write(@size - used, @buffer[..used])
   take @scratch
 }

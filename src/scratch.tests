@@ -2,18 +2,55 @@ import system { FakeDisk }
 
 with Fs, Disk, FileInfo, FileControl = FakeDisk.new()
 
+fn Scratch.read(self, piece: Extent) -> List<u8> {
+  var bytes = List.filled(piece.size + seal_bytes, u8(0))
+  @read_into(piece, edit bytes)
+  copy bytes[..piece.size]
+}
+
+const rose = Extent { at: 0, size: 4 }
+const oud = Extent { at: 8, size: 3 }
+
 test "what's appended is read back, from a file with no name" {
   scratch = Scratch.new(".")
-  first = scratch.append("rose")
-  second = scratch.append("oud")
-  expect scratch.read(second) == "oud".bytes and scratch.read(first) == "rose".bytes
+  expect scratch.append(0, "rose") == oud.at and scratch.append(oud.at, "oud") == scratch.size()
+  expect scratch.read(oud) == "oud".bytes and scratch.read(rose) == "rose".bytes
   expect io.list_names(".").is_empty()
+}
+
+test "an Appender's pieces are read back, wherever its buffer ends" {
+  var file = Appender.new(".", each(1..20))
+  file.add("ro")
+  file.add("se")
+  expect file.seal() == rose
+  file.add("oud")
+  expect file.seal() == oud
+  scratch = file.finish()
+  expect scratch.read(oud) == "oud".bytes and scratch.read(rose) == "rose".bytes
 }
 
 test "a short read and a full disk are failures" {
   scratch = Scratch.new(".")
-  scratch.append("rose")
-  expect scratch.read(Extent { at: 2, size: 3 }) fails ScratchFailed { .. }
+  end = scratch.append(0, "rose")
+  expect scratch.read(Extent { at: 2, size: 3 }) fails :damaged
   Fs.free_bytes = 0
-  expect scratch.append("oud") fails ScratchFailed { .. }
+  expect scratch.append(end, "oud") fails :refused(_)
+}
+
+test "a piece that's changed, zeroed or misplaced is refused" {
+  scratch = Scratch.new(".")
+  end = scratch.append(0, "rose")
+  good = scratch.file.read_all()
+  for at in 0..end {
+    for bit in 0..8 {
+      scratch.write(at, [good[at] ^ u8(1 << bit)])
+      expect scratch.read(rose) fails :damaged
+      scratch.write(0, good)
+    }
+  }
+
+  scratch.write(end, good)
+  expect scratch.read(Extent { ..rose, at: end }) fails :damaged
+  scratch.write(0, List.filled(end, u8(0)))
+  expect scratch.read(rose) fails :damaged
 }

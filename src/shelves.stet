@@ -1,10 +1,10 @@
 // Temporary files that all cores fill with packets of bytes, each for one of many numbered shelves.
 // A shelf's packets are then read back together, in no particular order.
 //
-// In a file, each packet is followed by the extent of the one before it on its shelf. So memory
-// holds only the last, however many packets there are.
+// A piece of a file has a packet, and then the extent of the piece before it on its shelf. So
+// memory holds only the last, however many packets there are.
 import cores
-import ./scratch { Appender, Extent, Scratch }
+import ./scratch { Appender, Extent, Scratch, seal_bytes }
 
 const link_bytes = 16
 
@@ -25,8 +25,9 @@ pub fn Filer.add(edit self, shelf: Int, packet: [u8]) {
   var link = [u8(0); link_bytes]
   link.store_le64(0, u64(chain.last.at))
   link.store_le64(8, u64(chain.last.size))
-  chain = Chain { last: @file.append(packet), size: chain.size + packet.size }
-  _ = @file.append(link)
+  @file.add(packet)
+  @file.add(link)
+  chain = Chain { last: @file.seal(), size: chain.size + packet.size }
 }
 
 pub unique type Shelves { files: List<Scratch>, chains: List<List<Chain>> }
@@ -48,7 +49,7 @@ pub fn Shelves.discard(take self) { _ = cores.map(@files, file => file.truncate(
 // Returns the number of bytes on a shelf.
 pub fn Shelves.size(self, shelf: Int) -> Size { @chains.sum(chains => Int(chains[shelf].size)) }
 
-// What's left to read of a shelf. `next` has a packet for each file that isn't finished.
+// What's left to read of a shelf. `next` has a piece for each file that isn't finished.
 pub type Cursor { pub readonly unread: Size, next: List<Extent> }
 
 pub fn Shelves.open(self, shelf: Int) -> Cursor {
@@ -65,11 +66,11 @@ pub fn Shelves.read(
   edit buffer: List<u8>,
 ) -> Size {
   var size = 0
-  while size < wanted and cursor.next.pop() is some(packet) {
-    if packet.size == 0 { continue }
-    end = size + packet.size
-    buffer.grow_to(end + link_bytes, 0)
-    @files[cursor.next.size].read_into(packet.at, edit buffer[size..end + link_bytes])
+  while size < wanted and cursor.next.pop() is some(piece) {
+    if piece.size == 0 { continue }
+    end = size + piece.size - link_bytes
+    buffer.grow_to(size + piece.size + seal_bytes, 0)
+    @files[cursor.next.size].read_into(piece, edit buffer[size..])
     cursor.next.push(Extent {
       at: Size(buffer.load_le64(end)),
       size: Size(buffer.load_le64(end + 8)),

@@ -6,8 +6,8 @@ import ./budget { Budget }
 import ./catalog { Rank }
 import ./companions { Total }
 import ./radix { Sorter }
-import ./runs { Reader, Writer, past_end }
-import ./scratch { Extent, Scratch, ScratchFailed }
+import ./runs { Reader, Run, Writer, past_end }
+import ./scratch { Scratch, ScratchFailed }
 import ./shelves { Shelves }
 import ./strips { Band, column_bytes }
 
@@ -38,7 +38,7 @@ pub fn Counter.count(
 
   // A run's totals are partial, so even the smallest has to be kept.
   file = Scratch.new(folder)
-  var written = List<Extent>()
+  var written = List<Run>()
   while cursor.unread > 0 {
     size = spill.shelves.read(edit cursor, budget.buffer_bytes, column_bytes, edit @strips)
     var writer = Writer.new(file, budget.run_buffer_bytes)
@@ -56,19 +56,12 @@ pub fn Counter.count(
   while written.size > budget.fan_in {
     written = written.chunks(budget.fan_in).map(group => {
       var writer = Writer.new(file, budget.run_buffer_bytes)
-      merge(
-        file,
-        group,
-        spill.band,
-        1,
-        budget,
-        (row, totals) => write_row(edit writer, file, row, totals),
-      )
+      merge(file, group, spill.band, 1, (row, totals) => write_row(edit writer, file, row, totals))
       writer.finish(file)
     })
   }
 
-  merge(file, written, spill.band, min_count, budget, found)
+  merge(file, written, spill.band, min_count, found)
 }
 
 fn key_of(row: Rank, column: Rank) -> u64 { (u64(row) << 32) + column }
@@ -98,13 +91,12 @@ fn write_row(edit writer: Writer, file: Scratch, row: Rank, totals: [Total]) {
 // the same however many runs there are.
 fn merge(
   file: Scratch,
-  written: [Extent],
+  written: [Run],
   band: Band,
   min_count: Int,
-  budget: Budget,
   found: fn(Rank, [Total]) fails ScratchFailed,
 ) {
-  var readers = written.map(run => Reader.new(file, run, budget.run_buffer_bytes))
+  var readers = written.map(run => Reader.new(file, run))
   var sums = RowSums.new(band.end), totals = List<Total>()
   while readers.min_by(reader => reader.key)?.key is some(lowest) and lowest != past_end {
     row = row_of(lowest)

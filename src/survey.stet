@@ -100,6 +100,7 @@ pub fn NewNames.take_all(edit self) -> Names { replace(edit @names, Names.new())
 type Worker {
   file: Appender,
   blocks: List<Block> = [],
+  width: Width = 1,  // of the block that isn't sealed yet
   tally: Tally = Tally {},
   text: List<u8> = [],
   spans: List<Span> = [],
@@ -139,13 +140,14 @@ fn Worker.add_lines(
 
 // Saves the first `size` bytes of `numbers`.
 fn Worker.save(edit self, size: Size, width: Width, budget: Budget) {
-  extent = @file.append(@numbers[..size])
-  if edit @blocks.last() is some(last)
-      and last.width == width
-      and last.extent.size < budget.block_bytes {
-    last.extent.size += size
-  } else {
-    @blocks.push(Block { file: 0, extent, width })
+  if width != @width or @file.unsealed() >= budget.block_bytes { @end_block() }
+  @width = width
+  @file.add(@numbers[..size])
+}
+
+fn Worker.end_block(edit self) {
+  if @file.unsealed() > 0 {
+    @blocks.push(Block { file: 0, extent: @file.seal(), width: @width })
   }
 }
 
@@ -153,7 +155,9 @@ fn combine(take names: Names, take workers: List<Worker>) -> Survey {
   var sales = List<Size>.filled(names.size(), 0), basket_count = 0
   pair_count = workers.sum(worker => worker.tally.pair_count)
   var baskets = Saved { files: [], blocks: [] }
-  for worker in take workers {
+  for idle in take workers {
+    var worker = idle
+    worker.end_block()
     worker.tally.add_sales_to(edit sales)
     basket_count += worker.tally.basket_count
     baskets.blocks.extend(worker.blocks.map(block => Block { ..block, file: baskets.files.size }))
