@@ -3,6 +3,7 @@
 // Reads baskets, counts the pairs of products in them, and prints each product's best companions.
 import cli
 import cores
+import file_changes
 import io
 import settings
 import ./budget { Budget }
@@ -18,6 +19,14 @@ import ./report
 import ./scratch { Scratch, ScratchFailed }
 import ./survey
 import ./tile
+
+// The only files that it makes have no names.
+claim never uses files except [
+  files.read,
+  file_changes.create_unnamed,
+  io.File.write_at,
+  io.File.resize,
+]
 
 type AtLeastOne = Int where it >= 1, "must be at least 1"
 
@@ -80,6 +89,9 @@ fn choose_boundary(dense: Size?, catalog: Catalog, pair_rate: F64, sizes: Budget
 }
 
 fn run(options: Options) {
+  // No failure to print is passed over.
+  claim if succeeds { io.write_stdout never failed }
+
   cores.at_most(budget.useful_cores(options.memory.bytes))
   core_count = min(cores.count(), budget.most_cores)
   var sizes = Budget.within(options.memory.bytes, core_count)
@@ -113,6 +125,8 @@ fn run(options: Options) {
 }
 
 fn main() -> u8 {
+  claim if run failed _ { result != 0 }
+
   options = cli.read<Options>("together") catch e { return cli.report(e) }
   run(options) catch failure {
     return match failure {

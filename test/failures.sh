@@ -1,0 +1,89 @@
+#!/bin/sh
+# When the input, a temporary file or the output really fails, the built program says so, and leaves
+# no file behind.
+set -eu
+mkdir scratch
+export TMPDIR="$PWD/scratch"
+
+# Checks the exit code in $code, the message in the file err, and that nothing was left.
+expect_failure() {
+  if [ "$code" != "$1" ] || ! grep -qF -- "$2" err || [ -n "$(ls -A scratch)" ]; then
+    echo "expected $1 and '$2', but got $code and '$(cat err)', and found '$(ls -A scratch)'"
+    exit 1
+  fi
+}
+
+# Runs a command with its messages in err and its exit code in $code.
+try() {
+  code=0
+  "$@" 2> err || code=$?
+}
+
+# Runs the program with files limited to this many blocks of 512 bytes.
+with_file_limit() (
+  ulimit -f "$1"
+  shift
+  exec "$PROGRAM" "$@"
+)
+
+seq -s, -f 'a product with a long name %g' 500 > in
+"$PROGRAM" -m 1 --all in > report
+
+try "$PROGRAM" scratch > out
+expect_failure 2 "it's a folder"
+test ! -s out
+
+try env TMPDIR="$PWD/missing" "$PROGRAM" in > out
+expect_failure 3 "can't use a temporary file"
+test ! -s out
+
+try with_file_limit 100 -m 1 --all in > out
+expect_failure 3 "can't use a temporary file"
+test ! -s out
+
+# The output fails at once, and then part of the way through. No temporary file reaches 5 MB.
+try "$PROGRAM" -m 1 in >&-
+expect_failure 3 "the report is incomplete"
+
+try with_file_limit 10000 -m 1 --all in > out
+expect_failure 3 "the report is incomplete"
+head -c 5120000 report | cmp - out
+
+if [ ! -e /dev/full ] || [ ! -d /proc/self/fd ]; then
+  echo "there's no /dev/full or /proc, so some failures weren't tried" > "$SKIP_FILE"
+  exit 0
+fi
+
+try "$PROGRAM" -m 1 in > /dev/full
+expect_failure 3 "the report is incomplete"
+
+# Starts the program, and holds it up with most of its report still in temporary files.
+start_and_hold() {
+  "$PROGRAM" -m 1 --all --memory 1M in > pipe 2> err &
+  pid=$!
+  exec 3< pipe
+  dd bs=1 count=100 <&3 > out 2> /dev/null
+}
+
+finish() {
+  cat <&3 >> out
+  code=0
+  wait "$pid" || code=$?
+}
+
+mkfifo pipe
+start_and_hold
+for file in /proc/"$pid"/fd/*; do
+  case $(readlink "$file") in
+    "$(pwd -P)"/scratch/*) dd if=/dev/zero of="$file" bs=4096 count=1000 conv=notrunc 2> /dev/null ;;
+  esac
+done
+finish
+expect_failure 3 "a temporary file was damaged"
+head -c "$(wc -c < out)" report | cmp - out
+
+start_and_hold
+kill -KILL "$pid"
+finish 2> /dev/null
+test "$code" = 137
+test -z "$(ls -A scratch)"
