@@ -121,7 +121,7 @@ fn run(options: Options) {
   top = if options.all { Int.max_value() } else { options.top }
   wanted = Wanted { sales: catalog.sales, min_count: options.min_count, top }
   chosen = Picks.of(counted, wanted, sizes, folder)
-  report.write(catalog, kept_names.load(), chosen, wanted, sizes, print)
+  report.write(catalog, kept_names.load(), chosen, wanted, sizes, folder, print)
 }
 
 fn main() -> u8 {

@@ -37,6 +37,7 @@ fn full_report(
       chosen,
       wanted,
       budget,
+      ".",
       bytes => Printed.put_back(copy bytes),
     )
     Printed.take_all().flatten().utf8_lossy()
@@ -72,7 +73,7 @@ test "tiny chunks, batches, tiles, buffers and merges give the model's report" (
     section_count: 1 + rng.below(10),
     entry_packet_bytes: 1 + rng.below(100),
     section_bytes: 1 + rng.below(200),
-    batch_lines: 1 + rng.below(500),
+    batch_lines: 1 + rng.below(1 + rng.below(500)),
     page_lines: 1 + rng.below(100),
   }
 
@@ -100,6 +101,8 @@ const tiny = Budget {
   buffer_bytes: 2,
   run_buffer_bytes: 1,
   fan_in: 2,
+  section_count: 1,
+  batch_lines: 2,
 }
 
 test "wherever the disk fills up, counting fails and leaves no file" {

@@ -2,7 +2,8 @@
 //
 // The totals come a row at a time, but a pair belongs to its column's product too. So those that
 // may be listed are spilled, to a shelf for each section of the report, and are sorted as each
-// section is needed. Memory never holds the whole report.
+// section is needed. One that's too long is split first, so memory holds only a batch of the
+// report.
 import cores
 import ./budget { Budget }
 import ./catalog { Rank }
@@ -10,6 +11,7 @@ import ./companions { Bar, Companion, Total }
 import ./pairs { Pairs }
 import ./plan
 import ./pool { Pool }
+import ./scratch { ScratchFailed }
 import ./shelves { Filer, Shelves }
 import ./spill { Counter }
 import ./strips { Band }
@@ -43,7 +45,7 @@ inline fn entry_at(bytes: [u8], at: Size, section: Band) -> Entry {
 }
 
 // Calls `f` with each entry, and where it starts.
-pub inline fn each_entry(bytes: [u8], section: Band, f: fn(Entry, Size)) {
+pub inline fn each_entry<E>(bytes: [u8], section: Band, f: fn(Entry, Size) fails E) {
   var at: Size = 0
   while at < bytes.size {
     entry = entry_at(bytes, at, section)
@@ -148,10 +150,80 @@ fn Picker.finish(take self) -> Filer {
   take @filer
 }
 
-pub fn Picks.section_count(self) -> Size { @sections.size }
-
 // Returns about how many entries a section has on its shelf.
-pub fn Picks.size(self, section: Int) -> Size { @shelves.size(section) / word_bytes }
+fn Picks.size(self, section: Int) -> Size { @shelves.size(section) / word_bytes }
+
+// Passes `f` all of the report's lines in order, a batch at a time.
+pub fn Picks.each_batch<E>(
+  self,
+  wanted: Wanted,
+  budget: Budget,
+  folder: Path,
+  f: fn([Page]) fails E,
+) fails E | ScratchFailed {
+  for batch in @batches(budget.batch_lines) {
+    if batch is [section] and @is_too_long(section, wanted.top, budget.batch_lines) {
+      @split(section, budget, folder).each_batch(wanted, budget, folder, f)
+      continue
+    }
+
+    var pages = List<Page>()
+    for some_pages in take cores.map(batch, section => @pages(section, wanted, budget)) {
+      pages.append(some_pages)
+    }
+
+    f(pages)
+  }
+}
+
+// Groups the sections that have any lines, so that only the last of a group takes it past `lines`.
+// One that's longer than that is alone.
+fn Picks.batches(self, lines: Size) -> List<List<Int>> {
+  var groups = List<List<Int>>(), size = lines
+  for section in 0..@sections.size {
+    if @size(section) == 0 { continue }
+    if size >= lines or @size(section) > lines {
+      groups.push([])
+      size = 0
+    }
+
+    groups[groups.size - 1].push(section)
+    size += @size(section)
+  }
+
+  groups
+}
+
+// Whether a section has several products, and may still have more than `lines` once it's thinned.
+fn Picks.is_too_long(self, section: Int, top: Int, lines: Size) -> Bool {
+  products = @sections[section].end - @sections[section].start
+  products > 1 and @size(section) > lines and top > lines / products
+}
+
+// A batch should have this many parts of a split section, to share among the cores.
+const parts_per_batch = 8
+
+// Spills a section again, as at least two shorter ones.
+fn Picks.split(self, section: Int, budget: Budget, folder: Path) -> Picks {
+  whole = @sections[section]
+  count = min(@size(section) * parts_per_batch / budget.batch_lines, budget.section_count)
+  step = (whole.end - whole.start).ceil_div(max(count, 2))
+  var parts = List<Band>()
+  for start in whole.start..whole.end by step {
+    parts.push(Band { start, end: min(start + step, whole.end) })
+  }
+
+  var picker = Picker.new(parts.size, budget, folder)
+  var cursor = @shelves.open(section), bytes = List<u8>()
+  while cursor.unread > 0 {
+    size = @shelves.read(edit cursor, budget.write_bytes, 0, edit bytes)
+    each_entry(bytes[..size], whole, (entry, _) => {
+      picker.add((entry.product - whole.start) / step, entry)
+    })
+  }
+
+  Picks { sections: parts, shelves: Shelves.of([picker.finish()]) }
+}
 
 // Some consecutive lines of the report, as entries.
 pub data Page { section: Band, entries: List<u8> }
@@ -160,7 +232,7 @@ pub data Page { section: Band, entries: List<u8> }
 pub inline fn Page.guess_companion(self, at: Int) -> Rank { @entries.le32(at + 4) else 0 }
 
 // Returns a section's lines in order.
-pub fn Picks.pages(self, section: Int, wanted: Wanted, budget: Budget) -> List<Page> {
+fn Picks.pages(self, section: Int, wanted: Wanted, budget: Budget) -> List<Page> {
   var cursor = @shelves.open(section), bytes = List<u8>(), pages = List<Page>()
   while cursor.unread > 0 {
     // A shelf that's too large for the buffer is thinned out as it's read.

@@ -18,16 +18,12 @@ pub fn write<E: Copy>(
   chosen: Picks,
   wanted: Wanted,
   budget: Budget,
+  folder: Path,
   add: concurrent fn([u8]) fails E,
 ) {
   add(header)
   with Texts = Pool<List<u8>>.new() {
-    for batch in batches(chosen, budget.batch_lines) {
-      var pages = List<Page>()
-      for some_pages in take cores.map(batch, section => chosen.pages(section, wanted, budget)) {
-        pages.append(some_pages)
-      }
-
+    chosen.each_batch(wanted, budget, folder, pages => {
       _ = cores.fold(
         pages,
         :in_order,
@@ -42,25 +38,8 @@ pub fn write<E: Copy>(
           Texts.put_back(take formatted.0)
         },
       )
-    }
+    })
   }
-}
-
-// Groups the sections that have any lines, so that only the last of a group takes it past `lines`.
-fn batches(chosen: Picks, lines: Size) -> List<List<Int>> {
-  var groups = List<List<Int>>(), size = lines
-  for section in 0..chosen.section_count() {
-    if chosen.size(section) == 0 { continue }
-    if size >= lines {
-      groups.push([])
-      size = 0
-    }
-
-    groups[groups.size - 1].push(section)
-    size += chosen.size(section)
-  }
-
-  groups
 }
 
 // This is room for two short labels and four numbers.
