@@ -11,7 +11,6 @@ import ./companions { Bar, Companion, Total }
 import ./pairs { Pairs }
 import ./plan
 import ./pool { Pool }
-import ./scratch { ScratchFailed }
 import ./shelves { Filer, Shelves }
 import ./spill { Counter }
 import ./strips { Band }
@@ -55,7 +54,10 @@ pub inline fn each_entry<E>(bytes: [u8], section: Band, f: fn(Entry, Size) fails
   }
 }
 
-pub unique type Picks { sections: List<Band>, shelves: Shelves }
+// Each of these but the first is a section of the one before it, which was split.
+pub unique type Picks { unlisted: List<Sections> }
+
+unique type Sections { bands: List<Band>, shelves: Shelves, next: Size = 0 }
 
 locked port Workers = Pool<Worker>
 
@@ -81,7 +83,7 @@ pub fn Picks.of(take pairs: Pairs, wanted: Wanted, budget: Budget, folder: Path)
     pairs.discard()
     var filers = List<Filer>()
     for worker in take Workers.take_all() { filers.push((take worker.picker).finish()) }
-    Picks { sections, shelves: Shelves.of(filers) }
+    Picks { unlisted: [Sections { bands: sections, shelves: Shelves.of(filers) }] }
   }
 }
 
@@ -151,52 +153,45 @@ fn Picker.finish(take self) -> Filer {
 }
 
 // Returns about how many entries a section has on its shelf.
-fn Picks.size(self, section: Int) -> Size { @shelves.size(section) / word_bytes }
+fn Sections.size(self, section: Int) -> Size { @shelves.size(section) / word_bytes }
 
-// Passes `f` all of the report's lines in order, a batch at a time.
-pub fn Picks.each_batch<E>(
-  self,
-  wanted: Wanted,
-  budget: Budget,
-  folder: Path,
-  f: fn([Page]) fails E,
-) fails E | ScratchFailed {
-  for batch in @batches(budget.batch_lines) {
-    if batch is [section] and @is_too_long(section, wanted.top, budget.batch_lines) {
-      @split(section, budget, folder).each_batch(wanted, budget, folder, f)
-      continue
+// Returns the report's next lines, or none at its end.
+pub fn Picks.next_batch(edit self, wanted: Wanted, budget: Budget, folder: Path) -> List<Page>? {
+  loop {
+    edit sections = try @unlisted.last()
+    batch = sections.take_batch(budget.batch_lines)
+    if batch.is_empty() {
+      _ = @unlisted.pop()
+    } else if batch is [only] and sections.is_too_long(only, wanted.top, budget.batch_lines) {
+      parts = sections.split(only, budget, folder)
+      @unlisted.push(parts)
+    } else {
+      var pages = List<Page>()
+      for more in take cores.map(batch, section => sections.pages(section, wanted, budget)) {
+        pages.append(more)
+      }
+
+      return pages
     }
-
-    var pages = List<Page>()
-    for some_pages in take cores.map(batch, section => @pages(section, wanted, budget)) {
-      pages.append(some_pages)
-    }
-
-    f(pages)
   }
 }
 
-// Groups the sections that have any lines, so that only the last of a group takes it past `lines`.
+// Returns the next sections that have any lines, of which only the last takes them past `lines`.
 // One that's longer than that is alone.
-fn Picks.batches(self, lines: Size) -> List<List<Int>> {
-  var groups = List<List<Int>>(), size = lines
-  for section in 0..@sections.size {
-    if @size(section) == 0 { continue }
-    if size >= lines or @size(section) > lines {
-      groups.push([])
-      size = 0
-    }
-
-    groups[groups.size - 1].push(section)
-    size += @size(section)
+fn Sections.take_batch(edit self, lines: Size) -> List<Int> {
+  var batch = List<Int>(), size = 0
+  while @next < @bands.size and size < lines and (size == 0 or @size(@next) <= lines) {
+    if @size(@next) > 0 { batch.push(@next) }
+    size += @size(@next)
+    @next += 1
   }
 
-  groups
+  batch
 }
 
 // Whether a section has several products, and may still have more than `lines` once it's thinned.
-fn Picks.is_too_long(self, section: Int, top: Int, lines: Size) -> Bool {
-  products = @sections[section].end - @sections[section].start
+fn Sections.is_too_long(self, section: Int, top: Int, lines: Size) -> Bool {
+  products = @bands[section].end - @bands[section].start
   products > 1 and @size(section) > lines and top > lines / products
 }
 
@@ -204,8 +199,8 @@ fn Picks.is_too_long(self, section: Int, top: Int, lines: Size) -> Bool {
 const parts_per_batch = 8
 
 // Spills a section again, as at least two shorter ones.
-fn Picks.split(self, section: Int, budget: Budget, folder: Path) -> Picks {
-  whole = @sections[section]
+fn Sections.split(self, section: Int, budget: Budget, folder: Path) -> Sections {
+  whole = @bands[section]
   count = min(@size(section) * parts_per_batch / budget.batch_lines, budget.section_count)
   step = (whole.end - whole.start).ceil_div(max(count, 2))
   var parts = List<Band>()
@@ -222,7 +217,7 @@ fn Picks.split(self, section: Int, budget: Budget, folder: Path) -> Picks {
     })
   }
 
-  Picks { sections: parts, shelves: Shelves.of([picker.finish()]) }
+  Sections { bands: parts, shelves: Shelves.of([picker.finish()]) }
 }
 
 // Some consecutive lines of the report, as entries.
@@ -232,7 +227,7 @@ pub data Page { section: Band, entries: List<u8> }
 pub inline fn Page.guess_companion(self, at: Int) -> Rank { @entries.le32(at + 4) else 0 }
 
 // Returns a section's lines in order.
-fn Picks.pages(self, section: Int, wanted: Wanted, budget: Budget) -> List<Page> {
+fn Sections.pages(self, section: Int, wanted: Wanted, budget: Budget) -> List<Page> {
   var cursor = @shelves.open(section), bytes = List<u8>(), pages = List<Page>()
   while cursor.unread > 0 {
     // A shelf that's too large for the buffer is thinned out as it's read.
@@ -240,7 +235,7 @@ fn Picks.pages(self, section: Int, wanted: Wanted, budget: Budget) -> List<Page>
     size = @shelves.read(edit cursor, max(budget.section_bytes, 3 * kept_bytes), 0, edit bytes)
     bytes.truncate(size)
     for page in take pages.take() { bytes.extend(page.entries) }
-    pages = paginate(bytes, @sections[section], wanted, budget.page_lines)
+    pages = paginate(bytes, @bands[section], wanted, budget.page_lines)
   }
 
   pages

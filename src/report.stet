@@ -15,7 +15,7 @@ locked port Texts = Pool<List<u8>>
 pub fn write<E: Copy>(
   catalog: Catalog,
   names: Labels,
-  chosen: Picks,
+  take chosen: Picks,
   wanted: Wanted,
   budget: Budget,
   folder: Path,
@@ -23,7 +23,7 @@ pub fn write<E: Copy>(
 ) {
   add(header)
   with Texts = Pool<List<u8>>.new() {
-    chosen.each_batch(wanted, budget, folder, pages => {
+    while chosen.next_batch(wanted, budget, folder) is some(pages) {
       _ = cores.fold(
         pages,
         :in_order,
@@ -38,7 +38,7 @@ pub fn write<E: Copy>(
           Texts.put_back(take formatted.0)
         },
       )
-    })
+    }
   }
 }
 
