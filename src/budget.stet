@@ -38,6 +38,21 @@ pub const most_cores = 256
 // Each core has its own buffers and open files, so more than this many would cost too much.
 pub fn useful_cores(memory: Size) -> Int { (memory >> 22).clamp(4, 64) }
 
+// What one core is allowed for its bins, its block of baskets and its file.
+spec fn buffering_bytes(sizes: Budget) -> Int {
+  sizes.bins_bytes + sizes.block_bytes + sizes.write_bytes
+}
+
+// What one core is allowed for its strips and their sorted copy, its runs, its bars of 56 bytes,
+// its entries and their file.
+spec fn totaling_bytes(sizes: Budget) -> Int {
+  2 * sizes.buffer_bytes
+    + (sizes.fan_in + 1) * sizes.run_buffer_bytes
+    + 56 * sizes.most_bars
+    + sizes.section_count * sizes.entry_packet_bytes
+    + sizes.write_bytes
+}
+
 // Shares out `memory` bytes. Up to half is for the triangle, and a quarter for the Store. The rest
 // is for the cores' own buffers, which get more once it's known that only `dense_cells` are needed.
 // No piece is larger than its default, which suits the caches.
@@ -46,12 +61,20 @@ pub fn Budget.within(memory: Size, core_count: Int, dense_cells: Size? = none) -
   claim never panics
   claim result.triangle_cells * 2 <= memory / 2
 
+  // The shares fit while pairs are buffered, and take at most twice as much while they're totaled.
+  spec dense_bytes = 2 * min(dense_cells else result.triangle_cells, result.triangle_cells)
+  claim dense_bytes + result.store_bytes + core_count * buffering_bytes(result) <= memory
+  claim dense_bytes + result.store_bytes + core_count * totaling_bytes(result) <= 2 * memory
+
   usual = Budget {}
   triangle_cells = memory / 2 / tile.bytes_per_cell
   triangle_bytes = min(dense_cells else triangle_cells, triangle_cells) * tile.bytes_per_cell
   per_core = (memory - triangle_bytes - memory / 4) / core_count
   run_buffer_bytes = min(per_core / 256, usual.run_buffer_bytes)
-  Budget {
+  fan_in = per_core / 4 / run_buffer_bytes - 1
+  prove (fan_in + 1) * run_buffer_bytes <= per_core / 4
+  prove core_count * per_core <= memory - triangle_bytes - memory / 4
+  sizes = Budget {
     // A chunk or a block is many times as large once it's unpacked, if its names are short.
     chunk_bytes: min(per_core / 8, usual.chunk_bytes),
     write_bytes: min(per_core / 8, usual.write_bytes),
@@ -64,11 +87,16 @@ pub fn Budget.within(memory: Size, core_count: Int, dense_cells: Size? = none) -
     band_bytes: min(per_core / 4, usual.band_bytes),
     buffer_bytes: min(per_core / 2, usual.buffer_bytes),
     run_buffer_bytes,
-    fan_in: per_core / 4 / run_buffer_bytes - 1,
+    fan_in,
     most_bars: min(per_core / 256, usual.most_bars),
     entry_packet_bytes: min(per_core / 1024, usual.entry_packet_bytes),
     section_bytes: min(per_core / 8, usual.section_bytes),
-    batch_lines: min(memory / 32, usual.batch_lines),
+    // A line is held three times while it's sorted, and the runtime keeps what a batch frees.
+    batch_lines: min(memory / 128, usual.batch_lines),
     page_lines: min(per_core / 1024, usual.page_lines),
   }
+
+  prove totaling_bytes(sizes) <= 2 * per_core
+  prove core_count * totaling_bytes(sizes) <= 2 * core_count * per_core
+  sizes
 }
