@@ -26,7 +26,18 @@ const large = 0xffff
 
 pub data Entry { product: Size, companion: Rank, together: Size }
 
+inline fn size_of(entry: Entry) -> Size {
+  if entry.together >= large { 2 * word_bytes } else { word_bytes }
+}
+
 inline fn put_entry(edit bytes: List<u8>, entry: Entry) {
+  claim (old bytes).is_prefix_of(bytes) and bytes.size == old bytes.size + size_of(entry)
+
+  // The entry comes back whole, though only the low half of its product is kept.
+  claim every section: Band {
+    if section.has(entry.product) { entry_at(bytes, old bytes.size, section) == entry }
+  }
+
   total = u64(min(entry.together, large))
   word = u64(u16.wrap(entry.product)) | (total << 16) | (u64(entry.companion) << 32)
   bytes.extend(word.le_bytes())
@@ -49,8 +60,7 @@ pub inline fn each_entry<E>(bytes: [u8], section: Band, f: fn(Entry, Size) fails
   while at < bytes.size {
     entry = entry_at(bytes, at, section)
     f(entry, at)
-    at += word_bytes
-    if entry.together >= large { at += word_bytes }
+    at += size_of(entry)
   }
 }
 

@@ -2,7 +2,7 @@
 // The estimates here affect only speed.
 import ./budget { Budget }
 import ./catalog { Catalog }
-import ./strips { Band, most_band_rows }
+import ./strips { Band, covers, most_band_rows }
 import ./tile { cells_before }
 
 // The work is cut into at least this many shares, so that the cores seldom wait for each other.
@@ -54,15 +54,6 @@ pub fn sections(sales: [Size], count: Int) -> List<Band> {
   cut(sales.map(each_count => F64(each_count) + average), 0, sales.size, count, Int.max_value())
 }
 
-// Whether the bands follow each other from `start` to `end`, with no gap or overlap.
-spec fn covers(bands: [Band], start: Int, end: Int) -> Bool {
-  if bands.size == 0 { return start == end }
-  bands[0].start == start
-    and bands[bands.size - 1].end == end
-    and (every band in bands { band.start < band.end })
-    and (every i in 1..bands.size { bands[i - 1].end == bands[i].start })
-}
-
 // Makes rows dense for as long as they fit, and are busy enough to be worth their counters.
 pub fn best_boundary(catalog: Catalog, pair_rate: F64, budget: Budget) -> Size {
   claim result <= catalog.size() and cells_before(result) <= budget.triangle_cells
@@ -103,6 +94,7 @@ fn cut(work: [F64], start: Size, end: Size, share_count: Int, most_cells: Int) -
   var bands = List<Band>(), first = start, band_work = 0.0
   for row in start..end {
     invariant covers(bands, start, first) and first <= row and (row < end or first == end)
+    invariant row - first < most_band_rows
 
     band_work += work[row]
     is_full = band_work > share or cells_before(row + 1) - cells_before(first) >= most_cells

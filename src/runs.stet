@@ -27,15 +27,34 @@ const masks: [u64; 9] = [
   0xffff_ffff_ffff_ffff,
 ]
 
+// Whether the bytes start with this entry. Those after it may be anything.
+spec fn is_entry(bytes: [u8], gap: u64, extra: u64) -> Bool {
+  bytes.size == max_entry_bytes
+    and bytes[0] == size_of(gap) + 16 * size_of(extra)
+    and (every k in 0..size_of(gap) { bytes[1 + k] == byte_of(gap, k) })
+    and (every k in 0..size_of(extra) { bytes[1 + size_of(gap) + k] == byte_of(extra, k) })
+}
+
+proof fn mask_finds_number(word: u64, number: u64) {
+  require every k in 0..8 {
+    k >= size_of(number) or byte_of(word, k) == byte_of(number, k)
+  }
+
+  claim word & masks[size_of(number)] == number by { cases size_of(number) }
+}
+
 // Returns the entry's size.
 inline fn encode(edit bytes: [u8], gap: u64, extra: u64) -> Size {
   require bytes.size == max_entry_bytes
+  claim result == 1 + size_of(gap) + size_of(extra) and is_entry(bytes, gap, extra)
 
   gap_size = size_of(gap)
   extra_size = size_of(extra)
   bytes[0] = u8(gap_size + 16 * extra_size)
   bytes.store_le64(1, gap)
+  proof loaded_word_has_bytes(bytes, 1)
   bytes.store_le64(1 + gap_size, extra)
+  proof loaded_word_has_bytes(bytes, 1 + gap_size)
   1 + gap_size + extra_size
 }
 
@@ -48,6 +67,23 @@ inline fn decode(bytes: [u8]) -> (u64, u64, Size) {
   gap = bytes.load_le64(1) & masks[gap_size]
   extra = bytes.load_le64(1 + gap_size) & masks[extra_size]
   (gap, extra, 1 + gap_size + extra_size)
+}
+
+// An entry comes back as it was written, whatever is written after it.
+pub fn entry_reads_back(gap: u64, extra: u64, later: [u8; max_entry_bytes]) -> Bool {
+  claim result
+  claim never panics
+
+  var bytes = [u8(0); max_entry_bytes]
+  size = encode(edit bytes, gap, extra)
+  bytes[size..].copy_from(later[size..])
+  prove is_entry(bytes, gap, extra)
+  prove bytes[0] % 16 == size_of(gap) and bytes[0] / 16 == size_of(extra)
+  proof loaded_word_has_bytes(bytes, 1)
+  proof loaded_word_has_bytes(bytes, 1 + size_of(gap))
+  proof mask_finds_number(bytes.load_le64(1), gap)
+  proof mask_finds_number(bytes.load_le64(1 + size_of(gap)), extra)
+  decode(bytes) == (gap, extra, size)
 }
 
 // The pieces from `start` up to `end`, with their seals.

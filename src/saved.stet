@@ -28,6 +28,31 @@ pub inline fn load(bytes: [u8], at: Size, width: Width) -> (Size, Bool) {
   (Int(number >> 1), number & 1 == 1)
 }
 
+// A product comes back as it was stored, whatever is stored after it.
+pub fn product_reads_back(id: Id, is_first: Bool, highest: Id, later: u64) -> Bool {
+  require id <= highest
+  claim result
+  claim never panics
+
+  width = width_for(highest)
+  var bytes = [u8(0); 16]
+  store(edit bytes, 0, id, is_first)
+  spec number = bytes.load_le64(0)
+  proof loaded_word_has_bytes(bytes, 0)
+  bytes.store_le64(width, later)
+  proof loaded_word_has_bytes(bytes, 0)
+  prove number == 2 * id + Int(is_first)
+  prove number < 1 << (8 * width) by { cases width }
+  proof mask_finds_number(bytes.load_le64(0), number, width)
+  load(bytes, 0, width) == (id, is_first)
+}
+
+proof fn mask_finds_number(word: u64, number: u64, width: Width) {
+  require number < 1 << (8 * width)
+  require every k in 0..8 { k >= width or byte_of(word, k) == byte_of(number, k) }
+  claim word & ((u64(1) << (8 * width)) - 1) == number by { cases width }
+}
+
 // Reads a block into the start of `buffer`.
 pub fn Saved.read(self, block: Block, edit buffer: List<u8>) {
   buffer.grow_to(block.extent.size + max(slack_bytes, seal_bytes), 0)

@@ -14,6 +14,19 @@ import ./loops
 // The rows from `start` up to `end`.
 pub data Band { start: Size, end: Size }
 
+// Whether the row is in the band, and the band is short enough for a low half to say which it is.
+pub spec fn Band.has(self, row: Int) -> Bool { @start <= row < @end <= @start + most_band_rows }
+
+// Whether the bands follow each other from `start` to `end`, with no gap or overlap, and are short
+// enough for their rows to be told apart.
+pub spec fn covers(bands: [Band], start: Int, end: Int) -> Bool {
+  if bands.size == 0 { return start == end }
+  bands[0].start == start
+    and bands[bands.size - 1].end == end
+    and (every band in bands { 0 < band.end - band.start <= most_band_rows })
+    and (every i in 1..bands.size { bands[i - 1].end == bands[i].start })
+}
+
 // A row's low half has to tell it from the others in its band.
 pub const most_band_rows = 1 << 16
 
@@ -48,12 +61,35 @@ pub inline fn Header.kind(self) -> Kind { kind_by_size[@size % 4] }
 pub inline fn Header.content_bytes(self) -> Int { Int(@size) - header_bytes - @kind().padding }
 
 // Returns how many of the band's rows come before the strip's.
-pub inline fn Header.row_in(self, band: Band) -> u16 { @low_half -% u16.wrap(band.start) }
+pub inline fn Header.row_in(self, band: Band) -> u16 {
+  claim every row: Rank {
+    if band.has(row) and @low_half == u16.wrap(row) { band.start + result == row }
+  }
+
+  @low_half -% u16.wrap(band.start)
+}
 
 // Returns the number of each row's band. The bands have to follow each other from row 0.
 pub fn band_of_each_row(bands: [Band]) -> List<u32> {
+  claim every end: Size {
+    if covers(bands, 0, end) {
+      result.size == end
+        and every row, number in result { number < bands.size and bands[number].has(row) }
+    }
+  }
+
   var band_of = List<u32>()
-  for number, band in bands { band_of.grow_to(band.end, u32(number)) }
+  for number, band in bands {
+    invariant every end: Size {
+      if covers(bands, 0, end) {
+        band_of.size == (if number == 0 { 0 } else { bands[number - 1].end })
+          and every row, own in band_of { own < bands.size and bands[own].has(row) }
+      }
+    }
+
+    band_of.grow_to(band.end, u32(number))
+  }
+
   band_of
 }
 
@@ -169,7 +205,13 @@ type Route { band: u32, header: u32 }
 
 const unusual = 255
 
-inline fn header_word(row: Rank, size: Size) -> u32 { (row <<% 8) | u32(size) }
+inline fn header_word(row: Rank, size: Size) -> u32 {
+  claim if size < 256 {
+    u8.wrap(result) == size and u16.wrap(result >> 8) == u16.wrap(row)
+  }
+
+  (row <<% 8) | u32(size)
+}
 
 simd fn find_routes(baskets: Baskets, band_of: [u32], edit routes: [Route]) {
   ranks = baskets.ranks[..routes.size]
