@@ -14,6 +14,8 @@ pub data Companion {
 // Among one product's companions, lift is proportional to `together / sales`, which is compared
 // exactly. A tie goes to the better seller, which has more evidence behind it, and then by name.
 fn is_stronger(a: Companion, b: Companion) -> Bool {
+  claim result == beats(a, b)
+
   // Selling less alone, or more with the product, never counts against a companion.
   claim if 0 < a.sales < b.sales and a.together >= b.together > 0 { result }
   claim if 0 < a.sales <= b.sales and a.together > b.together { result }
@@ -29,6 +31,22 @@ pub proof fn strength_is_a_total_order(a: Companion, b: Companion, c: Companion)
   require a.sales > 0, b.sales > 0, c.sales > 0
   claim if a.rank != b.rank { is_stronger(a, b) != is_stronger(b, a) }
   claim if is_stronger(a, b) and is_stronger(b, c) { is_stronger(a, c) }
+}
+
+// What `is_stronger` means, for the claims below.
+pub spec fn beats(a: Companion, b: Companion) -> Bool {
+  opaque
+  a.together * b.sales > b.together * a.sales
+    or (a.together * b.sales == b.together * a.sales and a.rank < b.rank)
+}
+
+proof fn beats_is_an_order(a: Companion, b: Companion, c: Companion) {
+  require a.sales > 0, b.sales > 0, c.sales > 0
+
+  about beats(a, b), beats(b, c)
+  claim not beats(a, a) and not (beats(a, b) and beats(b, a))
+  claim if beats(a, b) and beats(b, c) { beats(a, c) }
+  claim if not beats(a, b) and not beats(b, c) { not beats(a, c) }
 }
 
 // Turns away most of a product's companions that can't be among its top few, without keeping those.
@@ -52,15 +70,68 @@ pub inline fn Bar.admits(edit self, companion: Companion, top: Int) -> Bool {
   true
 }
 
+// The number of these that are at least as strong as the companion.
+spec fn rivals(others: [Companion], companion: Companion) -> Int {
+  others.count(other => not beats(companion, other))
+}
+
+// A bar never turns away one of the top few, in whatever order they come. It only refuses a
+// companion if it admits `top` others that are at least as strong.
+pub fn bar_keeps_the_strongest(offered: [Companion], top: Int) -> List<Companion> {
+  require top > 0, every companion in offered { 0 < companion.together <= companion.sales }
+  claim every companion in offered { result.has(companion) or rivals(result, companion) >= top }
+
+  var bar = Bar.new(), kept = List<Companion>()
+  for i, companion in offered {
+    invariant every seen in offered[..i] { kept.has(seen) or rivals(kept, seen) >= top }
+    invariant every other in kept { other.sales > 0 }
+    invariant bar.to_beat.sales > 0 and bar.weakest.sales > 0
+    invariant bar.to_beat.together == 0 or rivals(kept, bar.to_beat) >= top
+    invariant rivals(kept, bar.weakest) >= bar.admitted
+
+    proof weaker_has_more_rivals(kept, companion, bar.to_beat)
+    proof weaker_has_more_rivals(kept, companion, bar.weakest)
+    prove if bar.to_beat.together == 0 { beats(companion, bar.to_beat) }
+    if bar.admits(companion, top) { kept.push(companion) }
+  }
+
+  kept
+}
+
+proof fn weaker_has_more_rivals(others: [Companion], weaker: Companion, stronger: Companion) {
+  require weaker.sales > 0, stronger.sales > 0, every other in others { other.sales > 0 }
+  claim if not beats(weaker, stronger) { rivals(others, weaker) >= rivals(others, stronger) }
+}
+
 // Returns `together / sales` in 32 bits, turned around so that the strongest is the lowest.
 // Rounding can make two companions tie, but never swaps them.
 inline fn weakness(companion: Companion) -> u32 {
   require 0 < companion.together <= companion.sales
+  claim result == weakness_of(companion)
 
   scale = u64(u32.max_value())
   together = u64(companion.together)
   (share, _) = together.mul_high(scale).div_wide(together *% scale, u64(companion.sales))
   u32(scale - share)
+}
+
+spec fn weakness_of(companion: Companion) -> Int {
+  opaque
+  0xffff_ffff - companion.together * 0xffff_ffff / max(companion.sales, 1)
+}
+
+pub proof fn rounding_never_swaps(a: Companion, b: Companion) {
+  require a.sales > 0, b.sales > 0
+  claim if weakness_of(a) < weakness_of(b) { beats(a, b) and not beats(b, a) }
+
+  if weakness_of(a) < weakness_of(b) {
+    scale = 0xffff_ffff
+    share = a.together * scale / a.sales
+    prove b.together * scale < share * b.sales and share * a.sales <= a.together * scale
+    prove b.together * scale * a.sales < share * b.sales * a.sales
+    prove share * a.sales * b.sales <= a.together * scale * b.sales
+    prove b.together * a.sales < a.together * b.sales
+  }
 }
 
 // Each handle is a 32-bit number that stands for a companion. Puts those of the `top` strongest
