@@ -1,4 +1,6 @@
 // Compares a product's companions, and puts them in order.
+part proofs/companions
+
 import sorted/numbers
 import ./catalog { Rank }
 
@@ -134,35 +136,138 @@ pub proof fn rounding_never_swaps(a: Companion, b: Companion) {
   }
 }
 
-// Each handle is a 32-bit number that stands for a companion. Puts those of the `top` strongest
-// first, in order, and leaves the rest of the slice meaningless.
+// The handles without the keys that are above them.
+pub spec fn unkeyed(handles: [u64]) -> [u32] { handles.map(handle => u32.wrap(handle)) }
+
+// A handle has a position among some companions in its low half, and a key to sort by above that.
+pub spec fn named_by(handle: u64, all: [Companion]) -> Companion {
+  all.get(u32.wrap(handle)) else Companion { rank: 0, sales: 0, together: 0 }
+}
+
+pub spec fn behind(handles: [u64], all: [Companion]) -> [Companion] {
+  handles.map(handle => named_by(handle, all))
+}
+
+// Whether none of the first `count` is ahead of a stronger one.
+pub spec fn leads(all: [Companion], count: Int) -> Bool {
+  every i in 0..min(count, all.size) {
+    every j in i..all.size { not beats(all[j], all[i]) }
+  }
+}
+
+// Replaces `handles` with one for each companion. Those of the `top` strongest are first, in order,
+// and are plain positions.
 //
-// It sorts plain numbers, with a key above each handle, and compares exactly only where keys tie.
-pub inline fn put_strongest_first(edit handles: [u64], top: Int, companion: fn(Size) -> Companion) {
-  for edit handle in handles { handle += u64(weakness(companion(u32(handle)))) << 32 }
-  numbers.sort_u64s(edit handles)
+// It sorts plain numbers, and compares exactly only where their keys tie.
+pub inline fn put_strongest_first(all: [Companion], top: Int, edit handles: List<u64>) {
+  // No companion is left out for a weaker one, listed below a weaker one or listed twice.
+  claim is_permutation(behind(handles, all), all) and leads(behind(handles, all), top)
+  claim every i in 0..min(top, handles.size) { handles[i] < all.size }
+
+  sort_roughly(all, edit handles)
+  spec rough = handles
 
   var start: Size = 0
   while start < min(top, handles.size) {
-    var end = start + 1
-    while end < handles.size and handles[end] >> 32 == handles[start] >> 32 { end += 1 }
-    edit tied = handles[start..end]
-    if tied.size > 1 {
-      for edit handle in tied {
-        handle = (u64(companion(u32.wrap(handle)).rank) << 32) + u32.wrap(handle)
-      }
+    invariant start <= handles.size and every i in start..handles.size { handles[i] == rough[i] }
+    invariant is_permutation(behind(handles, all), all)
+    invariant have_keys(behind(handles, all), rough)
+    invariant leads(behind(handles, all), start)
 
-      numbers.sort_u64s(edit tied)
-      for i in 1..tied.size {
-        if is_stronger(companion(u32.wrap(tied[i])), companion(u32.wrap(tied[i - 1]))) {
-          tied.sort_with((a, b) => is_stronger(companion(u32.wrap(a)), companion(u32.wrap(b))))
-          break
-        }
-      }
+    var end = start + 1
+    while end < handles.size and handles[end] >> 32 == handles[start] >> 32 {
+      invariant every i in start..end { rough[i] >> 32 == rough[start] >> 32 }
+
+      end += 1
     }
 
+    spec was = behind(handles, all)
+    prove was[start..end] == behind(handles[start..end], all)
+    if end - start > 1 { sort_exactly(all, edit handles[start..end]) }
+    prove behind(handles, all)[start..end] == behind(handles[start..end], all)
+    proof group_is_in_place(was, behind(handles, all), rough, start, end)
     start = end
   }
 
+  spec sorted = handles
   for edit handle in handles[..start] { handle = u32.wrap(handle) }
+  prove behind(handles, all) == behind(sorted, all)
+  prove every i in 0..start { has_key(behind(sorted, all)[i], rough[i]) }
+}
+
+// Gives each companion a handle whose key is its weakness, and sorts those.
+inline fn sort_roughly(all: [Companion], edit handles: List<u64>) {
+  claim is_permutation(behind(handles, all), all)
+  claim have_keys(behind(handles, all), handles) and keys_rise(handles)
+
+  handles.clear()
+  handles.reserve(all.size)
+  for i, companion in all {
+    invariant handles.size == i
+    invariant every k in 0..i { u32.wrap(handles[k]) == k and has_key(all[k], handles[k]) }
+
+    handles.push((u64(weakness(companion)) << 32) + u32(i))
+  }
+
+  spec keyed = handles
+  prove behind(keyed, all) == all
+  prove every handle in handles { has_key(named_by(handle, all), handle) }
+  numbers.sort_u64s(edit handles)
+  proof permutation_map(handles, keyed, handle => named_by(handle, all))
+  prove every handle in handles { has_key(named_by(handle, all), handle) }
+}
+
+// Companions with the same weakness are usually just as strong, so it tries their ranks first.
+inline fn sort_exactly(all: [Companion], edit tied: [u64]) {
+  proved require every one in behind(tied, all) { one.sales > 0 }
+  claim is_permutation(behind(tied, all), behind(old tied, all))
+  claim leads(behind(tied, all), tied.size)
+
+  for edit handle in tied {
+    handle = (u64(all[u32.wrap(handle)].rank) << 32) + u32.wrap(handle)
+  }
+
+  spec keyed = tied
+  prove behind(keyed, all) == behind(old tied, all)
+  numbers.sort_u64s(edit tied)
+  proof permutation_map(tied, keyed, handle => named_by(handle, all))
+  spec by_rank = tied
+  prove every one in behind(tied, all) { one.sales > 0 }
+  prove every i in 0..tied.size { behind(tied, all)[i].sales > 0 }
+  prove every handle in tied {
+    u32.wrap(handle) < all.size and all[u32.wrap(handle)].sales > 0
+  }
+
+  for next in 1..tied.size {
+    invariant tied == by_rank
+    invariant every i in 1..min(next, tied.size) {
+      not beats(behind(tied, all)[i], behind(tied, all)[i - 1])
+    }
+
+    if is_stronger(all[u32.wrap(tied[next])], all[u32.wrap(tied[next - 1])]) {
+      sort_slowly(all, edit tied)
+      proof permutation_map(tied, by_rank, handle => named_by(handle, all))
+      return
+    }
+  }
+
+  proof neighbors_are_enough(behind(tied, all))
+}
+
+fn sort_slowly(all: [Companion], edit tied: [u64]) {
+  proved require every handle in tied {
+    u32.wrap(handle) < all.size and all[u32.wrap(handle)].sales > 0
+  }
+
+  claim is_permutation(tied, old tied) and leads(behind(tied, all), tied.size)
+
+  prove is_strict_weak_order(tied, (a, b) => is_stronger(all[u32.wrap(a)], all[u32.wrap(b)]))
+  tied.sort_with((a, b) => is_stronger(all[u32.wrap(a)], all[u32.wrap(b)]))
+  prove every handle in tied {
+    u32.wrap(handle) < all.size and all[u32.wrap(handle)].sales > 0
+  }
+
+  prove every j in 0..tied.size {
+    every i in 0..j { not beats(all[u32.wrap(tied[j])], all[u32.wrap(tied[i])]) }
+  }
 }

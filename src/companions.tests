@@ -1,8 +1,8 @@
 import random
 
 fn strongest(all: [Companion], top: Int) -> List<Companion> {
-  var handles = List.filled_by(all.size, i => u64(i))
-  put_strongest_first(edit handles, top, i => all[i])
+  var handles = List<u64>()
+  put_strongest_first(all, top, edit handles)
   handles.first_items(top).map(i => all[Int(i)])
 }
 

@@ -18,6 +18,10 @@ import ./strips { Band }
 // Which pairs to list. `sales` is by Rank.
 pub data Wanted { sales: [Size], min_count: Int, top: Int }
 
+inline fn Wanted.companion(self, rank: Rank, together: Size) -> Companion {
+  Companion { rank, sales: @sales[rank], together }
+}
+
 // An entry is a little-endian word, with the low half of a product's rank in 16 bits, the pair's
 // total in 16 and the companion's rank in 32. If the total is `large`, the real one is the next
 // word.
@@ -104,6 +108,7 @@ type Picker {
   packets: List<List<u8>>,  // by section
   bars: List<Bar> = [],     // by Rank, for the best sellers
   unbarred: Size = 0,       // the entries so far for columns that had no bar
+  candidates: List<Companion> = [],
   order: List<u64> = [],
 }
 
@@ -130,17 +135,22 @@ fn Picker.add_row(edit self, row: Rank, totals: [Total], wanted: Wanted, section
     @add(section_of[total.rank], Entry { product: total.rank, companion: row, together })
   }
 
-  @order.clear()
-  for i in 0..totals.size { @order.push(u64(i)) }
-  if totals.size > wanted.top {
-    companions.put_strongest_first(edit @order, wanted.top, i => {
-      Total { rank, together } = totals[i]
-      Companion { rank, sales: wanted.sales[rank], together }
-    })
+  if totals.size <= wanted.top {
+    for total in totals {
+      @add(section_of[row], Entry { product: row, companion: total.rank, together: total.together })
+    }
+
+    return
   }
 
-  for i in 0..min(totals.size, wanted.top) {
-    Total { rank, together } = totals[Int(@order[i])]
+  @candidates.clear()
+  for total in totals {
+    @candidates.push(wanted.companion(total.rank, total.together))
+  }
+
+  companions.put_strongest_first(@candidates, wanted.top, edit @order)
+  for i in 0..wanted.top {
+    Companion { rank, together, .. } = @candidates[Int(@order[i])]
     @add(section_of[row], Entry { product: row, companion: rank, together })
   }
 }
@@ -257,26 +267,27 @@ fn paginate(bytes: [u8], section: Band, wanted: Wanted, page_lines: Size) -> Lis
   each_entry(bytes, section, (entry, _) => { ends[entry.product - section.start] += 1 })
   for edit end in ends { count += replace(edit end, count) }
 
-  var words = List.filled(count, u64(0))
+  var words = List.filled(count, u32(0))
   each_entry(bytes, section, (entry, at) => {
     edit end = ends[entry.product - section.start]
-    words[end] = u64(at / word_bytes)
+    words[end] = u32(at / word_bytes)
     end += 1
   })
 
   var pages = List<Page>(), entries = List<u8>(), start: Size = 0
-  for end in ends {
-    companions.put_strongest_first(edit words[start..end], wanted.top, word => {
-      entry = entry_at(bytes, word * word_bytes, section)
-      Companion {
-        rank: entry.companion,
-        sales: wanted.sales[entry.companion],
-        together: entry.together,
-      }
-    })
+  var candidates = List<Companion>(), order = List<u64>()
+  for offset, end in ends {
+    candidates.clear()
+    candidates.reserve(end - start)
+    for word in words[start..end] {
+      entry = entry_at(bytes, Size(word) * word_bytes, section)
+      candidates.push(wanted.companion(entry.companion, entry.together))
+    }
 
-    for word in words[start..end].first_items(wanted.top) {
-      put_entry(edit entries, entry_at(bytes, Size(word) * word_bytes, section))
+    companions.put_strongest_first(candidates, wanted.top, edit order)
+    for position in order.first_items(wanted.top) {
+      Companion { rank, together, .. } = candidates[Int(position)]
+      put_entry(edit entries, Entry { product: section.start + offset, companion: rank, together })
       if entries.size >= page_lines * word_bytes {
         pages.push(Page { section, entries: entries.take() })
       }
