@@ -36,6 +36,21 @@ fn mark_size(text: [u8]) -> Size {
 }
 
 pub fn Source.next(edit self) -> Chunk? {
+  // Each range starts where the one before it ended, until the file does.
+  claim if old self is :ranges(before) {
+    if before.start >= before.file_size {
+      succeeds and result is none
+    } else {
+      succeeds
+        and result is some(:range(given))
+        and given == before
+        and self is :ranges(after)
+        and after.start == before.start + before.size
+        and after.size == before.size
+        and after.file_size == before.file_size
+    }
+  }
+
   match edit self {
     :stream(reader, lines) => {
       is_first = lines.number == 0
@@ -66,10 +81,59 @@ pub fn Chunk.load(take self, file: io.File?, edit buffer: List<u8>) -> (Size, Si
   }
 }
 
+// Where the first line starts that doesn't start before `at`. That's the end if there's none.
+spec fn line_start(contents: [u8], at: Int) -> Int {
+  claim 0 <= result <= contents.size
+
+  if at >= contents.size { return contents.size }
+  if at <= 0 {
+    return if contents.size >= 3 and contents[..3] == [0xef, 0xbb, 0xbf] { 3 } else { 0 }
+  }
+
+  min(at + contents[at - 1..].find_or_end('\n'), contents.size)
+}
+
+// The lines that start in a range.
+spec fn lines_in(contents: [u8], start: Int, size: Int) -> [u8] {
+  from = line_start(contents, start)
+  contents[from..max(from, line_start(contents, start + size))]
+}
+
+// What all of the ranges from `start` on give, one after the other.
+spec fn lines_from(contents: [u8], start: Int, size: Int) -> [u8] {
+  decreases contents.size - start
+
+  if size <= 0 or start >= contents.size { return [] }
+  lines_in(contents, start, size) + lines_from(contents, start + size, size)
+}
+
+// Whatever their size, the ranges give all that follows a byte-order mark once, and cut no line.
+pub proof fn ranges_give_each_line_once(contents: [u8], start: Int, size: Int) {
+  require start >= 0, size > 0
+  decreases contents.size - start
+  claim lines_from(contents, start, size) == contents[line_start(contents, start)..]
+  claim line_start(contents, start + size) == contents.size
+    or contents[line_start(contents, start + size) - 1] == '\n'
+
+  if start < contents.size {
+    ranges_give_each_line_once(contents, start + size, size)
+    prove line_start(contents, start) <= line_start(contents, start + size)
+  }
+}
+
 // This much more than a range is read at first, which usually finishes its last line.
 const overshoot_bytes = 1024
 
 fn Range.load(self, file: io.File, edit buffer: List<u8>) -> (Size, Size) {
+  require @size > 0, @start < @file_size
+  claim never uses files except [files.read]
+  claim every contents: List<u8> {
+    if succeeds and io.holds(file.name, contents) and contents.size == @file_size {
+      result.0 <= result.1 <= buffer.size
+        and buffer[result.0..result.1] == lines_in(contents, @start, @size)
+    }
+  }
+
   // A line begins in the range if there's a line feed from the byte before it up to its last byte.
   origin = max(@start - 1, 0)
   available = @file_size - origin
@@ -87,6 +151,14 @@ fn Range.load(self, file: io.File, edit buffer: List<u8>) -> (Size, Size) {
 
   var searched = last
   loop {
+    invariant last <= searched <= filled <= min(available, buffer.size) and last < filled
+    invariant every i in last..searched { buffer[i] != '\n' }
+    invariant every contents: List<u8> {
+      if io.holds(file.name, contents) and contents.size == @file_size {
+        is_copy(buffer, filled, contents, origin) and origin + start == line_start(contents, @start)
+      }
+    }
+
     if buffer[searched..filled].find('\n') is some(at) { return (start, searched + at + 1) }
     if filled == available { return (start, filled) }
     searched = filled
@@ -95,9 +167,31 @@ fn Range.load(self, file: io.File, edit buffer: List<u8>) -> (Size, Size) {
   }
 }
 
+// Whether the buffer's first `size` bytes are the file's from `origin` on.
+spec fn is_copy(buffer: [u8], size: Int, contents: [u8], origin: Int) -> Bool {
+  0 <= size <= buffer.size
+    and 0 <= origin
+    and origin + size <= contents.size
+    and every i in 0..size { buffer[i] == contents[origin + i] }
+}
+
 // Fills a part of a buffer whose first byte is the file's at `origin`. As an `io.Reader` does, it
 // fails with `:busy` if the file has become shorter.
 fn read_part(file: io.File, origin: Size, from: Size, to: Size, edit buffer: List<u8>) {
+  claim if succeeds { buffer.size >= to }
+  claim if succeeds {
+    every i in 0..min(from, old buffer.size) { buffer[i] == (old buffer)[i] }
+  }
+
+  claim every contents: List<u8> {
+    if succeeds
+        and io.holds(file.name, contents)
+        and origin + to <= contents.size
+        and is_copy(old buffer, from, contents, origin) {
+      is_copy(buffer, to, contents, origin)
+    }
+  }
+
   buffer.grow_to(to, 0)
   if file.read_at(origin + from, edit buffer[from..to]) < to - from { fail file.error(:busy) }
 }
