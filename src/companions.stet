@@ -7,6 +7,23 @@ import ./catalog { Rank }
 // The number of baskets that have both some product and the one with this rank.
 pub data Total { rank: Rank, together: Size }
 
+// Whether these are the exact totals of just those columns below `end` that reach `min_count`, with
+// each column once.
+pub spec fn are_totals(
+  totals: [Total],
+  end: Int,
+  min_count: Int,
+  total_of: fn(Int) -> Int,
+) -> Bool {
+  (every total in totals {
+    total.rank < end and total.together == total_of(total.rank) and total.together >= min_count
+  })
+    and (every column in 0..end {
+      total_of(column) < min_count or any total in totals { total.rank == column }
+    })
+    and totals.all_distinct(total => total.rank)
+}
+
 pub data Companion {
   rank: Rank,
   sales: Size,     // the number of baskets that have the companion

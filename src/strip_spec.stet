@@ -1,0 +1,51 @@
+// What some strips mean, for the claims of the code that writes and counts them. None of this is
+// built, and it calls none of that code.
+import ./strips { Band }
+
+pub spec fn size_at(strips: [u8], at: Int) -> Int { strips.get(at) else 0 }
+
+pub spec fn row_at(strips: [u8], at: Int, band: Band) -> Int {
+  band.start + (Int(strips.le16(at + 1) else 0) - band.start).floor_mod(1 << 16)
+}
+
+// The numbers of 2 bytes, or of 4, that fill some bytes.
+pub spec fn narrow_columns(bytes: [u8]) -> [Int] {
+  range_list(0, bytes.size / 2).map(k => Int(bytes.le16(2 * k) else 0))
+}
+
+pub spec fn wide_columns(bytes: [u8]) -> [Int] {
+  range_list(0, bytes.size / 4).map(k => Int(bytes.le32(4 * k) else 0))
+}
+
+// The columns of a narrow or a wide strip.
+pub spec fn columns_at(strips: [u8], at: Int) -> [Int] {
+  size = size_at(strips, at)
+  if at < 0 or size < 4 or at + size > strips.size { return [] }
+  if size % 2 == 1 {
+    narrow_columns(strips[at + 3..at + size])
+  } else {
+    wide_columns(strips[at + 3..at + size - 1])
+  }
+}
+
+// Whether there are only whole strips from `at` on, whose pairs are all in the band.
+pub spec fn are_strips(strips: [u8], at: Int, band: Band) -> Bool {
+  decreases strips.size - at
+
+  if at >= strips.size { return at == strips.size }
+  size = size_at(strips, at)
+  4 <= size <= 36
+    and size % 4 != 2
+    and row_at(strips, at, band) < band.end
+    and (every column in columns_at(strips, at) { 0 <= column < row_at(strips, at, band) })
+    and are_strips(strips, at + size, band)
+}
+
+// How many times the strips from `at` on have a pair.
+pub spec fn times(strips: [u8], at: Int, band: Band, row: Int, column: Int) -> Int {
+  decreases strips.size - at
+
+  if size_at(strips, at) == 0 { return 0 }
+  here = if row_at(strips, at, band) == row { columns_at(strips, at).count_of(column) } else { 0 }
+  here + times(strips, at + size_at(strips, at), band, row, column)
+}
