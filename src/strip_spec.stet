@@ -17,10 +17,17 @@ pub spec fn wide_columns(bytes: [u8]) -> [Int] {
   range_list(0, bytes.size / 4).map(k => Int(bytes.le32(4 * k) else 0))
 }
 
-// The columns of a narrow or a wide strip.
-pub spec fn columns_at(strips: [u8], at: Int) -> [Int] {
+// The columns in the store that one reference is to.
+pub spec fn referred_columns(bytes: [u8], at: Int, store: [u8]) -> [Int] {
+  start = Int(bytes.le32(at) else 0)
+  end = Int(bytes.le32(at + 4) else 0)
+  if start <= end <= store.size { narrow_columns(store[start..end]) } else { [] }
+}
+
+pub spec fn columns_at(strips: [u8], at: Int, store: [u8]) -> [Int] {
   size = size_at(strips, at)
   if at < 0 or size < 4 or at + size > strips.size { return [] }
+  if size % 4 == 2 { return referred_columns(strips, at + 3, store) }
   if size % 2 == 1 {
     narrow_columns(strips[at + 3..at + size])
   } else {
@@ -28,24 +35,33 @@ pub spec fn columns_at(strips: [u8], at: Int) -> [Int] {
   }
 }
 
-// Whether there are only whole strips from `at` on, whose pairs are all in the band.
-pub spec fn are_strips(strips: [u8], at: Int, band: Band) -> Bool {
+// Whether there are only whole strips from `at` on, whose pairs are all in the band. A stored
+// one may have each column only once.
+pub spec fn are_strips(strips: [u8], at: Int, band: Band, store: [u8]) -> Bool {
   decreases strips.size - at
 
   if at >= strips.size { return at == strips.size }
   size = size_at(strips, at)
-  4 <= size <= 36
-    and size % 4 != 2
+  5 <= size <= 36
+    and (size % 4 != 2
+      or size == 14 and every column in columns_at(strips, at, store) {
+        columns_at(strips, at, store).count_of(column) == 1
+      })
     and row_at(strips, at, band) < band.end
-    and (every column in columns_at(strips, at) { 0 <= column < row_at(strips, at, band) })
-    and are_strips(strips, at + size, band)
+    and (every column in columns_at(strips, at, store) { 0 <= column < row_at(strips, at, band) })
+    and are_strips(strips, at + size, band, store)
 }
 
 // How many times the strips from `at` on have a pair.
-pub spec fn times(strips: [u8], at: Int, band: Band, row: Int, column: Int) -> Int {
+pub spec fn times(strips: [u8], at: Int, band: Band, store: [u8], row: Int, column: Int) -> Int {
   decreases strips.size - at
 
   if size_at(strips, at) == 0 { return 0 }
-  here = if row_at(strips, at, band) == row { columns_at(strips, at).count_of(column) } else { 0 }
-  here + times(strips, at + size_at(strips, at), band, row, column)
+  here = if row_at(strips, at, band) == row {
+    columns_at(strips, at, store).count_of(column)
+  } else {
+    0
+  }
+
+  here + times(strips, at + size_at(strips, at), band, store, row, column)
 }

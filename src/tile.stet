@@ -84,8 +84,9 @@ pub simd fn Tile.add(edit self, bytes: [u8]) {
   claim @band == old @band
   claim every row: Size {
     every column: Size {
-      if are_strips(bytes, 0, @band) and is_in(@band, row, column) {
-        @total(row, column) == (old self).total(row, column) + times(bytes, 0, @band, row, column)
+      if are_strips(bytes, 0, @band, []) and is_in(@band, row, column) {
+        @total(row, column)
+          == (old self).total(row, column) + times(bytes, 0, @band, [], row, column)
       }
     }
   }
@@ -95,12 +96,12 @@ pub simd fn Tile.add(edit self, bytes: [u8]) {
   var group: Group = [0; group_size + column_bytes], at: Size = 0
   while at < bytes.size {
     invariant @counters.low_bytes.size == old @counters.low_bytes.size
-    invariant if are_strips(bytes, 0, band) { are_strips(bytes, at, band) }
+    invariant if are_strips(bytes, 0, band, []) { are_strips(bytes, at, band, []) }
     invariant every row: Size {
       every column: Size {
-        if are_strips(bytes, 0, band) and is_in(band, row, column) {
-          @counters.total(cell_of(band, row, column)) + times(bytes, at, band, row, column)
-            == (old self).total(row, column) + times(bytes, 0, band, row, column)
+        if are_strips(bytes, 0, band, []) and is_in(band, row, column) {
+          @counters.total(cell_of(band, row, column)) + times(bytes, at, band, [], row, column)
+            == (old self).total(row, column) + times(bytes, 0, band, [], row, column)
         }
       }
     }
@@ -122,31 +123,32 @@ inline fn find_cells(
   edit group: Group,
 ) -> (Size, Size) {
   proved require are_row_starts(row_starts, band), cell_of(band, band.end, 0) < 1 << 32
-  claim if are_strips(bytes, from, band) {
-    result.0 <= group.size and are_strips(bytes, result.1, band)
+  claim if are_strips(bytes, from, band, []) {
+    result.0 <= group.size and are_strips(bytes, result.1, band, [])
   }
 
   claim every row: Size {
     every column: Size {
-      if are_strips(bytes, from, band) and is_in(band, row, column) {
+      if are_strips(bytes, from, band, []) and is_in(band, row, column) {
         uses_of(group[..result.0], cell_of(band, row, column))
-            + times(bytes, result.1, band, row, column)
-          == times(bytes, from, band, row, column)
+            + times(bytes, result.1, band, [], row, column)
+          == times(bytes, from, band, [], row, column)
       }
     }
   }
 
   var count: Size = 0, at = from
   while at < bytes.size and count < group_size {
-    invariant if are_strips(bytes, from, band) {
-      count <= group.size and are_strips(bytes, at, band)
+    invariant if are_strips(bytes, from, band, []) {
+      count <= group.size and are_strips(bytes, at, band, [])
     }
 
     invariant every row: Size {
       every column: Size {
-        if are_strips(bytes, from, band) and is_in(band, row, column) {
-          uses_of(group[..count], cell_of(band, row, column)) + times(bytes, at, band, row, column)
-            == times(bytes, from, band, row, column)
+        if are_strips(bytes, from, band, []) and is_in(band, row, column) {
+          uses_of(group[..count], cell_of(band, row, column))
+              + times(bytes, at, band, [], row, column)
+            == times(bytes, from, band, [], row, column)
         }
       }
     }
@@ -160,17 +162,17 @@ inline fn find_cells(
     count = put_cells(bytes, at, header, start, count, edit group)
     prove every row: Size {
       every column: Size {
-        if are_strips(bytes, at, band) and is_in(band, row, column) {
+        if are_strips(bytes, at, band, []) and is_in(band, row, column) {
           uses_of(group[..count], cell_of(band, row, column))
-              + times(bytes, at + header.size, band, row, column)
-            == uses_of(before, cell_of(band, row, column)) + times(bytes, at, band, row, column)
+              + times(bytes, at + header.size, band, [], row, column)
+            == uses_of(before, cell_of(band, row, column)) + times(bytes, at, band, [], row, column)
         }
       }
     } by {
       strip_has_own_cells(
         before,
         group[..count],
-        columns_at(bytes, at),
+        columns_at(bytes, at, []),
         band,
         row_at(bytes, at, band),
         row,
@@ -197,7 +199,7 @@ inline fn put_cells(
   proved require header.size == size_at(bytes, at)
   claim if header.size <= most_strip_bytes { result <= group.size }
   claim if 4 <= header.size <= most_strip_bytes and at + header.size <= bytes.size {
-    adds_cells((old group)[..count], group[..result], columns_at(bytes, at), start)
+    adds_cells((old group)[..count], group[..result], columns_at(bytes, at, []), start)
   }
 
   if header.kind() is :narrow and at + most_strip_bytes <= bytes.size {
