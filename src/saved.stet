@@ -18,8 +18,19 @@ pub const slack_bytes = 8
 // Returns the width that holds each Id up to this one.
 pub fn width_for(highest: Id) -> Width { u64(highest).bit_width() / 8 + 1 }
 
+// Whether the `width` bytes at `at` are this product's. Those after them may be anything.
+pub spec fn is_stored(bytes: [u8], at: Int, width: Width, id: Id, is_first: Bool) -> Bool {
+  0 <= at and at + width <= bytes.size and every k in 0..width {
+    bytes[at + k] == byte_of(2 * u64(id) + u64(Int(is_first)), k)
+  }
+}
+
 pub inline fn store(edit bytes: [u8], at: Size, id: Id, is_first: Bool) {
+  claim every width: Width { is_stored(bytes, at, width, id, is_first) }
+  claim every i in 0..at { bytes[i] == (old bytes)[i] }
+
   bytes.store_le64(at, 2 * u64(id) + u64(Int(is_first)))
+  proof loaded_word_has_bytes(bytes, at)
 }
 
 // Returns the Id, and whether it's the first in its basket.
@@ -29,22 +40,16 @@ pub inline fn load(bytes: [u8], at: Size, width: Width) -> (Size, Bool) {
 }
 
 // A product comes back as it was stored, whatever is stored after it.
-pub fn product_reads_back(id: Id, is_first: Bool, highest: Id, later: u64) -> Bool {
-  require id <= highest
-  claim result
-  claim never panics
+pub proof fn product_reads_back(bytes: [u8], at: Size, id: Id, is_first: Bool, highest: Id) {
+  require id <= highest, at + slack_bytes <= bytes.size
+  require is_stored(bytes, at, width_for(highest), id, is_first)
+  claim load(bytes, at, width_for(highest)) == (Size(id), is_first)
 
   width = width_for(highest)
-  var bytes = [u8(0); 16]
-  store(edit bytes, 0, id, is_first)
-  spec number = bytes.load_le64(0)
-  proof loaded_word_has_bytes(bytes, 0)
-  bytes.store_le64(width, later)
-  proof loaded_word_has_bytes(bytes, 0)
-  prove number == 2 * id + Int(is_first)
+  number = 2 * u64(id) + u64(Int(is_first))
+  loaded_word_has_bytes(bytes, at)
   prove number < 1 << (8 * width) by { cases width }
-  proof mask_finds_number(bytes.load_le64(0), number, width)
-  load(bytes, 0, width) == (id, is_first)
+  mask_finds_number(bytes.load_le64(at), number, width)
 }
 
 proof fn mask_finds_number(word: u64, number: u64, width: Width) {

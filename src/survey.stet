@@ -11,6 +11,7 @@ import ./names { Id, Names, TooManyProducts, not_known }
 import ./pool { Pool }
 import ./saved { Block, Saved, Width }
 import ./scratch { Appender }
+import ./tally { Tally }
 
 pub data Survey {
   names: Names,
@@ -101,7 +102,7 @@ type Worker {
   file: Appender,
   blocks: List<Block> = [],
   width: Width = 1,  // of the block that isn't sealed yet
-  tally: Tally = Tally {},
+  tally: Tally = Tally.new(),
   text: List<u8> = [],
   spans: List<Span> = [],
   ids: List<Id> = [],
@@ -132,7 +133,7 @@ fn Worker.add_lines(
 
   width = saved.width_for(Id(id_count))
   @numbers.grow_to(width * ids.size + saved.slack_bytes, 0)
-  @tally.products.grow_to(id_count, ProductTally {})
+  @tally.make_room(id_count)
   size = @tally.add(ids, @spans, width, edit @numbers)
   @save(size, width, budget)
   :lines(line_count)
@@ -166,83 +167,4 @@ fn combine(take names: Names, take workers: List<Worker>) -> Survey {
 
   pair_rate = 2.0 * pair_count / max(sales.sum(count => F64(count)), 1.0).powi(2)
   Survey { names, sales, basket_count, pair_rate, baskets }
-}
-
-// A product takes two bytes, so that a large catalog's stay in one core's cache.
-type Tally {
-  products: List<ProductTally> = [],
-  carries: Map<Id, Int> = Map(),  // how often a product's `sales` has wrapped
-  is_new: List<Bool> = [],        // whether each name of a group is new to its basket
-  basket_count: Size = 0,
-  pair_count: F64 = 0.0,  // an estimate, since it supposes that repeats are spread evenly
-}
-
-// Lines are tallied in groups, and numbered from 1 in each. `last_line` is 0 between groups.
-type ProductTally { sales: u8 = 0, last_line: u8 = 0 }
-
-fn Tally.add_sales_to(self, edit sales: [Size]) {
-  for id, product in @products { sales[id] += product.sales }
-  for id, count in @carries { sales[id] += count * 256 }
-}
-
-// Counts each product once for each basket that it's in, and writes it to `numbers` once. Returns
-// the size of those.
-fn Tally.add(edit self, ids: [Id], spans: [Span], width: Width, edit numbers: [u8]) -> Size {
-  require ids.size == spans.size
-
-  var first: Size = 0, size: Size = 0
-  while first < ids.size {
-    count = spans[first..].partition_point(span => span.line - spans[first].line < u8.max_value())
-    size += @add_group(
-      ids[first..first + count],
-      spans[first..first + count],
-      width,
-      edit numbers[size..],
-    )
-    first += count
-  }
-
-  size
-}
-
-simd fn Tally.add_group(
-  edit self,
-  ids: [Id],
-  spans: [Span],
-  width: Width,
-  edit numbers: [u8],
-) -> Size {
-  require ids.size == spans.size, ids.size > 0
-
-  @is_new.grow_to(ids.size, false)
-  edit is_new = @is_new[..ids.size]
-  edit products = @products[..]
-  for id in ids { products.prefetch(id) }
-
-  line_before = spans[0].line - 1
-  for i, id in ids {
-    line = u8(spans[i].line - line_before)
-    edit product = products[id]
-    is_new[i] = product.last_line != line
-    sales = Int(product.last_line != line) + product.sales
-    product = ProductTally { sales: u8.wrap(sales), last_line: line }
-    if sales == 256 { @carries.increment(id) }
-  }
-
-  // If this were in the loop above, each tally would have to wait for the one before it.
-  var size = 0, basket_count = 0, basket_start = 0, pair_count = 0, line = line_before
-  for i, id in ids {
-    products[id].last_line = 0
-    starts_basket = spans[i].line != line
-    line = spans[i].line
-    saved.store(edit numbers, size, id, starts_basket)
-    size += width * Int(is_new[i])
-    basket_count += Int(starts_basket)
-    basket_start = if starts_basket { i } else { basket_start }
-    pair_count += i - basket_start
-  }
-
-  @basket_count += basket_count
-  @pair_count += F64(pair_count) * (F64(size / width) / F64(ids.size)).powi(2)
-  size
 }
