@@ -33,8 +33,16 @@ pub inline fn store(edit bytes: [u8], at: Size, id: Id, is_first: Bool) {
   proof loaded_word_has_bytes(bytes, at)
 }
 
+pub spec fn number_at(bytes: [u8], at: Int, width: Width) -> Int {
+  opaque
+  Int((bytes.le64(at) else 0) & ((u64(1) << (8 * width)) - 1))
+}
+
 // Returns the Id, and whether it's the first in its basket.
 pub inline fn load(bytes: [u8], at: Size, width: Width) -> (Size, Bool) {
+  claim result.0 == number_at(bytes, at, width) / 2
+    and result.1 == (number_at(bytes, at, width) % 2 == 1)
+
   number = bytes.load_le64(at) & ((u64(1) << (8 * width)) - 1)
   (Int(number >> 1), number & 1 == 1)
 }
