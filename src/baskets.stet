@@ -22,6 +22,16 @@ pub type Baskets {
   starts: List<Size> = [],
 }
 
+// Whether a product and those before it in its basket are in order, with their low halves.
+pub spec fn Baskets.is_sorted_to(self, product: Int) -> Bool {
+  0 <= product < min(@ranks.size, @earlier.size)
+    and @earlier[product] <= product
+    and every j in product - @earlier[product]..product + 1 {
+      @low_halves.le16(2 * j) == u16.wrap(@ranks[j])
+        and every i in product - @earlier[product]..j { @ranks[i] < @ranks[j] }
+    }
+}
+
 pub fn Baskets.new() -> Baskets { Baskets {} }
 
 // The ranks of the first `count` saved products, without those that were discarded.
@@ -50,7 +60,9 @@ pub fn Baskets.load(edit self, bytes: [u8], count: Size, width: Width, rank_of: 
   claim every b in 1..bounds.size {
     if bounds[0] == 0 and kept[bounds[b - 1]..bounds[b]].all_distinct(rank => rank) {
       @ranks[bounds[b - 1]..bounds[b]] == kept[bounds[b - 1]..bounds[b]].sorted()
-        and every i in bounds[b - 1]..bounds[b] { @earlier[i] == i - bounds[b - 1] }
+        and every i in bounds[b - 1]..bounds[b] {
+          @earlier[i] == i - bounds[b - 1] and @is_sorted_to(i)
+        }
     }
   }
 

@@ -5,6 +5,7 @@ part proofs/radix
 
 import ./catalog { Rank }
 import ./companions { Total, are_totals }
+import ./facts
 import ./loops
 import ./strip_spec {
   are_strips, columns_at, narrow_columns, referred_columns, row_at, size_at, times, wide_columns,
@@ -75,15 +76,17 @@ pub inline fn Sorter.combine<E>(
     }
 
     // The row's totals are exact, and none that reaches the minimum is missing.
-    prove if is_sound {
-      are_totals(
-        @totals[..count],
-        row,
-        min_count,
-        column => times(strips[..size], 0, band, store, row, column),
+    facts.holds(
+      proof_only(
+        not is_sound
+          or are_totals(
+            @totals[..count],
+            row,
+            min_count,
+            column => times(strips[..size], 0, band, store, row, column),
+          )
       )
-    }
-
+    )
     if count > 0 { found(Rank(row), @totals[..count]) }
   }
 }

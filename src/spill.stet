@@ -4,7 +4,7 @@
 import sorted/numbers
 import ./budget { Budget }
 import ./catalog { Rank }
-import ./companions { Total }
+import ./companions { Total, are_totals }
 import ./radix { Sorter }
 import ./runs { Reader, Run, Writer, past_end }
 import ./scratch { Scratch, ScratchFailed }
@@ -114,12 +114,25 @@ fn merge(
 
 // One row's totals. The first `used` of `columns` are those whose totals aren't zero.
 type RowSums { by_column: List<Size>, columns: List<Rank>, used: Size = 0 }
+  claim @used <= @columns.size
+  claim every column: Rank {
+    @columns[..@used].count_of(column) == Int(@total(column) > 0)
+  }
+
+spec fn RowSums.total(self, column: Int) -> Int { @by_column.get(column) else 0 }
 
 fn RowSums.new(size: Size) -> RowSums {
+  claim every column: Int { result.total(column) == 0 }
+
   RowSums { by_column: List.filled(size, 0), columns: List.filled(size + 1, 0) }
 }
 
 inline fn RowSums.add(edit self, column: Rank, count: Int) {
+  require count > 0
+  claim every other: Int {
+    @total(other) == (old self).total(other) + if other == column { count } else { 0 }
+  }
+
   @columns[@used] = column
   @used += Int(@by_column[column] == 0)
   @by_column[column] += count
@@ -127,8 +140,33 @@ inline fn RowSums.add(edit self, column: Rank, count: Int) {
 
 // Replaces `totals` with those that reach `min_count`, and sets them all back to zero.
 fn RowSums.drain(edit self, min_count: Int, edit totals: List<Total>) {
+  require min_count > 0
+  claim are_totals(totals, 1 << 32, min_count, column => (old self).total(column))
+  claim every column: Rank { @total(column) == 0 }
+
   totals.clear()
-  for rank in @columns[..@used] {
+  for i, rank in @columns[..@used] {
+    invariant every column: Rank {
+      Int(@by_column.get(column) else 0)
+        == if @columns[..i].count_of(column) > 0 { 0 } else { (old self).total(column) }
+    }
+
+    invariant every total in totals {
+      total.together == (old self).total(total.rank)
+        and total.together >= min_count
+        and @columns[..i].count_of(total.rank) > 0
+    }
+
+    invariant every column: Rank {
+      @columns[..i].count_of(column) == 0
+        or (old self).total(column) < min_count
+        or any total in totals { total.rank == column }
+    }
+
+    invariant totals.all_distinct(total => total.rank)
+
+    prove @columns[..@used] == @columns[..i] + [rank] + @columns[i + 1..@used]
+    prove @columns[..i].count_of(rank) == 0
     together = replace(edit @by_column[rank], 0)
     if together >= min_count { totals.push(Total { rank, together }) }
   }

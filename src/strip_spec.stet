@@ -65,3 +65,42 @@ pub spec fn times(strips: [u8], at: Int, band: Band, store: [u8], row: Int, colu
 
   here + times(strips, at + size_at(strips, at), band, store, row, column)
 }
+
+// Whether the strip at `at` ends at `end`, and gives back this row and these columns.
+pub spec fn is_strip(
+  strips: [u8],
+  at: Int,
+  end: Int,
+  store: [u8],
+  row: Int,
+  columns: [u32],
+) -> Bool {
+  5 <= size_at(strips, at) <= 36
+    and (size_at(strips, at) % 4 != 2 or size_at(strips, at) == 14)
+    and at + size_at(strips, at) == end
+    and columns_at(strips, at, store) == columns.map(column => Int(column))
+    and every band: Band { not band.has(row) or row_at(strips, at, band) == row }
+}
+
+// What's claimed of each strip that's written is what the code that counts them asks for.
+pub proof fn written_strips_can_be_counted(
+  strips: [u8],
+  at: Int,
+  end: Int,
+  band: Band,
+  store: [u8],
+  row: Int,
+  columns: [u32],
+) {
+  require is_strip(strips, at, end, store, row, columns), are_strips(strips, end, band, store)
+  require band.has(row), every column in columns { column < row and columns.count_of(column) == 1 }
+  claim are_strips(strips, at, band, store)
+  claim every column: u32 {
+    times(strips, at, band, store, row, column)
+      == times(strips, end, band, store, row, column) + columns.count_of(column)
+  }
+
+  prove every column: u32 {
+    columns.map(own => Int(own)).count_of(Int(column)) == columns.count_of(column)
+  }
+}

@@ -7,9 +7,13 @@
 //   narrow  up to 16 columns of 2 bytes. Columns are the more popular products, so most fit.
 //   wide    up to 8 columns of 4 bytes
 //   stored  the start and the end, in 4 bytes each, of any number of narrow columns in the Store
+part proofs/strips
+
 import ./baskets { Baskets }
 import ./catalog { Rank }
+import ./facts
 import ./loops
+import ./strip_spec { is_strip, narrow_columns, row_at }
 
 // The rows from `start` up to `end`.
 pub data Band { start: Size, end: Size }
@@ -180,10 +184,22 @@ fn Stored.new(baskets: Baskets, first: Size, keep: fn([u8]) -> u32?) -> Stored {
 }
 
 fn put_stored(edit bytes: [u8], edit level: Level, row: Rank, start: u32, end: u32) {
+  claim every i in 0..old level.at { bytes[i] == (old bytes)[i] }
+  claim every store: List<u8> {
+    every columns: List<Rank> {
+      if start <= end <= store.size
+          and narrow_columns(store[start..end]) == columns.map(column => Int(column)) {
+        is_strip(bytes, old level.at, level.at, store, row, columns)
+      }
+    }
+  }
+
   size = header_bytes + reference_bytes + Int(Kind.stored.padding)
-  bytes.store_le32(level.at, header_word(row, size))
-  bytes.store_le32(level.at + header_bytes, start)
-  bytes.store_le32(level.at + header_bytes + 4, end)
+  edit strip = bytes[level.at..level.at + size]
+  put_header(edit strip, 0, header_word(row, size))
+  strip.store_le32(header_bytes, start)
+  strip.store_le32(header_bytes + 4, end)
+  proof header_reads_back(bytes, level.at, row, size)
   level.at += size
 }
 
@@ -214,11 +230,17 @@ inline fn header_word(row: Rank, size: Size) -> u32 {
 }
 
 simd fn find_routes(baskets: Baskets, band_of: [u32], edit routes: [Route]) {
+  claim every product, route in routes {
+    route.band == band_of[baskets.ranks[product]] and is_header_of(route.header, baskets, product)
+  }
+
   ranks = baskets.ranks[..routes.size]
   earlier = baskets.earlier[..routes.size]
   if routes.is_empty() { return }
   routes[0].header = header_word(ranks[0], 3)
   for i in 1..routes.size {
+    invariant every product in 0..i { is_header_of(routes[product].header, baskets, product) }
+
     count = min(earlier[i], 1 + column_bytes / 2)
     is_usual = (count == 0) | ((count <= column_bytes / 2) & (ranks[i - 1] < first_wide_column))
     routes[i] = Route {
@@ -227,7 +249,19 @@ simd fn find_routes(baskets: Baskets, band_of: [u32], edit routes: [Route]) {
     }
   }
 
-  loops.unrolled(routes.size, i => { routes[i].band = band_of[ranks[i]] })
+  spec var done = 0
+  spec headers = routes
+  loops.unrolled(routes.size, i => {
+    invariant 0 <= done <= routes.size
+      and every k in 0..routes.size { routes[k].header == headers[k].header }
+    invariant every k in 0..done {
+      ranks[k] < band_of.size and routes[k].band == band_of[ranks[k]]
+    }
+
+    prove i == done
+    routes[i].band = band_of[ranks[i]]
+    spec done += 1
+  })
 }
 
 // How far beyond a bin's level its bytes are fetched.
@@ -242,6 +276,10 @@ simd fn put_usual(
   edit levels: [Level],
   edit bytes: [u8],
 ) -> Size {
+  claim result == routes.size
+    or u8.wrap(routes[result].header) == unusual
+    or levels[routes[result].band].at >= levels[routes[result].band].full
+
   for product in first..routes.size {
     header = routes[product].header
     size = Int(u8.wrap(header))
@@ -249,6 +287,32 @@ simd fn put_usual(
     at = level.at
     if size == unusual or at >= level.full { return product }
     put_narrow(edit bytes, at, header, low_halves[2 * product + 3 - size..])
+
+    prove every baskets: Baskets {
+      if needs_one_strip(baskets, product, header, low_halves) {
+        is_whole_row(bytes, at, at + size, baskets, product)
+      }
+    } by {
+      narrow_strip_reads_back(
+        bytes,
+        at,
+        baskets,
+        product,
+        product - baskets.earlier[product],
+        baskets.earlier[product],
+      )
+    }
+
+    // The strip has all of the product's pairs.
+    facts.holds(
+      proof_only(
+        every baskets: Baskets {
+          if needs_one_strip(baskets, product, header, low_halves) {
+            is_whole_row(bytes, at, at + size, baskets, product)
+          }
+        }
+      )
+    )
 
     // A strip with no pairs is overwritten.
     level.at = at + size * Int(size > 3)
@@ -258,9 +322,13 @@ simd fn put_usual(
 }
 
 inline fn put_narrow(edit bytes: [u8], at: Size, header: u32, columns: [u8]) {
+  claim every i in 0..at { bytes[i] == (old bytes)[i] }
+  claim has_header(bytes, at, header >> 8, u8.wrap(header))
+  claim at + 35 <= bytes.size and columns.size >= 32 and bytes[at + 3..at + 35] == columns[..32]
+
   bytes.prefetch(at + prefetch_bytes)
   edit strip = bytes[at..at + 3 + column_bytes]
-  strip.store_le32(0, header)
+  put_header(edit strip, 0, header)
   strip[3..].copy_from(columns[..column_bytes])
 }
 
@@ -273,34 +341,84 @@ simd fn put_many(
   edit level: Level,
   edit bytes: [u8],
 ) -> Size {
-  ranks = baskets.ranks[..]
-  row = ranks[product]
   var at = from
   while at < product and level.at < level.full {
-    if ranks[at] < first_wide_column {
-      var count = min(product - at, column_bytes / 2)
-      while ranks[at + count - 1] >= first_wide_column { count -= 1 }
-      put_narrow(
-        edit bytes,
-        level.at,
-        header_word(row, 3 + 2 * count),
-        baskets.low_halves[2 * at..],
-      )
-      level.at += 3 + 2 * count
-      at += count
-    } else {
-      count = min(product - at, column_bytes / 4)
-      bytes.store_le32(level.at, header_word(row, 4 + 4 * count))
-      for k in 0..count {
-        bytes.store_le32(level.at + header_bytes + 4 * k, ranks[at + k])
-      }
-
-      level.at += 4 + 4 * count
-      at += count
-    }
+    at += put_next(baskets, product, at, edit level, edit bytes)
   }
 
   at
+}
+
+// Adds one strip, of as many of those pairs as it can hold, and returns their number.
+inline fn put_next(
+  baskets: Baskets,
+  product: Size,
+  from: Size,
+  edit level: Level,
+  edit bytes: [u8],
+) -> Size {
+  require from < product
+  claim every i in 0..old level.at { bytes[i] == (old bytes)[i] }
+
+  // The row and the columns come back whole, though most are cut to their low halves.
+  claim if baskets.is_sorted_to(product) and from >= product - baskets.earlier[product] {
+    0 < result <= product - from
+      and is_strip(
+        bytes,
+        old level.at,
+        level.at,
+        [],
+        baskets.ranks[product],
+        baskets.ranks[from..from + result],
+      )
+  }
+
+  ranks = baskets.ranks[..]
+  row = ranks[product]
+  if ranks[from] < first_wide_column {
+    var count = min(product - from, column_bytes / 2)
+    while ranks[from + count - 1] >= first_wide_column { count -= 1 }
+    put_narrow(
+      edit bytes,
+      level.at,
+      header_word(row, 3 + 2 * count),
+      baskets.low_halves[2 * from..],
+    )
+    proof narrow_strip_reads_back(bytes, level.at, baskets, product, from, count)
+    level.at += 3 + 2 * count
+    return count
+  }
+
+  count = min(product - from, column_bytes / 4)
+  put_wide(edit bytes, level.at, row, ranks[from..from + count])
+  level.at += 4 + 4 * count
+  count
+}
+
+inline fn put_wide(edit bytes: [u8], at: Size, row: Rank, columns: [Rank]) {
+  require 0 < columns.size <= column_bytes / 4
+  claim every i in 0..at { bytes[i] == (old bytes)[i] }
+  claim is_strip(bytes, at, at + 4 + 4 * columns.size, [], row, columns)
+
+  edit strip = bytes[at..at + 4 + 4 * columns.size]
+  put_header(edit strip, 0, header_word(row, strip.size))
+  for k, column in columns {
+    invariant has_header(strip, 0, row, strip.size)
+    invariant every i in 0..k { strip.load_le32(header_bytes + 4 * i) == columns[i] }
+
+    strip.store_le32(header_bytes + 4 * k, column)
+  }
+
+  prove has_header(bytes, at, row, 4 + 4 * columns.size)
+  prove every i in 0..columns.size { bytes.load_le32(at + header_bytes + 4 * i) == columns[i] }
+  proof header_reads_back(bytes, at, row, 4 + 4 * columns.size)
+}
+
+inline fn put_header(edit bytes: [u8], at: Size, header: u32) {
+  claim every i in 0..at { bytes[i] == (old bytes)[i] }
+  claim has_header(bytes, at, header >> 8, u8.wrap(header))
+
+  bytes.store_le32(at, header)
 }
 
 // Calls `f` with each column of the strip that's at `at`, which mustn't be a stored one.
