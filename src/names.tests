@@ -44,6 +44,14 @@ test "a name isn't mistaken for another that has the same hash" {
   expect names.find("iris", hash_of("rose")) == not_known
 }
 
+test "a guess isn't trusted, though its slot has the name's tag" {
+  var names = Names.new()
+  names.add("rose")
+  hash = hash_of("iris")
+  names.slots[names.home(hash)] = names.tag(hash) | 1
+  expect names.probe(hash, _ => true) == 0 and names.look_up("iris") is none
+}
+
 test "a card matches only its own name" {
   size = each(1, 31, 32, 63, 64, 255)
   var names = Names.new(), text = List.filled(300, u8('a'))

@@ -132,6 +132,21 @@ test "whatever goes wrong on the disk, there's the right report or a failure" {
   })
 }
 
+test "however the cores take turns at the tiles, the Store and the shelves, the report is right" {
+  baskets: List<List<Text>> =
+    List.filled_by(6, n => List.filled_by(if n % 2 == 0 { 27 } else { 4 }, i => "p{n + i}"))
+  budget = Budget {
+    chunk_bytes: 20,
+    block_bytes: 1,
+    packet_bytes: 40,
+    store_bytes: 120,
+    tile_cells: 20,
+  }
+
+  expected = model.expected_report(baskets, 2, 3)
+  simulate(only: [], () => { expect full_report(baskets, 2, 10, budget, 3) == expected })
+}
+
 // Counts down the bytes that are written before one is damaged.
 port Fuse {
   burn(size: Size) -> Int

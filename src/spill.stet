@@ -29,6 +29,10 @@ pub fn Counter.count(
   folder: Path,
   found: fn(Rank, [Total]) fails ScratchFailed,
 ) {
+  // However many pairs the band has, it asks for a buffer's worth, and opens few runs at a time.
+  claim before Shelves.read(_, _, wanted, _, _) { wanted <= budget.buffer_bytes }
+  claim before merge(_, group, _, _, _) { group.size <= budget.fan_in }
+
   var cursor = spill.shelves.open(spill.shelf)
   if cursor.unread == 0 { return }
   if cursor.unread <= budget.buffer_bytes {

@@ -1,5 +1,6 @@
 import random
 import ./helpers
+import ./store { Store }
 
 const bands = [
   Band { start: 0, end: 10 },
@@ -36,4 +37,17 @@ test "each pair is filed once, under the band of its less popular product" (seed
   }
 
   expect found.sorted() == expected.sorted()
+}
+
+test "what Bins passes on is what the claims about counting take for granted" (seed: u32) {
+  var rng = random.new(seed), large = Store.new(u32(rng.below(400)))
+  var ranks = List.filled_by(60, i => u32(if i < 40 { i } else { 65_490 + i }))
+  baskets = List.filled_by(rng.below(6), _ => {
+    rng.shuffle(edit ranks)
+    copy ranks[..1 + rng.below(ranks.size)]
+  })
+
+  packets = helpers.packets_with_store(baskets, band_of, 1 + rng.below(100), 10, edit large)
+  stored = large.take_all()
+  claim every packet in packets { strip_spec.are_strips(packet.1, 0, bands[packet.0], stored) }
 }

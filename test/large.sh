@@ -25,6 +25,8 @@ for options in "--dense 0" "--dense 100" "--dense 11000" "--memory 1M"; do
 done
 sort baskets | STET_CORES=1 "$PROGRAM" --min-count 3 --all > other
 cmp report other
+STET_CORES=3 "$PROGRAM" --min-count 3 --all --memory 2M baskets > other
+cmp report other
 
 # awk counts every companion of a few products, from both sides of the boundary.
 watched='^p(1|2|50|900|7000|20000|45000)$'
