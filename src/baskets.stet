@@ -125,9 +125,6 @@ simd fn unpack(
       starts[b] == basket_starts(bytes, i, width, rank_of)[b] and starts[b] <= size
     }
 
-    invariant are_rising(starts[..basket_count])
-    invariant every k in 0..size { ranks[k] != discarded }
-
     if i + prefetch_distance < count {
       rank_of.prefetch(saved.load(bytes, (i + prefetch_distance) * width, width).0)
     }
@@ -168,8 +165,6 @@ simd fn find_places(edit ranks: [Rank], starts: [Size], edit places: [u32], edit
     start = starts[basket - 1]
     size = u32(starts[basket] - start)
     spec before = ranks
-    spec places_before = places
-    spec earlier_before = earlier
     if size > lanes {
       place_many(
         edit ranks[start..start + size],
@@ -186,15 +181,6 @@ simd fn find_places(edit ranks: [Rank], starts: [Size], edit places: [u32], edit
     }
 
     prove before[start..start + size] == (old ranks)[start..start + size]
-    prove is_placed(old ranks, ranks, places, earlier, start, start + size)
-    prove every b in 1..basket {
-      is_placed(old ranks, ranks, places, earlier, starts[b - 1], starts[b])
-    } by {
-      prove starts[b] <= start
-      prove ranks[starts[b - 1]..starts[b]] == before[starts[b - 1]..starts[b]]
-      prove places[starts[b - 1]..starts[b]] == places_before[starts[b - 1]..starts[b]]
-      prove earlier[starts[b - 1]..starts[b]] == earlier_before[starts[b - 1]..starts[b]]
-    }
   }
 }
 
@@ -246,15 +232,7 @@ simd fn move(
   claim are_moved(unsorted, places, earlier, ranks, unsorted.size)
   claim every i, rank in ranks { low_halves.le16(2 * i) == u16.wrap(rank) }
 
-  for i, rank in unsorted {
-    invariant are_moved(unsorted, places, earlier, ranks, i)
+  for i, rank in unsorted { ranks[i - earlier[i] + places[i]] = rank }
 
-    ranks[i - earlier[i] + places[i]] = rank
-  }
-
-  for i, rank in ranks {
-    invariant every k in 0..i { low_halves.load_le16(2 * k) == u16.wrap(ranks[k]) }
-
-    low_halves.store_le16(2 * i, u16.wrap(rank))
-  }
+  for i, rank in ranks { low_halves.store_le16(2 * i, u16.wrap(rank)) }
 }

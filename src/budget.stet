@@ -72,8 +72,6 @@ pub fn Budget.within(memory: Size, core_count: Int, dense_cells: Size? = none) -
   per_core = (memory - triangle_bytes - memory / 4) / core_count
   run_buffer_bytes = min(per_core / 256, usual.run_buffer_bytes)
   fan_in = per_core / 4 / run_buffer_bytes - 1
-  prove (fan_in + 1) * run_buffer_bytes <= per_core / 4
-  prove core_count * per_core <= memory - triangle_bytes - memory / 4
   sizes = Budget {
     // A chunk or a block is many times as large once it's unpacked, if its names are short.
     chunk_bytes: min(per_core / 8, usual.chunk_bytes),
@@ -97,6 +95,5 @@ pub fn Budget.within(memory: Size, core_count: Int, dense_cells: Size? = none) -
   }
 
   prove totaling_bytes(sizes) <= 2 * per_core
-  prove core_count * totaling_bytes(sizes) <= 2 * core_count * per_core
   sizes
 }

@@ -60,13 +60,9 @@ pub fn Catalog.new(names: Names, sales: [Size], basket_count: Size, min_count: I
   spec unsorted = ids
   sort_by_popularity(edit ids, sales, names)
   proof permutation_distinct(ids, unsorted, id => id)
-  proof permutation_has_same_items(ids, unsorted)
   var ranks = List.filled(sales.size, discarded)
   for rank, id in ids {
     invariant every earlier in 0..rank { ranks[ids[earlier]] == earlier }
-    invariant every other in 0..sales.size {
-      if sales[other] < min_count { ranks[other] == discarded }
-    }
 
     ranks[id] = Rank(rank)
   }
@@ -107,7 +103,6 @@ fn sort_by_popularity(edit ids: [Id], sales: [Size], names: Names) {
     if end == ids.size or sales[ids[end]] != sales[ids[end - 1]] { bounds.push(end) }
   }
 
-  prove bounds[bounds.size - 1] == ids.size
   spec by_sales = ids
   parallel.parts(edit ids, bounds, (part, edit tied) => {
     invariant every i in 1..bounds[part] {

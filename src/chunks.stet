@@ -115,10 +115,7 @@ pub proof fn ranges_give_each_line_once(contents: [u8], start: Int, size: Int) {
   claim line_start(contents, start + size) == contents.size
     or contents[line_start(contents, start + size) - 1] == '\n'
 
-  if start < contents.size {
-    ranges_give_each_line_once(contents, start + size, size)
-    prove line_start(contents, start) <= line_start(contents, start + size)
-  }
+  if start < contents.size { ranges_give_each_line_once(contents, start + size, size) }
 }
 
 // This much more than a range is read at first, which usually finishes its last line.

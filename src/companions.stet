@@ -103,12 +103,10 @@ pub fn bar_keeps_the_strongest(offered: [Companion], top: Int) -> List<Companion
   var bar = Bar.new(), kept = List<Companion>()
   for i, companion in offered {
     invariant every seen in offered[..i] { kept.has(seen) or rivals(kept, seen) >= top }
-    invariant every other in kept { other.sales > 0 }
     invariant bar.to_beat.sales > 0 and bar.weakest.sales > 0
     invariant bar.to_beat.together == 0 or rivals(kept, bar.to_beat) >= top
     invariant rivals(kept, bar.weakest) >= bar.admitted
 
-    proof weaker_has_more_rivals(kept, companion, bar.to_beat)
     proof weaker_has_more_rivals(kept, companion, bar.weakest)
     prove if bar.to_beat.together == 0 { beats(companion, bar.to_beat) }
     if bar.admits(companion, top) { kept.push(companion) }
@@ -148,13 +146,8 @@ pub proof fn rounding_never_swaps(a: Companion, b: Companion) {
     share = a.together * scale / a.sales
     prove b.together * scale < share * b.sales and share * a.sales <= a.together * scale
     prove b.together * scale * a.sales < share * b.sales * a.sales
-    prove share * a.sales * b.sales <= a.together * scale * b.sales
-    prove b.together * a.sales < a.together * b.sales
   }
 }
-
-// The handles without the keys that are above them.
-pub spec fn unkeyed(handles: [u64]) -> [u32] { handles.map(handle => u32.wrap(handle)) }
 
 // A handle has a position among some companions in its low half, and a key to sort by above that.
 pub spec fn named_by(handle: u64, all: [Companion]) -> Companion {
@@ -187,7 +180,6 @@ pub inline fn put_strongest_first(all: [Companion], top: Int, edit handles: List
   var start: Size = 0
   while start < min(top, handles.size) {
     invariant start <= handles.size and every i in start..handles.size { handles[i] == rough[i] }
-    invariant is_permutation(behind(handles, all), all)
     invariant have_keys(behind(handles, all), rough)
     invariant leads(behind(handles, all), start)
 
@@ -206,10 +198,7 @@ pub inline fn put_strongest_first(all: [Companion], top: Int, edit handles: List
     start = end
   }
 
-  spec sorted = handles
   for edit handle in handles[..start] { handle = u32.wrap(handle) }
-  prove behind(handles, all) == behind(sorted, all)
-  prove every i in 0..start { has_key(behind(sorted, all)[i], rough[i]) }
 }
 
 // Gives each companion a handle whose key is its weakness, and sorts those.
@@ -228,10 +217,8 @@ inline fn sort_roughly(all: [Companion], edit handles: List<u64>) {
 
   spec keyed = handles
   prove behind(keyed, all) == all
-  prove every handle in handles { has_key(named_by(handle, all), handle) }
   numbers.sort_u64s(edit handles)
   proof permutation_map(handles, keyed, handle => named_by(handle, all))
-  prove every handle in handles { has_key(named_by(handle, all), handle) }
 }
 
 // Companions with the same weakness are usually just as strong, so it tries their ranks first.
@@ -248,22 +235,11 @@ inline fn sort_exactly(all: [Companion], edit tied: [u64]) {
   prove behind(keyed, all) == behind(old tied, all)
   numbers.sort_u64s(edit tied)
   proof permutation_map(tied, keyed, handle => named_by(handle, all))
-  spec by_rank = tied
   prove every one in behind(tied, all) { one.sales > 0 }
-  prove every i in 0..tied.size { behind(tied, all)[i].sales > 0 }
-  prove every handle in tied {
-    u32.wrap(handle) < all.size and all[u32.wrap(handle)].sales > 0
-  }
 
   for next in 1..tied.size {
-    invariant tied == by_rank
-    invariant every i in 1..min(next, tied.size) {
-      not beats(behind(tied, all)[i], behind(tied, all)[i - 1])
-    }
-
     if is_stronger(all[u32.wrap(tied[next])], all[u32.wrap(tied[next - 1])]) {
       sort_slowly(all, edit tied)
-      proof permutation_map(tied, by_rank, handle => named_by(handle, all))
       return
     }
   }
@@ -278,13 +254,8 @@ fn sort_slowly(all: [Companion], edit tied: [u64]) {
 
   claim is_permutation(tied, old tied) and leads(behind(tied, all), tied.size)
 
-  prove is_strict_weak_order(tied, (a, b) => is_stronger(all[u32.wrap(a)], all[u32.wrap(b)]))
   tied.sort_with((a, b) => is_stronger(all[u32.wrap(a)], all[u32.wrap(b)]))
   prove every handle in tied {
     u32.wrap(handle) < all.size and all[u32.wrap(handle)].sales > 0
-  }
-
-  prove every j in 0..tied.size {
-    every i in 0..j { not beats(all[u32.wrap(tied[j])], all[u32.wrap(tied[i])]) }
   }
 }

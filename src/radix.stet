@@ -116,8 +116,6 @@ fn Sorter.sort_by_row(edit self, band: Band, strips: [u8], size: Size) {
   spec sizes = @starts
   var total: Size = 0
   for bucket in 0..@starts.size {
-    invariant @starts.size == sizes.size
-      and every later in bucket..sizes.size { @starts[later] == sizes[later] }
     invariant every a in 0..bucket { @starts[a] + room_for(sizes[a]) <= total }
     invariant every b in 0..bucket {
       every a in 0..b { @starts[a] + room_for(sizes[a]) <= @starts[b] }
@@ -158,7 +156,6 @@ fn measure(band: Band, strips: [u8], edit sizes: [Size]) {
 
     header = header_at(strips, at)
     prove bucket_of(header, band) == bucket_at(strips, at, band)
-    prove header.content_bytes() == content_size(size_at(strips, at))
     sizes[bucket_of(header, band)] += header.content_bytes()
     at += header.size
   }
@@ -203,22 +200,8 @@ simd fn distribute(band: Band, strips: [u8], size: Size, edit ends: [Size], edit
     }
 
     prove if is_sound {
-      every bucket in 0..ends.size {
-        ends_before[bucket] <= (old ends)[bucket] + contents(all, 0, band, bucket).size
-      }
-    }
-
-    prove if is_sound {
       ends_before[own] + column_bytes
         <= (old ends)[own] + room_for(contents(all, 0, band, own).size)
-    }
-
-    prove if is_sound {
-      every bucket in 0..ends.size {
-        bucket == own
-          or between(columns, (old ends)[bucket], ends[bucket])
-            == between(before, (old ends)[bucket], ends[bucket])
-      }
     }
 
     at += header.size
@@ -293,7 +276,6 @@ simd fn Sorter.combine_row(edit self, bucket: Size, store: [u8], min_count: Int)
     }
   }
 
-  prove @totals[..kept].map(total => total.rank) == @qualified[..kept]
   kept
 }
 
@@ -318,14 +300,11 @@ simd fn count_columns(
 
   for at in 0..min(row.stored.size, prefetch_bytes) by reference_bytes { row.prefetch(at) }
   var histogram = Histogram { floor, goal, kept: 0 }
-  spec was_clear = every count in counts { count <= floor }
   histogram.add_narrow(row.narrow, edit counts, edit qualified)
   histogram.add_wide(row.wide, edit counts, edit qualified)
   spec direct = counts
   for reference in 0..row.stored.size / reference_bytes {
-    invariant histogram.floor == floor and histogram.goal == goal
     invariant has_counted(direct, counts, floor, stored_columns(row.stored, reference, row.store))
-    invariant if was_clear { histogram.lists(qualified, counts) }
 
     at = reference * reference_bytes
     if at + prefetch_bytes < row.stored.size { row.prefetch(at + prefetch_bytes) }
@@ -362,9 +341,7 @@ inline fn Histogram.add_narrow(
 
   spec var done = 0
   loops.unrolled(columns.size / 2, i => {
-    invariant @floor == old @floor and @goal == old @goal and 0 <= done <= columns.size / 2
     invariant has_counted(old counts, counts, @floor, narrow_columns(columns)[..done])
-    invariant if (old self).lists(old qualified, old counts) { @lists(qualified, counts) }
 
     prove i == done
       and narrow_columns(columns)[..done + 1]
@@ -380,9 +357,7 @@ inline fn Histogram.add_wide(edit self, columns: [u8], edit counts: [u32], edit 
   claim if (old self).lists(old qualified, old counts) { @lists(qualified, counts) }
 
   for i in 0..columns.size / 4 {
-    invariant @floor == old @floor and @goal == old @goal
     invariant has_counted(old counts, counts, @floor, wide_columns(columns)[..i])
-    invariant if (old self).lists(old qualified, old counts) { @lists(qualified, counts) }
 
     prove wide_columns(columns)[..i + 1]
       == wide_columns(columns)[..i] + [Int(columns.load_le32(4 * i))]

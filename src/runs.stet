@@ -40,7 +40,7 @@ proof fn mask_finds_number(word: u64, number: u64) {
     k >= size_of(number) or byte_of(word, k) == byte_of(number, k)
   }
 
-  claim word & masks[size_of(number)] == number by { cases size_of(number) }
+  claim word & masks[size_of(number)] == number
 }
 
 // Returns the entry's size.
@@ -52,9 +52,7 @@ inline fn encode(edit bytes: [u8], gap: u64, extra: u64) -> Size {
   extra_size = size_of(extra)
   bytes[0] = u8(gap_size + 16 * extra_size)
   bytes.store_le64(1, gap)
-  proof loaded_word_has_bytes(bytes, 1)
   bytes.store_le64(1 + gap_size, extra)
-  proof loaded_word_has_bytes(bytes, 1 + gap_size)
   1 + gap_size + extra_size
 }
 
@@ -77,7 +75,6 @@ pub fn entry_reads_back(gap: u64, extra: u64, later: [u8; max_entry_bytes]) -> B
   var bytes = [u8(0); max_entry_bytes]
   size = encode(edit bytes, gap, extra)
   bytes[size..].copy_from(later[size..])
-  prove is_entry(bytes, gap, extra)
   prove bytes[0] % 16 == size_of(gap) and bytes[0] / 16 == size_of(extra)
   proof loaded_word_has_bytes(bytes, 1)
   proof loaded_word_has_bytes(bytes, 1 + size_of(gap))

@@ -30,7 +30,6 @@ pub inline fn store(edit bytes: [u8], at: Size, id: Id, is_first: Bool) {
   claim every i in 0..at { bytes[i] == (old bytes)[i] }
 
   bytes.store_le64(at, 2 * u64(id) + u64(Int(is_first)))
-  proof loaded_word_has_bytes(bytes, at)
 }
 
 pub spec fn number_at(bytes: [u8], at: Int, width: Width) -> Int {
@@ -55,15 +54,13 @@ pub proof fn product_reads_back(bytes: [u8], at: Size, id: Id, is_first: Bool, h
 
   width = width_for(highest)
   number = 2 * u64(id) + u64(Int(is_first))
-  loaded_word_has_bytes(bytes, at)
-  prove number < 1 << (8 * width) by { cases width }
   mask_finds_number(bytes.load_le64(at), number, width)
 }
 
 proof fn mask_finds_number(word: u64, number: u64, width: Width) {
   require number < 1 << (8 * width)
   require every k in 0..8 { k >= width or byte_of(word, k) == byte_of(number, k) }
-  claim word & ((u64(1) << (8 * width)) - 1) == number by { cases width }
+  claim word & ((u64(1) << (8 * width)) - 1) == number
 }
 
 // Reads a block into the start of `buffer`.

@@ -155,22 +155,6 @@ fn RowSums.drain(edit self, min_count: Int, edit totals: List<Total>) {
         == if @columns[..i].count_of(column) > 0 { 0 } else { (old self).total(column) }
     }
 
-    invariant every total in totals {
-      total.together == (old self).total(total.rank)
-        and total.together >= min_count
-        and @columns[..i].count_of(total.rank) > 0
-    }
-
-    invariant every column: Rank {
-      @columns[..i].count_of(column) == 0
-        or (old self).total(column) < min_count
-        or any total in totals { total.rank == column }
-    }
-
-    invariant totals.all_distinct(total => total.rank)
-
-    prove @columns[..@used] == @columns[..i] + [rank] + @columns[i + 1..@used]
-    prove @columns[..i].count_of(rank) == 0
     together = replace(edit @by_column[rank], 0)
     if together >= min_count { totals.push(Total { rank, together }) }
   }

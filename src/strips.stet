@@ -250,10 +250,7 @@ simd fn find_routes(baskets: Baskets, band_of: [u32], edit routes: [Route]) {
   }
 
   spec var done = 0
-  spec headers = routes
   loops.unrolled(routes.size, i => {
-    invariant 0 <= done <= routes.size
-      and every k in 0..routes.size { routes[k].header == headers[k].header }
     invariant every k in 0..done {
       ranks[k] < band_of.size and routes[k].band == band_of[ranks[k]]
     }
@@ -287,21 +284,6 @@ simd fn put_usual(
     at = level.at
     if size == unusual or at >= level.full { return product }
     put_narrow(edit bytes, at, header, low_halves[2 * product + 3 - size..])
-
-    prove every baskets: Baskets {
-      if needs_one_strip(baskets, product, header, low_halves) {
-        is_whole_row(bytes, at, at + size, baskets, product)
-      }
-    } by {
-      narrow_strip_reads_back(
-        bytes,
-        at,
-        baskets,
-        product,
-        product - baskets.earlier[product],
-        baskets.earlier[product],
-      )
-    }
 
     // The strip has all of the product's pairs.
     facts.holds(
@@ -403,15 +385,12 @@ inline fn put_wide(edit bytes: [u8], at: Size, row: Rank, columns: [Rank]) {
   edit strip = bytes[at..at + 4 + 4 * columns.size]
   put_header(edit strip, 0, header_word(row, strip.size))
   for k, column in columns {
-    invariant has_header(strip, 0, row, strip.size)
     invariant every i in 0..k { strip.load_le32(header_bytes + 4 * i) == columns[i] }
 
     strip.store_le32(header_bytes + 4 * k, column)
   }
 
   prove has_header(bytes, at, row, 4 + 4 * columns.size)
-  prove every i in 0..columns.size { bytes.load_le32(at + header_bytes + 4 * i) == columns[i] }
-  proof header_reads_back(bytes, at, row, 4 + 4 * columns.size)
 }
 
 inline fn put_header(edit bytes: [u8], at: Size, header: u32) {

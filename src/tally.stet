@@ -73,14 +73,7 @@ pub fn Tally.add_sales_to(self, edit sales: [Size]) {
     id >= sales.size or sales[id] == (old sales)[id] + @sales.of(id)
   }
 
-  for id, product in @sales.products {
-    invariant id <= sales.size and every other in 0..sales.size {
-      sales[other]
-        == (old sales)[other] + if other < id { Int(@sales.products[other].sales) } else { 0 }
-    }
-
-    sales[id] += product.sales
-  }
+  for id, product in @sales.products { sales[id] += product.sales }
 
   spec without_carries = sales
   for id, count in @sales.carries {
@@ -107,15 +100,8 @@ pub fn Tally.add(edit self, ids: [Id], spans: [Span], width: Width, edit numbers
 
   var first: Size = 0, size: Size = 0
   while first < ids.size {
-    invariant first <= ids.size
     invariant if are_in_order(spans) {
       first == 0 or first == ids.size or spans[first - 1].line < spans[first].line
-    }
-
-    invariant every id: Id {
-      if are_in_order(spans) and old @sales.of(id) + ids.size < most_sales {
-        @sales.of(id) == old @sales.of(id) + lines_with(id, ids, spans, first)
-      }
     }
 
     count = spans[first..].partition_point(span => span.line - spans[first].line < u8.max_value())
@@ -179,7 +165,6 @@ simd fn Tally.add_group(
     }
 
     invariant line == if i == 0 { spans[0].line - 1 } else { spans[i - 1].line }
-    invariant basket_count == range_list(0, i).count(at => starts_line(spans, at))
     invariant if are_in_order(spans) {
       size == width * first_mentions(ids, spans, i) and are_written(numbers, ids, spans, width, i)
     }
@@ -263,10 +248,6 @@ inline fn Sales.count(edit self, ids: [Id], spans: [Span], edit is_new: [Bool]) 
       }
     }
 
-    invariant if are_in_order(spans) {
-      every at in 0..i { is_new[at] == is_first_mention(ids, spans, at) }
-    }
-
     invariant every other: Id {
       if are_in_order(spans) and (old self).of(other) + ids.size < most_sales {
         Int(products.get(other)?.sales else 0) + 256 * (@carries.get(other) else 0)
@@ -276,8 +257,10 @@ inline fn Sales.count(edit self, ids: [Id], spans: [Span], edit is_new: [Bool]) 
 
     line = u8(spans[i].line - line_before)
     edit product = products[id]
+
+    // Lines only rise, so a product that was in this line is still marked with it.
     prove if are_in_order(spans) {
-      product.last_line <= line and (product.last_line != line) == is_first_mention(ids, spans, i)
+      (product.last_line != line) == is_first_mention(ids, spans, i)
     }
 
     is_new[i] = product.last_line != line

@@ -95,7 +95,6 @@ pub simd fn Tile.add(edit self, bytes: [u8]) {
   row_starts = @row_starts[..]
   var group: Group = [0; group_size + column_bytes], at: Size = 0
   while at < bytes.size {
-    invariant @counters.low_bytes.size == old @counters.low_bytes.size
     invariant if are_strips(bytes, 0, band, []) { are_strips(bytes, at, band, []) }
     invariant every row: Size {
       every column: Size {
@@ -139,10 +138,7 @@ inline fn find_cells(
 
   var count: Size = 0, at = from
   while at < bytes.size and count < group_size {
-    invariant if are_strips(bytes, from, band, []) {
-      count <= group.size and are_strips(bytes, at, band, [])
-    }
-
+    // Each time that the strips have a pair, it's either in the group or still to come.
     invariant every row: Size {
       every column: Size {
         if are_strips(bytes, from, band, []) and is_in(band, row, column) {
@@ -156,8 +152,6 @@ inline fn find_cells(
     cells.prefetch(8 * at)  // Another core probably had the tile last.
     header = header_at(bytes, at)
     start = row_starts[header.row_in(band)]
-    prove header.size == size_at(bytes, at)
-      and band.start + header.row_in(band) == row_at(bytes, at, band)
     spec before = group[..count]
     count = put_cells(bytes, at, header, start, count, edit group)
     prove every row: Size {
@@ -250,7 +244,6 @@ inline fn Counters.add(edit self, edit positions: [u32]) {
 
   spec low = self
   for i, cell in positions[..wrapped] {
-    invariant @low_bytes == low.low_bytes
     invariant every other: Int {
       @total(other) == low.total(other) + 256 * uses_of(positions[..i], other)
     }
@@ -266,8 +259,6 @@ pub fn Tile.each_row<E>(self, min_count: Int, found: fn(Rank, [Total]) fails E) 
   var carries = @counters.carries.sorted().reversed()
   var totals = List.filled(@band.end, Total { rank: 0, together: 0 })
   for row in @band.start..@band.end {
-    invariant are_carries_from(carries, @counters.carries, cell_of(@band, row, 0))
-
     kept = @read_row(row, min_count, edit carries, edit totals)
     if kept > 0 { found(Rank(row), totals[..kept]) }
   }
@@ -289,7 +280,6 @@ inline fn Tile.read_row(
   first = Int(@row_starts[row - @band.start])
   var kept: Size = 0
   for column in 0..row {
-    invariant are_carries_from(carries, @counters.carries, first + column)
     invariant kept <= totals.size
       and are_totals(totals[..kept], column, min_count, other => @total(row, other))
 
@@ -297,19 +287,10 @@ inline fn Tile.read_row(
     together = 256 * Int(@counters.high_bytes[cell])
       + @counters.low_bytes[cell]
       + carry_value * @counters.pop_carries(edit carries, cell)
-    prove together == @total(row, column)
-    spec before = totals[..kept]
     totals[kept] = Total { rank: Rank(column), together }
     kept += Int(together >= min_count)
-    prove totals[..kept]
-      == if together >= min_count {
-        before + [Total { rank: Rank(column), together }]
-      } else {
-        before
-      }
   }
 
-  prove triangle(row + 1) == triangle(row) + row
   kept
 }
 
@@ -321,7 +302,6 @@ inline fn Counters.pop_carries(self, edit left: List<Size>, cell: Size) -> Size 
 
   var count: Size = 0
   while left.last() == cell {
-    invariant left.is_prefix_of(old left)
     invariant every other: Int {
       (old left).count(carry => carry == other)
         == left.count(carry => carry == other) + if other == cell { count } else { 0 }
@@ -331,8 +311,6 @@ inline fn Counters.pop_carries(self, edit left: List<Size>, cell: Size) -> Size 
     left.pop()
   }
 
-  prove left.is_empty() or left[left.size - 1] > cell
-  prove every carry in left { carry > cell }
   prove left.count(carry => carry == cell) == 0
   count
 }

@@ -20,17 +20,7 @@ proof fn neighbors_are_enough(all: [Companion]) {
   require every i in 1..all.size { not beats(all[i], all[i - 1]) }
   claim leads(all, all.size)
 
-  if all.size > 0 {
-    neighbors_are_enough(all[1..])
-    prove every j in 0..all.size { not beats(all[j], all[0]) } by {
-      beats_is_an_order(all[j], all[min(1, j)], all[0])
-      prove j == 0 or not beats(all[1..][j - 1], all[1..][0])
-    }
-
-    prove every i in 1..all.size {
-      every j in i..all.size { not beats(all[1..][j - 1], all[1..][i - 1]) }
-    }
-  }
+  if all.size > 0 { neighbors_are_enough(all[1..]) }
 }
 
 // Sorting all of the companions that have the next key puts them in their final places.
@@ -45,30 +35,13 @@ proof fn group_is_in_place(was: [Companion], now: [Companion], rough: [u64], sta
   require leads(was, start), leads(now[start..end], end - start)
   claim is_permutation(now, was) and have_keys(now, rough) and leads(now, end)
 
-  prove was == was[..start] + was[start..end] + was[end..]
   prove now == was[..start] + now[start..end] + was[end..]
-  prove is_permutation(now, was)
 
   permutation_all(now[start..end], was[start..end], one => has_key(one, rough[start]))
-  prove every i in start..end { has_key(now[start..end][i - start], rough[start]) }
-  prove have_keys(now, rough)
-  prove every i in 0..start {
-    every j in start..end { not beats(now[j], now[i]) }
-  } by {
-    permutation_all(now[start..end], was[start..end], one => not beats(one, was[i]))
-    prove not beats(now[start..end][j - start], was[i])
-  }
-
-  prove every i in start..end {
-    every j in i..end { not beats(now[j], now[i]) }
-  } by {
-    prove not beats(now[start..end][j - start], now[start..end][i - start])
-  }
 
   prove every i in start..end {
     every j in end..now.size { not beats(now[j], now[i]) }
   } by {
-    prove rough[start] >> 32 < rough[end] >> 32 <= rough[j] >> 32
     rounding_never_swaps(now[i], now[j])
   }
 }

@@ -152,11 +152,7 @@ proof fn stored_columns_join(first: [u8], later: [u8], count: Int, store: [u8]) 
   claim stored_columns(first + later, count + 1, store)
     == referred_columns(first, 0, store) + stored_columns(later, count, store)
 
-  if count > 0 {
-    stored_columns_join(first, later, count - 1, store)
-    prove referred_columns(first + later, 8 * count, store)
-      == referred_columns(later, 8 * (count - 1), store)
-  }
+  if count > 0 { stored_columns_join(first, later, count - 1, store) }
 }
 
 proof fn listed_once(ranks: [Rank]) {

@@ -70,20 +70,5 @@ proof fn narrow_strip_reads_back(
       baskets.ranks[product],
       baskets.ranks[from..from + count],
     )
-  } by {
-    header_reads_back(bytes, at, baskets.ranks[product], 3 + 2 * count)
-    prove every k in 0..count {
-      baskets.ranks[from + k] < first_wide_column
-        and baskets.low_halves.load_le16(2 * (from + k)) == baskets.ranks[from + k]
-    }
-
-    prove every k in 0..32 {
-      bytes[at + 3..at + 35][k] == baskets.low_halves[2 * from + k]
-    }
-
-    prove every k in 0..count {
-      bytes[at + 3..at + 3 + 2 * count].load_le16(2 * k)
-        == baskets.low_halves.load_le16(2 * (from + k))
-    }
   }
 }

@@ -8,20 +8,7 @@ proof fn groups_add_up(id: Id, ids: [Id], spans: [Span], first: Int, end: Int, c
   claim lines_with(id, ids, spans, first + count)
     == lines_with(id, ids, spans, first) + lines_with(id, ids[first..end], spans[first..end], count)
 
-  if count > 0 {
-    groups_add_up(id, ids, spans, first, end, count - 1)
-    at = first + count - 1
-    prove every earlier in 0..first {
-      spans[earlier].line <= spans[first - 1].line < spans[at].line
-    }
-
-    prove every k in first..at {
-      ids[first..end][k - first] == ids[k] and spans[first..end][k - first] == spans[k]
-    }
-
-    prove is_first_mention(ids, spans, at)
-      == is_first_mention(ids[first..end], spans[first..end], count - 1)
-  }
+  if count > 0 { groups_add_up(id, ids, spans, first, end, count - 1) }
 }
 
 proof fn writing_leaves_earlier(

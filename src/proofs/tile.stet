@@ -51,11 +51,7 @@ proof fn strip_has_own_cells(
       column,
     )
     rows_do_not_overlap(own_row, own, band.end)
-    if own_row < row { rows_do_not_overlap(own_row, own, row) }
     if row < own_row { rows_do_not_overlap(row, column, own_row) }
     prove triangle(band.start) <= triangle(own_row)
-    prove after[after.size - 1] == cell_of(band, own_row, own)
-  } else {
-    prove after == before
   }
 }
