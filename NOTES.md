@@ -9,6 +9,9 @@
 - **Is "buffered, radix sorted, combined and spilled" a strict order?** It's taken as the method, and
   not as the only point at which pairs may go to disk. They're also spilled after the sort's first
   digit, before they're combined, so that each band's pairs can be finished in one core's cache.
+- **How close is "about the memory that I gave it", in rule 5?** The peak doesn't grow with the number
+  of pairs, but it can be twice `--memory`, plus about 12 MB and 160 bytes for each product. So a small
+  `--memory` is far exceeded on a large catalog: 16M takes 40 to 57 MB with 200,000 products.
 
 ## Rules that must always hold
 1. A pair counts once for each basket that has both products, however many of either it has.
@@ -37,3 +40,4 @@
 - A temporary file that doesn't read back as it was written stops the run, with exit code 3.
 - The report is read from temporary files as it's printed. If one fails then, part of the report has
   been printed, and there's a message and exit code 3.
+- A temporary file has a name for a moment as it's made, so a kill just then leaves an empty file.

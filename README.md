@@ -35,7 +35,8 @@ file or the output fails.
 
 ## How it works
 Each step runs on all cores.
-1. It reads the input once, counts single products and saves the baskets as numbers (src/survey.stet).
+1. It reads the input once, counts single products and saves the baskets as numbers (src/survey.stet
+   and src/tally.stet).
 2. It discards the products that are below the minimum count, and ranks the rest (src/catalog.stet).
 3. It cuts the triangle of pairs into bands of rows (src/plan.stet), and buffers each band's pairs
    (src/strips.stet). Popular bands are dense tiles of 16-bit counters, with carries (src/tile.stet).
@@ -43,7 +44,7 @@ Each step runs on all cores.
    combined by column (src/radix.stet). A band that outgrows its buffer is spilled as sorted runs,
    which are merged (src/spill.stet).
 5. It spills the totals that may be listed, and sorts them a section of the report at a time
-   (src/picks.stet).
+   (src/picks.stet). A section that's too long for memory is split first.
 
 ## Time and memory
 `bench/load.sh > tmp/baskets` makes ten million baskets (1.8 GB, with 200,000 products). On four
@@ -52,33 +53,49 @@ cores, with that file in the system's cache and the report going to a file, they
 | Options | Time | Memory | Report |
 |-|-|-|-|
 | none | 0.7 s | 41 MB | 76 MB |
-| `--all` | 1.2 s | 45 MB | 951 MB |
-| `--min-count 2 --top 20` | 0.8 s | 43 MB | 321 MB |
+| `--all` | 1.2 s | 55 MB | 951 MB |
+| `--min-count 2 --top 20` | 0.8 s | 41 MB | 321 MB |
 | `--memory 16M` | 0.9 s | 44 MB | 76 MB |
 
 A busy machine can take half as long again. A pipe has to be read in order, and takes 1.7 s.
 
 These are held on top of `--memory`: the product names (64 bytes or more each), a few numbers for each
-product on each core, the longest line and the report's largest sections. The runtime also keeps some
-of what each step frees. Temporary files go in `$TMPDIR` or /tmp, which should be on a disk. They take
-about 3 bytes for each product in a basket, 2 to 4 for each pair that's spilled and 8 for each
-companion that may be listed. That's about 470 MB for the first run above, though not all at once.
+product on each core, and the longest line. The runtime also keeps some of what each step frees, so
+counting can take about twice `--memory`.
+
+Temporary files go in `$TMPDIR` or /tmp, which should be on a disk. They take about 3 bytes for each
+product in a basket, 2 to 4 for each pair that's spilled and 8 for each companion that may be
+listed. That's about 470 MB for the first run above, though not all at once.
 
 ## What's proved, and what's tested
-These parts are proved, for every call that doesn't panic:
-- A product whose count is below the minimum is discarded. That the others are kept, with their
-  counts, is only tested.
-- Wherever the boundary is, the planned bands cover each row exactly once. The report's sections do
-  the same for the products.
-- The formula for a dense counter's position never lets two rows overlap. A pair's key in a sorted
-  run gives that pair back.
-- The automatic boundary's counters take at most half of `--memory`.
-- Strength puts companions in one consistent order, where selling more with the product, or less
-  overall, never counts against one. Lift is rounded to the nearest thousandth.
+Most stages of the counting are proved one at a time, for every call that doesn't panic. **That they
+fit together into the right report, wherever the boundary is, is only tested.** Some proofs suppose
+that the stage before did its job, as the last column says.
 
-That the whole report is right, and is the same wherever the boundary is, is only tested. So are the
-parsing, buffering, counting, sorting, merging, choosing of the top few and printing. The tests compare
-the parser and the report with plain models, at every boundary of a small catalog and with tiny
-buffers, and on full and failing disks. test/retail.sh compares every pair of 80,000 baskets with
-awk's counts. test/large.sh checks two million baskets at several boundaries, compares some products
-with awk's counts, and measures the memory that one basket with 50 million pairs takes.
+| Stage | What's proved | Where the proof stops |
+|-|-|-|
+| Reading | Wherever a file is cut into ranges, they give each line once, and whole. | The file mustn't change meanwhile. Reading a pipe, parsing lines and numbering names are only tested. |
+| Single products | A product counts once for each basket that has it, up to 2^62. A group of lines saves it once for each basket, in a form that reads back. | The names have to come in order of line. Joining the groups into blocks, and the cores' tallies into one, is only tested. |
+| Ranking | Just the products that reach the minimum are kept, with their counts. Each has its own rank, in order of sales and then of name. | |
+| Baskets | A saved basket comes out sorted, and loses only its discarded products. | A block has to start with a basket, and a basket mustn't repeat a product. |
+| Bands | Wherever the boundary is, each row is in one planned band, which is short enough for 16 bits to tell its rows apart. The same goes for products and the report's sections. | Splitting a long section is only tested. |
+| Buffering | Each strip gives back its row and its columns, if its basket is sorted. | That every pair is in just one strip, which reaches its band's tile or shelf intact, is only tested. |
+| Dense counting | A tile's total for each pair rises by just the times that the strips have it, at any size. A row reads back as the exact totals of just the pairs that reach the minimum. | The strips have to be whole, and in the band. |
+| Spilled counting | The radix sort gives those same totals for a buffer of strips. A run's entry and its key read back, and a merge's sums for a row are exact. | The strips have to be whole, in the band, and repeat no stored column. Writing and reading whole runs, and feeding them to the merge, are only tested. |
+| Choosing | Strength is one consistent order. Sorting a product's companions loses none, and puts none of the top few ahead of a stronger one. A bar only refuses a companion if it admits `--top` others that are at least as strong. A spilled entry reads back. | Giving each product its own companions and its own bar, and thinning a section as it's read, are only tested. |
+| Printing | Lift is rounded to the nearest thousandth. | The text of a line is only tested. |
+| Memory | The automatic boundary's counters take at most half of `--memory`. The shares that are planned for counting add up to at most `--memory` while pairs are buffered, and twice that while they're totaled. The store of large baskets and the number of runs in a merge keep to theirs. | What the process really takes is only measured. |
+| Failures | A run that fails never exits with 0, and a failure to print fails the run. The only files that it makes have no names. | That a failure to read the input, or of a temporary file, fails the run is only tested. |
+
+**Checked as it runs:** each piece of a temporary file has a CRC-32C, which is checked before the piece
+is used. Damage gets past that about once in four billion times.
+
+**The tests** compare the parser and the report with plain models, at every boundary of a small
+catalog, with tiny buffers, with cores that race, and on full and failing disks. They damage each byte
+of a small run's temporary files in turn. These scripts run the built program:
+- test/retail.sh compares every pair of 80,000 baskets with awk's counts.
+- test/large.sh checks two million baskets at several boundaries, and compares some products with
+  awk's counts.
+- test/memory.sh holds the peak to twice `--memory`, plus 12 MB and 160 bytes for each product, on
+  many baskets, on large ones and with `--all`.
+- test/failures.sh makes the input, the temporary files and the output fail, and kills a run.
