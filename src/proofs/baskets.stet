@@ -11,7 +11,8 @@ spec fn lower_than(ranks: [Rank], rank: Rank) -> Int { ranks.count(other => othe
 
 // Whether `ranks` has one basket's products, and each has a place that it has in the sorted basket.
 spec fn has_places(basket: [Rank], ranks: [Rank], places: [u32], earlier: [u32]) -> Bool {
-  is_permutation(ranks, basket)
+  basket.size <= 1 << 48
+    and is_permutation(ranks, basket)
     and ranks.size == basket.size
     and places.size == basket.size
     and earlier.size == basket.size
@@ -60,7 +61,10 @@ proof fn place_is_lower_count(basket: [Rank], k: Int) {
 
   sorted = basket.sorted()
   rank = basket[k]
+  prove sorted.has(rank)
+  prove lower_than(sorted, rank) == lower_than(basket, rank)
   if sorted.find(rank) is some(at) {
+    prove sorted == sorted[..at] + sorted[at..]
     prove lower_than(sorted[..at], rank) == at and lower_than(sorted[at..], rank) == 0
   }
 }
@@ -118,17 +122,31 @@ proof fn basket_is_sorted(
   end = starts[b]
   sorted = all[start..end].sorted()
   prove is_placed(all, unsorted, places, earlier, start, end)
+
+  // No two products have the same place.
+  permutation_distinct(sorted, all[start..end], rank => rank)
   prove every j in start..end {
     start <= destination(places, earlier, j) < end
       and sorted[destination(places, earlier, j) - start] == unsorted[j]
   } by {
     prove earlier[start..end][j - start] == j - start
       and places[start..end][j - start] < end - start
+    prove sorted[places[start..end][j - start]] == unsorted[start..end][j - start]
   }
 
   prove every j in 0..starts[starts.size - 1] {
     start <= j < end or not (start <= destination(places, earlier, j) < end)
   } by {
     stays_in_its_basket(all, unsorted, places, earlier, starts, b, j)
+  }
+
+  // So each product is in its place, and every place has one.
+  prove every i in start..end { ranks[destination(places, earlier, i)] == unsorted[i] }
+  prove every k in 0..sorted.size { ranks[start + k] == sorted[k] } by {
+    prove unsorted[start..end].has(sorted[k])
+    if unsorted[start..end].find(sorted[k]) is some(at) {
+      prove sorted[destination(places, earlier, start + at) - start] == sorted[k]
+      prove destination(places, earlier, start + at) == start + k
+    }
   }
 }
