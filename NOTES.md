@@ -9,7 +9,7 @@
 - **Is "buffered, radix sorted, combined and spilled" a strict order?** It's taken as the method, and
   not as the only point at which pairs may go to disk. They're also spilled after the sort's first
   digit, before they're combined, so that each band's pairs can be finished in one core's cache.
-- **How close is "about the memory that I gave it", in rule 5?** The peak doesn't grow with the number
+- **How close is "about the memory that I gave it", in rule 5?** The peak hardly grows with the number
   of pairs, but it can be twice `--memory`, plus about 12 MB and 160 bytes for each product. So a small
   `--memory` is far exceeded on a large catalog: 16M takes 40 to 57 MB with 200,000 products.
 

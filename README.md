@@ -79,7 +79,7 @@ that the stage before did its job, as the last column says.
 | Ranking | Just the products that reach the minimum are kept, with their counts. Each has its own rank, in order of sales and then of name. | |
 | Baskets | A saved basket comes out sorted, and loses only its discarded products. | A block has to start with a basket, and a basket mustn't repeat a product. |
 | Bands | Wherever the boundary is, each row is in one planned band, which is short enough for 16 bits to tell its rows apart. The same goes for products and the report's sections. | Splitting a long section is only tested. |
-| Buffering | Each strip gives back its row and its columns, if its basket is sorted. | That every pair is in just one strip, which reaches its band's tile or shelf intact, is only tested. |
+| Buffering | Each strip gives back its row and its columns, if its basket is sorted. | That every pair is in just one strip, which reaches its band's tile or shelf intact and refers to the right part of the store, is only tested. |
 | Dense counting | A tile's total for each pair rises by just the times that the strips have it, at any size. A row reads back as the exact totals of just the pairs that reach the minimum. | The strips have to be whole, and in the band. |
 | Spilled counting | The radix sort gives those same totals for a buffer of strips. A run's entry and its key read back, and a merge's sums for a row are exact. | The strips have to be whole, in the band, and repeat no stored column. Writing and reading whole runs, and feeding them to the merge, are only tested. |
 | Choosing | Strength is one consistent order. Sorting a product's companions loses none, and puts none of the top few ahead of a stronger one. A bar only refuses a companion if it admits `--top` others that are at least as strong. A spilled entry reads back. | Giving each product its own companions and its own bar, and thinning a section as it's read, are only tested. |
