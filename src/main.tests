@@ -47,6 +47,14 @@ test "--all lists more than --top would" with scenarios {
   })
 }
 
+test "two exports that each start with a byte-order mark can be joined" with scenarios {
+  export = "\u{feff}Rose,Oud\r\nRose,Oud\r\n"
+  with_tool(() => {
+    expect run_command("-m 4", input: export + export)
+      == CommandResult { stdout: header + "Oud,Rose,4,4,4,1.000\nRose,Oud,4,4,4,1.000\n" }
+  })
+}
+
 // With so few products, they often repeat and tie.
 type Scent = rose | oud | iris | musk | amber | neroli
 type Small = Int where 1 <= it <= 4
