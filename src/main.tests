@@ -75,6 +75,36 @@ test "the report matches the model's, wherever the boundary is" (
   })
 }
 
+// Some baskets, and how another program wrote them to a file.
+data Export {
+  baskets: List<List<Scent>>,
+  has_mark: Bool,
+  has_quotes: Bool,
+  has_blanks: Bool,
+  has_carriage_returns: Bool,
+}
+
+fn Export.text(self) -> Text {
+  var text = if @has_mark { "\u{feff}" } else { "" }
+  for basket in @baskets {
+    fields = basket.map(scent => if @has_quotes { "\"{scent.name}\"" } else { "{scent.name}" })
+    text.add(fields.join(if @has_blanks { " , " } else { "," }))
+    text.add(if @has_carriage_returns { "\r\n" } else { "\n" })
+  }
+
+  text
+}
+
+test "joined exports give their baskets' report, however each was written" (exports: List<Export>)
+    with scenarios {
+  baskets = exports.flat_map(export => export.baskets)
+  named: List<List<Text>> = baskets.map(basket => basket.map(scent => "{scent.name}"))
+  with_tool(() => {
+    expect run_command("-m 1 --all", input: exports.map(export => export.text()).join(""))
+      == CommandResult { stdout: model.expected_report(named, 1, Scent.all.size) }
+  })
+}
+
 fn refusal(exit_code: Int, message: Str) -> CommandResult {
   CommandResult { exit_code, stderr: "together: {message}\n" }
 }
