@@ -25,7 +25,8 @@
 
 ## Other rules
 - Names are compared byte for byte, so case matters, and they're printed as they came. Blanks around
-  a name are ignored, even inside quotes, and so are empty names and a byte-order mark.
+  a name are ignored, even inside quotes, and so are empty names. So is a byte-order mark before any
+  name, so exports can be joined with `cat`, if each ends its last line.
 - There's no header line, and a name can't span lines. Lines end with LF or CR LF.
 - A line with no names isn't a basket. One with a single product is, and counts toward lift.
 - A quoted name that isn't closed, or has text after it, stops the run and gives its line number.

@@ -29,12 +29,6 @@ pub fn open(path: Path?, chunk_bytes: Size) -> Input {
   Input { source: :stream(reader, lines), file: none }
 }
 
-const byte_order_mark: [u8] = [0xef, 0xbb, 0xbf]
-
-fn mark_size(text: [u8]) -> Size {
-  if text.starts_with(byte_order_mark) { byte_order_mark.size } else { 0 }
-}
-
 pub fn Source.next(edit self) -> Chunk? {
   // Each range starts where the one before it ended, until the file does.
   claim if old self is :ranges(before) {
@@ -53,15 +47,12 @@ pub fn Source.next(edit self) -> Chunk? {
 
   match edit self {
     :stream(reader, lines) => {
-      is_first = lines.number == 0
       has_lines = lines.next(() => reader.next()) catch streams.LineTooLong(_) {
         panic("lines have no limit")
       }
 
       if not has_lines { return none }
-      var text = lines.take_line_with_ending()
-      if is_first { text.remove_range(0, mark_size(text)) }
-      :text(text)
+      :text(lines.take_line_with_ending())
     }
     :ranges(next) => {
       if next.start >= next.file_size { return none }
@@ -86,10 +77,7 @@ spec fn line_start(contents: [u8], at: Int) -> Int {
   claim 0 <= result <= contents.size
 
   if at >= contents.size { return contents.size }
-  if at <= 0 {
-    return if contents.size >= 3 and contents[..3] == [0xef, 0xbb, 0xbf] { 3 } else { 0 }
-  }
-
+  if at <= 0 { return 0 }
   min(at + contents[at - 1..].find_or_end('\n'), contents.size)
 }
 
@@ -107,7 +95,7 @@ spec fn lines_from(contents: [u8], start: Int, size: Int) -> [u8] {
   lines_in(contents, start, size) + lines_from(contents, start + size, size)
 }
 
-// Whatever their size, the ranges give all that follows a byte-order mark once, and cut no line.
+// Whatever their size, the ranges give all of the file once, and cut no line.
 pub proof fn ranges_give_each_line_once(contents: [u8], start: Int, size: Int) {
   require start >= 0, size > 0
   decreases contents.size - start
@@ -138,13 +126,8 @@ fn Range.load(self, file: io.File, edit buffer: List<u8>) -> (Size, Size) {
   var filled = min(last + overshoot_bytes, available)
   read_part(file, origin, 0, filled, edit buffer)
 
-  start = if @start == 0 {
-    mark_size(buffer[..filled])
-  } else {
-    buffer[..last].find_or_end('\n') + 1
-  }
-
-  if @start > 0 and start > last { return (0, 0) }
+  start = if @start == 0 { 0 } else { buffer[..last].find_or_end('\n') + 1 }
+  if start > last { return (0, 0) }
 
   var searched = last
   loop {

@@ -24,6 +24,6 @@ test "the chunks have each line once, whether they're ranges or are read in orde
       joined.extend(buffer[start..end])
     }
 
-    expect joined == text.trim_prefix("\u{feff}").bytes
+    expect joined == text.bytes
   }
 }

@@ -2,6 +2,8 @@
 //
 // Blanks around a name are ignored, and so are empty names. As in CSV, a name that holds the
 // separator goes in double quotes, with each of its own quotes doubled. No name spans two lines.
+//
+// A byte-order mark before a name is a blank too, since joined files each bring their own.
 import masks
 
 pub table Separator | byte: u8 {
@@ -16,6 +18,8 @@ pub data Span { start: Size, end: Size, line: Size = 0 }
 
 // A quoted name that isn't closed, or that has more text after its closing quote.
 pub data BadQuotes { line_number: Int }
+
+const byte_order_mark: [u8] = [0xef, 0xbb, 0xbf]
 
 // The fields' ends are found for this much text at a time.
 const window_bytes = 4096
@@ -35,8 +39,8 @@ pub simd fn split(edit text: [u8], separator: u8, edit spans: List<Span>) -> Siz
       stop = base + offset
       ends_line = text[stop] == '\n'
 
-      // Every blank is below the quote in ASCII. A stop before `at` was inside quotes.
-      if at < stop and text[at] > '"' and text[stop - 1] > ' ' {
+      // Every other blank is below the quote in ASCII. A stop before `at` was inside quotes.
+      if at < stop and text[at] != byte_order_mark[0] and text[at] > '"' and text[stop - 1] > ' ' {
         room[count] = Span { start: at, end: stop, line }
         count += 1
         at = stop + 1
@@ -114,7 +118,16 @@ inline fn unusual_field(
 
 inline fn trimmed(text: [u8], from: Size, to: Size) -> Span {
   var start = from, end = to
-  while start < end and text[start].is_space() { start += 1 }
+  while start < end {
+    if text[start].is_space() {
+      start += 1
+    } else if text[start..end].starts_with(byte_order_mark) {
+      start += byte_order_mark.size
+    } else {
+      break
+    }
+  }
+
   while start < end and text[end - 1].is_space() { end -= 1 }
   Span { start, end }
 }

@@ -60,6 +60,9 @@ const pieces: List<Text> = [
   `"a,b; c"`,
   `" ""x"" "`,
   `5" vial`,
+  "\u{feff}",
+  "\"\u{feff}a\"",
+  "Ｒose",  // This starts with the same byte as a byte-order mark.
 ]
 
 test "any text is split as the model splits it" (seed: u32, separator: Separator) {

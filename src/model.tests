@@ -50,11 +50,16 @@ pub fn baskets_in(text: [u8], separator: u8) -> List<List<Text>> {
 
 type Place = before_name | in_name | in_quotes | at_quote | after_quotes
 
+fn without_blanks(name: [u8]) -> Text {
+  if name.trim().strip_prefix("\u{feff}") is some(rest) { return without_blanks(rest) }
+  name.trim().utf8_lossy()
+}
+
 fn names_in(line: [u8], separator: u8) -> List<Text>? {
   var names = List<Text>(), name = List<u8>(), place = Place.before_name
   for byte in concat([line, [separator]]) {
     if byte == separator and place != :in_quotes {
-      if not name.trim().is_empty() { names.push(name.trim().utf8_lossy()) }
+      if not without_blanks(name).is_empty() { names.push(without_blanks(name)) }
       name.clear()
       place = :before_name
     } else if byte == '"' and place is :before_name | :at_quote {
@@ -67,7 +72,9 @@ fn names_in(line: [u8], separator: u8) -> List<Text>? {
       place = :after_quotes
     } else {
       name.push(byte)
-      if place == :before_name and not byte.is_space() { place = :in_name }
+      if place != :in_quotes {
+        place = if without_blanks(name).is_empty() { :before_name } else { :in_name }
+      }
     }
   }
 
