@@ -120,6 +120,16 @@ test "bad input and bad options get a message and no report" with scenarios {
   })
 }
 
+fn not_text(line_number: Int) -> CommandResult {
+  refusal(1, "line {line_number}: a zero byte means that this isn't plain text, such as UTF-8")
+}
+
+test "a file in UTF-16 is refused" with scenarios {
+  var input: List<u8> = [0xff, 0xfe]
+  for byte in "Rose,Oud\r\nOud,Rose\r\n".bytes { input.put_le16(byte) }
+  with_tool(() => { expect run_command("-m 2", input: input) == not_text(1) })
+}
+
 test "--stats says where the boundary is" with scenarios {
   with_tool(() => {
     stderr = """
