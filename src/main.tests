@@ -1,4 +1,5 @@
 // These tests run the real main on a simulated machine.
+import gzip
 import server/scenarios { CommandResult, run_command, set_disk_fault, start_command }
 import ./model
 
@@ -128,6 +129,31 @@ test "a file in UTF-16 is refused" with scenarios {
   var input: List<u8> = [0xff, 0xfe]
   for byte in "Rose,Oud\r\nOud,Rose\r\n".bytes { input.put_le16(byte) }
   with_tool(() => { expect run_command("-m 2", input: input) == not_text(1) })
+}
+
+// What a file of baskets may have become by the time that it's read.
+type Form = utf16_le | utf16_be | utf32_le | utf32_be | gzipped | zeroed_by_a_crash
+
+fn Form.of(self, text: Str) -> List<u8> {
+  codes = text.char_list().map(char => u32(Int(char)))
+  match self {
+    :utf16_le => codes.flat_map(code => u16(code).le_bytes().list())
+    :utf16_be => codes.flat_map(code => u16(code).be_bytes().list())
+    :utf32_le => codes.flat_map(code => code.le_bytes().list())
+    :utf32_be => codes.flat_map(code => code.be_bytes().list())
+    :gzipped => gzip.compress(text)
+    :zeroed_by_a_crash => List.filled(text.size, u8(0))
+  }
+}
+
+test "an export that isn't plain text is never counted, even after one that is" (
+  plain: Export,
+  other: Export,
+  form: Form,
+) with scenarios {
+  input = concat([plain.text(), form.of(other.text() + "rose,oud\n")])
+  expected = not_text(input[..input.find_or_end(0)].count(byte => byte == '\n') + 1)
+  with_tool(() => { expect run_command("-m 1", input: input) == expected })
 }
 
 test "--stats says where the boundary is" with scenarios {
