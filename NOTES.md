@@ -30,6 +30,8 @@
 - There's no header line, and a name can't span lines. Lines end with LF or CR LF.
 - A line with no names isn't a basket. One with a single product is, and counts toward lift.
 - A quoted name that isn't closed, or has text after it, stops the run and gives its line number.
+- So does a zero byte, which is how UTF-16 and compressed files are told from text. Other bytes that
+  aren't UTF-8 are accepted.
 - Companions are ordered by exact lift, and not the rounded one. A tie goes to the better seller,
   and then to the name that's first in byte order. Products that sell equally are in that order too.
 - A lift below 1 is still listed. A product with no qualifying pair has no line.

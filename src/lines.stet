@@ -16,8 +16,13 @@ pub table Separator | byte: u8 {
 // Where a name is in the text, and how many lines come before its own.
 pub data Span { start: Size, end: Size, line: Size = 0 }
 
-// A quoted name that isn't closed, or that has more text after its closing quote.
-pub data BadQuotes { line_number: Int }
+pub table Problem | message: LogLine {
+  bad_quotes      | "a quoted name must end at its closing quote"
+  zero_byte       | "a zero byte means that this isn't plain text, such as UTF-8"
+}
+
+// The first line that can't be split.
+pub data BadLine { number: Int, problem: Problem }
 
 const byte_order_mark: [u8] = [0xef, 0xbb, 0xbf]
 
@@ -29,7 +34,17 @@ type Stops = [u16; window_bytes + 4]
 
 // Replaces `spans` with the text's names, and returns the number of line feeds. Quoted names are
 // unescaped in place, so that they are spans of the text too.
-pub simd fn split(edit text: [u8], separator: u8, edit spans: List<Span>) -> Size {
+pub fn split(edit text: [u8], separator: u8, edit spans: List<Span>) -> Size {
+  claim if succeeds { not (old text).has(0) }
+
+  // UTF-16 and compressed files have zeros, and would otherwise pass for names.
+  zero = text.find(0) else return find_names(edit text, separator, edit spans)
+  line_start = (text[..zero].find_last('\n') else -1) + 1
+  good_lines = find_names(edit text[..line_start], separator, edit spans)
+  fail BadLine { number: good_lines + 1, problem: :zero_byte }
+}
+
+simd fn find_names(edit text: [u8], separator: u8, edit spans: List<Span>) -> Size {
   var stops: Stops = [0; window_bytes + 4], at: Size = 0, line: Size = 0, count: Size = 0
   for base in 0..text.size by window_bytes {
     stop_count = find_stops(text[base..].first_items(window_bytes), separator, edit stops)
@@ -110,7 +125,7 @@ inline fn unusual_field(
   var name = trimmed(text, from, stop), end = stop
   if name.start < name.end and text[name.start] == '"' {
     (name, end) = unquote(edit text, name.start, separator)
-      else fail BadQuotes { line_number: line + 1 }
+      else fail BadLine { number: line + 1, problem: :bad_quotes }
   }
 
   (Span { ..name, line }, end + 1)

@@ -31,10 +31,16 @@ test "a quoted name can hold separators and quotes" {
 }
 
 test "broken quotes are refused, with their line" {
-  expect shown("a\n\n\"b,c\nd\"") fails BadQuotes { line_number: 3 }
-  expect shown(`"a`) fails BadQuotes { line_number: 1 }
-  expect shown(`"a""`) fails BadQuotes { line_number: 1 }
-  expect shown(`"a"b,c`) fails BadQuotes { line_number: 1 }
+  expect shown("a\n\n\"b,c\nd\"") fails BadLine { number: 3, problem: :bad_quotes }
+  expect shown(`"a`) fails BadLine { number: 1, problem: :bad_quotes }
+  expect shown(`"a""`) fails BadLine { number: 1, problem: :bad_quotes }
+  expect shown(`"a"b,c`) fails BadLine { number: 1, problem: :bad_quotes }
+}
+
+test "a zero byte is refused, unless an earlier line is bad" {
+  expect shown("a\n\nb,c\u{0}\n\"d") fails BadLine { number: 3, problem: :zero_byte }
+  expect shown("a\n\"b\u{0}") fails BadLine { number: 2, problem: :zero_byte }
+  expect shown("a\n\"b\n\u{0}") fails BadLine { number: 2, problem: :bad_quotes }
 }
 
 test "names of every length around a vector's width" {
@@ -70,7 +76,7 @@ test "any text is split as the model splits it" (seed: u32, separator: Separator
   for _ in 0..rng.below(200) {
     line = List.filled_by(rng.below(8), _ => pieces[rng.below(pieces.size)]).join("") + "\n"
     baskets = model.baskets_in(line, separator.byte) catch bad {
-      expect shown(line, separator) fails BadQuotes { line_number: bad.number }
+      expect shown(line, separator) fails BadLine { number: bad.number, problem: :bad_quotes }
       continue
     }
 

@@ -10,7 +10,7 @@ import ./budget { Budget }
 import ./catalog { Catalog }
 import ./chunks
 import ./labels
-import ./lines { BadQuotes, Separator }
+import ./lines { BadLine, Separator }
 import ./names { TooManyProducts }
 import ./pairs { Pairs }
 import ./picks { Picks, Wanted }
@@ -130,10 +130,7 @@ fn main() -> u8 {
   options = cli.read<Options>("together") catch e { return cli.report(e) }
   run(options) catch failure {
     return match failure {
-      BadQuotes(bad) => io.report(
-        1,
-        "together: line {bad.line_number}: a quoted name must end at its closing quote",
-      )
+      BadLine(bad) => io.report(1, "together: line {bad.number}: {bad.problem.message}")
       TooManyProducts(_) => io.report(1, "together: there are too many different products")
       TriangleTooLarge(e) =>
         io.report(2, "together: --dense can be at most {e.most_rows} with this much --memory")

@@ -6,7 +6,7 @@
 import cores
 import ./budget { Budget }
 import ./chunks { Chunk, Input, Source }
-import ./lines { BadQuotes, Separator, Span }
+import ./lines { BadLine, Separator, Span }
 import ./names { Id, Names, TooManyProducts, not_known }
 import ./pool { Pool }
 import ./saved { Block, Saved, Width }
@@ -49,7 +49,7 @@ pub fn read(take input: Input, separator: Separator, budget: Budget, folder: Pat
         },
         (edit total, take outcome) => match outcome {
           :lines(count) => total += count
-          :bad_line(number) => fail BadQuotes { line_number: total + number }
+          :bad_line(bad) => fail BadLine { ..bad, number: total + bad.number }
         },
       )
 
@@ -72,7 +72,7 @@ fn Round.next(edit self) -> Chunk? {
 }
 
 // A core can only count lines from the start of its chunk.
-type Outcome = lines(Size) | bad_line(Int)
+type Outcome = lines(Size) | bad_line(BadLine)
 
 // The names that are new in this round. Their Ids follow those of the known names.
 port type NewNames { names: Names = Names.new() }
@@ -120,7 +120,7 @@ fn Worker.add_lines(
 ) -> Outcome {
   edit text = @text[start..end]
   line_count = lines.split(edit text, separator.byte, edit @spans) catch bad {
-    return :bad_line(bad.line_number)
+    return :bad_line(bad)
   }
 
   @ids.grow_to(@spans.size, 0)

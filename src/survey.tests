@@ -63,7 +63,7 @@ test "sales are exact beyond 8 bits, and a product counts again a whole group la
 
 test "a bad line is numbered from the start of the input" {
   text = "a,b\n\n".repeat(100) + "\"c\na,b\n\"d\n"
-  expect survey_of(text, each(1, 16, 1000)) fails BadQuotes { line_number: 201 }
+  expect survey_of(text, each(1, 16, 1000)) fails BadLine { number: 201, problem: :bad_quotes }
 }
 
 test "a file that shrinks while it's read is a failure" {
