@@ -1,6 +1,7 @@
 // These tests run the real main on a simulated machine.
 import gzip
-import server/scenarios { CommandResult, run_command, set_disk_fault, start_command }
+import sim
+import server/scenarios { CommandResult, run_command, set_disk_fault, start_command, write_file }
 import ./model
 
 const header = "product,companion,together,product_baskets,companion_baskets,lift\n"
@@ -180,6 +181,41 @@ test "a triangle that wouldn't fit in --memory is refused" with scenarios {
       == CommandResult { stdout: header }
     expect run_command("-m 2 --memory 1M --dense 725 in") == CommandResult { stdout: sample_report }
     expect run_command("--memory 1023K in").exit_code == 2
+  })
+}
+
+// Runs the tool on a file of `before`, which is written over in place with `after` just ahead of
+// one of the tool's file operations. Returns none if it doesn't get that far.
+fn run_during_rewrite(operation: Int, before: Str, after: Str) -> CommandResult? {
+  write_file("in", before)
+  (result, rewrite) = sim.pause_at_file_operation(
+    operation,
+    1m,
+    () => run_command("-m 1 --memory 1M in"),
+    _ => write_file("in", after),
+  )
+
+  if rewrite is none { none } else { result }
+}
+
+const file_changed = refusal(2, `"in": it has changed since it was read`)
+
+// The result for `count` baskets that all have the same two products.
+fn only_pair(a: Str, b: Str, count: Int) -> CommandResult {
+  totals = "{count},{count},{count},1.000\n"
+  CommandResult {
+    stdout: header + if count == 0 { "" } else { "{a},{b},{totals}{b},{a},{totals}" },
+  }
+}
+
+test "a file that's written over during a run isn't mixed with its new baskets" with scenarios {
+  (before, after) = ("a,b\n".repeat(9000), "c,d\n".repeat(9000))
+  with_tool(() => {
+    var operation = 1
+    while run_during_rewrite(operation, before, after) is some(result) {
+      expect [only_pair("a", "b", 9000), only_pair("c", "d", 9000), file_changed].has(result)
+      operation += 1
+    }
   })
 }
 
