@@ -219,6 +219,25 @@ test "a file that's written over during a run isn't mixed with its new baskets" 
   })
 }
 
+// From an empty file, through one that's less than a chunk, to one of several.
+type Kilobytes = Int where 0 <= it <= 40
+
+test "whenever a file changes, and to whatever size, a report is of one whole version" (
+  size_before: Kilobytes,
+  size_after: Kilobytes,
+) with scenarios {
+  (count_before, count_after) = (250 * size_before, 250 * size_after)
+  (before, after) = ("a,b\n".repeat(count_before), "c,d\n".repeat(count_after))
+  allowed = [only_pair("a", "b", count_before), only_pair("c", "d", count_after), file_changed]
+  with_tool(() => {
+    var operation = 1
+    while run_during_rewrite(operation, before, after) is some(result) {
+      expect allowed.has(result)
+      operation += 1
+    }
+  })
+}
+
 test "a full disk gets a message and no report" with scenarios {
   with_tool(() => {
     set_disk_fault(:full)
