@@ -32,6 +32,9 @@
 - A quoted name that isn't closed, or has text after it, stops the run and gives its line number.
 - So does a zero byte, which is how UTF-16 and compressed files are told from text. Other bytes that
   aren't UTF-8 are accepted.
+- A file whose size or time of change differs once it's been read stops the run, with exit code 2,
+  even if lines were only added. One that's replaced by renaming is read as it was. Nothing is noticed
+  through a pipe, or on standard input that another program has read a part of.
 - Companions are ordered by exact lift, and not the rounded one. A tie goes to the better seller,
   and then to the name that's first in byte order. Products that sell equally are in that order too.
 - A lift below 1 is still listed. A product with no qualifying pair has no line.

@@ -5,7 +5,17 @@ import streams
 import system
 
 // `file` is there if the chunks are ranges of it.
-pub data Input { source: Source, file: io.File? }
+pub data Input { source: Source, file: InputFile? }
+
+pub type InputFile { file: io.File, when_opened: io.Stat }
+
+// Call this after the last read, or the chunks may have come from two versions of the file.
+pub fn InputFile.fail_if_changed(self) {
+  now = @file.stat()
+  if now.size != @when_opened.size or now.modified != @when_opened.modified {
+    fail @file.error(:changed)
+  }
+}
 
 pub type Source = stream(reader: io.Reader, lines: streams.LineReader) | ranges(next: Range)
 
@@ -17,14 +27,21 @@ pub type Range { start: Size, size: Size, file_size: Size }
 // With no path, it's standard input.
 pub fn open(path: Path?, chunk_bytes: Size) -> Input {
   reader = io.reader_or_stdin(path)
-  if reader.size() is some(size) and size > chunk_bytes {
+
+  // A file that the system makes up as it's read may say that it's empty.
+  if reader.size() is some(size) and size > 0 {
     opened: io.File? = if path is some(name) { io.open(name) } else { io.open_stdin() }
     if take opened is some(file) {
-      first = Range { start: 0, size: chunk_bytes, file_size: file.size() }
-      return Input { source: :ranges(first), file }
+      when_opened = file.stat()
+      first = Range { start: 0, size: chunk_bytes, file_size: when_opened.size }
+      return Input { source: :ranges(first), file: InputFile { file, when_opened } }
     }
   }
 
+  in_order(reader, chunk_bytes)
+}
+
+fn in_order(take reader: io.Reader, chunk_bytes: Size) -> Input {
   lines = streams.LineReader.new_batching(system.no_limit, chunk_bytes)
   Input { source: :stream(reader, lines), file: none }
 }
@@ -62,13 +79,13 @@ pub fn Source.next(edit self) -> Chunk? {
 }
 
 // Puts the chunk's lines in `buffer`, and returns where they start and end.
-pub fn Chunk.load(take self, file: io.File?, edit buffer: List<u8>) -> (Size, Size) {
+pub fn Chunk.load(take self, input: InputFile?, edit buffer: List<u8>) -> (Size, Size) {
   match take self {
     :text(text) => {
       buffer = text
       (0, buffer.size)
     }
-    :range(range) => range.load(file else panic("only a file has ranges"), edit buffer)
+    :range(range) => range.load(input?.file else panic("only a file has ranges"), edit buffer)
   }
 }
 
@@ -155,8 +172,8 @@ spec fn is_copy(buffer: [u8], size: Int, contents: [u8], origin: Int) -> Bool {
     and every i in 0..size { buffer[i] == contents[origin + i] }
 }
 
-// Fills a part of a buffer whose first byte is the file's at `origin`. As an `io.Reader` does, it
-// fails with `:busy` if the file has become shorter.
+// Fills a part of a buffer whose first byte is the file's at `origin`. It fails if the file has
+// become shorter.
 fn read_part(file: io.File, origin: Size, from: Size, to: Size, edit buffer: List<u8>) {
   claim if succeeds { buffer.size >= to }
   claim if succeeds {
@@ -173,5 +190,5 @@ fn read_part(file: io.File, origin: Size, from: Size, to: Size, edit buffer: Lis
   }
 
   buffer.grow_to(to, 0)
-  if file.read_at(origin + from, edit buffer[from..to]) < to - from { fail file.error(:busy) }
+  if file.read_at(origin + from, edit buffer[from..to]) < to - from { fail file.error(:changed) }
 }

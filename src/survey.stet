@@ -57,6 +57,7 @@ pub fn read(take input: Input, separator: Separator, budget: Budget, folder: Pat
       round_size = min(round_size + round_size.ceil_div(2), longest_round)
     }
 
+    if file is some(finished) { finished.fail_if_changed() }
     combine(known, Workers.take_all())
   }
 }

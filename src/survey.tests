@@ -70,7 +70,7 @@ test "a file that shrinks while it's read is a failure" {
   Fs.files["baskets"] = "a,b\n".repeat(10).into_bytes()
   input = chunks.open("baskets", 8)
   io.open_to_write("baskets").resize(20)
-  expect read(input, :comma, Budget {}, ".") fails io.Error { reason: :busy, .. }
+  expect read(input, :comma, Budget {}, ".") fails io.Error { reason: :changed, .. }
 }
 
 test "empty input has no baskets" {
