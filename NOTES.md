@@ -10,8 +10,16 @@
   not as the only point at which pairs may go to disk. They're also spilled after the sort's first
   digit, before they're combined, so that each band's pairs can be finished in one core's cache.
 - **How close is "about the memory that I gave it", in rule 5?** The peak hardly grows with the number
-  of pairs, but it can be twice `--memory`, plus about 12 MB and 160 bytes for each product. So a small
-  `--memory` is far exceeded on a large catalog: 16M takes 40 to 57 MB with 200,000 products.
+  of pairs, but it can be twice `--memory`, plus about 12 MB, 160 bytes for each product and 5 MB
+  for each GB of input. So a small `--memory` is far exceeded on a large catalog: 16M takes 40 to 57 MB
+  with 200,000 products. Very long names or lines add more, as README.md says.
+- **Should a lone CR end a line, or be refused?** Now it's part of a name. So a file whose lines end
+  that way, as a spreadsheet's "CSV (Macintosh)" may, is one basket, and gets an empty report with exit
+  code 0. The wrong `--separator` is just as quiet. `--stats` shows the baskets and products found.
+- **Should a file that only grows during a run be counted?** Now it's refused, since its size and time
+  don't tell that from a file that was written over. Telling them apart would take a second read.
+- **Does rule 6 cover a run that's killed?** A temporary file has a name for a moment as it's made, so
+  a kill or Ctrl-C just then leaves an empty file.
 
 ## Rules that must always hold
 1. A pair counts once for each basket that has both products, however many of either it has.
@@ -33,8 +41,9 @@
 - So does a zero byte, which is how UTF-16 and compressed files are told from text. Other bytes that
   aren't UTF-8 are accepted.
 - A file whose size or time of change differs once it's been read stops the run, with exit code 2,
-  even if lines were only added. One that's replaced by renaming is read as it was. Nothing is noticed
-  through a pipe, or on standard input that another program has read a part of.
+  even if lines were only added. One that's replaced by renaming is read as it was. A change isn't
+  noticed if it keeps both, if the input is a pipe, or if another program has read part of standard
+  input first.
 - Companions are ordered by exact lift, and not the rounded one. A tie goes to the better seller,
   and then to the name that's first in byte order. Products that sell equally are in that order too.
 - A lift below 1 is still listed. A product with no qualifying pair has no line.
@@ -46,4 +55,5 @@
 - A temporary file that doesn't read back as it was written stops the run, with exit code 3.
 - The report is read from temporary files as it's printed. If one fails then, part of the report has
   been printed, and there's a message and exit code 3.
-- A temporary file has a name for a moment as it's made, so a kill just then leaves an empty file.
+- A link in /tmp or `$TMPDIR` that leads out of that folder isn't followed, whether it's the input or
+  `$TMPDIR` itself, since anyone could have put it there. The run stops with a message.

@@ -30,8 +30,9 @@ listed from the best seller down, and their companions from the highest lift dow
 | `--dense N` | automatic | Moves the boundary: pairs among the N best sellers are dense, and the rest are spilled |
 | `--stats` | | Says on standard error how the counting was divided |
 
-It exits with 1 for bad input, 2 for a bad option or input that can't be read, and 3 if a temporary
-file or the output fails.
+It exits with 1 for bad input, such as UTF-16 or a compressed file, 2 for a bad option or input that
+can't be read, and 3 if a temporary file or the output fails. A file that changes while it's read gets
+2 as well, so to count one that's still growing, use `cat FILE | tmp/together`.
 
 ## How it works
 Each step runs on all cores.
@@ -60,8 +61,9 @@ cores, with that file in the system's cache and the report going to a file, they
 A busy machine can take half as long again. A pipe has to be read in order, and takes 1.7 s.
 
 These are held on top of `--memory`: the product names (64 bytes or more each), a few numbers for each
-product on each core, and the longest line. The runtime also keeps some of what each step frees, so
-counting can take about twice `--memory`.
+product on each core, up to 5 MB for each GB of input, and up to ten times the longest line on each
+core. Printing holds up to 8,000 lines for each core, which matters only if names are very long. The
+runtime also keeps some of what each step frees, so counting can take about twice `--memory`.
 
 Temporary files go in `$TMPDIR` or /tmp, which should be on a disk. They take about 3 bytes for each
 product in a basket, 2 to 4 for each pair that's spilled and 8 for each companion that may be
@@ -74,7 +76,7 @@ that the stage before did its job, as the last column says.
 
 | Stage | What's proved | Where the proof stops |
 |-|-|-|
-| Reading | Wherever a file is cut into ranges, they give each line once, and whole. | The file mustn't change meanwhile. Reading a pipe, parsing lines and numbering names are only tested. |
+| Reading | Wherever a file is cut into ranges, they give each line once, and whole. The parser accepts no text that has a zero byte. | The file mustn't change meanwhile, and noticing that it did is only tested. Reading a pipe, parsing lines and numbering names are only tested. |
 | Single products | A product counts once for each basket that has it, up to 2^62. A group of lines saves it once for each basket, in a form that reads back. | The names have to come in order of line. Joining the groups into blocks, and the cores' tallies into one, is only tested. |
 | Ranking | Just the products that reach the minimum are kept, with their counts. Each has its own rank, in order of sales and then of name. | |
 | Baskets | A saved basket comes out sorted, and loses only its discarded products. | A block has to start with a basket, and a basket mustn't repeat a product. |
@@ -85,14 +87,15 @@ that the stage before did its job, as the last column says.
 | Choosing | Strength is one consistent order. Sorting a product's companions loses none, and puts none of the top few ahead of a stronger one. A bar only refuses a companion if it admits `--top` others that are at least as strong. A spilled entry reads back. | Giving each product its own companions and its own bar, and thinning a section as it's read, are only tested. |
 | Printing | Lift is rounded to the nearest thousandth. | The text of a line is only tested. |
 | Memory | The automatic boundary's counters take at most half of `--memory`. The shares that are planned for counting add up to at most `--memory` while pairs are buffered, and twice that while they're totaled. The store of large baskets and the number of runs in a merge keep to theirs. | What the process really takes is only measured. |
-| Failures | A run that fails never exits with 0, and a failure to print fails the run. The only files that it makes have no names. | That a failure to read the input, or of a temporary file, fails the run is only tested. |
+| Failures | A run that fails never exits with 0, and a failure to print fails the run. The only files that it makes are temporary ones, whose names are removed as they're made. | That a failure to read the input, or of a temporary file, fails the run is only tested. |
 
 **Checked as it runs:** each piece of a temporary file has a CRC-32C, which is checked before the piece
 is used. Damage gets past that about once in four billion times.
 
 **The tests** compare the parser and the report with plain models, at every boundary of a small
 catalog, with tiny buffers, with cores that race, and on full and failing disks. They damage each byte
-of a small run's temporary files in turn. These scripts run the built program:
+of a small run's temporary files in turn, join exports of different styles and encodings, and write
+over the input at each moment of a run. These scripts run the built program:
 - test/retail.sh compares every pair of 80,000 baskets with awk's counts.
 - test/large.sh checks two million baskets at several boundaries, and compares some products with
   awk's counts.

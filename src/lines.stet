@@ -54,7 +54,7 @@ simd fn find_names(edit text: [u8], separator: u8, edit spans: List<Span>) -> Si
       stop = base + offset
       ends_line = text[stop] == '\n'
 
-      // Every other blank is below the quote in ASCII. A stop before `at` was inside quotes.
+      // Every blank but the mark is below the quote in ASCII. A stop before `at` was inside quotes.
       if at < stop and text[at] != byte_order_mark[0] and text[at] > '"' and text[stop - 1] > ' ' {
         room[count] = Span { start: at, end: stop, line }
         count += 1
