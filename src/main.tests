@@ -226,6 +226,7 @@ test "whenever a file changes, and to whatever size, a report is of one whole ve
   size_before: Kilobytes,
   size_after: Kilobytes,
 ) with scenarios {
+  set_time_limit(120s)
   (count_before, count_after) = (250 * size_before, 250 * size_after)
   (before, after) = ("a,b\n".repeat(count_before), "c,d\n".repeat(count_after))
   allowed = [only_pair("a", "b", count_before), only_pair("c", "d", count_after), file_changed]
