@@ -1,25 +1,9 @@
 # Notes
 
 ## Open questions about the spec
-- **What does the input look like?** The spec doesn't say. Here it's one basket to a line, with
-  commas between the products, and a quantity is a name that's repeated. An export with a row for
-  each order line has to be grouped first.
-- **What does "sells alone" mean?** It's taken as the number of baskets that have the product, with
-  or without others, and not as the baskets that have nothing else. So strength is the usual *lift*.
-- **Is "buffered, radix sorted, combined and spilled" a strict order?** It's taken as the method, and
-  not as the only point at which pairs may go to disk. They're also spilled after the sort's first
-  digit, before they're combined, so that each band's pairs can be finished in one core's cache.
-- **How close is "about the memory that I gave it", in rule 5?** The peak hardly grows with the number
-  of pairs, but it can be twice `--memory`, plus about 12 MB, 160 bytes for each product and 5 MB
-  for each GB of input. So a small `--memory` is far exceeded on a large catalog: 16M takes 40 to 57 MB
-  with 200,000 products. Very long names or lines add more, as README.md says.
 - **Should a lone CR end a line, or be refused?** Now it's part of a name. So a file whose lines end
   that way, as a spreadsheet's "CSV (Macintosh)" may, is one basket, and gets an empty report with exit
   code 0. The wrong `--separator` is just as quiet. `--stats` shows the baskets and products found.
-- **Should a file that only grows during a run be counted?** Now it's refused, since its size and time
-  don't tell that from a file that was written over. Telling them apart would take a second read.
-- **Does rule 6 cover a run that's killed?** A temporary file has a name for a moment as it's made, so
-  a kill or Ctrl-C just then leaves an empty file.
 
 ## Rules that must always hold
 1. A pair counts once for each basket that has both products, however many of either it has.
@@ -27,11 +11,17 @@
 3. Moving the boundary between dense and spilled counting never changes the report. Nor does the
    amount of memory, the number of cores or the order of the baskets.
 4. No companion is left out for a weaker one, or listed below a weaker one.
-5. Counting pairs takes about the memory that I gave it, even when they'd need far more.
+5. Counting pairs takes about the memory that I gave it, even when they'd need far more. "About" is
+   what README.md says under "Time and memory".
 6. If my input can't be read or the disk fails, I'm told, and never get a wrong report as if it were
-   right. No temporary file is left behind.
+   right. No temporary file is left behind, except the empty one that a kill or Ctrl-C leaves in the
+   moment that it's made.
 
 ## Other rules
+- The default input is one basket to a line, and a quantity is a name that's repeated. An export with
+  a row for each order line has to be grouped first.
+- How often a product "sells alone" is the number of baskets that have it, with or without others.
+- Pairs may go to disk before they're combined.
 - Names are compared byte for byte, so case matters, and they're printed as they came. Blanks around
   a name are ignored, even inside quotes, and so are empty names. So is a byte-order mark before any
   name, so exports can be joined with `cat`, if each ends its last line.

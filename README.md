@@ -67,7 +67,8 @@ runtime also keeps some of what each step frees, so counting can take about twic
 
 Temporary files go in `$TMPDIR` or /tmp, which should be on a disk. They take about 3 bytes for each
 product in a basket, 2 to 4 for each pair that's spilled and 8 for each companion that may be
-listed. That's about 470 MB for the first run above, though not all at once.
+listed. That's about 470 MB for the first run above, though not all at once. None is left behind,
+with one exception: a kill or Ctrl-C in the moment that one is made leaves it there, empty.
 
 ## What's proved, and what's tested
 Most stages of the counting are proved one at a time, for every call that doesn't panic. **That they
