@@ -157,6 +157,27 @@ test "an export that isn't plain text is never counted, even after one that is" 
   with_tool(() => { expect run_command("-m 1", input: input) == expected })
 }
 
+fn misplaced_cr(line_number: Int) -> CommandResult {
+  refusal(1, "line {line_number}: lines must end with LF or CR LF, and a CR can't be anywhere else")
+}
+
+test "a CR that isn't at the end of a line is refused" with scenarios {
+  with_tool(() => {
+    expect run_command("-m 1", input: "Rose,Oud,\rIris,Musk,\r") == misplaced_cr(1)
+    expect run_command("-m 1", input: "Rose,Oud\nRose,Oud\r \n") == misplaced_cr(2)
+
+    write_file("baskets.csv", "Rose,Oud\nRose,Oud\r\nIris,\"Oud\rNoir\"\nRose,\"Oud\n")
+    expect run_command("-m 1 baskets.csv") == misplaced_cr(3)
+  })
+}
+
+test "CRs may come before an LF, and at the end of the input" with scenarios {
+  with_tool(() => {
+    expect run_command("-m 2", input: "Rose,Oud\r\r\nRose,Oud\r\nIris\nRose,Oud,Iris\r")
+      == CommandResult { stdout: header + "Oud,Rose,3,3,3,1.333\nRose,Oud,3,3,3,1.333\n" }
+  })
+}
+
 test "--stats says where the boundary is" with scenarios {
   with_tool(() => {
     stderr = """
