@@ -37,6 +37,13 @@ type Stops = [u16; window_bytes + 4]
 pub fn split(edit text: [u8], separator: u8, edit spans: List<Span>) -> Size {
   claim if succeeds { not (old text).has(0) }
 
+  // Only more CRs come between a CR and the end of its line, so none hides where a basket ends.
+  claim if succeeds {
+    every at in 1..text.size {
+      if (old text)[at - 1] == '\r' { (old text)[at] is '\r' | '\n' }
+    }
+  }
+
   // UTF-16 and compressed files have zeros, and would otherwise pass for names.
   zero = text.find(0) else return find_names(edit text, separator, edit spans)
   line_start = (text[..zero].find_last('\n') else -1) + 1

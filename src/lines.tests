@@ -15,6 +15,12 @@ fn shown(input: Str, separator: Separator = :comma) -> Text {
   lines.map(line => line + ".").join("")
 }
 
+// The number of the line that's refused, and the name of its problem.
+fn refusal_of(input: Str, separator: Separator) -> (Int, Text)? {
+  _ = shown(input, separator) catch bad { return (bad.number, "{bad.problem.name}") }
+  none
+}
+
 test "names are split at the separator, and trimmed" {
   expect shown("") == ""
   expect shown("Rose,Oud Noir\nIris\n") == "[Rose][Oud Noir].[Iris]."
@@ -76,7 +82,7 @@ test "any text is split as the model splits it" (seed: u32, separator: Separator
   for _ in 0..rng.below(200) {
     line = List.filled_by(rng.below(8), _ => pieces[rng.below(pieces.size)]).join("") + "\n"
     baskets = model.baskets_in(line, separator.byte) catch bad {
-      expect shown(line, separator) fails BadLine { number: bad.number, problem: :bad_quotes }
+      expect refusal_of(line, separator) == (bad.number, bad.problem.name)
       continue
     }
 

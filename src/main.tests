@@ -178,6 +178,26 @@ test "CRs may come before an LF, and at the end of the input" with scenarios {
   })
 }
 
+test "wherever a CR is put in an export, it's refused unless it's at a line's end" (export: Export)
+    with scenarios {
+  text = export.text() + "rose,oud"
+  named: List<List<Text>> =
+    (export.baskets + [[:rose, :oud]]).map(basket => basket.map(scent => "{scent.name}"))
+  counted = CommandResult { stdout: model.expected_report(named, 1, Scent.all.size) }
+  with_tool(() => {
+    for at in 0..=text.size by 1 + text.size / 40 {
+      (before, after) = (text.bytes[..at], text.bytes[at..])
+      ends_line = after.is_empty() or after.starts_with("\n") or after.starts_with("\r\n")
+      expected = if ends_line { counted } else { misplaced_cr(before.count(b => b == '\n') + 1) }
+
+      input = concat([before, "\r", after])
+      write_file("in", input)
+      expect run_command("-m 1 in") == expected
+      expect run_command("-m 1", input: input) == expected
+    }
+  })
+}
+
 test "--stats says where the boundary is" with scenarios {
   with_tool(() => {
     stderr = """

@@ -35,14 +35,22 @@ pub fn expected_report(baskets: [List<Text>], min_count: Int, top: Int) -> Text 
   report
 }
 
-// The first line whose quotes are broken.
-pub data BadLine { number: Int }
+pub type Problem = zero_byte | misplaced_cr | bad_quotes
+
+// The first bad line, and the first Problem that it has.
+pub data BadLine { number: Int, problem: Problem }
 
 // Returns each line's names, reading one byte at a time.
 pub fn baskets_in(text: [u8], separator: u8) -> List<List<Text>> {
   var baskets = List<List<Text>>()
   for line in text.split_inclusive('\n') {
-    baskets.push(names_in(line, separator) else fail BadLine { number: baskets.size + 1 })
+    number = baskets.size + 1
+    if line.has(0) { fail BadLine { number, problem: :zero_byte } }
+    if line.cut('\r').1 is some(rest) and rest.any(byte => byte is not '\r' | '\n') {
+      fail BadLine { number, problem: :misplaced_cr }
+    }
+
+    baskets.push(names_in(line, separator) else fail BadLine { number, problem: :bad_quotes })
   }
 
   baskets

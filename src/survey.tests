@@ -1,6 +1,7 @@
 import io
 import random
-import system { FakeDisk }
+import system { FakeDisk, FakeStdin }
+import ./model
 
 with Fs, Disk, FileInfo, FileControl = FakeDisk.new()
 
@@ -64,6 +65,45 @@ test "sales are exact beyond 8 bits, and a product counts again a whole group la
 test "a bad line is numbered from the start of the input" {
   text = "a,b\n\n".repeat(100) + "\"c\na,b\n\"d\n"
   expect survey_of(text, each(1, 16, 1000)) fails BadLine { number: 201, problem: :bad_quotes }
+}
+
+table Piece | text: Str {
+  name      | "a"
+  comma     | ","
+  blank     | " "
+  quote     | "\""
+  zero      | "\u{0}"
+  cr        | "\r"
+  lf        | "\n"
+  crlf      | "\r\n"
+  good_line | "a,b\n"
+}
+
+// The number of the line that's refused, and the name of its problem.
+fn refusal_of(path: Path?, chunk_bytes: Size) -> (Int, Text)? {
+  _ = read(chunks.open(path, chunk_bytes), :comma, Budget {}, ".") catch BadLine(bad) {
+    return (bad.number, "{bad.problem.name}")
+  }
+
+  none
+}
+
+fn model_refusal_of(text: Str) -> (Int, Text)? {
+  _ = model.baskets_in(text, ',') catch bad { return (bad.number, "{bad.problem.name}") }
+  none
+}
+
+test "the model's first bad line is refused, from a file or a pipe, wherever the chunks end" (
+  pieces: List<Piece>,
+) {
+  text = pieces.map(piece => piece.text).join("")
+  Fs.files["baskets"] = copy text.bytes
+  for chunk_bytes in [1, 2, 5, 1000] {
+    expect refusal_of("baskets", chunk_bytes) == model_refusal_of(text)
+    with Stdin = FakeStdin.new(text) {
+      expect refusal_of(none, chunk_bytes) == model_refusal_of(text)
+    }
+  }
 }
 
 test "a file that shrinks while it's read is a failure" {
