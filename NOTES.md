@@ -1,9 +1,7 @@
 # Notes
 
 ## Open questions about the spec
-- **Should a lone CR end a line, or be refused?** Now it's part of a name. So a file whose lines end
-  that way, as a spreadsheet's "CSV (Macintosh)" may, is one basket, and gets an empty report with exit
-  code 0. The wrong `--separator` is just as quiet. `--stats` shows the baskets and products found.
+- **Should the wrong `--separator` get a message?** Now it gets an empty report with exit code 0.
 
 ## Rules that must always hold
 1. A pair counts once for each basket that has both products, however many of either it has.
@@ -16,6 +14,8 @@
 6. If my input can't be read or the disk fails, I'm told, and never get a wrong report as if it were
    right. No temporary file is left behind, except the empty one that a kill or Ctrl-C leaves in the
    moment that it's made.
+7. Input with a misplaced CR never gets a report, wherever the CR is, from a file or a pipe. One or
+   more CRs may stand only just before an LF, or at the very end of the input.
 
 ## Other rules
 - The default input is one basket to a line, and a quantity is a name that's repeated. An export with
@@ -25,11 +25,13 @@
 - Names are compared byte for byte, so case matters, and they're printed as they came. Blanks around
   a name are ignored, even inside quotes, and so are empty names. So is a byte-order mark before any
   name, so exports can be joined with `cat`, if each ends its last line.
-- There's no header line, and a name can't span lines. Lines end with LF or CR LF.
+- There's no header line, and a name can't span lines.
 - A line with no names isn't a basket. One with a single product is, and counts toward lift.
 - A quoted name that isn't closed, or has text after it, stops the run and gives its line number.
 - So does a zero byte, which is how UTF-16 and compressed files are told from text. Other bytes that
   aren't UTF-8 are accepted.
+- The message is for the first bad line, counting LFs. If that line has several problems, it names a
+  zero byte before a misplaced CR, since UTF-16 has both, and a misplaced CR before broken quotes.
 - A file whose size or time of change differs once it's been read stops the run, with exit code 2,
   even if lines were only added. One that's replaced by renaming is read as it was. A change isn't
   noticed if it keeps both, if the input is a pipe, or if another program has read part of standard

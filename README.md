@@ -34,6 +34,11 @@ It exits with 1 for bad input, such as UTF-16 or a compressed file, 2 for a bad 
 can't be read, and 3 if a temporary file or the output fails. A file that changes while it's read gets
 2 as well, so to count one that's still growing, use `cat FILE | tmp/together`.
 
+Lines must end with LF or CR LF. CRs may also end the input, but one anywhere else is bad input, even
+inside quotes. A spreadsheet's "CSV (Macintosh)" ends its lines with a lone CR, so convert it first:
+
+    LC_ALL=C tr '\r' '\n' < macintosh.csv > baskets.csv
+
 ## How it works
 Each step runs on all cores.
 1. It reads the input once, counts single products and saves the baskets as numbers (src/survey.stet
@@ -77,7 +82,7 @@ that the stage before did its job, as the last column says.
 
 | Stage | What's proved | Where the proof stops |
 |-|-|-|
-| Reading | Wherever a file is cut into ranges, they give each line once, and whole. The parser accepts no text that has a zero byte. | The file mustn't change meanwhile, and noticing that it did is only tested. Reading a pipe, parsing lines and numbering names are only tested. |
+| Reading | Wherever a file is cut into ranges, they give each line once, and whole. The parser accepts no text that has a zero byte or a misplaced CR, and only blames a CR if one is misplaced. | The file mustn't change meanwhile, and noticing that it did is only tested. Reading a pipe, parsing lines, which line is blamed and numbering names are only tested. |
 | Single products | A product counts once for each basket that has it, up to 2^62. A group of lines saves it once for each basket, in a form that reads back. | The names have to come in order of line. Joining the groups into blocks, and the cores' tallies into one, is only tested. |
 | Ranking | Just the products that reach the minimum are kept, with their counts. Each has its own rank, in order of sales and then of name. | |
 | Baskets | A saved basket comes out sorted, and loses only its discarded products. | A block has to start with a basket, and a basket mustn't repeat a product. |
@@ -95,11 +100,12 @@ is used. Damage gets past that about once in four billion times.
 
 **The tests** compare the parser and the report with plain models, at every boundary of a small
 catalog, with tiny buffers, with cores that race, and on full and failing disks. They damage each byte
-of a small run's temporary files in turn, join exports of different styles and encodings, and write
-over the input at each moment of a run. These scripts run the built program:
+of a small run's temporary files in turn, join exports of different styles and encodings, put CRs all
+over them, and write over the input at each moment of a run. These scripts run the built program:
 - test/retail.sh compares every pair of 80,000 baskets with awk's counts.
 - test/large.sh checks two million baskets at several boundaries, and compares some products with
   awk's counts.
 - test/memory.sh holds the peak to twice `--memory`, plus 12 MB and 160 bytes for each product, on
   many baskets, on large ones and with `--all`.
+- test/run.sh gives it a million baskets with lone CRs, from a file and a pipe.
 - test/failures.sh makes the input, the temporary files and the output fail, and kills a run.

@@ -19,6 +19,7 @@ pub data Span { start: Size, end: Size, line: Size = 0 }
 pub table Problem | message: LogLine {
   bad_quotes      | "a quoted name must end at its closing quote"
   zero_byte       | "a zero byte means that this isn't plain text, such as UTF-8"
+  misplaced_cr    | "lines must end with LF or CR LF, and a CR can't be anywhere else"
 }
 
 // The first line that can't be split.
@@ -33,7 +34,7 @@ const window_bytes = 4096
 type Stops = [u16; window_bytes + 4]
 
 // Replaces `spans` with the text's names, and returns the number of line feeds. Quoted names are
-// unescaped in place, so that they are spans of the text too.
+// unescaped in place, so that they are spans of the text too. The text has to be whole lines.
 pub fn split(edit text: [u8], separator: u8, edit spans: List<Span>) -> Size {
   claim if succeeds { not (old text).has(0) }
 
@@ -44,11 +45,53 @@ pub fn split(edit text: [u8], separator: u8, edit spans: List<Span>) -> Size {
     }
   }
 
-  // UTF-16 and compressed files have zeros, and would otherwise pass for names.
-  zero = text.find(0) else return find_names(edit text, separator, edit spans)
-  line_start = (text[..zero].find_last('\n') else -1) + 1
+  // Nor is text refused for CRs that are all at the ends of lines.
+  claim if fails BadLine { problem: :misplaced_cr, .. } {
+    any at in 1..text.size {
+      (old text)[at - 1] == '\r' and (old text)[at] is not '\r' | '\n'
+    }
+  }
+
+  bad = find_bad_byte(text) else return find_names(edit text, separator, edit spans)
+  line_start = (text[..bad].find_last('\n') else -1) + 1
+
+  // A zero comes first, since in UTF-16 there's one between each CR and its LF.
+  problem: Problem = if text[bad..].cut('\n').0.has(0) { :zero_byte } else { :misplaced_cr }
   good_lines = find_names(edit text[..line_start], separator, edit spans)
-  fail BadLine { number: good_lines + 1, problem: :zero_byte }
+  fail BadLine { number: good_lines + 1, problem }
+}
+
+// UTF-16 and compressed files have zeros, and would otherwise pass for names. Lines that end with a
+// lone CR would pass for one basket.
+inline fn is_bad_byte(byte: u8, next: u8) -> Bool {
+  (byte == 0) | ((byte == '\r') & (next != '\r') & (next != '\n'))
+}
+
+// Returns where the first bad byte is. The end of the text counts as a line feed.
+simd fn find_bad_byte(text: [u8]) -> Size? {
+  claim are_good_before(text, result else text.size)
+  claim if result is some(bad) { bad < text.size and not are_good_before(text, bad + 1) }
+
+  var at: Size = 0
+  while at + 64 < text.size {
+    invariant are_good_before(text, at)
+
+    block = text[at..at + 65]
+    if masks.bitmask_x64(k => is_bad_byte(block[k], block[k + 1])) != 0 { break }
+    at += 64
+  }
+
+  for rest in at..text.size {
+    invariant are_good_before(text, rest)
+
+    if is_bad_byte(text[rest], text.get(rest + 1) else '\n') { return rest }
+  }
+
+  none
+}
+
+spec fn are_good_before(text: [u8], end: Int) -> Bool {
+  every at in 0..min(end, text.size) { not is_bad_byte(text[at], text.get(at + 1) else '\n') }
 }
 
 simd fn find_names(edit text: [u8], separator: u8, edit spans: List<Span>) -> Size {

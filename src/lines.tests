@@ -49,6 +49,25 @@ test "a zero byte is refused, unless an earlier line is bad" {
   expect shown("a\n\"b\n\u{0}") fails BadLine { number: 2, problem: :bad_quotes }
 }
 
+test "a misplaced CR is its line's problem, unless that line has a zero byte" {
+  expect shown("a\n\"b\"\r\"c\"\r") fails BadLine { number: 2, problem: :misplaced_cr }
+  expect shown("a\rb\n\u{0}") fails BadLine { number: 1, problem: :misplaced_cr }
+  expect shown("a\rb\u{0}\n") fails BadLine { number: 1, problem: :zero_byte }
+  expect shown("\"a\r\nb\rc") fails BadLine { number: 1, problem: :bad_quotes }
+}
+
+test "CRs and zeros at every place around a vector's width" {
+  for size in 1..200 {
+    name = "x".repeat(size)
+    expect shown("{name}\r\r\n{name}\r") == "[{name}].[{name}]."
+    for after in ["y", "y\n{name}"] {
+      expect shown("{name}\r{after}") fails BadLine { number: 1, problem: :misplaced_cr }
+      expect shown("{name}\r\r{after}") fails BadLine { number: 1, problem: :misplaced_cr }
+      expect shown("{name}\r\n\u{0}{after}") fails BadLine { number: 2, problem: :zero_byte }
+    }
+  }
+}
+
 test "names of every length around a vector's width" {
   for size in 1..100 {
     name = "x".repeat(size)
@@ -67,6 +86,7 @@ const pieces: List<Text> = [
   " ",
   "\t",
   "\r",
+  "\r\n",
   "\n",
   "\n",
   `"a,b; c"`,

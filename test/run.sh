@@ -27,6 +27,25 @@ END
 expect_exit 0 "$PROGRAM" --min-count 2 in
 diff expected out
 
+# A million baskets are refused if every line ends with a lone CR, or if just one does.
+yes Rose,Oud | head -n 1000000 > million
+tr '\n' '\r' < million > all_lone
+{ cat million; printf 'Iris\rMusk\n'; cat million; } > one_lone
+for example in all_lone:1 one_lone:1000001; do
+  file=${example%:*} message="line ${example#*:}: lines must end with LF or CR LF"
+  expect_exit 1 "$PROGRAM" "$file"
+  expect_text err "$message"
+  test ! -s out
+
+  cat "$file" | expect_exit 1 "$PROGRAM"
+  expect_text err "$message"
+  test ! -s out
+done
+
+# README.md's way of converting such a file gets it counted.
+LC_ALL=C tr '\r' '\n' < all_lone | expect_exit 0 "$PROGRAM"
+expect_text out Rose,Oud,1000000,
+
 expect_exit 2 "$PROGRAM" missing
 expect_text err 'no such file or folder'
 
