@@ -42,6 +42,33 @@ test "a report that was worked out by hand" with scenarios {
   })
 }
 
+fn empty_report(reason: Str) -> CommandResult {
+  CommandResult { stdout: header, stderr: "together: {reason}\n" }
+}
+
+const no_baskets = empty_report("the input has no baskets")
+
+fn only_singles(separator: Str) -> CommandResult {
+  empty_report(
+    "no basket has two different products with {separator} as the separator; try --separator"
+  )
+}
+
+fn too_rare(min_count: Int) -> CommandResult {
+  empty_report("no pair reaches the minimum count of {min_count}; try a lower --min-count")
+}
+
+test "a report with no pairs says why" with scenarios {
+  with_tool(() => {
+    write_file("baskets.csv", "Rose;Oud\nRose;Oud\nIris;Musk\n")
+    expect run_command("-m 2 baskets.csv") == only_singles("comma")
+    expect run_command("-m 1", input: "Rose,Rose\nOud\n") == only_singles("comma")
+    expect run_command("-s tab in") == only_singles("tab")
+    expect run_command("-m 3 -s semicolon baskets.csv") == too_rare(3)
+    expect run_command("", input: "\n , ,\r\n") == no_baskets
+  })
+}
+
 test "--all lists more than --top would" with scenarios {
   with_tool(() => {
     expect run_command("-m 1", input: "a,b,c,d,e,f,g,h").stdout.lines().size == 1 + 8 * 5
