@@ -35,8 +35,8 @@ test "a report that was worked out by hand" with scenarios {
   with_tool(() => {
     expect run_command("-m 2 in") == CommandResult { stdout: sample_report }
     expect run_command("-m 2 -", input: sample) == CommandResult { stdout: sample_report }
-    expect run_command("in") == CommandResult { stdout: header }
-    expect run_command("") == CommandResult { stdout: header }
+    expect run_command("in") == too_rare(5)
+    expect run_command("") == no_baskets
     expect run_command("-m 1 -s space", input: "1 2").stdout
       == header + "1,2,1,1,1,1.000\n2,1,1,1,1,1.000\n"
   })
@@ -88,6 +88,20 @@ test "two exports that each start with a byte-order mark can be joined" with sce
 type Scent = rose | oud | iris | musk | amber | neroli
 type Small = Int where 1 <= it <= 4
 
+fn model_result(
+  baskets: [List<Text>],
+  min_count: Int,
+  top: Int,
+  separator: Separator = :comma,
+) -> CommandResult {
+  match model.expected_reason(baskets, min_count) {
+    none => CommandResult { stdout: model.expected_report(baskets, min_count, top) }
+    some(:no_baskets) => no_baskets
+    some(:only_singles) => only_singles(separator.name)
+    some(:too_rare) => too_rare(min_count)
+  }
+}
+
 test "the report matches the model's, wherever the boundary is" (
   baskets: List<List<Scent>>,
   min_count: Small,
@@ -95,11 +109,41 @@ test "the report matches the model's, wherever the boundary is" (
 ) with scenarios {
   named: List<List<Text>> = baskets.map(basket => basket.map(scent => "{scent.name}"))
   input = named.map(basket => basket.join(",")).join("\n")
-  expected = CommandResult { stdout: model.expected_report(named, min_count, top) }
+  expected = model_result(named, min_count, top)
   with_tool(() => {
     expect run_command("-m {min_count} -t {top}", input: input) == expected
     for dense in 0..=Scent.all.size + 1 {
       expect run_command("-m {min_count} -t {top} --dense {dense}", input: input) == expected
+    }
+  })
+}
+
+// Most of these have no pair, so each reason for an empty report is common.
+table Sparse | names: List<Text> {
+  blank      | []
+  rose       | ["rose"]
+  rose_twice | ["rose", "rose"]
+  oud        | ["oud"]
+  both       | ["rose", "oud"]
+  other_pair | ["iris", "rose", "iris"]
+}
+
+type FewBaskets = List<Sparse> where it.size <= 6
+
+test "an empty report has its true reason, whatever the separator, boundary and memory" (
+  baskets: FewBaskets,
+  min_count: Small,
+  written_with: Separator,
+  separator: Separator,
+) with scenarios {
+  // With the least memory, the blank lines put the baskets in different chunks.
+  input =
+    baskets.map(basket => basket.names.join("{Char(written_with.byte)}")).join("\n".repeat(3000))
+  expected = model_result(model.baskets_in(input, separator.byte), min_count, 5, separator)
+  with_tool(() => {
+    write_file("in", input)
+    for options in ["in", "--dense 0 in", "--dense 2 --memory 1M in", "--memory 1M -"] {
+      expect run_command("-m {min_count} -s {separator.name} {options}", input: input) == expected
     }
   })
 }
@@ -130,7 +174,7 @@ test "joined exports give their baskets' report, however each was written" (expo
   named: List<List<Text>> = baskets.map(basket => basket.map(scent => "{scent.name}"))
   with_tool(() => {
     expect run_command("-m 1 --all", input: exports.map(export => export.text()).join(""))
-      == CommandResult { stdout: model.expected_report(named, 1, Scent.all.size) }
+      == model_result(named, 1, Scent.all.size)
   })
 }
 
@@ -210,7 +254,7 @@ test "wherever a CR is put in an export, it's refused unless it's at a line's en
   text = export.text() + "rose,oud"
   named: List<List<Text>> =
     (export.baskets + [[:rose, :oud]]).map(basket => basket.map(scent => "{scent.name}"))
-  counted = CommandResult { stdout: model.expected_report(named, 1, Scent.all.size) }
+  counted = model_result(named, 1, Scent.all.size)
   with_tool(() => {
     for at in 0..=text.size by 1 + text.size / 40 {
       (before, after) = (text.bytes[..at], text.bytes[at..])
@@ -245,8 +289,7 @@ test "a triangle that wouldn't fit in --memory is refused" with scenarios {
   with_tool(() => {
     expect run_command("-m 1 --memory 1M --dense 725", input: input)
       == refusal(2, "--dense can be at most 724 with this much --memory")
-    expect run_command("-m 1 --memory 1M --dense 724", input: input)
-      == CommandResult { stdout: header }
+    expect run_command("-m 1 --memory 1M --dense 724", input: input) == only_singles("comma")
     expect run_command("-m 2 --memory 1M --dense 725 in") == CommandResult { stdout: sample_report }
     expect run_command("--memory 1023K in").exit_code == 2
   })
@@ -270,10 +313,9 @@ const file_changed = refusal(2, `"in": it has changed since it was read`)
 
 // The result for `count` baskets that all have the same two products.
 fn only_pair(a: Str, b: Str, count: Int) -> CommandResult {
+  if count == 0 { return no_baskets }
   totals = "{count},{count},{count},1.000\n"
-  CommandResult {
-    stdout: header + if count == 0 { "" } else { "{a},{b},{totals}{b},{a},{totals}" },
-  }
+  CommandResult { stdout: header + "{a},{b},{totals}{b},{a},{totals}" }
 }
 
 test "a file that's written over during a run isn't mixed with its new baskets" with scenarios {

@@ -35,6 +35,24 @@ pub fn expected_report(baskets: [List<Text>], min_count: Int, top: Int) -> Text 
   report
 }
 
+pub type Reason = no_baskets | only_singles | too_rare
+
+// Why no pair is listed, or none if one is.
+pub fn expected_reason(baskets: [List<Text>], min_count: Int) -> Reason? {
+  if baskets.all(basket => basket.is_empty()) { return :no_baskets }
+  if baskets.all(basket => basket.all(name => name == basket[0])) { return :only_singles }
+
+  products = Set.of(baskets.flatten()).keys()
+  for a in products {
+    for b in products {
+      together = baskets.count(basket => basket.has(a) and basket.has(b))
+      if a != b and together >= min_count { return none }
+    }
+  }
+
+  :too_rare
+}
+
 pub type Problem = zero_byte | misplaced_cr | bad_quotes
 
 // The first bad line, and the first Problem that it has.
