@@ -1,7 +1,7 @@
 # Notes
 
 ## Open questions about the spec
-- **Should the wrong `--separator` get a message?** Now it gets an empty report with exit code 0.
+None.
 
 ## Rules that must always hold
 1. A pair counts once for each basket that has both products, however many of either it has.
@@ -16,6 +16,8 @@
    moment that it's made.
 7. Input with a misplaced CR never gets a report, wherever the CR is, from a file or a pipe. One or
    more CRs may stand only just before an LF, or at the very end of the input.
+8. A report with no pairs always comes with its true reason, whatever the boundary, the memory or the
+   number of cores.
 
 ## Other rules
 - The default input is one basket to a line, and a quantity is a name that's repeated. An export with
@@ -40,6 +42,9 @@
   and then to the name that's first in byte order. Products that sell equally are in that order too.
 - A lift below 1 is still listed. A product with no qualifying pair has no line.
 - The report has commas, whatever `--separator` is.
+- The reason for an empty report comes after the header and after `--stats`, and never has the phrase
+  or the option of another reason. A run that fails gives none. If standard error can't be written,
+  the reason is lost and the exit code is still 0.
 - A `--dense` above the number of products that were kept means all of them. One whose counters need
   more than half of `--memory` is refused, after the input has been read.
 - Product numbers have 32 bits, so more than 4,294,967,294 different names are refused.

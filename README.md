@@ -39,6 +39,16 @@ inside quotes. A spreadsheet's "CSV (Macintosh)" ends its lines with a lone CR, 
 
     LC_ALL=C tr '\r' '\n' < macintosh.csv > baskets.csv
 
+A run that lists no pair still prints the header and exits with 0. It says why in one line on standard
+error, with the first of these that applies:
+1. The input has no baskets.
+2. No basket has two different products, rare ones included. Check `--separator`.
+3. No pair reaches the minimum count. Try a lower `--min-count`.
+
+A run that lists a pair says nothing there, apart from `--stats`. The separator is never guessed, and a
+wrong one can go unnoticed if the names hold the one that was used. With commas, `Oud, Intense;Rose` is
+read as `Oud` and `Intense;Rose`.
+
 ## How it works
 Each step runs on all cores.
 1. It reads the input once, counts single products and saves the baskets as numbers (src/survey.stet
@@ -91,21 +101,23 @@ that the stage before did its job, as the last column says.
 | Dense counting | A tile's total for each pair rises by just the times that the strips have it, at any size. A row reads back as the exact totals of just the pairs that reach the minimum. | The strips have to be whole, and in the band. |
 | Spilled counting | The radix sort gives those same totals for a buffer of strips. A run's entry and its key read back, and a merge's sums for a row are exact. | The strips have to be whole, in the band, and repeat no stored column. Writing and reading whole runs, and feeding them to the merge, are only tested. |
 | Choosing | Strength is one consistent order. Sorting a product's companions loses none, and puts none of the top few ahead of a stronger one. A bar only refuses a companion if it admits `--top` others that are at least as strong. A spilled entry reads back. | Giving each product its own companions and its own bar, and thinning a section as it's read, are only tested. |
-| Printing | Lift is rounded to the nearest thousandth. | The text of a line is only tested. |
+| Printing | Lift is rounded to the nearest thousandth. Without `--stats`, a run that succeeds gives one message if the report was found to be empty, and otherwise none. | The text of a line is only tested. So are finding that the report is empty, and that the message has the true reason. |
 | Memory | The automatic boundary's counters take at most half of `--memory`. The shares that are planned for counting add up to at most `--memory` while pairs are buffered, and twice that while they're totaled. The store of large baskets and the number of runs in a merge keep to theirs. | What the process really takes is only measured. |
 | Failures | A run that fails never exits with 0, and a failure to print fails the run. The only files that it makes are temporary ones, whose names are removed as they're made. | That a failure to read the input, or of a temporary file, fails the run is only tested. |
 
 **Checked as it runs:** each piece of a temporary file has a CRC-32C, which is checked before the piece
 is used. Damage gets past that about once in four billion times.
 
-**The tests** compare the parser and the report with plain models, at every boundary of a small
-catalog, with tiny buffers, with cores that race, and on full and failing disks. They damage each byte
-of a small run's temporary files in turn, join exports of different styles and encodings, put CRs all
-over them, and write over the input at each moment of a run. These scripts run the built program:
+**The tests** compare the parser, the report and the reason for an empty one with plain models, at
+every boundary of a small catalog, with tiny buffers, with cores that race, and on full and failing
+disks. They damage each byte of a small run's temporary files in turn, join exports of different styles
+and encodings, put CRs all over them, and write over the input at each moment of a run. These scripts
+run the built program:
 - test/retail.sh compares every pair of 80,000 baskets with awk's counts.
 - test/large.sh checks two million baskets at several boundaries, and compares some products with
   awk's counts.
 - test/memory.sh holds the peak to twice `--memory`, plus 12 MB and 160 bytes for each product, on
   many baskets, on large ones and with `--all`.
-- test/run.sh gives it a million baskets with lone CRs, from a file and a pipe.
+- test/run.sh gives it a million baskets with lone CRs, from a file and a pipe, and a million lines or
+  more for each reason that a report can be empty, on one core and on four.
 - test/failures.sh makes the input, the temporary files and the output fail, and kills a run.

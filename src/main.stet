@@ -17,7 +17,7 @@ import ./picks { Picks, Wanted }
 import ./plan { Plan }
 import ./report
 import ./scratch { Scratch, ScratchFailed }
-import ./survey
+import ./survey { Survey }
 import ./tile
 
 // The only files that it makes have no names.
@@ -88,9 +88,25 @@ fn choose_boundary(dense: Size?, catalog: Catalog, pair_rate: F64, sizes: Budget
   boundary
 }
 
+// What to say if the report turns out to list no pair.
+fn why_empty(found: Survey, options: Options) -> Text {
+  if found.basket_count == 0 { return "the input has no baskets" }
+  if not found.has_pairs() {
+    used = options.separator.name
+    return "no basket has two different products with {used} as the separator; try --separator"
+  }
+
+  "no pair reaches the minimum count of {options.min_count}; try a lower --min-count"
+}
+
 fn run(options: Options) {
   // No failure to print is passed over.
   claim if succeeds { io.write_stdout never failed }
+
+  // Without --stats, there's one message if the report is empty, and none if it isn't.
+  claim if succeeds and not options.stats {
+    any report.write returned has_listed { io.print_error.calls.size == Int(not has_listed) }
+  }
 
   cores.at_most(budget.useful_cores(options.memory.bytes))
   core_count = min(cores.count(), budget.most_cores)
@@ -98,6 +114,7 @@ fn run(options: Options) {
   input = chunks.open(options.file?.path(), sizes.chunk_bytes)
   folder = io.temp_folder()
   found = survey.read(input, options.separator, sizes, folder)
+  reason = why_empty(found, options)
 
   // A tiny input is counted sooner than other cores could be started.
   if found.sales.size < 256 and found.baskets.blocks.size <= 1 { cores.at_most(1) }
@@ -121,7 +138,8 @@ fn run(options: Options) {
   top = if options.all { Int.max_value() } else { options.top }
   wanted = Wanted { sales: catalog.sales, min_count: options.min_count, top }
   chosen = Picks.of(counted, wanted, sizes, folder)
-  report.write(catalog, kept_names.load(), chosen, wanted, sizes, folder, print)
+  has_listed = report.write(catalog, kept_names.load(), chosen, wanted, sizes, folder, print)
+  if not has_listed { io.print_error("together: {reason}") }
 }
 
 fn main() -> u8 {

@@ -284,6 +284,17 @@ test "--stats says where the boundary is" with scenarios {
   })
 }
 
+test "an empty report's reason comes after --stats, and only if the header was printed"
+    with scenarios {
+  with_tool(() => {
+    expect run_command("--stats in").stderr.ends_with("bands\n" + too_rare(5).stderr)
+
+    process = start_command("in")
+    process.close_output()
+    expect process.wait_for_exit(1m) == 141 and process.stderr() == ""
+  })
+}
+
 test "a triangle that wouldn't fit in --memory is refused" with scenarios {
   input = List.filled_by(800, i => "{i}\n").join("")
   with_tool(() => {

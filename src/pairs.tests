@@ -31,7 +31,7 @@ fn full_report(
   wanted = Wanted { sales: catalog.sales, min_count, top }
   chosen = Picks.of(counted, wanted, budget, ".")
   with Printed = pool.Pool<List<u8>>.new() {
-    report.write(
+    has_listed = report.write(
       catalog,
       names.load(),
       chosen,
@@ -40,7 +40,9 @@ fn full_report(
       ".",
       bytes => Printed.put_back(copy bytes),
     )
-    Printed.take_all().flatten().utf8_lossy()
+    text = Printed.take_all().flatten().utf8_lossy()
+    expect has_listed == (text.count("\n") > 1)
+    text
   }
 }
 

@@ -12,6 +12,7 @@ const header = "product,companion,together,product_baskets,companion_baskets,lif
 locked port Texts = Pool<List<u8>>
 
 // Lists the products from the best seller down, and each one's companions from the strongest down.
+// Returns whether there's any line after the header.
 pub fn write<E: Copy>(
   catalog: Catalog,
   names: Labels,
@@ -20,11 +21,12 @@ pub fn write<E: Copy>(
   budget: Budget,
   folder: Path,
   add: concurrent fn([u8]) fails E,
-) {
+) -> Bool {
   add(header)
+  var listed_bytes = 0
   with Texts = Pool<List<u8>>.new() {
     while chosen.next_batch(wanted, budget, folder) is some(pages) {
-      _ = cores.fold(
+      listed_bytes += cores.fold(
         pages,
         :in_order,
         0,
@@ -33,13 +35,16 @@ pub fn write<E: Copy>(
           size = format(catalog, names, page, edit text)
           (text, size)
         },
-        (edit _, take formatted) => {
+        (edit total, take formatted) => {
           add(formatted.0[..formatted.1])
+          total += formatted.1
           Texts.put_back(take formatted.0)
         },
       )
     }
   }
+
+  listed_bytes > 0
 }
 
 // This is room for two short labels and four numbers.

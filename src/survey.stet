@@ -21,6 +21,9 @@ pub data Survey {
   baskets: Saved,      // in no particular order, and each with no product repeated
 }
 
+// Whether any basket has two different products. Each adds one to the sales for each that it has.
+pub fn Survey.has_pairs(self) -> Bool { @sales.sum() > @basket_count }
+
 locked port Workers = Pool<Worker>
 locked port Newcomers = NewNames
 

@@ -47,6 +47,14 @@ test "cores that meet the same new names give each one Id" {
   })
 }
 
+test "however the cores share the baskets, one with two products is noticed" {
+  middle = each("a,a", "a,b")
+  simulate(only: [], () => {
+    found = survey_of("a\nb,b\n\nc\n{middle}\nb\nd,d,d\n", 4)
+    expect found.has_pairs() == (middle == "a,b")
+  })
+}
+
 test "long lines are read whole, and Ids widen as the catalog grows" (seed: u32) {
   var rng = random.new(seed)
   baskets: List<List<Text>> =

@@ -46,6 +46,31 @@ done
 LC_ALL=C tr '\r' '\n' < all_lone | expect_exit 0 "$PROGRAM"
 expect_text out Rose,Oud,1000000,
 
+# An empty report has its true reason, even if that turns on one basket in two million.
+head -n 1 expected > header
+expect_reason() {
+  reason=$1
+  shift
+  for options in "" "--dense 0" "--memory 1M"; do
+    for cores in 1 4; do
+      expect_exit 0 env STET_CORES=$cores "$PROGRAM" $options "$@"
+      cmp header out
+      expect_text err "$reason"
+      test "$(wc -l < err)" -eq 1
+    done
+  done
+}
+
+tr -d 'A-Za-z' < million > blank
+tr , ';' < million > semicolons
+{ cat semicolons; echo Iris,Musk; cat semicolons; } > one_pair
+expect_reason "no baskets" blank
+expect_reason "with comma as the separator; try --separator" semicolons
+expect_reason "count of 5; try a lower --min-count" one_pair
+expect_exit 0 "$PROGRAM" --min-count 1 one_pair
+expect_text out Iris,Musk,1,
+test ! -s err
+
 expect_exit 2 "$PROGRAM" missing
 expect_text err 'no such file or folder'
 
