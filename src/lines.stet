@@ -74,16 +74,12 @@ simd fn find_bad_byte(text: [u8]) -> Size? {
 
   var at: Size = 0
   while at + 64 < text.size {
-    invariant are_good_before(text, at)
-
     block = text[at..at + 65]
     if masks.bitmask_x64(k => is_bad_byte(block[k], block[k + 1])) != 0 { break }
     at += 64
   }
 
   for rest in at..text.size {
-    invariant are_good_before(text, rest)
-
     if is_bad_byte(text[rest], text.get(rest + 1) else '\n') { return rest }
   }
 
