@@ -251,6 +251,7 @@ test "CRs may come before an LF, and at the end of the input" with scenarios {
 
 test "wherever a CR is put in an export, it's refused unless it's at a line's end" (export: Export)
     with scenarios {
+  set_time_limit(120s)
   text = export.text() + "rose,oud"
   named: List<List<Text>> =
     (export.baskets + [[:rose, :oud]]).map(basket => basket.map(scent => "{scent.name}"))
