@@ -101,18 +101,18 @@ that the stage before did its job, as the last column says.
 | Dense counting | A tile's total for each pair rises by just the times that the strips have it, at any size. A row reads back as the exact totals of just the pairs that reach the minimum. | The strips have to be whole, and in the band. |
 | Spilled counting | The radix sort gives those same totals for a buffer of strips. A run's entry and its key read back, and a merge's sums for a row are exact. | The strips have to be whole, in the band, and repeat no stored column. Writing and reading whole runs, and feeding them to the merge, are only tested. |
 | Choosing | Strength is one consistent order. Sorting a product's companions loses none, and puts none of the top few ahead of a stronger one. A bar only refuses a companion if it admits `--top` others that are at least as strong. A spilled entry reads back. | Giving each product its own companions and its own bar, and thinning a section as it's read, are only tested. |
-| Printing | Lift is rounded to the nearest thousandth. Without `--stats`, a run that succeeds gives one message if the report was found to be empty, and otherwise none. | The text of a line is only tested. So are finding that the report is empty, and that the message has the true reason. |
+| Printing | Lift is rounded to the nearest thousandth. Without `--stats`, a run that succeeds prints a reason once if the report was found to be empty, and otherwise doesn't. | The text of a line is only tested. So are finding that the report is empty, and that the reason is the true one. |
 | Memory | The automatic boundary's counters take at most half of `--memory`. The shares that are planned for counting add up to at most `--memory` while pairs are buffered, and twice that while they're totaled. The store of large baskets and the number of runs in a merge keep to theirs. | What the process really takes is only measured. |
 | Failures | A run that fails never exits with 0, and a failure to print fails the run. The only files that it makes are temporary ones, whose names are removed as they're made. | That a failure to read the input, or of a temporary file, fails the run is only tested. |
 
 **Checked as it runs:** each piece of a temporary file has a CRC-32C, which is checked before the piece
 is used. Damage gets past that about once in four billion times.
 
-**The tests** compare the parser, the report and the reason for an empty one with plain models, at
-every boundary of a small catalog, with tiny buffers, with cores that race, and on full and failing
-disks. They damage each byte of a small run's temporary files in turn, join exports of different styles
-and encodings, put CRs all over them, and write over the input at each moment of a run. These scripts
-run the built program:
+**The tests** compare the parser and the report with plain models, at every boundary of a small
+catalog, with tiny buffers, with cores that race, and on full and failing disks. They damage each byte
+of a small run's temporary files in turn, join exports of different styles and encodings, put CRs all
+over them, and write over the input at each moment of a run. The reason for an empty report is compared
+with a model's too, with each separator. These scripts run the built program:
 - test/retail.sh compares every pair of 80,000 baskets with awk's counts.
 - test/large.sh checks two million baskets at several boundaries, and compares some products with
   awk's counts.
