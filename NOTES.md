@@ -1,7 +1,10 @@
 # Notes
 
 ## Open questions about the spec
-None.
+1. May a named column's own name span lines in the header, as a spreadsheet's wrapped heading does?
+   For now it's refused, like any other field in that column.
+2. Does a row with no product fail if its order or quantity spans lines? For now it does, since a stray
+   quote there may have swallowed other rows. It's only skipped if all of its fields are empty.
 
 ## Rules that must always hold
 1. A pair counts once for each basket that has both products, however many of either it has.
@@ -18,16 +21,21 @@ None.
    more CRs may stand only just before an LF, or at the very end of the input.
 8. A report with no pairs always comes with its true reason, whatever the boundary, the memory or the
    number of cores.
+9. Exports give exactly the report that their orders would give as one basket to a line, however the
+   rows are ordered or shared among files, and whatever the boundary, the memory or the number of cores.
+10. Grouping takes about the memory that I gave it, however many orders there are, and however far
+    apart an order's rows lie.
+11. An export with a bad row never gets a report.
 
 ## Other rules
-- The default input is one basket to a line, and a quantity is a name that's repeated. An export with
-  a row for each order line has to be grouped first.
+- The default input is one basket to a line, and a quantity is a name that's repeated. With
+  `--order-column` and `--product-column`, it's exports with a row for each order line.
 - How often a product "sells alone" is the number of baskets that have it, with or without others.
 - Pairs may go to disk before they're combined.
 - Names are compared byte for byte, so case matters, and they're printed as they came. Blanks around
   a name are ignored, even inside quotes, and so are empty names. So is a byte-order mark before any
   name, so exports can be joined with `cat`, if each ends its last line.
-- There's no header line, and a name can't span lines.
+- With one basket to a line, there's no header, a name can't span lines, and only one file is taken.
 - A line with no names isn't a basket. One with a single product is, and counts toward lift.
 - A quoted name that isn't closed, or has text after it, stops the run and gives its line number.
 - So does a zero byte, which is how UTF-16 and compressed files are told from text. Other bytes that
@@ -54,3 +62,15 @@ None.
   been printed, and there's a message and exit code 3.
 - A link in /tmp or `$TMPDIR` that leads out of that folder isn't followed, whether it's the input or
   `$TMPDIR` itself, since anyone could have put it there. The run stops with a message.
+
+### Exports
+- A column's NAME is trimmed as a field is, so one of only blanks is empty, and ` a` is the same as `a`.
+- Line breaks inside quotes are blanks, so a field of nothing else is empty. It still spans lines.
+- A file that's given twice is read twice, so its quantities count twice. `-` is standard input.
+- A file is only opened once those before it have been read, so a bad row comes before a later file
+  that's missing. A file that changed while it was read gets exit code 2 even if a row looked bad.
+- Each file is an input of its own for rule 7, and a quote can't be closed in the next file.
+- If a row has several problems, the message is for its first line with a zero byte, a misplaced CR or
+  broken quotes. Then come the number of fields, a field that spans lines, the order and the quantity.
+  A header is checked for the order's column, then the product's and then the quantity's.
+- `--stats` counts only the products that are left in some basket.
