@@ -52,13 +52,20 @@ pub fn split(edit text: [u8], separator: u8, edit spans: List<Span>) -> Size {
     }
   }
 
-  bad = find_bad_byte(text) else return find_names(edit text, separator, edit spans)
+  (line_start, problem) =
+    find_bad_line(text) else return find_names(edit text, separator, edit spans)
+
+  good_lines = find_names(edit text[..line_start], separator, edit spans)
+  fail BadLine { number: good_lines + 1, problem }
+}
+
+// Returns where the first line with a bad byte starts, and what's wrong with it.
+pub fn find_bad_line(text: [u8]) -> (Size, Problem)? {
+  bad = try find_bad_byte(text)
   line_start = (text[..bad].find_last('\n') else -1) + 1
 
   // A zero comes first, since in UTF-16 there's one between each CR and its LF.
-  problem: Problem = if text[bad..].cut('\n').0.has(0) { :zero_byte } else { :misplaced_cr }
-  good_lines = find_names(edit text[..line_start], separator, edit spans)
-  fail BadLine { number: good_lines + 1, problem }
+  (line_start, if text[bad..].cut('\n').0.has(0) { :zero_byte } else { :misplaced_cr })
 }
 
 // UTF-16 and compressed files have zeros, and would otherwise pass for names. Lines that end with a
@@ -170,14 +177,15 @@ inline fn unusual_field(
 ) -> (Span, Size) {
   var name = trimmed(text, from, stop), end = stop
   if name.start < name.end and text[name.start] == '"' {
-    (name, end) = unquote(edit text, name.start, separator)
+    :closed(inside, field_end) = unquote(edit text, name.start + 1, separator)
       else fail BadLine { number: line + 1, problem: :bad_quotes }
+    (name, end) = (inside, field_end)
   }
 
   (Span { ..name, line }, end + 1)
 }
 
-inline fn trimmed(text: [u8], from: Size, to: Size) -> Span {
+pub inline fn trimmed(text: [u8], from: Size, to: Size) -> Span {
   var start = from, end = to
   while start < end {
     if text[start].is_space() {
@@ -195,14 +203,18 @@ inline fn trimmed(text: [u8], from: Size, to: Size) -> Span {
 
 const quote_or_line_feed = ascii_set("\"\n")
 
-// Unescapes the name whose opening quote is at `start`, and returns it with the end of its field.
-fn unquote(edit text: [u8], start: Size, separator: u8) -> (Span, Size)? {
+// What a line has inside a field's quotes, trimmed, and where the field ends, or the line if that's
+// sooner.
+pub type Quoted = closed(Span, Size) | still_open(Span, Size) | text_after_quote
+
+// Unescapes a field from `start`, which is inside its quotes, as far as the end of that line.
+pub fn unquote(edit text: [u8], start: Size, separator: u8) -> Quoted {
   // Nothing has to move before the first doubled quote.
-  var from = start + 1 + text[start + 1..].find_in_or_end(quote_or_line_feed)
+  var from = start + text[start..].find_in_or_end(quote_or_line_feed)
   var to = from
   loop {
-    byte = try text.get(from)
-    if byte == '\n' { return none }
+    byte = text.get(from) else '\n'
+    if byte == '\n' { return :still_open(trimmed(text, start, to), from) }
     from += 1
     if byte == '"' {
       if text.get(from) != '"' { break }
@@ -214,9 +226,9 @@ fn unquote(edit text: [u8], start: Size, separator: u8) -> (Span, Size)? {
   }
 
   while text.get(from) is some(byte) and byte != separator and byte != '\n' {
-    if not byte.is_space() { return none }
+    if not byte.is_space() { return :text_after_quote }
     from += 1
   }
 
-  (trimmed(text, start + 1, to), from)
+  :closed(trimmed(text, start, to), from)
 }

@@ -64,19 +64,37 @@ pub fn baskets_in(text: [u8], separator: u8) -> List<List<Text>> {
   for line in text.split_inclusive('\n') {
     number = baskets.size + 1
     if line.has(0) { fail BadLine { number, problem: :zero_byte } }
-    if line.cut('\r').1 is some(rest) and rest.any(byte => byte is not '\r' | '\n') {
-      fail BadLine { number, problem: :misplaced_cr }
-    }
-
+    if has_misplaced_cr(line) { fail BadLine { number, problem: :misplaced_cr } }
     baskets.push(names_in(line, separator) else fail BadLine { number, problem: :bad_quotes })
   }
 
   baskets
 }
 
+fn has_misplaced_cr(line: [u8]) -> Bool {
+  line.cut('\r').1 is some(rest) and rest.any(byte => byte is not '\r' | '\n')
+}
+
 type Place = before_name | in_name | in_quotes | at_quote | after_quotes
 
-fn without_blanks(name: [u8]) -> Text {
+// Reads a byte that doesn't end a field. Returns none if it's text after a closing quote.
+fn Place.after(self, byte: u8, edit name: List<u8>) -> Place? {
+  if byte == '"' and self is :before_name | :at_quote {
+    if self == :at_quote { name.push(byte) }
+    return :in_quotes
+  }
+
+  if byte == '"' and self == :in_quotes { return :at_quote }
+  if self is :at_quote | :after_quotes {
+    return if byte.is_space() { :after_quotes } else { none }
+  }
+
+  name.push(byte)
+  if self == :in_quotes { return self }
+  if without_blanks(name).is_empty() { :before_name } else { :in_name }
+}
+
+pub fn without_blanks(name: [u8]) -> Text {
   if name.trim().strip_prefix("\u{feff}") is some(rest) { return without_blanks(rest) }
   name.trim().utf8_lossy()
 }
@@ -88,21 +106,41 @@ fn names_in(line: [u8], separator: u8) -> List<Text>? {
       if not without_blanks(name).is_empty() { names.push(without_blanks(name)) }
       name.clear()
       place = :before_name
-    } else if byte == '"' and place is :before_name | :at_quote {
-      if place == :at_quote { name.push(byte) }
-      place = :in_quotes
-    } else if byte == '"' and place == :in_quotes {
-      place = :at_quote
-    } else if place is :at_quote | :after_quotes {
-      if not byte.is_space() { return none }
-      place = :after_quotes
     } else {
-      name.push(byte)
-      if place != :in_quotes {
-        place = if without_blanks(name).is_empty() { :before_name } else { :in_name }
-      }
+      place = try place.after(byte, edit name)
     }
   }
 
   if place == :in_quotes { none } else { names }
+}
+
+pub data Cell { text: Text, spans_lines: Bool }
+
+// A row of an export, and the line that it begins on.
+pub data Row { line: Int, cells: List<Cell> = [] }
+
+// Returns an export's rows, as far as the first that can't be split, reading one byte at a time.
+pub fn rows_in(text: [u8], separator: u8) -> (List<Row>, BadLine?) {
+  var rows = List<Row>(), row = Row { line: 1 }, cell = List<u8>(), place = Place.before_name
+  for index, line in text.split_inclusive('\n') {
+    number = row.line
+    if line.has(0) { return (rows, BadLine { number, problem: :zero_byte }) }
+    if has_misplaced_cr(line) { return (rows, BadLine { number, problem: :misplaced_cr }) }
+    for byte in concat([line.cut('\n').0, "\n"]) {
+      if (byte == separator or byte == '\n') and place != :in_quotes {
+        row.cells.push(Cell { text: without_blanks(cell), spans_lines: cell.has('\n') })
+        cell.clear()
+        place = :before_name
+        if byte == '\n' { rows.push(replace(edit row, Row { line: index + 2 })) }
+      } else {
+        place =
+          place.after(byte, edit cell) else return (rows, BadLine { number, problem: :bad_quotes })
+      }
+    }
+  }
+
+  (
+    rows,
+    if place == :in_quotes { BadLine { number: row.line, problem: :bad_quotes } } else { none },
+  )
 }
