@@ -144,3 +144,43 @@ pub fn rows_in(text: [u8], separator: u8) -> (List<Row>, BadLine?) {
     if place == :in_quotes { BadLine { number: row.line, problem: :bad_quotes } } else { none },
   )
 }
+
+pub data Sale { order: Text, product: Text, quantity: Int }
+
+pub data BadRow { line: Int }
+
+// Returns the rows that have products. `names` has the order's column, the product's, and perhaps
+// the quantity's.
+pub fn sales_in(text: [u8], separator: u8, names: [Text]) -> List<Sale> {
+  (all_rows, unsplit) = rows_in(text, separator)
+  rows = all_rows.filter(row => row.cells.any(cell => cell.text != ""))
+  var sales = List<Sale>()
+  for index, row in rows {
+    bad = BadRow { line: row.line }
+    if row.cells.size != rows[0].cells.size { fail bad }
+
+    var named = List<Text>()
+    for name in names {
+      at = rows[0].cells.find_where(cell => cell.text == name) else fail bad
+      if rows[0].cells.count(cell => cell.text == name) > 1 { fail bad }
+      if row.cells[at].spans_lines { fail bad }
+      named.push(row.cells[at].text)
+    }
+
+    if index == 0 or named[1] == "" { continue }
+    quantity: Str = named.get(2) else "1"
+    digits = quantity.trim_prefix("-")
+    if named[0] == "" or digits.size is not 1..=9 or not digits.bytes.all(b => b.is_digit()) {
+      fail bad
+    }
+
+    sales.push(Sale {
+      order: named[0],
+      product: named[1],
+      quantity: quantity.to_int() else panic("it's digits"),
+    })
+  }
+
+  if unsplit is some(bad) { fail BadRow { line: bad.number } }
+  sales
+}

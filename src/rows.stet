@@ -1,0 +1,155 @@
+// Reads one export: finds the named columns in its header, and then what each row sells.
+import ./fields { Field, Splitter }
+import ./lines { BadLine, Span }
+
+pub type Role = order | product | quantity
+
+// The names of the columns to read, already trimmed.
+pub data Columns { order: List<u8>, product: List<u8>, quantity: List<u8>? }
+
+pub fn Columns.name(self, role: Role) -> [u8]? {
+  match role {
+    :order => @order[..]
+    :product => @product[..]
+    :quantity => (try @quantity)[..]
+  }
+}
+
+fn Columns.role_of(self, heading: [u8]) -> Role? {
+  Role.all.first_where(role => @name(role) == heading)
+}
+
+pub type Problem =
+  | bad_text(lines.Problem)
+  | missing_column(Role)
+  | repeated_column(Role)
+  | wrong_size(found: Size, expected: Size)
+  | spans_lines(Role)
+  | no_order
+  | bad_quantity
+
+// `line` is where the row begins.
+pub data BadRow { line: Int, problem: Problem }
+
+// A return has a negative one.
+pub type Quantity = Int where -999_999_999 <= it <= 999_999_999
+
+inline fn parse_quantity(text: [u8]) -> Quantity? {
+  digits = text.strip_prefix("-") else text
+  if digits.size > 9 { return none }
+  amount = try digits.parse_digits(10)
+  Quantity(if digits.size < text.size { -amount } else { amount })
+}
+
+// Some rows that have products, with an item in each list for each row. The spans are in `text`.
+pub data Batch {
+  text: List<u8> = [],
+  orders: List<Span> = [],
+  products: List<Span> = [],
+  quantities: List<Quantity> = [],
+}
+
+inline fn Batch.keep(edit self, text: [u8]) -> Span {
+  start = @text.size
+  @text.extend(text)
+  Span { start, end: @text.size }
+}
+
+// What matters of a row's fields so far.
+type Row {
+  size: Size = 0,
+  is_blank: Bool = true,
+  spans_lines: Role? = none,  // a named column whose field does
+  order: Span = Span { start: 0, end: 0 },
+  product: Span = Span { start: 0, end: 0 },
+  quantity: Quantity? = 1,  // With no such column, each row is a sale.
+}
+
+// Returns how many of its product a row below the header sells, or none if it has no product.
+inline fn Row.sold(self, header_size: Size) -> Quantity? {
+  if @is_blank { return none }
+  if @size != header_size { fail Problem.wrong_size(@size, header_size) }
+  if @spans_lines is some(role) { fail Problem.spans_lines(role) }
+  if @product.start == @product.end { return none }
+  if @order.start == @order.end { fail Problem.no_order }
+  @quantity else fail Problem.bad_quantity
+}
+
+fn check_header(roles: [Role?], columns: Columns) {
+  for role in Role.all {
+    count = roles.count(found => found == role)
+    if count == 0 and columns.name(role) is not none { fail Problem.missing_column(role) }
+    if count > 1 { fail Problem.repeated_column(role) }
+  }
+}
+
+// Puts fields together into rows.
+type Table {
+  columns: Columns,
+  roles: List<Role?> = [],  // of the header's fields
+  has_header: Bool = false,
+  row: Row = Row {},
+  batch: Batch = Batch {},
+}
+
+inline fn Table.add(edit self, field: Field) {
+  if not @has_header { @roles.push(@columns.role_of(field.text)) }
+  if @roles.get(@row.size) is some(some(role)) {
+    if field.spans_lines { @row.spans_lines = role }
+    match role {
+      :order => @row.order = @batch.keep(field.text)
+      :product => @row.product = @batch.keep(field.text)
+      :quantity => @row.quantity = parse_quantity(field.text)
+    }
+  }
+
+  @row.size += 1
+  @row.is_blank &= field.text.is_empty()
+  if field.ends_row {
+    @end_row() catch problem { fail BadRow { line: field.row_line, problem } }
+  }
+}
+
+inline fn Table.end_row(edit self) {
+  row = replace(edit @row, Row {})
+  if @has_header {
+    quantity = row.sold(@roles.size) else return
+    @batch.orders.push(row.order)
+    @batch.products.push(row.product)
+    @batch.quantities.push(quantity)
+  } else if row.is_blank {
+    @roles.clear()
+  } else {
+    check_header(@roles, @columns)
+    if row.spans_lines is some(role) { fail Problem.spans_lines(role) }
+    @has_header = true
+  }
+}
+
+// A row that isn't finished moves to the next batch.
+fn Table.take_batch(edit self) -> Batch {
+  full = replace(edit @batch, Batch {})
+  @row.order = @batch.keep(full.text[@row.order.start..@row.order.end])
+  @row.product = @batch.keep(full.text[@row.product.start..@row.product.end])
+  full
+}
+
+pub type Reader { splitter: Splitter, table: Table }
+
+pub fn Reader.new(take columns: Columns, separator: u8) -> Reader {
+  Reader { splitter: Splitter.new(separator), table: Table { columns } }
+}
+
+// Returns the rows that end in `text`, which is the export's next whole lines.
+pub simd fn Reader.read(edit self, edit text: [u8]) -> Batch {
+  edit table = @table
+  @splitter.split(edit text, field => table.add(field)) catch BadLine(bad) { fail bad_row(bad) }
+  table.take_batch()
+}
+
+// Call this at the end of the export.
+pub fn Reader.finish(self) {
+  @splitter.finish() catch bad { fail bad_row(bad) }
+}
+
+fn bad_row(bad: BadLine) -> BadRow { BadRow { line: bad.number, problem: :bad_text(bad.problem) } }
