@@ -11,6 +11,11 @@ pub data Budget {
   block_bytes: Positive = 1 << 14,  // of saved baskets, for one core to sort at a time
   free_bytes: Positive = 1 << 22,   // of saved baskets, to free at a time
 
+  // Grouping the rows of exports.
+  order_shelves: Int where it >= 2 = 1024,  // the most that sales are spilled to at a time
+  sale_packet_bytes: Positive = 1 << 12,    // that are gathered for each of those
+  ledger_bytes: Positive = 1 << 25,         // for one core to add up at a time
+
   // Counting the pairs.
   triangle_cells: Size = 1 << 26,        // in the whole dense triangle
   tile_cells: Positive = 1 << 17,        // in one tile of the triangle
@@ -72,11 +77,18 @@ pub fn Budget.within(memory: Size, core_count: Int, dense_cells: Size? = none) -
   per_core = (memory - triangle_bytes - memory / 4) / core_count
   run_buffer_bytes = min(per_core / 256, usual.run_buffer_bytes)
   fan_in = per_core / 4 / run_buffer_bytes - 1
+
+  // Grouping is over before the triangle and the Store are made, so it has their shares too.
+  grouping_per_core = memory / core_count
+  order_shelves = min(grouping_per_core / 2048, usual.order_shelves)
   sizes = Budget {
     // A chunk or a block is many times as large once it's unpacked, if its names are short.
     chunk_bytes: min(per_core / 8, usual.chunk_bytes),
     write_bytes: min(per_core / 8, usual.write_bytes),
     block_bytes: min(per_core / 64, usual.block_bytes),
+    order_shelves,
+    sale_packet_bytes: min(grouping_per_core / 4 / order_shelves, usual.sale_packet_bytes),
+    ledger_bytes: min(grouping_per_core / 2, usual.ledger_bytes),
     triangle_cells,
     store_bytes: u32(min(memory / 4, Int(usual.store_bytes))),
     bins_bytes: min(per_core * 5 / 8, usual.bins_bytes),

@@ -184,3 +184,16 @@ pub fn sales_in(text: [u8], separator: u8, names: [Text]) -> List<Sale> {
   if unsplit is some(bad) { fail BadRow { line: bad.number } }
   sales
 }
+
+// Returns the orders that are left with any products, as sorted baskets.
+pub fn baskets_of(sales: [Sale]) -> List<List<Text>> {
+  var baskets = Map<Text, List<Text>>()
+  for sale in sales {
+    alike = sales.filter(other => other.order == sale.order and other.product == sale.product)
+    if alike.sum(other => other.quantity) > 0 {
+      _ = baskets.get_or_insert(sale.order, []).push_unique(sale.product)
+    }
+  }
+
+  baskets.values().map(basket => basket.sorted()).sorted()
+}
