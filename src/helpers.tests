@@ -2,6 +2,7 @@ import ./baskets { Baskets }
 import ./saved
 import ./store { Store }
 import ./strips { Bins }
+import ./survey { Survey }
 
 // Returns the bytes of a saved block whose width is 5, with their slack.
 pub fn saved_bytes(baskets: [List<u32>]) -> List<u8> {
@@ -45,4 +46,18 @@ pub fn packets_with_store(
   )
   bins.flush((band, bytes) => packets.push((band, copy bytes)))
   packets
+}
+
+pub fn sorted_baskets(found: Survey) -> List<List<Text>> {
+  var baskets = List<List<Text>>(), bytes = List<u8>()
+  for block in found.baskets.blocks {
+    found.baskets.read(block, edit bytes)
+    for at in 0..block.extent.size by block.width {
+      (id, is_first) = saved.load(bytes, at, block.width)
+      if is_first { baskets.push([]) }
+      baskets[baskets.size - 1].push(found.names.name(id).utf8_lossy())
+    }
+  }
+
+  baskets.sorted()
 }

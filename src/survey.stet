@@ -6,8 +6,10 @@
 import cores
 import ./budget { Budget }
 import ./chunks { Chunk, Input, Source }
+import ./ledger { Item }
 import ./lines { BadLine, Separator, Span }
 import ./names { Id, Names, TooManyProducts, not_known }
+import ./orders { Orders }
 import ./pool { Pool }
 import ./saved { Block, Saved, Width }
 import ./scratch { Appender }
@@ -23,6 +25,9 @@ pub data Survey {
 
 // Whether any basket has two different products. Each adds one to the sales for each that it has.
 pub fn Survey.has_pairs(self) -> Bool { @sales.sum() > @basket_count }
+
+// Leaves out those that were always returned.
+pub fn Survey.product_count(self) -> Int { @sales.count(count => count > 0) }
 
 locked port Workers = Pool<Worker>
 locked port Newcomers = NewNames
@@ -62,6 +67,22 @@ pub fn read(take input: Input, separator: Separator, budget: Budget, folder: Pat
 
     if file is some(finished) { finished.fail_if_changed() }
     combine(known, Workers.take_all())
+  }
+}
+
+// The same as `read`, for the baskets that are left in some orders.
+pub fn of_orders(take names: Names, take orders: Orders, budget: Budget, folder: Path) -> Survey {
+  with Workers = Pool<Worker>.new() {
+    _ = cores.map(orders.in_use, shelf => {
+      var worker = Workers.borrow() else Worker { file: Appender.new(folder, budget.write_bytes) }
+      orders.each_ledger(shelf, budget, folder, ledger => {
+        worker.add_items(ledger.kept(), names.size(), budget)
+      })
+
+      Workers.put_back(worker)
+    })
+
+    combine(names, Workers.take_all())
   }
 }
 
@@ -135,12 +156,24 @@ fn Worker.add_lines(
     id_count = Newcomers.number(text, @spans, unknown, id_count, edit ids)
   }
 
-  width = saved.width_for(Id(id_count))
-  @numbers.grow_to(width * ids.size + saved.slack_bytes, 0)
-  @tally.make_room(id_count)
-  size = @tally.add(ids, @spans, width, edit @numbers)
-  @save(size, width, budget)
+  @add_baskets(id_count, budget)
   :lines(line_count)
+}
+
+// Each order stands for a line.
+fn Worker.add_items(edit self, items: [Item], id_count: Size, budget: Budget) {
+  @ids = items.map(item => item.product)
+  @spans = items.map(item => Span { start: 0, end: 0, line: item.order })
+  @add_baskets(id_count, budget)
+}
+
+// Counts and saves one of `ids` for each of `spans`.
+fn Worker.add_baskets(edit self, id_count: Size, budget: Budget) {
+  width = saved.width_for(Id(id_count))
+  @numbers.grow_to(width * @spans.size + saved.slack_bytes, 0)
+  @tally.make_room(id_count)
+  size = @tally.add(@ids[..@spans.size], @spans, width, edit @numbers)
+  @save(size, width, budget)
 }
 
 // Saves the first `size` bytes of `numbers`.

@@ -1,6 +1,7 @@
 import io
 import random
 import system { FakeDisk, FakeStdin }
+import ./helpers { sorted_baskets }
 import ./model
 
 with Fs, Disk, FileInfo, FileControl = FakeDisk.new()
@@ -14,27 +15,13 @@ fn Survey.sales_by_name(self) -> List<(Text, Int)> {
   List.filled_by(@names.size(), id => (@names.name(id).utf8_lossy(), Int(@sales[id]))).sorted()
 }
 
-fn Survey.sorted_baskets(self) -> List<List<Text>> {
-  var baskets = List<List<Text>>(), bytes = List<u8>()
-  for block in @baskets.blocks {
-    @baskets.read(block, edit bytes)
-    for at in 0..block.extent.size by block.width {
-      (id, is_first) = saved.load(bytes, at, block.width)
-      if is_first { baskets.push([]) }
-      baskets[baskets.size - 1].push(@names.name(id).utf8_lossy())
-    }
-  }
-
-  baskets.sorted()
-}
-
 test "a product counts once in a basket, wherever the chunks end" {
   text = "\u{feff}rose,oud,rose\n\niris,iris\r\noud,musk,iris\n,\nmusk,rose"
   found = survey_of(text, each(1, 2, 3, 7, 20, 1000))
 
   expect found.sales_by_name() == [("iris", 2), ("musk", 2), ("oud", 2), ("rose", 2)]
   expect found.basket_count == 4
-  expect found.sorted_baskets()
+  expect sorted_baskets(found)
     == [["iris"], ["musk", "rose"], ["oud", "musk", "iris"], ["rose", "oud"]]
 }
 
@@ -42,7 +29,7 @@ test "cores that meet the same new names give each one Id" {
   baskets: List<List<Text>> = List.filled_by(12, n => ["p{n / 3}", "q{n / 2}"])
   simulate(() => {
     found = survey_of(baskets.map(basket => basket.join(",")).join("\n"), 6) catch _ { return }
-    read_back = found.sorted_baskets() catch _ { return }
+    read_back = sorted_baskets(found) catch _ { return }
     expect found.names.size() == 10 and read_back == baskets
   })
 }
@@ -60,7 +47,7 @@ test "long lines are read whole, and Ids widen as the catalog grows" (seed: u32)
   baskets: List<List<Text>> =
     List.filled_by(4, _ => List.filled_by(1 + rng.below(600), n => "p{n}"))
   found = survey_of(baskets.map(basket => basket.join(",")).join("\n"), 100 + rng.below(1000))
-  expect found.sorted_baskets() == baskets.sorted()
+  expect sorted_baskets(found) == baskets.sorted()
 }
 
 test "sales are exact beyond 8 bits, and a product counts again a whole group later" {

@@ -1,0 +1,85 @@
+// The first pass for a shop's exports, which have a row for each order line.
+//
+// One core splits a chunk into rows while another numbers the products in the chunk before it, and
+// spills their sales. When the last file has been read, all cores make those into baskets.
+import cores
+import ./budget { Budget }
+import ./chunks { Input }
+import ./ledger { Sale }
+import ./lines { Separator }
+import ./names { Id, Names }
+import ./orders { Spiller }
+import ./rows { BadRow, Batch, Columns, Reader }
+import ./survey { Survey }
+
+// Standard input has no name.
+pub data BadExport { file: Text?, row: BadRow }
+
+// A path that's none is standard input. Temporary files go in `folder`.
+pub fn read(
+  paths: [Path?],
+  columns: Columns,
+  separator: Separator,
+  budget: Budget,
+  folder: Path,
+) -> Survey {
+  var sales = Sales { spiller: Spiller.new(budget.order_shelves, budget, folder) }
+  for path in paths {
+    input = chunks.open(path, budget.chunk_bytes)
+    export = Export { input, reader: Reader.new(columns, separator.byte) }
+    (sales, _) = cores.fold_stream(
+      export,
+      Export.next,
+      :in_order,
+      sales,
+      (take batch) => batch,
+      (edit so_far, take batch) => so_far.add(batch),
+    ) catch BadRow(row) {
+      fail BadExport { file: path.map(name => name.text()), row }
+    }
+  }
+
+  Sales { names, spiller } = take sales
+  survey.of_orders(names, spiller.finish(), budget, folder)
+}
+
+type Export { input: Input, reader: Reader, text: List<u8> = [] }
+
+fn Export.next(edit self) -> Batch? {
+  // A row may only look bad because it came from two versions of the file.
+  batch = @read_chunk() catch BadRow(bad) {
+    @fail_if_changed()
+    fail bad
+  }
+
+  if batch is none { @fail_if_changed() }
+  batch
+}
+
+fn Export.fail_if_changed(self) {
+  if @input.file is some(file) { file.fail_if_changed() }
+}
+
+fn Export.read_chunk(edit self) -> Batch? {
+  chunk = @input.source.next() else {
+    @reader.finish()
+    return none
+  }
+
+  (start, end) = chunk.load(@input.file, edit @text)
+  @reader.read(edit @text[start..end])
+}
+
+type Sales { names: Names = Names.new(), spiller: Spiller }
+
+fn Sales.add(edit self, batch: Batch) {
+  var ids = List<Id>.filled(batch.products.size, 0)
+  for at in @names.find_all(batch.text, batch.products, edit ids) {
+    ids[at] = @names.add(batch.text[batch.products[at].start..batch.products[at].end])
+  }
+
+  for at, span in batch.orders {
+    order = batch.text[span.start..span.end]
+    @spiller.add(Sale { order, product: ids[at], quantity: batch.quantities[at] })
+  }
+}

@@ -1,0 +1,99 @@
+import random
+import system { FakeDisk, FakeStdin }
+import ./helpers
+import ./model
+
+with Fs, Disk, FileInfo, FileControl = FakeDisk.new()
+
+const columns = Columns {
+  order: "order".bytes.list(),
+  product: "product".bytes.list(),
+  quantity: "qty".bytes.list(),
+}
+
+const tiny = Budget {
+  chunk_bytes: 16,
+  write_bytes: 64,
+  order_shelves: 2,
+  sale_packet_bytes: 8,
+  ledger_bytes: 1,
+}
+
+fn paths_of(files: [Text]) -> List<Path?> {
+  var paths = List<Path?>()
+  for number, text in files {
+    Fs.files["month{number}"] = copy text.bytes
+    path: Path = "./month{number}"
+    paths.push(path)
+  }
+
+  paths
+}
+
+fn baskets_in(paths: [Path?], budget: Budget) -> List<List<Text>> {
+  found = read(paths, columns, :comma, budget, ".")
+  baskets = helpers.sorted_baskets(found).map(basket => basket.sorted()).sorted()
+  expect found.basket_count == baskets.size
+  for id, count in found.sales {
+    expect count == baskets.count(basket => basket.has(found.names.name(id).utf8_lossy()))
+  }
+
+  baskets
+}
+
+const notes: List<Text> = ["", "5\" vial", "\"Wrap it.\r\n1,1,1,1\n\n\"\"please\"\"\""]
+
+// Writes the sales with the columns in any order.
+fn export_of(sales: [model.Sale], edit rng: random.Rng) -> Text {
+  var places: List<Int> = [0, 1, 2, 3]
+  var grid: List<List<Text>> = [["order", "product", "qty", "note"]]
+  rng.shuffle(edit places)
+  for sale in sales {
+    grid.push([sale.order, sale.product, "{sale.quantity}", notes[rng.below(notes.size)]])
+  }
+
+  grid.map(row => places.map(at => row[at]).join(",")).join(["\n", "\r\n", "\n,,\n"][rng.below(3)])
+}
+
+test "exports give the model's baskets, however their rows are ordered and shared" (seed: u32) {
+  var rng = random.new(seed)
+  var sales = List.filled_by(rng.below(60), _ => model.Sale {
+    order: "{rng.below(12)}",
+    product: "p{rng.below(5)}",
+    quantity: rng.below(5) - 2,
+  })
+
+  expected = model.baskets_of(sales)
+  rng.shuffle(edit sales)
+  piped = export_of(sales.split_off(rng.below(sales.size + 1)), edit rng)
+  var paths =
+    paths_of(sales.chunks(1 + rng.below(30)).map(some_sales => export_of(some_sales, edit rng)))
+  paths.insert(rng.below(paths.size + 1), none)
+  budget = Budget { ..tiny, chunk_bytes: 1 << rng.below(10), ledger_bytes: 1 << rng.below(14) }
+  with Stdin = FakeStdin.new(piped) { expect baskets_in(paths, budget) == expected }
+}
+
+const sold = "order,product,qty\nA,Rose,2\nB,Iris,1\nC,Musk,1\nA,Oud,1\nD,Oud,1\nB,Rose,1\n"
+
+test "with cores that race and a disk that fails, the baskets are right or the run fails" {
+  paths = paths_of([sold, "qty,order,product\n-1,B,Iris\n-1,C,Musk\n"])
+  expected: List<List<Text>> = [["Oud"], ["Oud", "Rose"], ["Rose"]]
+  if each(false, true) {
+    simulate(only: [], () => { expect baskets_in(paths, tiny) == expected })
+  } else {
+    simulate(() => {
+      found = baskets_in(paths, tiny) catch _ { return }
+      expect found == expected
+    })
+  }
+}
+
+test "a quote can't be closed in the next file" {
+  paths = paths_of([sold, "order,product,qty,note\nA,Rose,1,\"a\n", "b\"\n"])
+  simulate(only: [], () => {
+    expect baskets_in(paths, tiny) fails BadExport {
+      file: some("./month1"),
+      row: BadRow { line: 2, .. },
+    }
+  })
+}
