@@ -3,17 +3,42 @@
 // One core splits a chunk into rows while another numbers the products in the chunk before it, and
 // spills their sales. When the last file has been read, all cores make those into baskets.
 import cores
+import system
 import ./budget { Budget }
 import ./chunks { Input }
 import ./ledger { Sale }
 import ./lines { Separator }
 import ./names { Id, Names }
 import ./orders { Spiller }
-import ./rows { BadRow, Batch, Columns, Reader }
+import ./rows { BadRow, Batch, Columns, Reader, Role }
 import ./survey { Survey }
 
 // Standard input has no name.
-pub data BadExport { file: Text?, row: BadRow }
+pub data BadExport { file: Text?, row: BadRow, columns: Columns }
+
+pub BadExport is Shown {
+  fn text(self) -> LogLine {
+    file: LogLine = if @file is some(name) { "{quoted(name)}: " } else { "" }
+    problem: LogLine = match @row.problem {
+      :bad_text(kind) => kind.message
+      :missing_column(role) => "the header has no column {@column(role)}"
+      :repeated_column(role) => "the header has the column {@column(role)} more than once"
+      :wrong_size(found, expected) => "the header has {expected} fields, but this row has {found}"
+      :spans_lines(role) => "a field in the column {@column(role)} can't span lines"
+      :no_order => "a row with a product must have an order"
+      :bad_quantity => "a quantity must be one to nine digits, with an optional minus sign"
+    }
+
+    "{file}line {@row.line}: {problem}"
+  }
+}
+
+fn BadExport.column(self, role: Role) -> LogLine {
+  name = @columns.name(role) else panic("only a named column has problems")
+  quoted(system.decode_file_name(name))
+}
+
+fn quoted(name: Str) -> LogLine { "\"{system.unquoted_line(name)}\"" }
 
 // A path that's none is standard input. Temporary files go in `folder`.
 pub fn read(
@@ -35,7 +60,7 @@ pub fn read(
       (take batch) => batch,
       (edit so_far, take batch) => so_far.add(batch),
     ) catch BadRow(row) {
-      fail BadExport { file: path.map(name => name.text()), row }
+      fail BadExport { file: path.map(name => name.text()), row, columns }
     }
   }
 

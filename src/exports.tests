@@ -94,6 +94,7 @@ test "a quote can't be closed in the next file" {
     expect baskets_in(paths, tiny) fails BadExport {
       file: some("./month1"),
       row: BadRow { line: 2, .. },
+      ..,
     }
   })
 }

@@ -1,4 +1,5 @@
 // together [OPTIONS] [FILE]
+// together --order-column NAME --product-column NAME [OPTIONS] [FILE...]
 //
 // Reads baskets, counts the pairs of products in them, and prints each product's best companions.
 import cli
@@ -6,9 +7,11 @@ import cores
 import file_changes
 import io
 import settings
+import system
 import ./budget { Budget }
 import ./catalog { Catalog }
 import ./chunks
+import ./exports { BadExport }
 import ./labels
 import ./lines { BadLine, Separator }
 import ./names { TooManyProducts }
@@ -16,6 +19,7 @@ import ./pairs { Pairs }
 import ./picks { Picks, Wanted }
 import ./plan { Plan }
 import ./report
+import ./rows { Columns }
 import ./scratch { Scratch, ScratchFailed }
 import ./survey { Survey }
 import ./tile
@@ -48,25 +52,61 @@ Memory is FromText {
 }
 
 // Lists the products that are bought together. Each line of FILE, or of standard input, is a basket
-// of product names.
+// of product names. With --order-column, each FILE is an export with a header and a row for each
+// order line.
 data Options {
-  file: cli.FileOrDash?,
+  files: List<cli.FileOrDash>,
   min_count: AtLeastOne = 5,  // leave out pairs that are in fewer baskets than this
   top: AtLeastOne = 5,  // how many companions to list for each product
   all: Bool,  // list every companion, in place of --top
-  separator: Separator = :comma,  // what's between the names in a basket
-  memory: Memory = Memory { bytes: 256 << 20 },  // how much to use for counting pairs
+  separator: Separator = :comma,  // what's between a basket's names, or a row's fields
+  order_column: Text?,  // the column of an export that says which order a row is in
+  product_column: Text?,  // the one that has its product
+  quantity_column: Text?,  // the one that has its quantity, so that returns cancel sales
+  memory: Memory = Memory { bytes: 256 << 20 },  // how much to use for grouping and counting
   dense: Size?,  // count this many best sellers in the triangle, and spill the rest
   stats: Bool,  // say on standard error how the counting was divided
 }
 
 Options is cli.Cli {
-  file as "FILE",
+  files as "FILE",
   min_count as "-m --min-count N",
   top as "-t --top N",
   separator as "-s --separator",
+  order_column as "--order-column NAME",
+  product_column as "--product-column NAME",
+  quantity_column as "--quantity-column NAME",
   memory as "--memory SIZE",
   dense as "--dense N"
+}
+
+fn bad_options(message: LogLine) -> cli.Error { cli.invalid("together", message) }
+
+fn column_name(argument: Str) -> List<u8> {
+  bytes = system.raw_name_bytes(argument)
+  name = lines.trimmed(bytes, 0, bytes.size)
+  if name.start == name.end { fail bad_options("a column's name can't be empty") }
+  bytes[name.start..name.end]
+}
+
+// Returns none if the input has a basket to a line.
+fn Options.columns(self) -> Columns? {
+  if @order_column is none and @product_column is none and @quantity_column is none {
+    if @files.size > 1 {
+      fail bad_options("too many arguments for [FILE]: expected at most 1")
+    }
+
+    return none
+  }
+
+  (some(order), some(product)) = (@order_column.map(column_name), @product_column.map(column_name))
+    else fail bad_options("exports need both --order-column and --product-column")
+  quantity = @quantity_column.map(column_name)
+  if order == product or quantity == order or quantity == product {
+    fail bad_options("the same column can't be named twice")
+  }
+
+  Columns { order, product, quantity }
 }
 
 data OutputLost { cause: io.Error }
@@ -92,6 +132,10 @@ fn choose_boundary(dense: Size?, catalog: Catalog, pair_rate: F64, sizes: Budget
 fn why_empty(found: Survey, options: Options) -> Text {
   if found.basket_count == 0 { return "the input has no baskets" }
   if not found.has_pairs() {
+    if options.order_column is not none {
+      return "no basket has two different products; try another --order-column"
+    }
+
     used = options.separator.name
     return "no basket has two different products with {used} as the separator; try --separator"
   }
@@ -99,7 +143,16 @@ fn why_empty(found: Survey, options: Options) -> Text {
   "no pair reaches the minimum count of {options.min_count}; try a lower --min-count"
 }
 
-fn run(options: Options) {
+fn read_input(options: Options, columns: Columns?, sizes: Budget, folder: Path) -> Survey {
+  var paths: List<Path?> = options.files.map(file => file.path())
+  if paths.is_empty() { paths.push(none) }
+  match columns {
+    some(named) => exports.read(paths, named, options.separator, sizes, folder)
+    none => survey.read(chunks.open(paths[0], sizes.chunk_bytes), options.separator, sizes, folder)
+  }
+}
+
+fn run(options: Options, columns: Columns?) {
   // No failure to print is passed over.
   claim if succeeds { io.write_stdout never failed }
 
@@ -111,9 +164,8 @@ fn run(options: Options) {
   cores.at_most(budget.useful_cores(options.memory.bytes))
   core_count = min(cores.count(), budget.most_cores)
   var sizes = Budget.within(options.memory.bytes, core_count)
-  input = chunks.open(options.file?.path(), sizes.chunk_bytes)
   folder = io.temp_folder()
-  found = survey.read(input, options.separator, sizes, folder)
+  found = read_input(options, columns, sizes, folder)
   reason = why_empty(found, options)
 
   // A tiny input is counted sooner than other cores could be started.
@@ -125,8 +177,8 @@ fn run(options: Options) {
   bands = Plan.new(catalog, found.pair_rate, boundary, sizes)
   if options.stats {
     io.print_error("baskets: {catalog.basket_count}")
-    io.print_error("products: {found.sales.size}")
-    io.print_error("too rare: {found.sales.size - catalog.size()}")
+    io.print_error("products: {found.product_count()}")
+    io.print_error("too rare: {found.product_count() - catalog.size()}")
     io.print_error("dense: {boundary} in {bands.tiles.size.with_noun("tile", "tiles")}")
     io.print_error(
       "spilled: {catalog.size() - boundary} in {bands.spills.size.with_noun("band", "bands")}"
@@ -146,9 +198,11 @@ fn main() -> u8 {
   claim if run failed _ { result != 0 }
 
   options = cli.read<Options>("together") catch e { return cli.report(e) }
-  run(options) catch failure {
+  columns = options.columns() catch e { return cli.report(e) }
+  run(options, columns) catch failure {
     return match failure {
       BadLine(bad) => io.report(1, "together: line {bad.number}: {bad.problem.message}")
+      BadExport(bad) => io.report(1, "together: {bad}")
       TooManyProducts(_) => io.report(1, "together: there are too many different products")
       TriangleTooLarge(e) =>
         io.report(2, "together: --dense can be at most {e.most_rows} with this much --memory")

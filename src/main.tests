@@ -377,3 +377,151 @@ test "a reader that goes away ends the tool with 141" with scenarios {
     expect process.wait_for_exit(1m) == 141
   })
 }
+
+const by_order = "--order-column order --product-column product"
+const with_returns = by_order + " --quantity-column qty"
+
+fn report_of(lines: Str) -> CommandResult { CommandResult { stdout: header + lines + "\n" } }
+
+test "an export has gift notes, shipping and a total" with scenarios {
+  input = """
+    \u{feff}date,order,product,note
+    1 May,7,Rose,
+    1 May,007,Rose,
+    1 May,8,"Oud, Intense","Wrap it.
+    1 May,7,Musk,""please\"\"\"
+    ,,,
+    2 May,8,,shipping
+    2 May, 7 ,"Oud, Intense",
+    2 May,8,Rose,
+    2 May,7,Rose,
+    3 May,9,Iris,
+    ,,,total
+
+    """
+  with_tool(() => {
+    expect run_command("{by_order} -m 1", input: input.replace("\n", "\r\n"))
+      == report_of("Rose,\"Oud, Intense\",2,3,2,1.333\n\"Oud, Intense\",Rose,2,2,3,1.333")
+  })
+}
+
+test "returns cancel sales in another file, whose columns are elsewhere" with scenarios {
+  with_tool(() => {
+    write_file(
+      "01.csv",
+      "order,product,qty\nA,Rose,2\nA,Oud,1\nB,Rose,1\nB,Iris,1\nC,Musk,1\nD,Iris,1\nD,Oud,0\nD,,n/a",
+    )
+    write_file("empty.csv", "")
+    write_file(
+      "02.csv",
+      """
+        qty,why,product,order
+        -1,return,Rose,A
+        -1,return,Iris,B
+        1,swap,Oud,B
+        -1,return,Musk,C
+        -3,return,Rose,Z
+
+        """,
+    )
+
+    command = "{with_returns} -m 1 02.csv empty.csv 01.csv"
+    expect run_command(command) == report_of("Oud,Rose,2,2,2,1.500\nRose,Oud,2,2,2,1.500")
+    expect run_command("{command} --stats")
+      == run_command("-m 1 --stats", input: "Rose,Oud\nRose,Oud\nIris")
+  })
+}
+
+test "with no column of quantities, each row with a product is a sale" with scenarios {
+  with_tool(() => {
+    write_file(
+      "sales.csv",
+      """
+
+        Order No;Item;qty;Price
+        1;Rose;1;9,50
+        2;Rose;1;9,50
+        3;Oud;x;20,00
+        1;Oud;1;20,00
+        2;Iris;-1;-7,00
+
+        """,
+    )
+
+    columns = "--order-column 'Order No' --product-column Item"
+    expect run_command("{columns} -s semicolon -m 1 -t 1 --dense 0 sales.csv")
+      == report_of("Oud,Rose,1,2,2,0.750\nRose,Iris,1,2,1,1.500\nIris,Rose,1,1,2,1.500")
+  })
+}
+
+test "the first bad row of the first bad export is named, and there's no report" with scenarios {
+  with_tool(() => {
+    write_file("a.csv", "order,product,qty\n1,Rose,1\n1,Oud,1\n")
+    write_file(
+      "b.csv",
+      "order,product,qty,note\n2,Rose,1,\"two\nlines\"\n2,Oud, Intense,1,\"two\nmore\"\n3,Iris,1.5,\n",
+    )
+    expect run_command("{with_returns} a.csv b.csv")
+      == refusal(1, `"b.csv": line 4: the header has 4 fields, but this row has 5`)
+    expect run_command("{with_returns} a.csv x b.csv") == refusal(2, `"x": no such file or folder`)
+
+    write_file("a.csv", "order,product,qty\n1,Rose,1\n1,Oud,1\n2,Iris,1.0\n")
+    write_file("b.csv", "order,product,qty\n,Rose,1\n")
+    expect run_command("{with_returns} -m 1 a.csv b.csv") == refusal(
+      1,
+      `"a.csv": line 4: a quantity must be one to nine digits, with an optional minus sign`,
+    )
+    expect run_command("{with_returns} b.csv x a.csv")
+      == refusal(1, `"b.csv": line 2: a row with a product must have an order`)
+  })
+}
+
+test "a message names the column that's at fault" with scenarios {
+  with_tool(() => {
+    expect run_command(
+      "--order-column order --product-column SKU",
+      input: "order,sku\n1,Rose\n1,Oud\n",
+    ) == refusal(1, `line 1: the header has no column "SKU"`)
+    expect run_command("--order-column ' Nº ' --product-column a", input: "\nNº,a,Nº")
+      == refusal(1, `line 2: the header has the column "Nº" more than once`)
+    expect run_command(with_returns, input: "order,product,qty\n1,Rose,\"1\n\"")
+      == refusal(1, `line 2: a field in the column "qty" can't span lines`)
+  })
+}
+
+test "the columns' options go together, and only they allow several files" with scenarios {
+  with_tool(() => {
+    for (options, message) in [
+      ("--order-column order --quantity-column qty", "exports need both"),
+      ("--order-column order", "exports need both"),
+      ("--product-column product", "exports need both"),
+      ("--product-column product --quantity-column qty", "exports need both"),
+      ("--quantity-column qty", "exports need both"),
+      ("--order-column '' --product-column product", "can't be empty"),
+      (by_order + " --quantity-column ' '", "can't be empty"),
+      ("--order-column order --product-column order", "named twice"),
+      (by_order + " --quantity-column order", "named twice"),
+      (by_order + " --quantity-column ' product'", "named twice"),
+      ("in in", "too many arguments for [FILE]: expected at most 1 (see --help)"),
+    ] {
+      result = run_command(options, input: "order,product,qty\n1,Rose,1\n1,Oud,1\n")
+      expect result.exit_code == 2 and result.stdout == "" and result.stderr.contains(message)
+    }
+  })
+}
+
+const single_orders =
+  empty_report("no basket has two different products; try another --order-column")
+
+test "a report of exports with no pairs says why" with scenarios {
+  input = "line,order,product\n1,A,Rose\n2,A,Oud\n"
+  returned = "order,product,qty\nA,Rose,1\nA,Oud,1\nA,Oud,-1\n"
+  with_tool(() => {
+    expect run_command("--order-column line --product-column product -m 1", input: input)
+      == single_orders
+    expect run_command(by_order, input: input) == too_rare(5)
+    expect run_command(by_order) == no_baskets
+    expect run_command(with_returns, input: returned) == single_orders
+    expect run_command(with_returns, input: returned + "A,Rose,-1") == no_baskets
+  })
+}
