@@ -38,7 +38,7 @@ fn BadExport.column(self, role: Role) -> LogLine {
   quoted(system.decode_file_name(name))
 }
 
-fn quoted(name: Str) -> LogLine { "\"{system.unquoted_line(name)}\"" }
+fn quoted(name: Str) -> LogLine { system.unquoted_line("\"{name}\"") }
 
 // A path that's none is standard input. Temporary files go in `folder`.
 pub fn read(

@@ -482,6 +482,8 @@ test "a message names the column that's at fault" with scenarios {
       "--order-column order --product-column SKU",
       input: "order,sku\n1,Rose\n1,Oud\n",
     ) == refusal(1, `line 1: the header has no column "SKU"`)
+    expect run_command(`--order-column '5" vial' --product-column a`, input: "a")
+      == refusal(1, `line 1: the header has no column "5" vial"`)
     expect run_command("--order-column ' Nº ' --product-column a", input: "\nNº,a,Nº")
       == refusal(1, `line 2: the header has the column "Nº" more than once`)
     expect run_command(with_returns, input: "order,product,qty\n1,Rose,\"1\n\"")
