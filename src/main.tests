@@ -309,12 +309,17 @@ test "a triangle that wouldn't fit in --memory is refused" with scenarios {
 
 // Runs the tool on a file of `before`, which is written over in place with `after` just ahead of
 // one of the tool's file operations. Returns none if it doesn't get that far.
-fn run_during_rewrite(operation: Int, before: Str, after: Str) -> CommandResult? {
+fn run_during_rewrite(
+  operation: Int,
+  before: Str,
+  after: Str,
+  options: Str = "",
+) -> CommandResult? {
   write_file("in", before)
   (result, rewrite) = sim.pause_at_file_operation(
     operation,
     1m,
-    () => run_command("-m 1 --memory 1M in"),
+    () => run_command("-m 1 --memory 1M {options} in"),
     _ => write_file("in", after),
   )
 
@@ -525,5 +530,48 @@ test "a report of exports with no pairs says why" with scenarios {
     expect run_command(by_order) == no_baskets
     expect run_command(with_returns, input: returned) == single_orders
     expect run_command(with_returns, input: returned + "A,Rose,-1") == no_baskets
+  })
+}
+
+type Change = Int where -2 <= it <= 3
+data OrderLine { order: Small, scent: Scent, quantity: Change, is_piped: Bool }
+
+fn export_of(sales: [OrderLine]) -> Text {
+  "order,product,qty\n" + sales.map(row => "{row.order},{row.scent.name},{row.quantity}\n").join("")
+}
+
+test "exports give what their orders would as one basket to a line" (
+  sales: List<OrderLine>,
+  has_quantity: Bool,
+) with scenarios {
+  baskets = model.baskets_of(sales.map(row => model.Sale {
+    order: "{row.order}",
+    product: row.scent.name,
+    quantity: if has_quantity { row.quantity } else { 1 },
+  }))
+
+  columns = if has_quantity { with_returns } else { by_order }
+  as_lines = model_result(baskets, 1, 2)
+  expected = if as_lines == only_singles("comma") { single_orders } else { as_lines }
+  input = export_of(sales.filter(row => row.is_piped))
+  with_tool(() => {
+    write_file("in", export_of(sales.filter(row => not row.is_piped)))
+    for options in ["in -", "--dense 0 - in", "--dense 2 --memory 1M in -"] {
+      expect run_command("{columns} -m 1 -t 2 {options}", input: input) == expected
+    }
+  })
+}
+
+test "an export that changes during a run is neither mixed up nor blamed for a bad row"
+    with scenarios {
+  before = "order,product\n" + "1,a\n1,b\n".repeat(2500)
+  after = "product,order"
+    + each("\n" + "c,1\nd,1\n".repeat(2500), ",note\n" + "c,1,\nd,1,\n".repeat(2500))
+  with_tool(() => {
+    var operation = 1
+    while run_during_rewrite(operation, before, after, by_order) is some(result) {
+      expect [only_pair("a", "b", 1), only_pair("c", "d", 1), file_changed].has(result)
+      operation += 1
+    }
   })
 }
