@@ -43,6 +43,12 @@ pub const most_cores = 256
 // Each core has its own buffers and open files, so more than this many would cost too much.
 pub fn useful_cores(memory: Size) -> Int { (memory >> 22).clamp(4, 64) }
 
+// What one core is allowed for two files, and for its ledger or else its packets and their spare
+// room.
+spec fn grouping_bytes(sizes: Budget) -> Int {
+  max(2 * sizes.order_shelves * sizes.sale_packet_bytes, sizes.ledger_bytes) + 2 * sizes.write_bytes
+}
+
 // What one core is allowed for its bins, its block of baskets and its file.
 spec fn buffering_bytes(sizes: Budget) -> Int {
   sizes.bins_bytes + sizes.block_bytes + sizes.write_bytes
@@ -65,6 +71,7 @@ pub fn Budget.within(memory: Size, core_count: Int, dense_cells: Size? = none) -
   require memory >= least_memory, 1 <= core_count <= most_cores
   claim never panics
   claim result.triangle_cells * 2 <= memory / 2
+  claim core_count * grouping_bytes(result) <= memory
 
   // The shares fit while pairs are buffered, and take at most twice as much while they're totaled.
   spec dense_bytes = 2 * min(dense_cells else result.triangle_cells, result.triangle_cells)

@@ -48,6 +48,8 @@ pub fn read(
   budget: Budget,
   folder: Path,
 ) -> Survey {
+  claim if succeeds { Reader.read never failed and Reader.finish never failed }
+
   var sales = Sales { spiller: Spiller.new(budget.order_shelves, budget, folder) }
   for path in paths {
     input = chunks.open(path, budget.chunk_bytes)

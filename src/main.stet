@@ -156,6 +156,10 @@ fn run(options: Options, columns: Columns?) {
   // No failure to print is passed over.
   claim if succeeds { io.write_stdout never failed }
 
+  // Nothing is printed until all of the exports have been accepted.
+  claim before io.write_stdout(_) { columns is none or exports.read returned _ }
+  claim if succeeds { exports.read never failed }
+
   // Without --stats, there's one message if the report is empty, and none if it isn't.
   claim if succeeds and not options.stats {
     any report.write returned has_listed { io.print_error.calls.size == Int(not has_listed) }

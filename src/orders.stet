@@ -12,6 +12,9 @@ import ./scratch { ScratchFailed }
 import ./shelves { Filer, Shelves }
 
 inline fn put_sale(edit bytes: List<u8>, sale: Sale) {
+  claim (old bytes).is_prefix_of(bytes)
+  claim sale_at(bytes, old bytes.size) == (sale, bytes.size)
+
   leb128.put(edit bytes, sale.product)
   leb128.put_zigzag(edit bytes, sale.quantity)
   leb128.put(edit bytes, u64(sale.order.size))

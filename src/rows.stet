@@ -35,6 +35,13 @@ pub data BadRow { line: Int, problem: Problem }
 pub type Quantity = Int where -999_999_999 <= it <= 999_999_999
 
 inline fn parse_quantity(text: [u8]) -> Quantity? {
+  spec sign_size = Int(text.first() == '-')
+  claim (result is not none)
+    == (1 <= text.size - sign_size <= 9 and every byte in text[sign_size..] { byte is '0'..='9' })
+  claim if result is some(quantity) {
+    quantity == (1 - 2 * sign_size) * value_of_digits(text[sign_size..], 10)
+  }
+
   digits = text.strip_prefix("-") else text
   if digits.size > 9 { return none }
   amount = try digits.parse_digits(10)
@@ -67,6 +74,15 @@ type Row {
 
 // Returns how many of its product a row below the header sells, or none if it has no product.
 inline fn Row.sold(self, header_size: Size) -> Quantity? {
+  spec has_product = not @is_blank and @product.start != @product.end
+  spec is_misshapen = not @is_blank and (@size != header_size or @spans_lines is not none)
+  claim fails
+    == (is_misshapen or (has_product and (@order.start == @order.end or @quantity is none)))
+
+  // No product is dropped in silence, and nothing else is counted.
+  claim if succeeds { (result is not none) == has_product }
+  claim if succeeds and has_product { result == @quantity }
+
   if @is_blank { return none }
   if @size != header_size { fail Problem.wrong_size(@size, header_size) }
   if @spans_lines is some(role) { fail Problem.spans_lines(role) }
@@ -76,6 +92,12 @@ inline fn Row.sold(self, header_size: Size) -> Quantity? {
 }
 
 fn check_header(roles: [Role?], columns: Columns) {
+  claim if succeeds {
+    every role: Role {
+      if columns.name(role) is not none { roles.count(found => found == role) == 1 }
+    }
+  }
+
   for role in Role.all {
     count = roles.count(found => found == role)
     if count == 0 and columns.name(role) is not none { fail Problem.missing_column(role) }
@@ -142,6 +164,14 @@ pub fn Reader.new(take columns: Columns, separator: u8) -> Reader {
 
 // Returns the rows that end in `text`, which is the export's next whole lines.
 pub simd fn Reader.read(edit self, edit text: [u8]) -> Batch {
+  claim if succeeds { Row.sold never failed and check_header never failed }
+  claim if succeeds { not (old text).has(0) }
+  claim if succeeds {
+    every at in 1..text.size {
+      if (old text)[at - 1] == '\r' { (old text)[at] is '\r' | '\n' }
+    }
+  }
+
   edit table = @table
   @splitter.split(edit text, field => table.add(field)) catch BadLine(bad) { fail bad_row(bad) }
   table.take_batch()
