@@ -55,9 +55,12 @@ pub fn Spiller.add(edit self, sale: Sale) {
   shelf = shelf_of(sale.order, @depth, @packets.size)
   edit packet = @packets[shelf]
   put_sale(edit packet, sale)
+  if packet.size < @packet_bytes { return }
+  @filer.add(shelf, packet)
+  packet.clear()
 
-  // The packet isn't reused, or each shelf would keep room for its longest order.
-  if packet.size >= @packet_bytes { @filer.add(shelf, packet.take()) }
+  // Otherwise each shelf would keep room for its longest order.
+  if sale.order.size > @packet_bytes / 2 { packet.shrink_to_fit() }
 }
 
 pub fn Spiller.finish(take self) -> Orders {

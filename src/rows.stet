@@ -56,6 +56,17 @@ pub data Batch {
   quantities: List<Quantity> = [],
 }
 
+// Lists that grew by steps would leave freed blocks of every size with each core.
+fn Batch.empty_like(self) -> Batch {
+  var next = Batch {}
+  row_count = @orders.size * 9 / 8
+  next.text.reserve(@text.size * 9 / 8)
+  next.orders.reserve(row_count)
+  next.products.reserve(row_count)
+  next.quantities.reserve(row_count)
+  next
+}
+
 inline fn Batch.keep(edit self, text: [u8]) -> Span {
   start = @text.size
   @text.extend(text)
@@ -150,7 +161,7 @@ inline fn Table.end_row(edit self) {
 
 // A row that isn't finished moves to the next batch.
 fn Table.take_batch(edit self) -> Batch {
-  full = replace(edit @batch, Batch {})
+  full = replace(edit @batch, @batch.empty_like())
   @row.order = @batch.keep(full.text[@row.order.start..@row.order.end])
   @row.product = @batch.keep(full.text[@row.product.start..@row.product.end])
   full
