@@ -208,7 +208,7 @@ const quote_or_line_feed = ascii_set("\"\n")
 pub type Quoted = closed(Span, Size) | still_open(Span, Size) | text_after_quote
 
 // Unescapes a field from `start`, which is inside its quotes, as far as the end of that line.
-pub fn unquote(edit text: [u8], start: Size, separator: u8) -> Quoted {
+pub inline fn unquote(edit text: [u8], start: Size, separator: u8) -> Quoted {
   // Nothing has to move before the first doubled quote.
   var from = start + text[start..].find_in_or_end(quote_or_line_feed)
   var to = from
