@@ -4,7 +4,7 @@ Finds the products that sell together, across millions of baskets, when the tabl
 fit in memory. Every count is exact.
 
 Build it with `stet build -o tmp/together`. Give it a file, or standard input, with one basket to a
-line:
+line, or [a shop's exports](#a-shops-exports) as they come:
 
     $ printf 'Rose,Oud,Rose\nRose,Oud,Iris\nRose,Musk\nIris,Amber\nIris,Amber,Rose\nRose\n' > tmp/baskets
     $ tmp/together --min-count 2 tmp/baskets
@@ -26,7 +26,9 @@ listed from the best seller down, and their companions from the highest lift dow
 | `-t`, `--top N` | 5 | How many companions to list for each product |
 | `--all` | | Lists every companion, whatever `--top` says |
 | `-s`, `--separator NAME` | comma | Or semicolon, tab or space. A name that holds it goes in double quotes, as in CSV |
-| `--memory SIZE` | 256M | Roughly how much to use for counting pairs, from 1M up |
+| `--order-column NAME`, `--product-column NAME` | | Read exports, whose rows have an order and a product in these columns |
+| `--quantity-column NAME` | | Adds up that column too, so that returns cancel sales |
+| `--memory SIZE` | 256M | Roughly how much to use for grouping orders and for counting pairs, from 1M up |
 | `--dense N` | automatic | Moves the boundary: pairs among the N best sellers are dense, and the rest are spilled |
 | `--stats` | | Says on standard error how the counting was divided |
 
@@ -42,12 +44,51 @@ inside quotes. A spreadsheet's "CSV (Macintosh)" ends its lines with a lone CR, 
 A run that lists no pair still prints the header and exits with 0. It says why in one line on standard
 error, with the first of these that applies:
 1. The input has no baskets.
-2. No basket has two different products, rare ones included. Check `--separator`.
+2. No basket has two different products, rare ones included. Check `--separator`, or for exports
+   `--order-column`.
 3. No pair reaches the minimum count. Try a lower `--min-count`.
 
 A run that lists a pair says nothing there, apart from `--stats`. The separator is never guessed, and a
 wrong one can go unnoticed if the names hold the one that was used. With commas, `Oud, Intense;Rose` is
 read as `Oud` and `Intense;Rose`.
+
+## A shop's exports
+An export has a header, and then a row for each order line. Name its columns, and give any number of
+files, or standard input:
+
+    $ cat tmp/01.csv
+    order,product,qty,note
+    A,Rose,2,"Wrap it,
+    please"
+    A,Oud,1,
+    B,Rose,1,
+    B,Iris,1,
+    B,,,shipping
+    C,Iris,1,
+    $ cat tmp/02.csv
+    qty,product,order
+    -1,Rose,A
+    -1,Iris,B
+    1,Oud,B
+    $ tmp/together --order-column order --product-column product --quantity-column qty \
+        --min-count 2 tmp/01.csv tmp/02.csv
+    product,companion,together,product_baskets,companion_baskets,lift
+    Oud,Rose,2,2,2,1.500
+    Rose,Oud,2,2,2,1.500
+
+- All rows with the same order make one basket, in whichever files they are. Column names, orders and
+  products are compared byte for byte after trimming, so `007` isn't `7`.
+- Each file has its own header. Other columns are ignored, and their quoted fields may span lines.
+- A row with no product adds nothing, and one whose fields are all empty is skipped.
+- With `--quantity-column`, a product is in a basket if its quantities in that order add up to more
+  than 0. Without it, each row with a product is a sale. An order with nothing left isn't a basket.
+
+These get no report, exit code 1, and a message with the file and the line where the row begins:
+- a header that lacks a named column, or has it twice
+- a row with more or fewer fields than its header
+- a field in a named column that spans lines
+- a product with an empty order, or with a quantity that isn't one to nine digits after an optional `-`
+- broken quotes, a zero byte or a misplaced CR, in any column
 
 ## How it works
 Each step runs on all cores.
@@ -61,6 +102,11 @@ Each step runs on all cores.
    which are merged (src/spill.stet).
 5. It spills the totals that may be listed, and sorts them a section of the report at a time
    (src/picks.stet). A section that's too long for memory is split first.
+
+Exports take the place of step 1's reading (src/exports.stet). A quoted field may span lines, so one core
+at a time splits them into rows (src/fields.stet and src/rows.stet), while another spills each row to a
+shelf that's chosen by its order (src/orders.stet). All cores then add up a shelf each (src/ledger.stet).
+A shelf that's too large for memory is split first.
 
 ## Time and memory
 `bench/load.sh > tmp/baskets` makes ten million baskets (1.8 GB, with 200,000 products). On four
@@ -85,6 +131,25 @@ product in a basket, 2 to 4 for each pair that's spilled and 8 for each companio
 listed. That's about 470 MB for the first run above, though not all at once. None is left behind,
 with one exception: a kill or Ctrl-C in the moment that one is made leaves it there, empty.
 
+### For exports
+`bench/load.sh | bench/exports.sh tmp/year` writes those ten million baskets as orders, in twelve files
+with 54 million rows (3.5 GB), including returns. These times are from a slower machine with four cores,
+where the first run above takes 1.5 s:
+
+| Options, besides the three columns | Time | Memory | Temporary space |
+|-|-|-|-|
+| none | 13 to 17 s | 70 to 110 MB | 860 MB |
+| `--memory 16M` | 16 to 20 s | 46 MB | 870 MB |
+| `--memory 1M` | 30 to 35 s | 44 MB | 900 MB |
+
+Most of the last two's memory is the 200,000 product names. Temporary files take about 5 bytes for each
+row that has a product, plus the length of its order. A shelf that's split is held again each time, so
+if one order has most of the rows, they can take several times that.
+
+Grouping keeps to about `--memory`, however many orders there are and however many lines a note has. But
+one order is never divided, so each core may hold about 128 bytes for each different product in the
+largest. The name of a product that's always returned is held like any other.
+
 ## What's proved, and what's tested
 Most stages of the counting are proved one at a time, for every call that doesn't panic. **That they
 fit together into the right report, wherever the boundary is, is only tested.** Some proofs suppose
@@ -93,6 +158,8 @@ that the stage before did its job, as the last column says.
 | Stage | What's proved | Where the proof stops |
 |-|-|-|
 | Reading | Wherever a file is cut into ranges, they give each line once, and whole. The parser accepts no text that has a zero byte or a misplaced CR, and only blames a CR if one is misplaced. | The file mustn't change meanwhile, and noticing that it did is only tested. Reading a pipe, parsing lines, which line is blamed and numbering names are only tested. |
+| Exports | Text with a zero byte or a misplaced CR is refused, and so is a header in which a named column wasn't found exactly once. A quantity is accepted just if it's one to nine digits after an optional minus sign, and gets that value. Once a row's fields are known, it's refused just if it breaks a rule, and otherwise gives its quantity just if it has a product. Nothing is printed if a row was refused. | Splitting rows into fields, noticing broken quotes, matching fields to columns and which line is blamed are only tested. |
+| Grouping | A spilled row reads back as it's written. Adding a row changes its own order's total for its product by exactly its quantity, and no other total. Just the totals above 0 are kept, and they come out an order at a time. | That each row reaches one ledger, with the rest of its order, is only tested. So is passing the baskets on to be counted. |
 | Single products | A product counts once for each basket that has it, up to 2^62. A group of lines saves it once for each basket, in a form that reads back. | The names have to come in order of line. Joining the groups into blocks, and the cores' tallies into one, is only tested. |
 | Ranking | Just the products that reach the minimum are kept, with their counts. Each has its own rank, in order of sales and then of name. | |
 | Baskets | A saved basket comes out sorted, and loses only its discarded products. | A block has to start with a basket, and a basket mustn't repeat a product. |
@@ -102,7 +169,7 @@ that the stage before did its job, as the last column says.
 | Spilled counting | The radix sort gives those same totals for a buffer of strips. A run's entry and its key read back, and a merge's sums for a row are exact. | The strips have to be whole, in the band, and repeat no stored column. Writing and reading whole runs, and feeding them to the merge, are only tested. |
 | Choosing | Strength is one consistent order. Sorting a product's companions loses none, and puts none of the top few ahead of a stronger one. A bar only refuses a companion if it admits `--top` others that are at least as strong. A spilled entry reads back. | Giving each product its own companions and its own bar, and thinning a section as it's read, are only tested. |
 | Printing | Lift is rounded to the nearest thousandth. Without `--stats`, a run that succeeds prints a reason once if the report was found to be empty, and otherwise doesn't. | The text of a line is only tested. So are finding that the report is empty, and that the reason is the true one. |
-| Memory | The automatic boundary's counters take at most half of `--memory`. The shares that are planned for counting add up to at most `--memory` while pairs are buffered, and twice that while they're totaled. The store of large baskets and the number of runs in a merge keep to theirs. | What the process really takes is only measured. |
+| Memory | The automatic boundary's counters take at most half of `--memory`. The shares that are planned add up to at most `--memory` while shelves of orders are added up or pairs are buffered, and twice that while pairs are totaled. The store of large baskets and the number of runs in a merge keep to theirs. | What the process really takes is only measured. |
 | Failures | A run that fails never exits with 0, and a failure to print fails the run. The only files that it makes are temporary ones, whose names are removed as they're made. | That a failure to read the input, or of a temporary file, fails the run is only tested. |
 
 **Checked as it runs:** each piece of a temporary file has a CRC-32C, which is checked before the piece
@@ -112,7 +179,12 @@ is used. Damage gets past that about once in four billion times.
 catalog, with tiny buffers, with cores that race, and on full and failing disks. They damage each byte
 of a small run's temporary files in turn, join exports of different styles and encodings, put CRs all
 over them, and write over the input at each moment of a run. The reason for an empty report is compared
-with a model's too, with each separator. These scripts run the built program:
+with a model's too, with each separator. Exports' rows, refusals and baskets are compared with a model's,
+with rows shuffled among files and a pipe, and ledgers so small that every order is split off. These
+scripts run the built program:
+- test/exports.sh compares the report of a year's exports with that of their 200,000 baskets. It holds
+  the peak to memory.sh's limit on two million orders that all begin before any ends, on one huge order,
+  on long orders and on a huge note.
 - test/retail.sh compares every pair of 80,000 baskets with awk's counts.
 - test/large.sh checks two million baskets at several boundaries, and compares some products with
   awk's counts.
