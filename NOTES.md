@@ -1,10 +1,7 @@
 # Notes
 
 ## Open questions about the spec
-1. May a named column's own name span lines in the header, as a spreadsheet's wrapped heading does?
-   For now it's refused, like any other field in that column.
-2. Does a row with no product fail if its order or quantity spans lines? For now it does, since a stray
-   quote there may have swallowed other rows. It's only skipped if all of its fields are empty.
+None.
 
 ## Rules that must always hold
 1. A pair counts once for each basket that has both products, however many of either it has.
@@ -26,6 +23,8 @@
 10. Grouping takes about the memory that I gave it, however many orders there are, and however far
     apart an order's rows lie.
 11. An export with a bad row never gets a report.
+12. With `--max-basket N`, the report is exactly that of just the baskets with at most N different
+    products, whatever the boundary, the memory or the number of cores.
 
 ## Other rules
 - The default input is one basket to a line, and a quantity is a name that's repeated. With
@@ -66,6 +65,8 @@
 ### Exports
 - A column's NAME is trimmed as a field is, so one of only blanks is empty, and ` a` is the same as `a`.
 - Line breaks inside quotes are blanks, so a field of nothing else is empty. It still spans lines.
+- A named column's heading can't span lines. A row with no product still fails if its order or quantity
+  spans lines, unless all of its fields are empty.
 - A file that's given twice is read twice, so its quantities count twice. `-` is standard input.
 - A file is only opened once those before it have been read, so a bad row comes before a later file
   that's missing. A file that changed while it was read gets exit code 2 even if a row looked bad.
@@ -74,3 +75,10 @@
   broken quotes. Then come the number of fields, a field that spans lines, the order and the quantity.
   A header is checked for the order's column, then the product's and then the quantity's.
 - `--stats` counts only the products that are left in some basket.
+
+### `--max-basket`
+- For rule 8, a basket that's left out is still part of the input. So if any was left out and none that
+  stays has a pair, the reason names `--max-basket`, and doesn't blame the input, the separator or the
+  order's column. If one that stays has a pair, the reason is the minimum count.
+- A bad line or row stops the run even if its basket would have been left out.
+- N is read like the other options' numbers, so one of 2^63 or more is refused as out of range.
