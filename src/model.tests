@@ -35,6 +35,11 @@ pub fn expected_report(baskets: [List<Text>], min_count: Int, top: Int) -> Text 
   report
 }
 
+// The baskets that have at most `max_basket` different products.
+pub fn within(baskets: [List<Text>], max_basket: Int) -> List<List<Text>> {
+  baskets.filter(basket => Set.of(basket).size <= max_basket)
+}
+
 pub type Reason = no_baskets | only_singles | too_rare
 
 // Why no pair is listed, or none if one is.

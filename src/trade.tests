@@ -1,0 +1,34 @@
+import ./model
+
+type Product = Id where it < 6
+type Limit = Int where 2 <= it <= 6
+
+// Returns each line's products afterward, and the number of lines that were left out.
+fn after_leaving_out(baskets: [List<Id>], most: MaxBasket) -> (List<List<Id>>, Size) {
+  var ids = baskets.flatten(), spans = List<Span>()
+  for line, basket in baskets { spans.grow_by(basket.size, Span { start: 0, end: 0, line }) }
+
+  left_out = leave_out(edit ids, edit spans, most)
+  var kept = List.filled(baskets.size, List<Id>())
+  for at, span in spans { kept[span.line].push(ids[at]) }
+  (kept, left_out)
+}
+
+test "a basket at the limit stays, however often it repeats its products" {
+  expect after_leaving_out([[1, 2, 3], [1, 2], [], [4, 4, 5, 4, 5], [1, 1, 1, 2, 3]], 2)
+    == ([[], [1, 2], [], [4, 4, 5, 4, 5], []], 2)
+  expect after_leaving_out([[1, 2, 3]], Int.max_value()) == ([[1, 2, 3]], 0)
+  expect after_leaving_out([], 2) == ([], 0)
+}
+
+fn named(baskets: [List<Id>]) -> List<List<Text>> {
+  baskets.filter(basket => not basket.is_empty()).map(basket => basket.map(id => "{id}"))
+}
+
+test "just the model's baskets stay" (drawn: List<List<Product>>, most: Limit) {
+  baskets = drawn.map(basket => basket.map(product => Id(product)))
+  expected = model.within(named(baskets), most)
+  (kept, left_out) = after_leaving_out(baskets, most)
+  expect named(kept) == expected
+  expect left_out == named(baskets).size - expected.size
+}
