@@ -66,6 +66,7 @@ test "each kind of bad row is refused, by the line that it begins on" {
     ("total,,,\"\n\",", :wrong_size(5, 4)),
     ("7,\"Rose\n\",1,", :spans_lines(:product)),
     ("\"7\n8\",,1,", :spans_lines(:order)),
+    ("7,,\"1\n2\",", :spans_lines(:quantity)),
     (" ,Rose,1,", :no_order),
     ("7,Rose,,", :bad_quantity),
     ("7,Rose,1,\"a\nb", :bad_text(:bad_quotes)),
