@@ -12,6 +12,7 @@ import ./names { Id, Names }
 import ./orders { Spiller }
 import ./rows { BadRow, Batch, Columns, Reader, Role }
 import ./survey { Survey }
+import ./trade { MaxBasket }
 
 // Standard input has no name.
 pub data BadExport { file: Text?, row: BadRow, columns: Columns }
@@ -47,6 +48,7 @@ pub fn read(
   separator: Separator,
   budget: Budget,
   folder: Path,
+  max_basket: MaxBasket? = none,
 ) -> Survey {
   claim if succeeds { Reader.read never failed and Reader.finish never failed }
 
@@ -67,7 +69,7 @@ pub fn read(
   }
 
   Sales { names, spiller } = take sales
-  survey.of_orders(names, spiller.finish(), budget, folder)
+  survey.of_orders(names, spiller.finish(), budget, folder, max_basket)
 }
 
 type Export { input: Input, reader: Reader, text: List<u8> = [] }

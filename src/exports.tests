@@ -30,8 +30,8 @@ fn paths_of(files: [Text]) -> List<Path?> {
   paths
 }
 
-fn baskets_in(paths: [Path?], budget: Budget) -> List<List<Text>> {
-  found = read(paths, columns, :comma, budget, ".")
+fn baskets_in(paths: [Path?], budget: Budget, max_basket: MaxBasket? = none) -> List<List<Text>> {
+  found = read(paths, columns, :comma, budget, ".", max_basket)
   baskets = helpers.sorted_baskets(found).map(basket => basket.sorted()).sorted()
   expect found.basket_count == baskets.size
   for id, count in found.sales {
@@ -71,6 +71,9 @@ test "exports give the model's baskets, however their rows are ordered and share
   paths.insert(rng.below(paths.size + 1), none)
   budget = Budget { ..tiny, chunk_bytes: 1 << rng.below(10), ledger_bytes: 1 << rng.below(14) }
   with Stdin = FakeStdin.new(piped) { expect baskets_in(paths, budget) == expected }
+  with Stdin = FakeStdin.new(piped) {
+    expect baskets_in(paths, budget, max_basket: 2) == model.within(expected, 2)
+  }
 }
 
 const sold = "order,product,qty\nA,Rose,2\nB,Iris,1\nC,Musk,1\nA,Oud,1\nD,Oud,1\nB,Rose,1\n"

@@ -14,11 +14,13 @@ import ./pool { Pool }
 import ./saved { Block, Saved, Width }
 import ./scratch { Appender }
 import ./tally { Tally }
+import ./trade { MaxBasket }
 
 pub data Survey {
   names: Names,
   sales: List<Size>,   // the number of baskets that have each product, by Id
   basket_count: Size,  // leaves out empty baskets
+  too_large: Size,     // the number of baskets that were left out, which only add to `names`
   pair_rate: F64,      // a pair's usual total, divided by the sales of both its products
   baskets: Saved,      // in no particular order, and each with no product repeated
 }
@@ -26,7 +28,7 @@ pub data Survey {
 // Whether any basket has two different products. Each adds one to the sales for each that it has.
 pub fn Survey.has_pairs(self) -> Bool { @sales.sum() > @basket_count }
 
-// Leaves out those that were always returned.
+// Leaves out those that were always returned, or only in baskets that were too large.
 pub fn Survey.product_count(self) -> Int { @sales.count(count => count > 0) }
 
 locked port Workers = Pool<Worker>
@@ -36,7 +38,13 @@ locked port Newcomers = NewNames
 const longest_round = 1024
 
 // The saved baskets go in `folder`.
-pub fn read(take input: Input, separator: Separator, budget: Budget, folder: Path) -> Survey {
+pub fn read(
+  take input: Input,
+  separator: Separator,
+  budget: Budget,
+  folder: Path,
+  max_basket: MaxBasket? = none,
+) -> Survey {
   Input { source, file } = take input
   var round = Round { source }, known = Names.new(), round_size = 1, line_count = 0
   with Workers = Pool<Worker>.new(), Newcomers = NewNames {} {
@@ -49,7 +57,7 @@ pub fn read(take input: Input, separator: Separator, budget: Budget, folder: Pat
         line_count,
         (take chunk) => {
           var worker = Workers.borrow()
-            else Worker { file: Appender.new(folder, budget.write_bytes) }
+            else Worker { file: Appender.new(folder, budget.write_bytes), max_basket }
           (start, end) = chunk.load(file, edit worker.text)
           outcome = worker.add_lines(start, end, separator, known, budget)
           Workers.put_back(worker)
@@ -71,10 +79,17 @@ pub fn read(take input: Input, separator: Separator, budget: Budget, folder: Pat
 }
 
 // The same as `read`, for the baskets that are left in some orders.
-pub fn of_orders(take names: Names, take orders: Orders, budget: Budget, folder: Path) -> Survey {
+pub fn of_orders(
+  take names: Names,
+  take orders: Orders,
+  budget: Budget,
+  folder: Path,
+  max_basket: MaxBasket?,
+) -> Survey {
   with Workers = Pool<Worker>.new() {
     _ = cores.map(orders.in_use, shelf => {
-      var worker = Workers.borrow() else Worker { file: Appender.new(folder, budget.write_bytes) }
+      var worker = Workers.borrow()
+        else Worker { file: Appender.new(folder, budget.write_bytes), max_basket }
       orders.each_ledger(shelf, budget, folder, ledger => {
         worker.add_items(ledger.kept(), names.size(), budget)
       })
@@ -125,6 +140,8 @@ pub fn NewNames.take_all(edit self) -> Names { replace(edit @names, Names.new())
 // One core's share of the survey, and the buffers that it uses for each chunk.
 type Worker {
   file: Appender,
+  max_basket: MaxBasket?,
+  too_large: Size = 0,
   blocks: List<Block> = [],
   width: Width = 1,  // of the block that isn't sealed yet
   tally: Tally = Tally.new(),
@@ -167,8 +184,12 @@ fn Worker.add_items(edit self, items: [Item], id_count: Size, budget: Budget) {
   @add_baskets(id_count, budget)
 }
 
-// Counts and saves one of `ids` for each of `spans`.
+// Counts and saves one of `ids` for each of `spans`, except in baskets that are too large.
 fn Worker.add_baskets(edit self, id_count: Size, budget: Budget) {
+  if @max_basket is some(most) {
+    @too_large += trade.leave_out(edit @ids[..@spans.size], edit @spans, most)
+  }
+
   width = saved.width_for(Id(id_count))
   @numbers.grow_to(width * @spans.size + saved.slack_bytes, 0)
   @tally.make_room(id_count)
@@ -192,6 +213,7 @@ fn Worker.end_block(edit self) {
 fn combine(take names: Names, take workers: List<Worker>) -> Survey {
   var sales = List<Size>.filled(names.size(), 0), basket_count = 0
   pair_count = workers.sum(worker => worker.tally.pair_count)
+  too_large = workers.sum(worker => worker.too_large)
   var baskets = Saved { files: [], blocks: [] }
   for idle in take workers {
     var worker = idle
@@ -203,5 +225,5 @@ fn combine(take names: Names, take workers: List<Worker>) -> Survey {
   }
 
   pair_rate = 2.0 * pair_count / max(sales.sum(count => F64(count)), 1.0).powi(2)
-  Survey { names, sales, basket_count, pair_rate, baskets }
+  Survey { names, sales, basket_count, too_large, pair_rate, baskets }
 }

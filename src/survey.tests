@@ -6,9 +6,9 @@ import ./model
 
 with Fs, Disk, FileInfo, FileControl = FakeDisk.new()
 
-fn survey_of(text: Str, chunk_bytes: Size) -> Survey {
+fn survey_of(text: Str, chunk_bytes: Size, max_basket: MaxBasket? = none) -> Survey {
   Fs.files["baskets"] = copy text.bytes
-  read(chunks.open("baskets", chunk_bytes), :comma, Budget { write_bytes: 16 }, ".")
+  read(chunks.open("baskets", chunk_bytes), :comma, Budget { write_bytes: 16 }, ".", max_basket)
 }
 
 fn Survey.sales_by_name(self) -> List<(Text, Int)> {
@@ -39,6 +39,16 @@ test "however the cores share the baskets, one with two products is noticed" {
   simulate(only: [], () => {
     found = survey_of("a\nb,b\n\nc\n{middle}\nb\nd,d,d\n", 4)
     expect found.has_pairs() == (middle == "a,b")
+  })
+}
+
+test "however the cores share the baskets, those that are too large are neither counted nor saved" {
+  chunk_bytes = each(1, 12, 1000)
+  simulate(only: [], () => {
+    found = survey_of("a,b,c\na,a,b,a\n\nc,d,d,e\nb,c,e,a\nc\nb,e,a", chunk_bytes, max_basket: 2)
+    expect found.basket_count == 2 and found.too_large == 4
+    expect found.sales_by_name() == [("a", 1), ("b", 1), ("c", 1), ("d", 0), ("e", 0)]
+    expect sorted_baskets(found) == [["a", "b"], ["c"]]
   })
 }
 
