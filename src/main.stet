@@ -23,6 +23,7 @@ import ./rows { Columns }
 import ./scratch { Scratch, ScratchFailed }
 import ./survey { Survey }
 import ./tile
+import ./trade { MaxBasket }
 
 // The only files that it makes have no names.
 claim never uses files except [
@@ -59,6 +60,7 @@ data Options {
   min_count: AtLeastOne = 5,  // leave out pairs that are in fewer baskets than this
   top: AtLeastOne = 5,  // how many companions to list for each product
   all: Bool,  // list every companion, in place of --top
+  max_basket: MaxBasket?,  // leave out baskets that have more different products than this
   separator: Separator = :comma,  // what's between a basket's names, or a row's fields
   order_column: Text?,  // the column of an export that says which order a row is in
   product_column: Text?,  // the one that has its product
@@ -72,6 +74,7 @@ Options is cli.Cli {
   files as "FILE",
   min_count as "-m --min-count N",
   top as "-t --top N",
+  max_basket as "--max-basket N",
   separator as "-s --separator",
   order_column as "--order-column NAME",
   product_column as "--product-column NAME",
@@ -130,6 +133,11 @@ fn choose_boundary(dense: Size?, catalog: Catalog, pair_rate: F64, sizes: Budget
 
 // What to say if the report turns out to list no pair.
 fn why_empty(found: Survey, options: Options) -> Text {
+  // A basket that was left out had pairs, which would make the next two reasons false.
+  if found.too_large > 0 and not found.has_pairs() {
+    return "every basket that has a pair was left out; try a higher --max-basket"
+  }
+
   if found.basket_count == 0 { return "the input has no baskets" }
   if not found.has_pairs() {
     if options.order_column is not none {
@@ -147,8 +155,11 @@ fn read_input(options: Options, columns: Columns?, sizes: Budget, folder: Path) 
   var paths: List<Path?> = options.files.map(file => file.path())
   if paths.is_empty() { paths.push(none) }
   match columns {
-    some(named) => exports.read(paths, named, options.separator, sizes, folder)
-    none => survey.read(chunks.open(paths[0], sizes.chunk_bytes), options.separator, sizes, folder)
+    some(named) => exports.read(paths, named, options.separator, sizes, folder, options.max_basket)
+    none => {
+      input = chunks.open(paths[0], sizes.chunk_bytes)
+      survey.read(input, options.separator, sizes, folder, options.max_basket)
+    }
   }
 }
 
@@ -181,6 +192,7 @@ fn run(options: Options, columns: Columns?) {
   bands = Plan.new(catalog, found.pair_rate, boundary, sizes)
   if options.stats {
     io.print_error("baskets: {catalog.basket_count}")
+    if options.max_basket is not none { io.print_error("too large: {found.too_large}") }
     io.print_error("products: {found.product_count()}")
     io.print_error("too rare: {found.product_count() - catalog.size()}")
     io.print_error("dense: {boundary} in {bands.tiles.size.with_noun("tile", "tiles")}")

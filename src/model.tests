@@ -40,17 +40,20 @@ pub fn within(baskets: [List<Text>], max_basket: Int) -> List<List<Text>> {
   baskets.filter(basket => Set.of(basket).size <= max_basket)
 }
 
-pub type Reason = no_baskets | only_singles | too_rare
+pub type Reason = no_baskets | only_singles | too_large | too_rare
 
 // Why no pair is listed, or none if one is.
-pub fn expected_reason(baskets: [List<Text>], min_count: Int) -> Reason? {
+pub fn expected_reason(baskets: [List<Text>], min_count: Int, max_basket: Int) -> Reason? {
   if baskets.all(basket => basket.is_empty()) { return :no_baskets }
   if baskets.all(basket => basket.all(name => name == basket[0])) { return :only_singles }
 
-  products = Set.of(baskets.flatten()).keys()
+  kept = within(baskets, max_basket)
+  if kept.all(basket => basket.all(name => name == basket[0])) { return :too_large }
+
+  products = Set.of(kept.flatten()).keys()
   for a in products {
     for b in products {
-      together = baskets.count(basket => basket.has(a) and basket.has(b))
+      together = kept.count(basket => basket.has(a) and basket.has(b))
       if a != b and together >= min_count { return none }
     }
   }
