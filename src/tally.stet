@@ -47,7 +47,7 @@ spec fn lines_with(id: Id, ids: [Id], spans: [Span], end: Int) -> Int {
     + Int(is_first_mention(ids, spans, end - 1) and ids[end - 1] == id)
 }
 
-spec fn are_in_order(spans: [Span]) -> Bool {
+pub spec fn are_in_order(spans: [Span]) -> Bool {
   every j in 0..spans.size {
     every i in 0..j { spans[i].line <= spans[j].line }
   }
@@ -186,7 +186,7 @@ simd fn Tally.add_group(
   size
 }
 
-spec fn starts_line(spans: [Span], at: Int) -> Bool {
+pub spec fn starts_line(spans: [Span], at: Int) -> Bool {
   0 <= at < spans.size and (at == 0 or spans[at].line != spans[at - 1].line)
 }
 
