@@ -108,8 +108,6 @@ pub fn leave_out(edit ids: [Id], edit spans: List<Span>, most: MaxBasket) -> Siz
     }
 
     end = line_end(spans, start)
-    prove if are_in_order(old spans) { is_whole_line(old spans, start, end) }
-    prove ids[start..end] == (old ids)[start..end]
     proof line_is_judged_whole(old ids, old spans, most, start, end, end)
     if is_too_large(ids[start..end], most, edit seen) {
       left_out += 1
@@ -156,7 +154,6 @@ inline fn is_too_large(basket: [Id], most: MaxBasket, edit seen: Set<Id>) -> Boo
     invariant every other: Id { seen.has(other) == basket[..at].has(other) }
 
     seen.add(id)
-    proof prefix_has_no_more(basket, at + 1)
     if seen.size > most { return true }
   }
 

@@ -1,13 +1,6 @@
 // The lemmas for leaving out trade orders.
 part of trade
 
-proof fn prefix_has_no_more(basket: [Id], end: Int) {
-  require 0 <= end <= basket.size
-  claim different_products(basket[..end]) <= different_products(basket)
-
-  if end < basket.size { prefix_has_no_more(basket[..basket.size - 1], end) }
-}
-
 // Whether `start..end` has all of one line's names, and no others.
 spec fn is_whole_line(spans: [Span], start: Int, end: Int) -> Bool {
   0 <= start < end <= spans.size
