@@ -25,6 +25,7 @@ listed from the best seller down, and their companions from the highest lift dow
 | `-m`, `--min-count N` | 5 | Leaves out pairs that are in fewer baskets |
 | `-t`, `--top N` | 5 | How many companions to list for each product |
 | `--all` | | Lists every companion, whatever `--top` says |
+| `--max-basket N` | no limit | Leaves out baskets with more than N different products, such as [trade orders](#trade-orders). N is at least 2 |
 | `-s`, `--separator NAME` | comma | Or semicolon, tab or space. A name that holds it goes in double quotes, as in CSV |
 | `--order-column NAME`, `--product-column NAME` | | Read exports, whose rows have an order and a product in these columns |
 | `--quantity-column NAME` | | Adds up that column too, so that returns cancel sales |
@@ -46,7 +47,8 @@ error, with the first of these that applies:
 1. The input has no baskets.
 2. No basket has two different products, rare ones included. Check `--separator`, or for exports
    `--order-column`.
-3. No pair reaches the minimum count. Try a lower `--min-count`.
+3. Every basket that has a pair was left out. Try a higher `--max-basket`.
+4. No pair reaches the minimum count, in the baskets that stay. Try a lower `--min-count`.
 
 A run that lists a pair says nothing there, apart from `--stats`. The separator is never guessed, and a
 wrong one can go unnoticed if the names hold the one that was used. With commas, `Oud, Intense;Rose` is
@@ -90,10 +92,31 @@ These get no report, exit code 1, and a message with the file and the line where
 - a product with an empty order, or with a quantity that isn't one to nine digits after an optional `-`
 - broken quotes, a zero byte or a misplaced CR, in any column
 
+## Trade orders
+Salons and resellers order dozens of products at once, which says nothing about what a shopper likes
+together. A basket of 100 products has 4,950 pairs, so a few of them can fill the report with chance
+companions. If your input has such orders, give a limit that's above what a shopper would buy, such as
+`--max-basket 40`. Here it's 2, for the six baskets at the top:
+
+    $ tmp/together --max-basket 2 --min-count 1 --top 1 tmp/baskets
+    product,companion,together,product_baskets,companion_baskets,lift
+    Rose,Musk,1,3,1,1.333
+    Amber,Iris,1,1,1,4.000
+    Iris,Amber,1,1,1,4.000
+    Musk,Rose,1,1,3,1.333
+    Oud,Rose,1,1,3,1.333
+
+- A basket with more than N different products is left out whole, and one with exactly N stays. Rare
+  products count toward that size, and quantities don't. For exports, it's the size after any returns.
+- The report is exactly that of the baskets that stay. The others add nothing to any pair, to any
+  product's baskets or to the number of baskets behind lift.
+- `--stats` says how many were left out, as `too large: K` just after `baskets:`. Its other lines
+  describe only the baskets that stay.
+
 ## How it works
 Each step runs on all cores.
 1. It reads the input once, counts single products and saves the baskets as numbers (src/survey.stet
-   and src/tally.stet).
+   and src/tally.stet). Any that are over `--max-basket` are left out before that (src/trade.stet).
 2. It discards the products that are below the minimum count, and ranks the rest (src/catalog.stet).
 3. It cuts the triangle of pairs into bands of rows (src/plan.stet), and buffers each band's pairs
    (src/strips.stet). Popular bands are dense tiles of 16-bit counters, with carries (src/tile.stet).
@@ -120,6 +143,8 @@ cores, with that file in the system's cache and the report going to a file, they
 | `--memory 16M` | 0.9 s | 44 MB | 76 MB |
 
 A busy machine can take half as long again. A pipe has to be read in order, and takes 1.7 s.
+With `--max-basket 40`, the first run takes about the same time and memory. Names are held even if
+they're only in baskets that were left out.
 
 These are held on top of `--memory`: the product names (64 bytes or more each), a few numbers for each
 product on each core, up to 5 MB for each GB of input, and up to ten times the longest line on each
@@ -160,6 +185,7 @@ that the stage before did its job, as the last column says.
 | Reading | Wherever a file is cut into ranges, they give each line once, and whole. The parser accepts no text that has a zero byte or a misplaced CR, and only blames a CR if one is misplaced. | The file mustn't change meanwhile, and noticing that it did is only tested. Reading a pipe, parsing lines, which line is blamed and numbering names are only tested. |
 | Exports | Text with a zero byte or a misplaced CR is refused, and so is a header in which a named column wasn't found exactly once. A quantity is accepted just if it's one to nine digits after an optional minus sign, and gets that value. Once a row's fields are known, it's refused just if it breaks a rule, and otherwise gives its quantity just if it has a product. Nothing is printed if a row was refused. | Splitting rows into fields, noticing broken quotes, matching fields to columns and which line is blamed are only tested. |
 | Grouping | A spilled row reads back as it's written. Adding a row changes its own order's total for its product by exactly its quantity, and no other total. Just the totals above 0 are kept, and they come out an order at a time. | That each row reaches one ledger, with the rest of its order, is only tested. So is passing the baskets on to be counted. |
+| Trade orders | A basket with at most N different products stays just as it was, and nothing is left of a larger one. Each that's left out is counted once. | The names have to come in order of line. That the limit is applied to each basket before it's counted, and adding up the cores' counts for `too large`, are only tested. |
 | Single products | A product counts once for each basket that has it, up to 2^62. A group of lines saves it once for each basket, in a form that reads back. | The names have to come in order of line. Joining the groups into blocks, and the cores' tallies into one, is only tested. |
 | Ranking | Just the products that reach the minimum are kept, with their counts. Each has its own rank, in order of sales and then of name. | |
 | Baskets | A saved basket comes out sorted, and loses only its discarded products. | A block has to start with a basket, and a basket mustn't repeat a product. |
@@ -180,11 +206,13 @@ catalog, with tiny buffers, with cores that race, and on full and failing disks.
 of a small run's temporary files in turn, join exports of different styles and encodings, put CRs all
 over them, and write over the input at each moment of a run. The reason for an empty report is compared
 with a model's too, with each separator. Exports' rows, refusals and baskets are compared with a model's,
-with rows shuffled among files and a pipe, and ledgers so small that every order is split off. These
-scripts run the built program:
+with rows shuffled among files and a pipe, and ledgers so small that every order is split off. So
+are the baskets, the report and the reason with `--max-basket`. These scripts run the built program:
 - test/exports.sh compares the report of a year's exports with that of their 200,000 baskets. It holds
   the peak to memory.sh's limit on two million orders that all begin before any ends, on one huge order,
   on long orders and on a huge note.
+- test/trade.sh compares `--max-basket` on 100,000 baskets, and on their exports, with the report of
+  those that awk keeps, at different boundaries and memory, on one core and on four.
 - test/retail.sh compares every pair of 80,000 baskets with awk's counts.
 - test/large.sh checks two million baskets at several boundaries, and compares some products with
   awk's counts.
