@@ -177,26 +177,27 @@ largest. The name of a product that's always returned is held like any other.
 
 ## What's proved, and what's tested
 Most stages of the counting are proved one at a time, for every call that doesn't panic. **That they
-fit together into the right report, wherever the boundary is, is only tested.** Some proofs suppose
-that the stage before did its job, as the last column says.
+fit together into the right report, wherever the boundary is, is only tested.** That includes handing
+each stage's results to the next. Many proofs also suppose that the stage before did its job: that names
+come in order of line, say, or that buffered pairs are intact and in the right band.
 
-| Stage | What's proved | Where the proof stops |
+| Stage | What's proved | What's only tested |
 |-|-|-|
-| Reading | Wherever a file is cut into ranges, they give each line once, and whole. The parser accepts no text that has a zero byte or a misplaced CR, and only blames a CR if one is misplaced. | The file mustn't change meanwhile, and noticing that it did is only tested. Reading a pipe, parsing lines, which line is blamed and numbering names are only tested. |
-| Exports | Text with a zero byte or a misplaced CR is refused, and so is a header in which a named column wasn't found exactly once. A quantity is accepted just if it's one to nine digits after an optional minus sign, and gets that value. Once a row's fields are known, it's refused just if it breaks a rule, and otherwise gives its quantity just if it has a product. Nothing is printed if a row was refused. | Splitting rows into fields, noticing broken quotes, matching fields to columns and which line is blamed are only tested. |
-| Grouping | A spilled row reads back as it's written. Adding a row changes its own order's total for its product by exactly its quantity, and no other total. Just the totals above 0 are kept, and they come out an order at a time. | That each row reaches one ledger, with the rest of its order, is only tested. So is passing the baskets on to be counted. |
-| Trade orders | A basket with at most N different products stays just as it was, and nothing is left of a larger one. Each that's left out is counted once. | The names have to come in order of line. That the limit is applied to each basket before it's counted, and adding up the cores' counts for `too large`, are only tested. |
-| Single products | A product counts once for each basket that has it, up to 2^62. A group of lines saves it once for each basket, in a form that reads back. | The names have to come in order of line. Joining the groups into blocks, and the cores' tallies into one, is only tested. |
-| Ranking | Just the products that reach the minimum are kept, with their counts. Each has its own rank, in order of sales and then of name. | |
-| Baskets | A saved basket comes out sorted, and loses only its discarded products. | A block has to start with a basket, and a basket mustn't repeat a product. |
-| Bands | Wherever the boundary is, each row is in one planned band, which is short enough for 16 bits to tell its rows apart. The same goes for products and the report's sections. | Splitting a long section is only tested. |
-| Buffering | Each strip gives back its row and its columns, if its basket is sorted. | That every pair is in just one strip, which reaches its band's tile or shelf intact and refers to the right part of the store, is only tested. |
-| Dense counting | A tile's total for each pair rises by just the times that the strips have it, at any size. A row reads back as the exact totals of just the pairs that reach the minimum. | The strips have to be whole, and in the band. |
-| Spilled counting | The radix sort gives those same totals for a buffer of strips. A run's entry and its key read back, and a merge's sums for a row are exact. | The strips have to be whole, in the band, and repeat no stored column. Writing and reading whole runs, and feeding them to the merge, are only tested. |
-| Choosing | Strength is one consistent order. Sorting a product's companions loses none, and puts none of the top few ahead of a stronger one. A bar only refuses a companion if it admits `--top` others that are at least as strong. A spilled entry reads back. | Giving each product its own companions and its own bar, and thinning a section as it's read, are only tested. |
-| Printing | Lift is rounded to the nearest thousandth. Without `--stats`, a run that succeeds prints a reason once if the report was found to be empty, and otherwise doesn't. | The text of a line is only tested. So are finding that the report is empty, and that the reason is the true one. |
-| Memory | The automatic boundary's counters take at most half of `--memory`. The shares that are planned add up to at most `--memory` while shelves of orders are added up or pairs are buffered, and twice that while pairs are totaled. The store of large baskets and the number of runs in a merge keep to theirs. | What the process really takes is only measured. |
-| Failures | A run that fails never exits with 0, and a failure to print fails the run. The only files that it makes are temporary ones, whose names are removed as they're made. | That a failure to read the input, or of a temporary file, fails the run is only tested. |
+| Reading | Wherever a file is divided among the cores, each line is read once, and whole, if the file doesn't change meanwhile. Text with a zero byte or a misplaced CR is refused, and a CR is only blamed if one is misplaced. | Noticing that a file changed, reading a pipe, splitting lines into names, telling names apart, and which line is blamed. |
+| Exports | Text with a zero byte or a misplaced CR is refused, and so is a header in which a named column wasn't found exactly once. A quantity is accepted just if it's one to nine digits after an optional minus sign, and gets that value. Going by the fields that were found, a row is refused just if it breaks a rule, and otherwise gives its quantity just if it has a product. No report is printed if a row was refused. | Finding a row's fields, counting them and matching them to columns. Noticing broken quotes, a blank row or a field that spans lines. That a good header is accepted, and which line is blamed. |
+| Grouping | A row reads back from the form in which it's spilled. Adding a row changes its own order's total for its product by exactly its quantity, and no other total. Just the totals above 0 are kept, and they come out an order at a time. | That each row is added once, and with the rest of its order. |
+| Trade orders | A basket with at most N different products stays just as it was, and nothing is left of a larger one. Each that's left out is counted once. | That the limit is applied to each basket before it's counted, and adding up the counts for `too large`. |
+| Single products | A product counts once for each basket that has it. It's saved once for each too, in a form that reads back. | Putting the saved baskets together in files, adding up the cores' counts, and the number of baskets behind lift. |
+| Ranking | Just the products that reach the minimum are kept, with their counts. Each has its own rank, in order of sales and then of name. | Looking up a product's name. |
+| Baskets | A saved basket comes out sorted, and loses only the products that are too rare. | That it arrives whole, with no product repeated. |
+| Bands | Wherever the boundary is, the plan puts each row of the triangle in exactly one band, and each product in exactly one section of the report. | Splitting a long section. |
+| Buffering | Pairs read back from the short form in which they're buffered. | That each of a basket's pairs is buffered exactly once, and reaches its band intact. That a large basket's pairs refer to the right copy of that basket. |
+| Dense counting | A pair's total rises by one each time that it's in a buffer, however large the total gets. A row reads back as the exact totals of just the pairs that reach the minimum. | Sharing the tiles among the cores. |
+| Spilled counting | Sorting one buffer gives the exact totals of just its pairs that reach the minimum. A pair and its total read back from the form in which they're spilled. A merge adds up exactly what it's given. | Writing and reading whole runs, and feeding them to the merge. |
+| Choosing | Companions are compared in one consistent order. Sorting them loses none, and puts none of the top few ahead of a stronger one. The filter that drops weak ones early only does so if it keeps `--top` others that are at least as strong. | Giving each product its own companions and its own filter, and cutting its sorted list down to `--top`. |
+| Printing | Lift is worked out from the counts that it's given, to the nearest thousandth. Without `--stats`, a run that succeeds prints one message if the report was found to be empty, and otherwise none. | The text of a line, finding that the report is empty, and that the message gives the true reason. |
+| Memory | The automatic boundary's counters take at most half of `--memory`. The planned shares add up to at most `--memory` while orders are added up or pairs are buffered, and twice that while pairs are totaled. The copies of large baskets and the number of runs in a merge keep to their shares. | What the process really takes. |
+| Failures | Once the options are accepted, a run that fails never exits with 0. A failure to print the report fails the run. The program asks to create no files but temporary ones. | Which exit code a failure gets. That a bad option, input that can't be read or a failing temporary file fails the run. That no temporary file is left behind, which isn't so if it runs out of open files (see [REVIEWS.md](REVIEWS.md)). |
 
 **Checked as it runs:** each piece of a temporary file has a CRC-32C, which is checked before the piece
 is used. Damage gets past that about once in four billion times.
