@@ -65,3 +65,53 @@ These look deliberate, but each gave a misleading report or a risky one, with ex
 - **A change that keeps a file's size and time isn't noticed.** A pair was in no basket before such a change
   and in 2,000 after it, and the report said 1,000.
 - **Names are printed as they came,** so a spreadsheet may take one such as `=1+1` for a formula.
+
+## 2027-01-08, at 4258709
+A second review of the same code, which looked where the first didn't. There are two more bugs, both
+minor. Neither gives a wrong report. The three above are still open.
+
+### What I tried
+- 11,500 runs against a model of my own, as baskets and as exports, with `STET_CORES` from 1 to 256. They
+  had names of about 32, 64, 128 and 256 bytes that differ in one byte, names full of quotes and separators,
+  catalogs of about 128, 256 and 32,768, sorted input and notes of 3,000 lines. All agreed.
+- Sizes past 24 and 32 bits: 17.5 million products, a pair in 4.4 billion baskets, and a bad line with
+  the number 4,400,000,001. Also one basket of 90,000 products among 500,000 small ones. All were exact.
+- README.md's 54 million rows of exports, with `STET_CORES` from 1 to 64 and down to `--memory 1M`. Each
+  report was that of their baskets. On four cores, memory and temporary space were as README.md says.
+- A terminal, sockets, pipes that don't block, a connection that's reset, closed or full standard
+  streams, signals while reading and printing, odd values of `$TMPDIR`, and file and column names in
+  Latin-1. Each gave the right report or a fitting failure.
+
+### Bugs
+**4. A file of baskets that's still growing is refused for broken quotes that it doesn't have.**
+
+    yes '"Oud, Intense","Rose de Mai"' | head -n 1000000 > tmp/growing
+    yes '"Oud, Intense","Rose de Mai"' | head -n 20000000 >> tmp/growing &
+    sleep 0.02; tmp/main tmp/growing; echo $?; wait
+
+- Right: exit code 2 and "it has changed since it was read". README.md gives 2 to a file that changes while
+  it's read, and NOTES.md adds "even if lines were only added". Growing exports got that in 20 runs of 20.
+- Seen: exit code 1 and "line N: a quoted name must end at its closing quote", in 15 runs of 20. The user
+  is sent to mend a line that's good, and the finished file is accepted.
+
+**5. With `--memory 1M`, memory grows faster with the input than README.md says.**
+
+    yes Rose,Oud,Iris | head -c 8000000000 > tmp/long; /usr/bin/time -f %M tmp/main --memory 1M tmp/long
+
+- Right: at most about 53 MB. The first GB alone takes 18 MB, and README.md allows "up to 5 MB for each GB
+  of input".
+- Seen: 68 MB, or 7 MB for each GB. With `--memory 4M` it took 26 MB, so asking for less took more.
+
+### For the owner to decide
+- **One catch-all order can take many GB of temporary space.** In README.md's exports, I renamed one order in
+  50 to `guest`, which made one basket of about 129,000 products. The run took 21 s and 11 GB, up from 7 s
+  and 0.85 GB. A basket of 65,000 best sellers costs almost nothing, but one of 100,000 took 2.7 GB, and one
+  of 150,000 took 16 GB and 40 s. That's within README.md's bytes for each pair, and `--max-basket 1000`
+  avoids it. But nothing warns of such a basket, even in `--stats`.
+- **An export that's given without the column options is read as baskets,** with exit code 0. Its orders
+  and quantities are listed as products, as in `1,Rose,2,4,2,1.250`.
+- **Returns count as sales if `--quantity-column` is forgotten,** even when the header has a `qty`.
+- **Names that look the same can be two products.** A no-break space after `Rose` isn't trimmed, and `Léa`
+  in Latin-1 isn't `Léa` in UTF-8. Their sales are split, with no warning.
+- **A file with lone CRs is held whole before it's refused,** since it's one line. The ten million baskets
+  took 1.8 GB with `--memory 16M`, from a file or a pipe.
