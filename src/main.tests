@@ -700,3 +700,44 @@ test "with --max-basket, the report is the model's for the baskets that stay" (
     }
   })
 }
+
+fn second_header(line_number: Int, file: Str = "") -> CommandResult {
+  refusal(
+    1,
+    "{file}line {line_number}: this row is a second header; give the exports as separate files",
+  )
+}
+
+test "a second header is refused, whatever its columns" with scenarios {
+  with_tool(() => {
+    joined = "order,product\n1,Rose\n1,Oud\nproduct,order\nRose,2\nOud,2\nRose,3\nOud,3\n"
+    expect run_command("{by_order} -m 1", input: joined) == second_header(4)
+
+    write_file("01.csv", "order,product\n1,Rose\n1,Oud\n")
+    write_file(
+      "rest.csv",
+      "\u{feff}order,product,note,date\r\n2,Rose,\"Wrap it,\r\nplease\",1 May\r\n2,Oud,,1 May\r\n"
+        + "\u{feff}date,,\"product\", order \r\n2 June,,Rose,3\r\n",
+    )
+    expect run_command("{by_order} -m 1 01.csv rest.csv") == second_header(5, `"rest.csv": `)
+
+    wider = "order;product;qty\n1;Rose;1\n1;Oud;1\ndate;qty;order;note;product\n2 June;1;2;;Rose\n"
+    expect run_command("{with_returns} -s semicolon -m 1", input: wider) == second_header(4)
+  })
+}
+
+test "a row with just one column's name is ordinary data" with scenarios {
+  input = """
+    order,product,note
+    1,Rose,order
+    1,Oud,"order,product"
+    order,Rose,order
+    order,Oud,Product
+    2,product,product
+
+    """
+  with_tool(() => {
+    expect run_command("{by_order} -m 1", input: input)
+      == report_of("Oud,Rose,2,2,2,1.500\nRose,Oud,2,2,2,1.500")
+  })
+}
