@@ -76,6 +76,21 @@ test "exports give the model's baskets, however their rows are ordered and share
   }
 }
 
+test "exports that are joined are refused where the second begins" (seed: u32) {
+  var rng = random.new(seed), texts = List<Text>()
+  for _ in 0..2 + rng.below(2) {
+    sales =
+      List.filled_by(rng.below(4), n => model.Sale { order: "1", product: "{n}", quantity: 1 })
+    texts.push(["", "\u{feff}"][rng.below(2)] + export_of(sales, edit rng) + "\n")
+  }
+
+  paths = paths_of([texts.join("")])
+  named = Columns { ..columns, quantity: if rng.below(2) == 0 { none } else { columns.quantity } }
+  budget = Budget { ..tiny, chunk_bytes: 1 << rng.below(10) }
+  expect read(paths, named, :comma, budget, ".") fails BadExport { row, .. }
+    and row.line == texts[0].count("\n") + 1
+}
+
 const sold = "order,product,qty\nA,Rose,2\nB,Iris,1\nC,Musk,1\nA,Oud,1\nD,Oud,1\nB,Rose,1\n"
 
 test "with cores that race and a disk that fails, the baskets are right or the run fails" {

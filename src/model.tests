@@ -165,6 +165,7 @@ pub fn sales_in(text: [u8], separator: u8, names: [Text]) -> List<Sale> {
   var sales = List<Sale>()
   for index, row in rows {
     bad = BadRow { line: row.line }
+    if index > 0 and names[..2].all(name => row.cells.any(cell => cell.text == name)) { fail bad }
     if row.cells.size != rows[0].cells.size { fail bad }
 
     var named = List<Text>()

@@ -97,6 +97,20 @@ const odd_fields: List<Text> = [
   "\u{0}",
 ]
 
+// The columns' names as a header may write them, and fields that only look like those.
+const headings: List<Text> = [
+  "order",
+  "\u{feff}\"order\"",
+  "\"order\n\"",
+  "product",
+  "\" product \"",
+  "qty",
+  "Order",
+  "products",
+  "\"order\nproduct\"",
+  "1",
+]
+
 test "an export is read or refused as the model says, wherever the chunks end" (
   seed: u32,
   separator: Separator,
@@ -114,6 +128,11 @@ test "an export is read or refused as the model says, wherever the chunks end" (
 
     for _ in 0..rng.below(3) {
       grid[rng.below(grid.size)][rng.below(header.size)] = odd_fields[rng.below(odd_fields.size)]
+    }
+
+    if rng.below(3) == 0 {
+      names_and_others = List.filled_by(3 + rng.below(3), _ => headings[rng.below(headings.size)])
+      grid.insert(1 + rng.below(grid.size), names_and_others)
     }
 
     grid.insert(rng.below(grid.size + 1), List<Text>.filled(rng.below(6), ""))
