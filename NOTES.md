@@ -22,7 +22,7 @@ None.
    rows are ordered or shared among files, and whatever the boundary, the memory or the number of cores.
 10. Grouping takes about the memory that I gave it, however many orders there are, and however far
     apart an order's rows lie.
-11. An export with a bad row never gets a report.
+11. An export with a bad row or a second header never gets a report.
 12. With `--max-basket N`, the report is exactly that of just the baskets with at most N different
     products, whatever the boundary, the memory or the number of cores.
 
@@ -33,7 +33,7 @@ None.
 - Pairs may go to disk before they're combined.
 - Names are compared byte for byte, so case matters, and they're printed as they came. Blanks around
   a name are ignored, even inside quotes, and so are empty names. So is a byte-order mark before any
-  name, so exports can be joined with `cat`, if each ends its last line.
+  name, so files with one basket to a line can be joined with `cat`, if each ends its last line.
 - With one basket to a line, there's no header, a name can't span lines, and only one file is taken.
 - A line with no names isn't a basket. One with a single product is, and counts toward lift.
 - A quoted name that isn't closed, or has text after it, stops the run and gives its line number.
@@ -72,8 +72,9 @@ None.
   that's missing. A file that changed while it was read gets exit code 2 even if a row looked bad.
 - Each file is an input of its own for rule 7, and a quote can't be closed in the next file.
 - If a row has several problems, the message is for its first line with a zero byte, a misplaced CR or
-  broken quotes. Then come the number of fields, a field that spans lines, the order and the quantity.
-  A header is checked for the order's column, then the product's and then the quantity's.
+  broken quotes. Then come a second header, the number of fields, a field that spans lines, the order
+  and the quantity. A header is checked for the order's column, then the product's and then the
+  quantity's.
 - `--stats` counts only the products that are left in some basket.
 
 ### `--max-basket`

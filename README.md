@@ -87,10 +87,21 @@ files, or standard input:
 
 These get no report, exit code 1, and a message with the file and the line where the row begins:
 - a header that lacks a named column, or has it twice
+- a second header, which is a later row with the order column's name in one field and the product
+  column's in another, in any columns. A true sale that has both names is refused too. One name alone is
+  ordinary data.
 - a row with more or fewer fields than its header
 - a field in a named column that spans lines
 - a product with an empty order, or with a quantity that isn't one to nine digits after an optional `-`
 - broken quotes, a zero byte or a misplaced CR, in any column
+
+So exports can't be joined with `cat` or `zcat`, though files with one basket to a line can. If they're
+compressed, unpack them first, or in bash or zsh give each a pipe of its own:
+
+    tmp/together --order-column order --product-column product \
+        <(gzip -dc 01.csv.gz) <(gzip -dc 02.csv.gz)
+
+A pipe looks finished even if gzip failed, so check the files with `gzip -t` first.
 
 ## Trade orders
 Salons and resellers order dozens of products at once, which says nothing about what a shopper likes

@@ -24,6 +24,7 @@ pub BadExport is Shown {
       :bad_text(kind) => kind.message
       :missing_column(role) => "the header has no column {@column(role)}"
       :repeated_column(role) => "the header has the column {@column(role)} more than once"
+      :second_header => "this row is a second header; give the exports as separate files"
       :wrong_size(found, expected) => "the header has {expected} fields, but this row has {found}"
       :spans_lines(role) => "a field in the column {@column(role)} can't span lines"
       :no_order => "a row with a product must have an order"

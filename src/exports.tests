@@ -88,7 +88,7 @@ test "exports that are joined are refused where the second begins" (seed: u32) {
   named = Columns { ..columns, quantity: if rng.below(2) == 0 { none } else { columns.quantity } }
   budget = Budget { ..tiny, chunk_bytes: 1 << rng.below(10) }
   expect read(paths, named, :comma, budget, ".") fails BadExport { row, .. }
-    and row.line == texts[0].count("\n") + 1
+    and row == BadRow { line: texts[0].count("\n") + 1, problem: :second_header }
 }
 
 const sold = "order,product,qty\nA,Rose,2\nB,Iris,1\nC,Musk,1\nA,Oud,1\nD,Oud,1\nB,Rose,1\n"

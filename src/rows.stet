@@ -23,6 +23,7 @@ pub type Problem =
   | bad_text(lines.Problem)
   | missing_column(Role)
   | repeated_column(Role)
+  | second_header
   | wrong_size(found: Size, expected: Size)
   | spans_lines(Role)
   | no_order
@@ -77,6 +78,8 @@ inline fn Batch.keep(edit self, text: [u8]) -> Span {
 type Row {
   size: Size = 0,
   is_blank: Bool = true,
+  has_order_heading: Bool = false,  // in any column
+  has_product_heading: Bool = false,
   spans_lines: Role? = none,  // a named column whose field does
   order: Span = Span { start: 0, end: 0 },
   product: Span = Span { start: 0, end: 0 },
@@ -87,13 +90,20 @@ type Row {
 inline fn Row.sold(self, header_size: Size) -> Quantity? {
   spec has_product = not @is_blank and @product.start != @product.end
   spec is_misshapen = not @is_blank and (@size != header_size or @spans_lines is not none)
+  spec is_header = @has_order_heading and @has_product_heading
   claim fails
-    == (is_misshapen or (has_product and (@order.start == @order.end or @quantity is none)))
+    == (is_header
+      or is_misshapen
+      or (has_product and (@order.start == @order.end or @quantity is none)))
+
+  // A second header isn't blamed for anything else, since it needn't fit the first.
+  claim is_header == fails Problem.second_header
 
   // No product is dropped in silence, and nothing else is counted.
   claim if succeeds { (result is not none) == has_product }
   claim if succeeds and has_product { result == @quantity }
 
+  if @has_order_heading and @has_product_heading { fail Problem.second_header }
   if @is_blank { return none }
   if @size != header_size { fail Problem.wrong_size(@size, header_size) }
   if @spans_lines is some(role) { fail Problem.spans_lines(role) }
@@ -114,6 +124,13 @@ fn check_header(roles: [Role?], columns: Columns) {
     if count == 0 and columns.name(role) is not none { fail Problem.missing_column(role) }
     if count > 1 { fail Problem.repeated_column(role) }
   }
+}
+
+// Every field is tested, and most are told apart by their size or first byte, without a call.
+inline fn is_heading(field: [u8], name: [u8]) -> Bool {
+  claim result == (field == name)
+
+  field.size == name.size and field.first() == name.first() and field == name
 }
 
 // Puts fields together into rows.
@@ -138,6 +155,8 @@ inline fn Table.add(edit self, field: Field) {
 
   @row.size += 1
   @row.is_blank &= field.text.is_empty()
+  if is_heading(field.text, @columns.order) { @row.has_order_heading = true }
+  if is_heading(field.text, @columns.product) { @row.has_product_heading = true }
   if field.ends_row {
     @end_row() catch problem { fail BadRow { line: field.row_line, problem } }
   }

@@ -62,7 +62,13 @@ test "a header has to have each named column once, and on one line" {
 
 test "each kind of bad row is refused, by the line that it begins on" {
   for (row, problem) in [
-    ("7,Rose,1", Problem.wrong_size(3, 4)),
+    ("product,order", Problem.second_header),
+    ("\"order\n\",product,qty,", :second_header),
+    (",Rose,order,product", :second_header),
+    ("order,product,\"a\nb\"c", :bad_text(:bad_quotes)),
+    ("order,product,\"a\nb\rc\"", :bad_text(:misplaced_cr)),
+    ("order,product,\"a\n\u{0}\"", :bad_text(:zero_byte)),
+    ("7,Rose,1", :wrong_size(3, 4)),
     ("total,,,\"\n\",", :wrong_size(5, 4)),
     ("7,\"Rose\n\",1,", :spans_lines(:product)),
     ("\"7\n8\",,1,", :spans_lines(:order)),
