@@ -741,3 +741,25 @@ test "a row with just one column's name is ordinary data" with scenarios {
       == report_of("Oud,Rose,2,2,2,1.500\nRose,Oud,2,2,2,1.500")
   })
 }
+
+test "an export that's given twice is read once, but a copy of it counts" with scenarios {
+  sold = "order,product,qty\n1,Rose,1\n1,Oud,1\n2,Iris,1\n2,Oud,1\n3,Musk,1\n"
+  returned = "order,product,qty\n1,Rose,-1\n"
+  with_tool(() => {
+    for path in ["01.csv", "north/01.csv", "south/01.csv"] { write_file(path, sold) }
+    write_file("02.csv", returned)
+    expect run_command("{with_returns} -m 1 01.csv 01.csv 02.csv")
+      == report_of("Oud,Iris,1,2,1,1.500\nIris,Oud,1,1,2,1.500")
+    expect run_command("{with_returns} -m 1 north/01.csv south/01.csv 02.csv") == report_of("""
+      Oud,Iris,1,2,1,1.500
+      Oud,Rose,1,2,1,1.500
+      Iris,Oud,1,1,2,1.500
+      Rose,Oud,1,1,2,1.500
+      """)
+
+    write_file("year/01.csv", "order,product,qty\n1,Rose,2\n1,Oud,1\n2,Iris,1\n")
+    write_file("year/02.csv", returned)
+    expect run_command("{with_returns} -m 1 year/02.csv year/01.csv ./year/02.csv")
+      == report_of("Oud,Rose,1,1,1,2.000\nRose,Oud,1,1,1,2.000")
+  })
+}
