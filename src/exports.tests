@@ -1,3 +1,5 @@
+import file_details
+import io
 import random
 import system { FakeDisk, FakeStdin }
 import ./helpers
@@ -89,6 +91,33 @@ test "exports that are joined are refused where the second begins" (seed: u32) {
   budget = Budget { ..tiny, chunk_bytes: 1 << rng.below(10) }
   expect read(paths, named, :comma, budget, ".") fails BadExport { row, .. }
     and row == BadRow { line: texts[0].count("\n") + 1, problem: :second_header }
+}
+
+test "each file counts once, however often it's given and by whatever names" (seed: u32) {
+  var rng = random.new(seed)
+  batches = List.filled_by(3, _ => List.filled_by(rng.below(8), _ => model.Sale {
+    order: "{rng.below(2)}",
+    product: "p{rng.below(3)}",
+    quantity: rng.below(7) - 3,
+  }))
+
+  // The fourth file is a copy of the first, and the fifth is piped.
+  texts = batches.map(sales => export_of(sales, edit rng))
+  _ = paths_of(texts + [texts[0]])
+  var names: List<(Int, Path?)> = [(4, none)]
+  for file in 0..4 {
+    path: Path = "month{file}"
+    file_details.make_symlink_below(io.Folder.open_to_edit("."), "soft{file}", "month{file}")
+    file_details.make_hard_link(path, "hard{file}")
+    spellings: List<Path> = [path, "./month{file}", "/here/month{file}", "soft{file}", "hard{file}"]
+    for spelling in spellings { names.push((file, spelling)) }
+  }
+
+  given = List.filled_by(rng.below(12), _ => names[rng.below(names.size)])
+  sales = Set.of(given.map(name => name.0)).keys().flat_map(file => batches[file % 3])
+  with Stdin = FakeStdin.new(texts[1]) {
+    expect baskets_in(given.map(name => name.1), tiny) == model.baskets_of(sales)
+  }
 }
 
 const sold = "order,product,qty\nA,Rose,2\nB,Iris,1\nC,Musk,1\nA,Oud,1\nD,Oud,1\nB,Rose,1\n"
