@@ -25,6 +25,7 @@ None.
 11. An export with a bad row or a second header never gets a report.
 12. With `--max-basket N`, the report is exactly that of just the baskets with at most N different
     products, whatever the boundary, the memory or the number of cores.
+13. Giving an export again never changes the report.
 
 ## Other rules
 - The default input is one basket to a line, and a quantity is a name that's repeated. With
@@ -67,7 +68,10 @@ None.
 - Line breaks inside quotes are blanks, so a field of nothing else is empty. It still spans lines.
 - A named column's heading can't span lines. A row with no product still fails if its order or quantity
   spans lines, unless all of its fields are empty.
-- A file that's given twice is read twice, so its quantities count twice. `-` is standard input.
+- `-` is standard input. If that's redirected from a file, it's the same export as that file, even if
+  another program has read part of it.
+- Two names are the same export if they have one device and inode when the run begins. If a file is
+  missing then, they're all compared again when its turn comes.
 - A file is only opened once those before it have been read, so a bad row comes before a later file
   that's missing. A file that changed while it was read gets exit code 2 even if a row looked bad.
 - Each file is an input of its own for rule 7, and a quote can't be closed in the next file.

@@ -81,6 +81,9 @@ files, or standard input:
 - All rows with the same order make one basket, in whichever files they are. Column names, orders and
   products are compared byte for byte after trimming, so `007` isn't `7`.
 - Each file has its own header. Other columns are ignored, and their quoted fields may span lines.
+- An export that's given more than once is read only where it first comes, with no message. That's so
+  by the same path, by another, through a link or as standard input. A copy is a different file, and
+  counts again. So does one that's made by a pipe, as in `cat 01.csv |`.
 - A row with no product adds nothing, and one whose fields are all empty is skipped.
 - With `--quantity-column`, a product is in a basket if its quantities in that order add up to more
   than 0. Without it, each row with a product is a sale. An order with nothing left isn't a basket.

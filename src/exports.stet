@@ -10,6 +10,7 @@ import ./ledger { Sale }
 import ./lines { Separator }
 import ./names { Id, Names }
 import ./orders { Spiller }
+import ./repeats
 import ./rows { BadRow, Batch, Columns, Reader, Role }
 import ./survey { Survey }
 import ./trade { MaxBasket }
@@ -42,7 +43,8 @@ fn BadExport.column(self, role: Role) -> LogLine {
 
 fn quoted(name: Str) -> LogLine { system.unquoted_line("\"{name}\"") }
 
-// A path that's none is standard input. Temporary files go in `folder`.
+// A path that's none is standard input. A file is read only where it first comes. Temporary files
+// go in `folder`.
 pub fn read(
   paths: [Path?],
   columns: Columns,
@@ -54,7 +56,11 @@ pub fn read(
   claim if succeeds { Reader.read never failed and Reader.finish never failed }
 
   var sales = Sales { spiller: Spiller.new(budget.order_shelves, budget, folder) }
-  for path in paths {
+  var are_repeats = List<Bool>()
+  for at, path in paths {
+    if at == are_repeats.size { are_repeats = repeats.find(paths, at) }
+    if are_repeats[at] { continue }
+
     input = chunks.open(path, budget.chunk_bytes)
     export = Export { input, reader: Reader.new(columns, separator.byte) }
     (sales, _) = cores.fold_stream(

@@ -38,7 +38,7 @@ timeout 60 cp 01.csv pipe &
 expect_report - pipe 02.csv < pipe
 
 # Two pipes aren't the same export, so README.md's way of giving compressed ones works.
-gzip -k 01.csv 02.csv
+for file in 01.csv 02.csv; do gzip < $file > $file.gz; done
 expect_report <(gzip -dc 01.csv.gz) <(gzip -dc 02.csv.gz)
 
 # Runs a command once the program has opened the pipe, and holds the program up until it's done.
