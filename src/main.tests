@@ -372,6 +372,25 @@ test "whenever a file changes, and to whatever size, a report is of one whole ve
   })
 }
 
+test "a growing file isn't blamed for the line that's being written" with scenarios {
+  line = "\"Oud, Intense\",\"Rose de Mai\"\n"
+  cut_short = line + "\"Oud, Intense\",\"Rose d"
+  bad_quotes = refusal(1, "line 2: a quoted name must end at its closing quote")
+  with_tool(() => {
+    write_file("baskets.csv", cut_short)
+    expect run_command("-m 1 baskets.csv") == bad_quotes
+
+    var results = List<CommandResult>()
+    while run_during_rewrite(results.size + 1, cut_short, line + line) is some(result) {
+      results.push(result)
+    }
+
+    // The line may be finished before the file is opened, or while it's read.
+    results.dedup()
+    expect results == [only_pair("\"Oud, Intense\"", "Rose de Mai", 2), file_changed]
+  })
+}
+
 test "a full disk gets a message and no report" with scenarios {
   with_tool(() => {
     set_disk_fault(:full)
