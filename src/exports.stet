@@ -82,6 +82,10 @@ pub fn read(
 type Export { input: Input, reader: Reader, text: List<u8> = [] }
 
 fn Export.next(edit self) -> Batch? {
+  claim if fails BadRow { .. } or (succeeds and result is none) {
+    @input.file is none or chunks.InputFile.fail_if_changed returned _
+  }
+
   // A row may only look bad because it came from two versions of the file.
   batch = @read_chunk() catch BadRow(bad) {
     @fail_if_changed()

@@ -45,6 +45,11 @@ pub fn read(
   folder: Path,
   max_basket: MaxBasket? = none,
 ) -> Survey {
+  // Neither a report nor a bad line comes from a file until it's known not to have changed.
+  claim if succeeds or fails BadLine { .. } {
+    input.file is none or chunks.InputFile.fail_if_changed returned _
+  }
+
   Input { source, file } = take input
   var round = Round { source }, known = Names.new(), round_size = 1, line_count = 0
   with Workers = Pool<Worker>.new(), Newcomers = NewNames {} {

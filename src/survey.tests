@@ -1,6 +1,8 @@
+import file_changes
 import io
 import random
 import system { FakeDisk, FakeStdin }
+import tasks
 import ./helpers { sorted_baskets }
 import ./model
 
@@ -116,6 +118,21 @@ test "a file that shrinks while it's read is a failure" {
   input = chunks.open("baskets", 8)
   io.open_to_write("baskets").resize(20)
   expect read(input, :comma, Budget {}, ".") fails io.Error { reason: :changed, .. }
+}
+
+test "a file that changes once it's open is said to have, whatever is in either version" (
+  before: List<Piece>,
+  after: List<Piece>,
+) {
+  texts = [before, after].map(pieces => pieces.map(piece => piece.text).join(""))
+  if texts[0] == texts[1] { return }
+  for chunk_bytes in [1, 5, 1000] {
+    Fs.write_file("baskets", texts[0])
+    input = chunks.open("baskets", chunk_bytes)
+    _ = tasks.sleep(1s)
+    file_changes.create("baskets").add(texts[1])
+    expect read(input, :comma, Budget {}, ".") fails io.Error { reason: :changed, .. }
+  }
 }
 
 test "empty input has no baskets" {
