@@ -43,9 +43,9 @@ None.
 - The message is for the first bad line, counting LFs. If that line has several problems, it names a
   zero byte before a misplaced CR, since UTF-16 has both, and a misplaced CR before broken quotes.
 - A file whose size or time of change differs once it's been read stops the run, with exit code 2,
-  even if lines were only added. One that's replaced by renaming is read as it was. A change isn't
-  noticed if it keeps both, if the input is a pipe, or if another program has read part of standard
-  input first.
+  even if lines were only added, it was empty at first, or a line or a row looked bad. One that's
+  replaced by renaming is read as it was. A change isn't noticed if it keeps both, if the input is a
+  pipe, or if standard input is open for writing too or another program has read part of it first.
 - Companions are ordered by exact lift, and not the rounded one. A tie goes to the better seller,
   and then to the name that's first in byte order. Products that sell equally are in that order too.
 - A lift below 1 is still listed. A product with no qualifying pair has no line.
@@ -73,7 +73,7 @@ None.
 - Two names are the same export if they have one device and inode when the run begins. If a file is
   missing then, they're all compared again when its turn comes.
 - A file is only opened once those before it have been read, so a bad row comes before a later file
-  that's missing. A file that changed while it was read gets exit code 2 even if a row looked bad.
+  that's missing.
 - Each file is an input of its own for rule 7, and a quote can't be closed in the next file.
 - If a row has several problems, the message is for its first line with a zero byte, a misplaced CR or
   broken quotes. Then come a second header, the number of fields, a field that spans lines, the order

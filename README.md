@@ -35,7 +35,7 @@ listed from the best seller down, and their companions from the highest lift dow
 
 It exits with 1 for bad input, such as UTF-16 or a compressed file, 2 for a bad option or input that
 can't be read, and 3 if a temporary file or the output fails. A file that changes while it's read gets
-2 as well, so to count one that's still growing, use `cat FILE | tmp/together`.
+2 as well, even if a line looked bad. To count one that's still growing, use `cat FILE | tmp/together`.
 
 Lines must end with LF or CR LF. CRs may also end the input, but one anywhere else is bad input, even
 inside quotes. A spreadsheet's "CSV (Macintosh)" ends its lines with a lone CR, so convert it first:

@@ -4,7 +4,7 @@ import io
 import streams
 import system
 
-// `file` is there if the chunks are ranges of it.
+// `file` is there unless the input can only be read in order, as a pipe can.
 pub data Input { source: Source, file: InputFile? }
 
 pub type InputFile { file: io.File, when_opened: io.Stat }
@@ -27,23 +27,28 @@ pub type Range { start: Size, size: Size, file_size: Size }
 // With no path, it's standard input.
 pub fn open(path: Path?, chunk_bytes: Size) -> Input {
   reader = io.reader_or_stdin(path)
-
-  // A file that the system makes up as it's read may say that it's empty.
-  if reader.size() is some(size) and size > 0 {
+  if reader.size() is not none {
     opened: io.File? = if path is some(name) { io.open(name) } else { io.open_stdin() }
     if take opened is some(file) {
       when_opened = file.stat()
       first = Range { start: 0, size: chunk_bytes, file_size: when_opened.size }
-      return Input { source: :ranges(first), file: InputFile { file, when_opened } }
+
+      // A file that the system makes up as it's read may say that it's empty.
+      source = if when_opened.size > 0 {
+        :ranges(first)
+      } else {
+        in_order(file.reader(), chunk_bytes)
+      }
+
+      return Input { source, file: InputFile { file, when_opened } }
     }
   }
 
-  in_order(reader, chunk_bytes)
+  Input { source: in_order(reader, chunk_bytes), file: none }
 }
 
-fn in_order(take reader: io.Reader, chunk_bytes: Size) -> Input {
-  lines = streams.LineReader.new_batching(system.no_limit, chunk_bytes)
-  Input { source: :stream(reader, lines), file: none }
+fn in_order(take reader: io.Reader, chunk_bytes: Size) -> Source {
+  :stream(reader, streams.LineReader.new_batching(system.no_limit, chunk_bytes))
 }
 
 pub fn Source.next(edit self) -> Chunk? {

@@ -19,7 +19,7 @@ test "the chunks have each line once, whether they're ranges or are read in orde
   is_in_order = each(false, true)
   for chunk_bytes in [2 + text.size / 100, 3 + text.size / 3, overshoot_bytes, text.size + 1] {
     var input = if is_in_order {
-      in_order(io.reader("in"), chunk_bytes)
+      Input { source: in_order(io.reader("in"), chunk_bytes), file: none }
     } else {
       open("in", chunk_bytes)
     }

@@ -72,7 +72,11 @@ pub fn read(
           :lines(count) => total += count
           :bad_line(bad) => fail BadLine { ..bad, number: total + bad.number }
         },
-      )
+      ) catch BadLine(bad) {
+        // A line may only look bad because it was still being written.
+        if file is some(unfinished) { unfinished.fail_if_changed() }
+        fail bad
+      }
 
       known.add_all(Newcomers.take_all())
       round_size = min(round_size + round_size.ceil_div(2), longest_round)
