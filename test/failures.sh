@@ -26,6 +26,15 @@ with_file_limit() (
   exec "$PROGRAM" "$@"
 )
 
+# with_open_files LIMIT CORES ARGUMENTS... runs the program with that limit on open files.
+with_open_files() (
+  exec 3>&- 4>&- 5>&- 6>&- 7>&- 8>&- 9>&-
+  ulimit -n "$1"
+  export STET_CORES="$2"
+  shift 2
+  exec "$PROGRAM" "$@"
+)
+
 seq -s, -f 'a product with a long name %g' 500 > in
 "$PROGRAM" -m 1 --all in > report
 
@@ -39,6 +48,12 @@ test ! -s out
 
 try with_file_limit 100 -m 1 --all in > out
 expect_failure 3 "can't use a temporary file"
+test ! -s out
+
+# With so few open files, there's room to make one temporary file, and for no more.
+echo Rose,Oud > basket
+try with_open_files 7 1 -m 1 basket > out
+expect_failure 3 "too many files are open"
 test ! -s out
 
 # The output fails at once, and then part of the way through. No temporary file reaches 5 MB.
