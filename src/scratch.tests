@@ -1,4 +1,5 @@
 import system { FakeDisk }
+import tasks
 
 with Fs, Disk, FileInfo, FileControl = FakeDisk.new()
 
@@ -35,6 +36,21 @@ test "a short read and a full disk are failures" {
   expect scratch.read(Extent { at: 2, size: 3 }) fails :damaged
   Fs.free_bytes = 0
   expect scratch.append(end, "oud") fails :refused(_)
+}
+
+test "whichever call to the disk fails as a Scratch is made, no file is left" {
+  Fs.failing_calls = [each(0..12)]
+  _ = Scratch.new(".") catch _ {}
+  Fs.failing_calls = []
+  expect io.list_names(".").is_empty()
+}
+
+test "a job that's canceled, as when another fails, leaves no file" {
+  tasks.limit_waits(0s, () => {
+    _ = Scratch.new(".") catch _ {}
+  })
+
+  expect io.list_names(".").is_empty()
 }
 
 test "a piece that's changed, zeroed or misplaced is refused" {
