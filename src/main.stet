@@ -4,7 +4,6 @@
 // Reads baskets, counts the pairs of products in them, and prints each product's best companions.
 import cli
 import cores
-import file_changes
 import io
 import settings
 import system
@@ -26,12 +25,7 @@ import ./tile
 import ./trade { MaxBasket }
 
 // The only files that it makes have no names.
-claim never uses files except [
-  files.read,
-  file_changes.create_unnamed,
-  io.File.write_at,
-  io.File.resize,
-]
+claim never uses files except [files.read, scratch.create_unnamed, io.File.write_at, io.File.resize]
 
 type AtLeastOne = Int where it >= 1, "must be at least 1"
 

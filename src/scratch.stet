@@ -2,8 +2,8 @@
 //
 // They're written in pieces, and each piece is followed by a seal, which is a checksum of its
 // position and its bytes. A piece can only be read whole, and so damage is found before it's used.
+import codec
 import crc
-import file_changes
 import io
 
 // Only one job may append to a Scratch at a time, though any number may read it.
@@ -21,7 +21,28 @@ pub type ScratchFailed = refused(io.Error) | damaged
 fn first_checksum(at: Size) -> u32 { u32.wrap(at) }
 
 pub fn Scratch.new(folder: Path) -> Scratch {
-  Scratch { file: file_changes.create_unnamed(folder) catch e { fail ScratchFailed.refused(e) } }
+  Scratch { file: create_unnamed(folder) catch e { fail ScratchFailed.refused(e) } }
+}
+
+// The folder is opened first, so that removing the file's name takes no more open files.
+// `file_changes.create_unnamed` opens it afterward, and leaves the file behind if it can't.
+pub fn create_unnamed(path: Path) -> io.File {
+  claim never uses files except [io.Folder.open_to_edit, io.Folder.create_new, io.Folder.remove]
+  claim after io.Folder.create_new(_, made, _, _, _) returned _ {
+    io.Folder.remove(_, made, _) called
+  }
+
+  claim if succeeds { io.Folder.remove returned _ }
+
+  folder = io.Folder.open_to_edit(path)
+  name = "together-{codec.hex(Random.bytes(16))}"
+  file = folder.create_new(name, replacing: none, mode: 0o600) catch e {
+    fail io.error(path, e.reason)
+  }
+
+  // A disk that fails once may work the next time.
+  folder.remove(name, durable: false) catch _ { folder.remove(name, durable: false) }
+  file
 }
 
 pub fn Scratch.size(self) -> Size {

@@ -1,3 +1,4 @@
+import file_details
 import system { FakeDisk }
 import tasks
 
@@ -51,6 +52,12 @@ test "a job that's canceled, as when another fails, leaves no file" {
   })
 
   expect io.list_names(".").is_empty()
+}
+
+test "a Scratch is private, and its folder needn't be readable" {
+  file_details.make_folder("drop", 0o300)
+  scratch = Scratch.new("drop")
+  expect file_details.metadata_of(scratch.file).mode == 0o600
 }
 
 test "a piece that's changed, zeroed or misplaced is refused" {
