@@ -56,6 +56,7 @@ None.
 - A `--dense` above the number of products that were kept means all of them. One whose counters need
   more than half of `--memory` is refused, after the input has been read.
 - Product numbers have 32 bits, so more than 4,294,967,294 different names are refused.
+- A run that can't open two more files for each core stops with exit code 3 before it opens the input.
 - It uses up to four cores, or one for each 4M of `--memory` if that's more, and never over 64.
 - A temporary file that doesn't read back as it was written stops the run, with exit code 3.
 - The report is read from temporary files as it's printed. If one fails then, part of the report has

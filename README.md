@@ -170,6 +170,10 @@ product in a basket, 2 to 4 for each pair that's spilled and 8 for each companio
 listed. That's about 470 MB for the first run above, though not all at once. None is left behind,
 with one exception: a kill or Ctrl-C in the moment that one is made leaves it there, empty.
 
+A run needs up to about 16 open files, and 6 more for each core, so `ulimit -n 40` is enough on four
+cores. More exports need no more. With too few it exits with 3, or with 2 if it's the input that can't be
+opened.
+
 ### For exports
 `bench/load.sh | bench/exports.sh tmp/year` writes those ten million baskets as orders, in twelve files
 with 54 million rows (3.5 GB), including returns. These times are from a slower machine with four cores,

@@ -161,6 +161,9 @@ fn run(options: Options, columns: Columns?) {
   // No failure to print is passed over.
   claim if succeeds { io.write_stdout never failed }
 
+  // No core is still to start once there may be temporary files.
+  claim before read_input(_, _, _, _) { scratch.start_cores returned _ }
+
   // Nothing is printed until all of the exports have been accepted.
   claim before io.write_stdout(_) { columns is none or exports.read returned _ }
   claim if succeeds { exports.read never failed }
@@ -174,6 +177,7 @@ fn run(options: Options, columns: Columns?) {
   core_count = min(cores.count(), budget.most_cores)
   var sizes = Budget.within(options.memory.bytes, core_count)
   folder = io.temp_folder()
+  scratch.start_cores(folder)
   found = read_input(options, columns, sizes, folder)
   reason = why_empty(found, options)
 

@@ -3,6 +3,7 @@
 // They're written in pieces, and each piece is followed by a seal, which is a checksum of its
 // position and its bytes. A piece can only be read whole, and so damage is found before it's used.
 import codec
+import cores
 import crc
 import io
 
@@ -43,6 +44,25 @@ pub fn create_unnamed(path: Path) -> io.File {
   // A disk that fails once may work the next time.
   folder.remove(name, durable: false) catch _ { folder.remove(name, durable: false) }
   file
+}
+
+// Call this before any Scratch is made. Each core opens two files as it starts. One that couldn't
+// would end the program at its first wait, when another's temporary file may still have its name.
+pub fn start_cores(folder: Path) {
+  // This tests that there's room for those, and for a first Scratch. If something else is wrong
+  // with the folder, that Scratch says so.
+  var held = List<io.Folder>()
+  for _ in 0..2 * cores.count() {
+    opened = io.Folder.open_to_read(folder) catch e {
+      if e.reason is :too_many { fail ScratchFailed.refused(e) }
+      break
+    }
+
+    held.push(opened)
+  }
+
+  held.clear()
+  cores.each(cores.count(), _ => {})
 }
 
 pub fn Scratch.size(self) -> Size {

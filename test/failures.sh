@@ -56,16 +56,19 @@ try with_open_files 7 1 -m 1 basket > out
 expect_failure 3 "too many files are open"
 test ! -s out
 
+piped() { cat baskets | "$@"; }
+
 # sweep_open_files CORES ARGUMENTS... raises the limit until it's enough, so that each file in turn is
-# the one that can't be opened.
+# the one that can't be opened. README.md says how many are enough.
 sweep_open_files() {
   cores=$1 limit=4
   shift
-  "$PROGRAM" "$@" > expected
-  while try with_open_files $limit "$cores" "$@" > out && [ "$code" != 0 ]; do
+  "$PROGRAM" "$@" < baskets > expected
+  while try piped with_open_files $limit "$cores" "$@" > out && [ "$code" != 0 ]; do
     if grep -qF "temporary file" err; then expected_code=3; else expected_code=2; fi
     expect_failure $expected_code "too many files are open"
     limit=$((limit + 1))
+    test $limit -le $((16 + 6 * cores))
   done
 
   echo "$cores cores, $*: $limit open files"
@@ -78,8 +81,8 @@ sh "$bench/load.sh" 30000 > baskets
 sh "$bench/exports.sh" year < baskets
 for cores in 1 4; do
   sweep_open_files $cores -m 1 baskets
-  sweep_open_files $cores -m 1 --all --dense 0 --memory 1M baskets
-  sweep_open_files $cores --order-column date --product-column product --memory 1M --max-basket 9 year/*
+  sweep_open_files $cores -m 1 --all --dense 0 --memory 1M -
+  sweep_open_files $cores --order-column order --product-column product --memory 1M year/*
 done
 
 # The output fails at once, and then part of the way through. No temporary file reaches 5 MB.
