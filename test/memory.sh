@@ -57,3 +57,22 @@ expect_peak 1 99990001 --min-count 1 --all one
 products=200000
 baskets 1000000 8 > varied
 expect_peak 4 10000000 --min-count 1 --all varied
+
+# expect_line_peak ARGUMENTS... is for a longest line of 20 MB on one core, which is allowed ten
+# times that. The report has to be the one in the file expected.
+expect_line_peak() {
+  STET_CORES=1 /usr/bin/time -f %M -o peak_kb "$PROGRAM" -m 1 --memory 1M "$@" > found
+  echo "$(head -c 12 long)..., $*: $(cat peak_kb) KB"
+  cmp expected found
+  test "$(cat peak_kb)" -le 200000
+}
+
+# long_line TEXT repeats it to fill about 20 MB.
+long_line() {
+  yes "$1" | head -n $((20000000 / ${#1})) | tr -d '\n'
+  echo
+}
+
+echo a,b | "$PROGRAM" -m 1 > expected
+long_line a,b, > long
+expect_line_peak long
