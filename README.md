@@ -162,8 +162,9 @@ they're only in baskets that were left out.
 
 These are held on top of `--memory`: the product names (64 bytes or more each), a few numbers for each
 product on each core, up to 5 MB for each GB of input, and up to ten times the longest line on each
-core. Printing holds up to 8,000 lines for each core, which matters only if names are very long. The
-runtime also keeps some of what each step frees, so counting can take about twice `--memory`.
+core, however short its names are. Printing holds up to 8,000 lines for each core, which matters only if
+names are very long. The runtime also keeps some of what each step frees, so counting can take about twice
+`--memory`.
 
 Temporary files go in `$TMPDIR` or /tmp, which should be on a disk. They take about 3 bytes for each
 product in a basket, 2 to 4 for each pair that's spilled and 8 for each companion that may be

@@ -35,7 +35,16 @@ type Stops = [u16; window_bytes + 4]
 
 // Replaces `spans` with the text's names, and returns the number of line feeds. Quoted names are
 // unescaped in place, so that they are spans of the text too. The text has to be whole lines.
-pub fn split(edit text: [u8], separator: u8, edit spans: List<Span>) -> Size {
+//
+// Once there are `many` names, `thin_out` may remove some of the spans so far. It's called again
+// whenever there are twice as many as it left, and at least `many`.
+pub fn split<E>(
+  edit text: [u8],
+  separator: u8,
+  edit spans: List<Span>,
+  many: Size,
+  thin_out: fn([u8], edit List<Span>) fails E,
+) -> Size {
   claim if succeeds { not (old text).has(0) }
 
   // Only more CRs come between a CR and the end of its line, so none hides where a basket ends.
@@ -53,9 +62,9 @@ pub fn split(edit text: [u8], separator: u8, edit spans: List<Span>) -> Size {
   }
 
   (line_start, problem) =
-    find_bad_line(text) else return find_names(edit text, separator, edit spans)
+    find_bad_line(text) else return find_names(edit text, separator, edit spans, many, thin_out)
 
-  good_lines = find_names(edit text[..line_start], separator, edit spans)
+  good_lines = find_names(edit text[..line_start], separator, edit spans, many, thin_out)
   fail BadLine { number: good_lines + 1, problem }
 }
 
@@ -97,9 +106,23 @@ spec fn are_good_before(text: [u8], end: Int) -> Bool {
   every at in 0..min(end, text.size) { not is_bad_byte(text[at], text.get(at + 1) else '\n') }
 }
 
-simd fn find_names(edit text: [u8], separator: u8, edit spans: List<Span>) -> Size {
+simd fn find_names<E>(
+  edit text: [u8],
+  separator: u8,
+  edit spans: List<Span>,
+  many: Size,
+  thin_out: fn([u8], edit List<Span>) fails E,
+) -> Size {
   var stops: Stops = [0; window_bytes + 4], at: Size = 0, line: Size = 0, count: Size = 0
+  var thin_at = many
   for base in 0..text.size by window_bytes {
+    if count >= thin_at {
+      spans.truncate(count)
+      thin_out(text, edit spans)
+      count = spans.size
+      thin_at = max(2 * count, many)
+    }
+
     stop_count = find_stops(text[base..].first_items(window_bytes), separator, edit stops)
     spans.grow_to(count + stop_count, Span { start: 0, end: 0 })
     edit room = spans[..]

@@ -4,7 +4,7 @@ import ./model
 // Shows each name in brackets, and each line's end as a period.
 fn shown(input: Str, separator: Separator = :comma) -> Text {
   var text = copy input.bytes, spans = [Span { start: 0, end: 0 }].list()
-  line_feeds = split(edit text, separator.byte, edit spans)
+  line_feeds = split(edit text, separator.byte, edit spans, 1, (_, edit _) => {})
   expect line_feeds == input.count("\n")
 
   var lines = List<Text>.filled(input.bytes.split_inclusive('\n').size, "")

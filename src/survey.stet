@@ -13,6 +13,7 @@ import ./orders { Orders }
 import ./pool { Pool }
 import ./saved { Block, Saved, Width }
 import ./scratch { Appender }
+import ./sieve { Sieve }
 import ./tally { Tally }
 import ./trade { MaxBasket }
 
@@ -154,6 +155,7 @@ type Worker {
   blocks: List<Block> = [],
   width: Width = 1,  // of the block that isn't sealed yet
   tally: Tally = Tally.new(),
+  sieve: Sieve = Sieve.new(),
   text: List<u8> = [],
   spans: List<Span> = [],
   ids: List<Id> = [],
@@ -170,20 +172,46 @@ fn Worker.add_lines(
   budget: Budget,
 ) -> Outcome {
   edit text = @text[start..end]
-  line_count = lines.split(edit text, separator.byte, edit @spans) catch bad {
+  edit ids = @ids
+  edit repeats = @sieve
+  var id_count = known.size()
+  ids.clear()
+  line_count = lines.split(
+    edit text,
+    separator.byte,
+    edit @spans,
+    budget.chunk_bytes,
+    (so_far, edit spans) => {
+      // Only a chunk's last line can be of any length, so just that one loses its repeats.
+      number_the_rest(so_far, spans, known, edit ids, edit id_count)
+      first = spans.partition_point(span => span.line < spans[spans.size - 1].line)
+      kept = first + repeats.drop_repeats(edit ids[first..], id_count)
+      ids.truncate(kept)
+      spans.truncate(kept)
+    },
+  ) catch BadLine(bad) {
     return :bad_line(bad)
   }
 
-  @ids.grow_to(@spans.size, 0)
-  edit ids = @ids[..@spans.size]
-  unknown = known.find_all(text, @spans, edit ids)
-  var id_count = known.size()
-  if not unknown.is_empty() {
-    id_count = Newcomers.number(text, @spans, unknown, id_count, edit ids)
-  }
-
+  number_the_rest(text, @spans, known, edit ids, edit id_count)
   @add_baskets(id_count, budget)
   :lines(line_count)
+}
+
+// Adds an Id for each of `spans` that has none yet, and keeps `id_count` above them all.
+fn number_the_rest(
+  text: [u8],
+  spans: [Span],
+  known: Names,
+  edit ids: List<Id>,
+  edit id_count: Size,
+) {
+  first = ids.size
+  ids.grow_to(spans.size, 0)
+  unknown = known.find_all(text, spans[first..], edit ids[first..])
+  if not unknown.is_empty() {
+    id_count = Newcomers.number(text, spans[first..], unknown, known.size(), edit ids[first..])
+  }
 }
 
 // Each order stands for a line.

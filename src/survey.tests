@@ -62,6 +62,24 @@ test "long lines are read whole, and Ids widen as the catalog grows" (seed: u32)
   expect sorted_baskets(found) == baskets.sorted()
 }
 
+test "a long line keeps each of its products, wherever its repeats are dropped" (seed: u32) {
+  var rng = random.new(seed)
+  baskets: List<List<Text>> = List.filled_by(4, _ => {
+    variety = 1 + rng.below(300)
+    List.filled_by(
+      1 + rng.below([3, 4000][rng.below(2)]),
+      n => "{rng.below(1 + n % variety + n / 99)}",
+    )
+  })
+
+  text = baskets.map(basket => basket.join([",", " ,,"][rng.below(2)])).join("\n")
+  max_basket: MaxBasket = 2 + rng.below(400)
+  found = survey_of(text, 1 << (6 + rng.below(7)), max_basket)
+  kept = model.within(baskets, max_basket).map(basket => Set.of(basket).keys())
+  expect sorted_baskets(found) == kept.sorted()
+  expect found.too_large == baskets.size - kept.size
+}
+
 test "sales are exact beyond 8 bits, and a product counts again a whole group later" {
   times = each(254, 255, 256, 512)
   found = survey_of(("b\n" + "a,a\n".repeat(times)).repeat(2), 1 << 16)
