@@ -1,7 +1,9 @@
 # Notes
 
 ## Open questions about the spec
-None.
+- Can rule 6 allow two more ways to leave an empty temporary file? Stet can only make one with a name,
+  which is then removed. So it stays if the system refuses that twice, which gets exit code 3, or if
+  another core runs out of memory in that moment, which ends the program as a kill does.
 
 ## Rules that must always hold
 1. A pair counts once for each basket that has both products, however many of either it has.
@@ -12,8 +14,8 @@ None.
 5. Counting pairs takes about the memory that I gave it, even when they'd need far more. "About" is
    what README.md says under "Time and memory".
 6. If my input can't be read or the disk fails, I'm told, and never get a wrong report as if it were
-   right. No temporary file is left behind, except the empty one that a kill or Ctrl-C leaves in the
-   moment that it's made.
+   right. No failure leaves a temporary file behind, at any limit on open files. The one exception is
+   the empty one that a kill or Ctrl-C leaves in the moment that it's made.
 7. Input with a misplaced CR never gets a report, wherever the CR is, from a file or a pipe. One or
    more CRs may stand only just before an LF, or at the very end of the input.
 8. A report with no pairs always comes with its true reason, whatever the boundary, the memory or the

@@ -130,7 +130,8 @@ companions. If your input has such orders, give a limit that's above what a shop
 ## How it works
 Each step runs on all cores.
 1. It reads the input once, counts single products and saves the baskets as numbers (src/survey.stet
-   and src/tally.stet). Any that are over `--max-basket` are left out before that (src/trade.stet).
+   and src/tally.stet). Any that are over `--max-basket` are left out before that (src/trade.stet). A
+   very long line loses its repeats as it's read (src/sieve.stet).
 2. It discards the products that are below the minimum count, and ranks the rest (src/catalog.stet).
 3. It cuts the triangle of pairs into bands of rows (src/plan.stet), and buffers each band's pairs
    (src/strips.stet). Popular bands are dense tiles of 16-bit counters, with carries (src/tile.stet).
@@ -164,7 +165,7 @@ These are held on top of `--memory`: the product names (64 bytes or more each), 
 product on each core, up to 5 MB for each GB of input, and up to ten times the longest line on each
 core, however short its names are. Printing holds up to 8,000 lines for each core, which matters only if
 names are very long. The runtime also keeps some of what each step frees, so counting can take about twice
-`--memory`.
+`--memory`. With `--memory 1M`, each GB of input can take 7 MB (see [REVIEWS.md](REVIEWS.md)).
 
 Temporary files go in `$TMPDIR` or /tmp, which should be on a disk. They take about 3 bytes for each
 product in a basket, 2 to 4 for each pair that's spilled and 8 for each companion that may be
@@ -202,8 +203,8 @@ come in order of line, say, or that buffered pairs are intact and in the right b
 
 | Stage | What's proved | What's only tested |
 |-|-|-|
-| Reading | Wherever a file is divided among the cores, each line is read once, and whole, if the file doesn't change meanwhile. Text with a zero byte or a misplaced CR is refused, and a CR is only blamed if one is misplaced. | Noticing that a file changed, reading a pipe, splitting lines into names, telling names apart, and which line is blamed. |
-| Exports | Text with a zero byte or a misplaced CR is refused, and so is a header in which a named column wasn't found exactly once. A quantity is accepted just if it's one to nine digits after an optional minus sign, and gets that value. Going by the fields that were found, a row is refused just if it breaks a rule, and otherwise gives its quantity just if it has a product. No report is printed if a row was refused. | Finding a row's fields, counting them and matching them to columns. Noticing broken quotes, a blank row or a field that spans lines. That a good header is accepted, and which line is blamed. |
+| Reading | Wherever a file is divided among the cores, each line is read once, and whole, if the file doesn't change meanwhile. Text with a zero byte or a misplaced CR is refused, and a CR is only blamed if one is misplaced. A file isn't accepted, or blamed for a bad line or row, without a check for changes. Dropping a long line's repeats leaves one of each product. | That the check comes last and notices a change. Reading a pipe, splitting lines into names, telling names apart, that repeats are dropped from the right line, and which line is blamed. |
+| Exports | Text with a zero byte or a misplaced CR is refused, and so is a header in which a named column wasn't found exactly once. A quantity is accepted just if it's one to nine digits after an optional minus sign, and gets that value. Going by the fields that were found, a row is refused just if it breaks a rule, and otherwise gives its quantity just if it has a product. No report is printed if a row was refused. | Finding a row's fields, counting them and matching them to columns. Noticing broken quotes, a second header, a blank row or a field that spans lines. That a good header is accepted, which line is blamed, and that a file that's given again is read once. |
 | Grouping | A row reads back from the form in which it's spilled. Adding a row changes its own order's total for its product by exactly its quantity, and no other total. Just the totals above 0 are kept, and they come out an order at a time. | That each row is added once, and with the rest of its order. |
 | Trade orders | A basket with at most N different products stays just as it was, and nothing is left of a larger one. Each that's left out is counted once. | That the limit is applied to each basket before it's counted, and adding up the counts for `too large`. |
 | Single products | A product counts once for each basket that has it. It's saved once for each too, in a form that reads back. | Putting the saved baskets together in files, adding up the cores' counts, and the number of baskets behind lift. |
@@ -216,7 +217,7 @@ come in order of line, say, or that buffered pairs are intact and in the right b
 | Choosing | Companions are compared in one consistent order. Sorting them loses none, and puts none of the top few ahead of a stronger one. The filter that drops weak ones early only does so if it keeps `--top` others that are at least as strong. | Giving each product its own companions and its own filter, and cutting its sorted list down to `--top`. |
 | Printing | Lift is worked out from the counts that it's given, to the nearest thousandth. Without `--stats`, a run that succeeds prints one message if the report was found to be empty, and otherwise none. | The text of a line, finding that the report is empty, and that the message gives the true reason. |
 | Memory | The automatic boundary's counters take at most half of `--memory`. The planned shares add up to at most `--memory` while orders are added up or pairs are buffered, and twice that while pairs are totaled. The copies of large baskets and the number of runs in a merge keep to their shares. | What the process really takes. |
-| Failures | Once the options are accepted, a run that fails never exits with 0. A failure to print the report fails the run. The program asks to create no files but temporary ones. | Which exit code a failure gets. That a bad option, input that can't be read or a failing temporary file fails the run. That no temporary file is left behind, which isn't so if it runs out of open files (see [REVIEWS.md](REVIEWS.md)). |
+| Failures | Once the options are accepted, a run that fails never exits with 0. A failure to print the report fails the run. The program asks to create no files but temporary ones, and asks to remove each one's name before it's used. | Which exit code a failure gets. That a bad option, input that can't be read or a failing temporary file fails the run. That no temporary file is left behind. |
 
 **Checked as it runs:** each piece of a temporary file has a CRC-32C, which is checked before the piece
 is used. Damage gets past that about once in four billion times.
@@ -227,10 +228,13 @@ of a small run's temporary files in turn, join exports of different styles and e
 over them, and write over the input at each moment of a run. The reason for an empty report is compared
 with a model's too, with each separator. Exports' rows, refusals and baskets are compared with a model's,
 with rows shuffled among files and a pipe, and ledgers so small that every order is split off. So
-are the baskets, the report and the reason with `--max-basket`. These scripts run the built program:
+are the baskets, the report and the reason with `--max-basket`. Exports are also joined, and given again
+by other paths and links. These scripts run the built program:
 - test/exports.sh compares the report of a year's exports with that of their 200,000 baskets. It holds
   the peak to memory.sh's limit on two million orders that all begin before any ends, on one huge order,
   on long orders and on a huge note.
+- test/repeats.sh gives an export again through links, standard input and named pipes, and replaces
+  files during a run.
 - test/trade.sh compares `--max-basket` on 100,000 baskets, and on their exports, with the report of
   those that awk keeps, at different boundaries and memory, on one core and on four.
 - test/retail.sh compares every pair of 80,000 baskets with awk's counts.
@@ -238,6 +242,8 @@ are the baskets, the report and the reason with `--max-basket`. These scripts ru
   awk's counts.
 - test/memory.sh holds the peak to twice `--memory`, plus 12 MB and 160 bytes for each product, on
   many baskets, on large ones and with `--all`.
+- test/long_lines.sh holds the peak to ten times a line of 20 MB, with names of many kinds.
 - test/run.sh gives it a million baskets with lone CRs, from a file and a pipe, and a million lines or
   more for each reason that a report can be empty, on one core and on four.
-- test/failures.sh makes the input, the temporary files and the output fail, and kills a run.
+- test/failures.sh makes the input, the temporary files and the output fail, and kills a run. It also
+  tries each limit on open files, from 4 up to what's enough.
