@@ -203,7 +203,7 @@ come in order of line, say, or that buffered pairs are intact and in the right b
 
 | Stage | What's proved | What's only tested |
 |-|-|-|
-| Reading | Wherever a file is divided among the cores, each line is read once, and whole, if the file doesn't change meanwhile. Text with a zero byte or a misplaced CR is refused, and a CR is only blamed if one is misplaced. A file isn't accepted, or blamed for a bad line or row, without a check for changes. Dropping a long line's repeats leaves one of each product. | That the check comes last and notices a change. Reading a pipe, splitting lines into names, telling names apart, that repeats are dropped from the right line, and which line is blamed. |
+| Reading | Wherever a file is divided among the cores, each line is read once, and whole, if the file doesn't change meanwhile. Text with a zero byte or a misplaced CR is refused, and a CR is only blamed if one is misplaced. Input that was found to be a file isn't accepted, or blamed for a bad line or row, without a check for changes. Dropping a long line's repeats leaves one of each product. | Telling a file from a pipe, and that the check comes last and notices a change. Reading a pipe, splitting lines into names, telling names apart, that repeats are dropped from the right line, and which line is blamed. |
 | Exports | Text with a zero byte or a misplaced CR is refused, and so is a header in which a named column wasn't found exactly once. A quantity is accepted just if it's one to nine digits after an optional minus sign, and gets that value. Going by the fields that were found, a row is refused just if it breaks a rule, and otherwise gives its quantity just if it has a product. No report is printed if a row was refused. | Finding a row's fields, counting them and matching them to columns. Noticing broken quotes, a second header, a blank row or a field that spans lines. That a good header is accepted, which line is blamed, and that a file that's given again is read once. |
 | Grouping | A row reads back from the form in which it's spilled. Adding a row changes its own order's total for its product by exactly its quantity, and no other total. Just the totals above 0 are kept, and they come out an order at a time. | That each row is added once, and with the rest of its order. |
 | Trade orders | A basket with at most N different products stays just as it was, and nothing is left of a larger one. Each that's left out is counted once. | That the limit is applied to each basket before it's counted, and adding up the counts for `too large`. |

@@ -19,9 +19,10 @@ pub fn Sieve.drop_repeats(edit self, edit basket: [Id], id_count: Size) -> Size 
   for at in 0..basket.size {
     invariant kept <= at
     invariant every i in at..basket.size { basket[i] == (old basket)[i] }
-    invariant every other: Id { basket[..kept].has(other) == (old basket)[..at].has(other) }
     invariant every other: Id { (@is_seen.get(other) == true) == basket[..kept].has(other) }
-    invariant every j in 0..kept { not basket[..j].has(basket[j]) }
+
+    // What's kept has just the products that have been passed.
+    invariant every other: Id { basket[..kept].has(other) == (old basket)[..at].has(other) }
 
     id = basket[at]
     if @is_seen[id] { continue }
