@@ -170,7 +170,8 @@ names are very long. The runtime also keeps some of what each step frees, so cou
 Temporary files go in `$TMPDIR` or /tmp, which should be on a disk. They take about 3 bytes for each
 product in a basket, 2 to 4 for each pair that's spilled and 8 for each companion that may be
 listed. That's about 470 MB for the first run above, though not all at once. None is left behind,
-with one exception: a kill or Ctrl-C in the moment that one is made leaves it there, empty.
+except that an empty one may stay if the system refuses twice to remove it, or if the program is killed,
+gets Ctrl-C or runs out of memory in the moment that it's made.
 
 A run needs up to about 16 open files, and 6 more for each core, so `ulimit -n 40` is enough on four
 cores. More exports need no more. With too few it exits with 3, or with 2 if it's the input that can't be
