@@ -2,34 +2,12 @@
 import gzip
 import sim
 import server/scenarios { CommandResult, run_command, set_disk_fault, start_command, write_file }
-import ./model
-
-const header = "product,companion,together,product_baskets,companion_baskets,lift\n"
-
-const sample = """
-  Rose,Oud,Rose
-  Rose,Oud,Iris
-  Rose,Musk
-
-  Iris,"Amber, Noir"
-  Iris,"Amber, Noir",Rose
-  Rose
-  """
-
-const sample_report = """
-  product,companion,together,product_baskets,companion_baskets,lift
-  Rose,Oud,2,5,2,1.200
-  Rose,Iris,2,5,3,0.800
-  Iris,"Amber, Noir",2,3,2,2.000
-  Iris,Rose,2,3,5,0.800
-  "Amber, Noir",Iris,2,2,3,2.000
-  Oud,Rose,2,2,5,1.200
-
-  """
-
-fn with_tool(scene: fn()) {
-  scenarios.run(main, autostart: false, files: [("in", sample)], scene)
+import ./command/tool {
+  Scent, Small, by_order, header, misplaced_cr, model_result, names_of, no_baskets, only_singles,
+  refusal, report_of, sample, sample_report, single_orders, too_large, too_rare, with_returns,
+  with_tool,
 }
+import ./model
 
 test "a report that was worked out by hand" with scenarios {
   with_tool(() => {
@@ -40,25 +18,6 @@ test "a report that was worked out by hand" with scenarios {
     expect run_command("-m 1 -s space", input: "1 2").stdout
       == header + "1,2,1,1,1,1.000\n2,1,1,1,1,1.000\n"
   })
-}
-
-fn empty_report(reason: Str) -> CommandResult {
-  CommandResult { stdout: header, stderr: "together: {reason}\n" }
-}
-
-const no_baskets = empty_report("the input has no baskets")
-
-fn only_singles(separator: Str) -> CommandResult {
-  empty_report(
-    "no basket has two different products with {separator} as the separator; try --separator"
-  )
-}
-
-const too_large =
-  empty_report("every basket that has a pair was left out; try a higher --max-basket")
-
-fn too_rare(min_count: Int) -> CommandResult {
-  empty_report("no pair reaches the minimum count of {min_count}; try a lower --min-count")
 }
 
 test "a report with no pairs says why" with scenarios {
@@ -79,33 +38,12 @@ test "--all lists more than --top would" with scenarios {
   })
 }
 
-test "two exports that each start with a byte-order mark can be joined" with scenarios {
-  export = "\u{feff}Rose,Oud\r\nRose,Oud\r\n"
+test "two files of baskets that each start with a byte-order mark can be joined" with scenarios {
+  file = "\u{feff}Rose,Oud\r\nRose,Oud\r\n"
   with_tool(() => {
-    expect run_command("-m 4", input: export + export)
+    expect run_command("-m 4", input: file + file)
       == CommandResult { stdout: header + "Oud,Rose,4,4,4,1.000\nRose,Oud,4,4,4,1.000\n" }
   })
-}
-
-// With so few products, they often repeat and tie.
-type Scent = rose | oud | iris | musk | amber | neroli
-type Small = Int where 1 <= it <= 4
-
-fn model_result(
-  baskets: [List<Text>],
-  min_count: Int,
-  top: Int,
-  separator: Separator = :comma,
-  max_basket: Int = Int.max_value(),
-) -> CommandResult {
-  kept = model.within(baskets, max_basket)
-  match model.expected_reason(baskets, min_count, max_basket) {
-    none => CommandResult { stdout: model.expected_report(kept, min_count, top) }
-    some(:no_baskets) => no_baskets
-    some(:only_singles) => only_singles(separator.name)
-    some(:too_large) => too_large
-    some(:too_rare) => too_rare(min_count)
-  }
 }
 
 test "the report matches the model's, wherever the boundary is" (
@@ -113,7 +51,7 @@ test "the report matches the model's, wherever the boundary is" (
   min_count: Small,
   top: Small,
 ) with scenarios {
-  named: List<List<Text>> = baskets.map(basket => basket.map(scent => "{scent.name}"))
+  named = names_of(baskets)
   input = named.map(basket => basket.join(",")).join("\n")
   expected = model_result(named, min_count, top)
   with_tool(() => {
@@ -155,7 +93,7 @@ test "an empty report has its true reason, whatever the separator, boundary and 
 }
 
 // Some baskets, and how another program wrote them to a file.
-data Export {
+data BasketFile {
   baskets: List<List<Scent>>,
   has_mark: Bool,
   has_quotes: Bool,
@@ -163,7 +101,7 @@ data Export {
   has_carriage_returns: Bool,
 }
 
-fn Export.text(self) -> Text {
+fn BasketFile.text(self) -> Text {
   var text = if @has_mark { "\u{feff}" } else { "" }
   for basket in @baskets {
     fields = basket.map(scent => if @has_quotes { "\"{scent.name}\"" } else { "{scent.name}" })
@@ -174,18 +112,13 @@ fn Export.text(self) -> Text {
   text
 }
 
-test "joined exports give their baskets' report, however each was written" (exports: List<Export>)
+test "joined files of baskets give one report, however each was written" (files: List<BasketFile>)
     with scenarios {
-  baskets = exports.flat_map(export => export.baskets)
-  named: List<List<Text>> = baskets.map(basket => basket.map(scent => "{scent.name}"))
+  named = names_of(files.flat_map(file => file.baskets))
   with_tool(() => {
-    expect run_command("-m 1 --all", input: exports.map(export => export.text()).join(""))
+    expect run_command("-m 1 --all", input: files.map(file => file.text()).join(""))
       == model_result(named, 1, Scent.all.size)
   })
-}
-
-fn refusal(exit_code: Int, message: Str) -> CommandResult {
-  CommandResult { exit_code, stderr: "together: {message}\n" }
 }
 
 test "bad input and bad options get a message and no report" with scenarios {
@@ -224,18 +157,14 @@ fn Form.of(self, text: Str) -> List<u8> {
   }
 }
 
-test "an export that isn't plain text is never counted, even after one that is" (
-  plain: Export,
-  other: Export,
+test "a file of baskets that isn't plain text is never counted, even after one that is" (
+  plain: BasketFile,
+  other: BasketFile,
   form: Form,
 ) with scenarios {
   input = concat([plain.text(), form.of(other.text() + "rose,oud\n")])
   expected = not_text(input[..input.find_or_end(0)].count(byte => byte == '\n') + 1)
   with_tool(() => { expect run_command("-m 1", input: input) == expected })
-}
-
-fn misplaced_cr(line_number: Int) -> CommandResult {
-  refusal(1, "line {line_number}: lines must end with LF or CR LF, and a CR can't be anywhere else")
 }
 
 test "a CR that isn't at the end of a line is refused" with scenarios {
@@ -255,13 +184,12 @@ test "CRs may come before an LF, and at the end of the input" with scenarios {
   })
 }
 
-test "wherever a CR is put in an export, it's refused unless it's at a line's end" (export: Export)
-    with scenarios {
+test "wherever a CR is put in a file of baskets, it's refused unless it's at a line's end" (
+  file: BasketFile,
+) with scenarios {
   set_time_limit(120s)
-  text = export.text() + "rose,oud"
-  named: List<List<Text>> =
-    (export.baskets + [[:rose, :oud]]).map(basket => basket.map(scent => "{scent.name}"))
-  counted = model_result(named, 1, Scent.all.size)
+  text = file.text() + "rose,oud"
+  counted = model_result(names_of(file.baskets + [[:rose, :oud]]), 1, Scent.all.size)
   with_tool(() => {
     for at in 0..=text.size by 1 + text.size / 40 {
       (before, after) = (text.bytes[..at], text.bytes[at..])
@@ -408,11 +336,6 @@ test "a reader that goes away ends the tool with 141" with scenarios {
   })
 }
 
-const by_order = "--order-column order --product-column product"
-const with_returns = by_order + " --quantity-column qty"
-
-fn report_of(lines: Str) -> CommandResult { CommandResult { stdout: header + lines + "\n" } }
-
 test "an export has gift notes, shipping and a total" with scenarios {
   input = """
     \u{feff}date,order,product,note
@@ -541,9 +464,6 @@ test "the columns' options go together, and only they allow several files" with 
     }
   })
 }
-
-const single_orders =
-  empty_report("no basket has two different products; try another --order-column")
 
 test "a report of exports with no pairs says why" with scenarios {
   input = "line,order,product\n1,A,Rose\n2,A,Oud\n"
@@ -709,7 +629,7 @@ test "with --max-basket, the report is the model's for the baskets that stay" (
   min_count: Small,
   limit: Limit,
 ) with scenarios {
-  named: List<List<Text>> = baskets.map(basket => basket.map(scent => "{scent.name}"))
+  named = names_of(baskets)
   input = named.map(basket => basket.join(",")).join("\n")
   expected = model_result(named, min_count, 5, max_basket: limit)
   with_tool(() => {
