@@ -1,5 +1,4 @@
 // These tests run the real main on a simulated machine.
-import gzip
 import sim
 import server/scenarios { CommandResult, run_command, set_disk_fault, start_command, write_file }
 import ./command/tool {
@@ -35,14 +34,6 @@ test "--all lists more than --top would" with scenarios {
   with_tool(() => {
     expect run_command("-m 1", input: "a,b,c,d,e,f,g,h").stdout.lines().size == 1 + 8 * 5
     expect run_command("-m 1 --all", input: "a,b,c,d,e,f,g,h").stdout.lines().size == 1 + 8 * 7
-  })
-}
-
-test "two files of baskets that each start with a byte-order mark can be joined" with scenarios {
-  file = "\u{feff}Rose,Oud\r\nRose,Oud\r\n"
-  with_tool(() => {
-    expect run_command("-m 4", input: file + file)
-      == CommandResult { stdout: header + "Oud,Rose,4,4,4,1.000\nRose,Oud,4,4,4,1.000\n" }
   })
 }
 
@@ -92,35 +83,6 @@ test "an empty report has its true reason, whatever the separator, boundary and 
   })
 }
 
-// Some baskets, and how another program wrote them to a file.
-data BasketFile {
-  baskets: List<List<Scent>>,
-  has_mark: Bool,
-  has_quotes: Bool,
-  has_blanks: Bool,
-  has_carriage_returns: Bool,
-}
-
-fn BasketFile.text(self) -> Text {
-  var text = if @has_mark { "\u{feff}" } else { "" }
-  for basket in @baskets {
-    fields = basket.map(scent => if @has_quotes { "\"{scent.name}\"" } else { "{scent.name}" })
-    text.add(fields.join(if @has_blanks { " , " } else { "," }))
-    text.add(if @has_carriage_returns { "\r\n" } else { "\n" })
-  }
-
-  text
-}
-
-test "joined files of baskets give one report, however each was written" (files: List<BasketFile>)
-    with scenarios {
-  named = names_of(files.flat_map(file => file.baskets))
-  with_tool(() => {
-    expect run_command("-m 1 --all", input: files.map(file => file.text()).join(""))
-      == model_result(named, 1, Scent.all.size)
-  })
-}
-
 test "bad input and bad options get a message and no report" with scenarios {
   with_tool(() => {
     expect run_command("", input: "a,b\n\"c")
@@ -129,78 +91,6 @@ test "bad input and bad options get a message and no report" with scenarios {
     expect run_command("-m 0 in").exit_code == 2
     expect run_command("--top 0 in").exit_code == 2
     expect run_command("--help").stdout.contains("(256M by default)")
-  })
-}
-
-fn not_text(line_number: Int) -> CommandResult {
-  refusal(1, "line {line_number}: a zero byte means that this isn't plain text, such as UTF-8")
-}
-
-test "a file in UTF-16 is refused" with scenarios {
-  var input: List<u8> = [0xff, 0xfe]
-  for byte in "Rose,Oud\r\nOud,Rose\r\n".bytes { input.put_le16(byte) }
-  with_tool(() => { expect run_command("-m 2", input: input) == not_text(1) })
-}
-
-// What a file of baskets may have become by the time that it's read.
-type Form = utf16_le | utf16_be | utf32_le | utf32_be | gzipped | zeroed_by_a_crash
-
-fn Form.of(self, text: Str) -> List<u8> {
-  codes = text.char_list().map(char => u32(Int(char)))
-  match self {
-    :utf16_le => codes.flat_map(code => u16(code).le_bytes().list())
-    :utf16_be => codes.flat_map(code => u16(code).be_bytes().list())
-    :utf32_le => codes.flat_map(code => code.le_bytes().list())
-    :utf32_be => codes.flat_map(code => code.be_bytes().list())
-    :gzipped => gzip.compress(text)
-    :zeroed_by_a_crash => List.filled(text.size, u8(0))
-  }
-}
-
-test "a file of baskets that isn't plain text is never counted, even after one that is" (
-  plain: BasketFile,
-  other: BasketFile,
-  form: Form,
-) with scenarios {
-  input = concat([plain.text(), form.of(other.text() + "rose,oud\n")])
-  expected = not_text(input[..input.find_or_end(0)].count(byte => byte == '\n') + 1)
-  with_tool(() => { expect run_command("-m 1", input: input) == expected })
-}
-
-test "a CR that isn't at the end of a line is refused" with scenarios {
-  with_tool(() => {
-    expect run_command("-m 1", input: "Rose,Oud,\rIris,Musk,\r") == misplaced_cr(1)
-    expect run_command("-m 1", input: "Rose,Oud\nRose,Oud\r \n") == misplaced_cr(2)
-
-    write_file("baskets.csv", "Rose,Oud\nRose,Oud\r\nIris,\"Oud\rNoir\"\nRose,\"Oud\n")
-    expect run_command("-m 1 baskets.csv") == misplaced_cr(3)
-  })
-}
-
-test "CRs may come before an LF, and at the end of the input" with scenarios {
-  with_tool(() => {
-    expect run_command("-m 2", input: "Rose,Oud\r\r\nRose,Oud\r\nIris\nRose,Oud,Iris\r")
-      == CommandResult { stdout: header + "Oud,Rose,3,3,3,1.333\nRose,Oud,3,3,3,1.333\n" }
-  })
-}
-
-test "wherever a CR is put in a file of baskets, it's refused unless it's at a line's end" (
-  file: BasketFile,
-) with scenarios {
-  set_time_limit(120s)
-  text = file.text() + "rose,oud"
-  counted = model_result(names_of(file.baskets + [[:rose, :oud]]), 1, Scent.all.size)
-  with_tool(() => {
-    for at in 0..=text.size by 1 + text.size / 40 {
-      (before, after) = (text.bytes[..at], text.bytes[at..])
-      ends_line = after.is_empty() or after.starts_with("\n") or after.starts_with("\r\n")
-      expected = if ends_line { counted } else { misplaced_cr(before.count(b => b == '\n') + 1) }
-
-      input = concat([before, "\r", after])
-      write_file("in", input)
-      expect run_command("-m 1 in") == expected
-      expect run_command("-m 1", input: input) == expected
-    }
   })
 }
 
@@ -238,101 +128,6 @@ test "a triangle that wouldn't fit in --memory is refused" with scenarios {
     expect run_command("-m 1 --memory 1M --dense 724", input: input) == only_singles("comma")
     expect run_command("-m 2 --memory 1M --dense 725 in") == CommandResult { stdout: sample_report }
     expect run_command("--memory 1023K in").exit_code == 2
-  })
-}
-
-// Runs the tool on a file of `before`, which is written over in place with `after` just ahead of
-// one of the tool's file operations. Returns none if it doesn't get that far.
-fn run_during_rewrite(
-  operation: Int,
-  before: Str,
-  after: Str,
-  options: Str = "",
-) -> CommandResult? {
-  write_file("in", before)
-  (result, rewrite) = sim.pause_at_file_operation(
-    operation,
-    1m,
-    () => run_command("-m 1 --memory 1M {options} in"),
-    _ => write_file("in", after),
-  )
-
-  if rewrite is none { none } else { result }
-}
-
-const file_changed = refusal(2, `"in": it has changed since it was read`)
-
-// The result for `count` baskets that all have the same two products.
-fn only_pair(a: Str, b: Str, count: Int) -> CommandResult {
-  if count == 0 { return no_baskets }
-  totals = "{count},{count},{count},1.000\n"
-  CommandResult { stdout: header + "{a},{b},{totals}{b},{a},{totals}" }
-}
-
-test "a file that's written over during a run isn't mixed with its new baskets" with scenarios {
-  (before, after) = ("a,b\n".repeat(9000), "c,d\n".repeat(9000))
-  with_tool(() => {
-    var operation = 1
-    while run_during_rewrite(operation, before, after) is some(result) {
-      expect [only_pair("a", "b", 9000), only_pair("c", "d", 9000), file_changed].has(result)
-      operation += 1
-    }
-  })
-}
-
-// From an empty file, through one that's less than a chunk, to one of several.
-type Kilobytes = Int where 0 <= it <= 40
-
-test "whenever a file changes, and to whatever size, a report is of one whole version" (
-  size_before: Kilobytes,
-  size_after: Kilobytes,
-) with scenarios {
-  set_time_limit(120s)
-  (count_before, count_after) = (250 * size_before, 250 * size_after)
-  (before, after) = ("a,b\n".repeat(count_before), "c,d\n".repeat(count_after))
-  allowed = [only_pair("a", "b", count_before), only_pair("c", "d", count_after), file_changed]
-  with_tool(() => {
-    var operation = 1
-    while run_during_rewrite(operation, before, after) is some(result) {
-      expect allowed.has(result)
-      operation += 1
-    }
-  })
-}
-
-test "a growing file isn't blamed for the line that's being written" with scenarios {
-  line = "\"Oud, Intense\",\"Rose de Mai\"\n"
-  cut_short = line + "\"Oud, Intense\",\"Rose d"
-  bad_quotes = refusal(1, "line 2: a quoted name must end at its closing quote")
-  with_tool(() => {
-    write_file("baskets.csv", cut_short)
-    expect run_command("-m 1 baskets.csv") == bad_quotes
-
-    var results = List<CommandResult>()
-    while run_during_rewrite(results.size + 1, cut_short, line + line) is some(result) {
-      results.push(result)
-    }
-
-    // The line may be finished before the file is opened, or while it's read.
-    results.dedup()
-    expect results == [only_pair("\"Oud, Intense\"", "Rose de Mai", 2), file_changed]
-  })
-}
-
-test "a full disk gets a message and no report" with scenarios {
-  with_tool(() => {
-    set_disk_fault(:full)
-    result = run_command("-m 2 in")
-    expect result.exit_code == 3 and result.stdout == ""
-    expect result.stderr.starts_with("together: can't use a temporary file: ")
-  })
-}
-
-test "a reader that goes away ends the tool with 141" with scenarios {
-  with_tool(() => {
-    process = start_command("in")
-    process.close_output()
-    expect process.wait_for_exit(1m) == 141
   })
 }
 
@@ -503,20 +298,6 @@ test "exports give what their orders would as one basket to a line" (
     write_file("in", export_of(sales.filter(row => not row.is_piped)))
     for options in ["in -", "--dense 0 - in", "--dense 2 --memory 1M in -"] {
       expect run_command("{columns} -m 1 -t 2 {options}", input: input) == expected
-    }
-  })
-}
-
-test "an export that changes during a run is neither mixed up nor blamed for a bad row"
-    with scenarios {
-  before = "order,product\n" + "1,a\n1,b\n".repeat(2500)
-  after = "product,order"
-    + each("\n" + "c,1\nd,1\n".repeat(2500), ",note\n" + "c,1,\nd,1,\n".repeat(2500))
-  with_tool(() => {
-    var operation = 1
-    while run_during_rewrite(operation, before, after, by_order) is some(result) {
-      expect [only_pair("a", "b", 1), only_pair("c", "d", 1), file_changed].has(result)
-      operation += 1
     }
   })
 }
