@@ -1,4 +1,5 @@
 import ./baskets { Baskets }
+import ./lines { BadLine }
 import ./saved
 import ./store { Store }
 import ./strips { Bins }
@@ -46,6 +47,12 @@ pub fn packets_with_store(
   )
   bins.flush((band, bytes) => packets.push((band, copy bytes)))
   packets
+}
+
+// The number of the line that `read` refuses, and the name of its problem.
+pub fn refusal_of<R, E>(read: fn() -> R fails BadLine | E) -> (Int, Text)? {
+  _ = read() catch BadLine(bad) { return (bad.number, "{bad.problem.name}") }
+  none
 }
 
 pub fn sorted_baskets(found: Survey) -> List<List<Text>> {

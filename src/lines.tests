@@ -1,4 +1,5 @@
 import random
+import ./helpers { refusal_of }
 import ./model
 
 // Shows each name in brackets, and each line's end as a period.
@@ -13,12 +14,6 @@ fn shown(input: Str, separator: Separator = :comma) -> Text {
   }
 
   lines.map(line => line + ".").join("")
-}
-
-// The number of the line that's refused, and the name of its problem.
-fn refusal_of(input: Str, separator: Separator) -> (Int, Text)? {
-  _ = shown(input, separator) catch bad { return (bad.number, "{bad.problem.name}") }
-  none
 }
 
 test "names are split at the separator, and trimmed" {
@@ -102,7 +97,7 @@ test "any text is split as the model splits it" (seed: u32, separator: Separator
   for _ in 0..rng.below(200) {
     line = List.filled_by(rng.below(8), _ => pieces[rng.below(pieces.size)]).join("") + "\n"
     baskets = model.baskets_in(line, separator.byte) catch bad {
-      expect refusal_of(line, separator) == (bad.number, bad.problem.name)
+      expect refusal_of(() => shown(line, separator)) == (bad.number, bad.problem.name)
       continue
     }
 

@@ -79,6 +79,12 @@ pub fn baskets_in(text: [u8], separator: u8) -> List<List<Text>> {
   baskets
 }
 
+// The number of the first bad line, and the name of its problem.
+pub fn first_bad_line(text: [u8], separator: u8) -> (Int, Text)? {
+  _ = baskets_in(text, separator) catch bad { return (bad.number, "{bad.problem.name}") }
+  none
+}
+
 fn has_misplaced_cr(line: [u8]) -> Bool {
   line.cut('\r').1 is some(rest) and rest.any(byte => byte is not '\r' | '\n')
 }

@@ -3,7 +3,7 @@ import io
 import random
 import system { FakeDisk, FakeStdin }
 import tasks
-import ./helpers { sorted_baskets }
+import ./helpers { refusal_of, sorted_baskets }
 import ./model
 
 with Fs, Disk, FileInfo, FileControl = FakeDisk.new()
@@ -12,6 +12,8 @@ fn survey_of(text: Str, chunk_bytes: Size, max_basket: MaxBasket? = none) -> Sur
   Fs.files["baskets"] = copy text.bytes
   read(chunks.open("baskets", chunk_bytes), :comma, Budget { write_bytes: 16 }, ".", max_basket)
 }
+
+fn read_all(take input: Input) -> Survey { read(input, :comma, Budget {}, ".") }
 
 fn Survey.sales_by_name(self) -> List<(Text, Int)> {
   List.filled_by(@names.size(), id => (@names.name(id).utf8_lossy(), Int(@sales[id]))).sorted()
@@ -104,29 +106,16 @@ table Piece | text: Str {
   good_line | "a,b\n"
 }
 
-// The number of the line that's refused, and the name of its problem.
-fn refusal_of(path: Path?, chunk_bytes: Size) -> (Int, Text)? {
-  _ = read(chunks.open(path, chunk_bytes), :comma, Budget {}, ".") catch BadLine(bad) {
-    return (bad.number, "{bad.problem.name}")
-  }
-
-  none
-}
-
-fn model_refusal_of(text: Str) -> (Int, Text)? {
-  _ = model.baskets_in(text, ',') catch bad { return (bad.number, "{bad.problem.name}") }
-  none
-}
-
 test "the model's first bad line is refused, from a file or a pipe, wherever the chunks end" (
   pieces: List<Piece>,
 ) {
   text = pieces.map(piece => piece.text).join("")
   Fs.files["baskets"] = copy text.bytes
+  expected = model.first_bad_line(text, ',')
   for chunk_bytes in [1, 2, 5, 1000] {
-    expect refusal_of("baskets", chunk_bytes) == model_refusal_of(text)
+    expect refusal_of(() => read_all(chunks.open("baskets", chunk_bytes))) == expected
     with Stdin = FakeStdin.new(text) {
-      expect refusal_of(none, chunk_bytes) == model_refusal_of(text)
+      expect refusal_of(() => read_all(chunks.open(none, chunk_bytes))) == expected
     }
   }
 }
@@ -135,7 +124,7 @@ test "a file that shrinks while it's read is a failure" {
   Fs.files["baskets"] = "a,b\n".repeat(10).into_bytes()
   input = chunks.open("baskets", 8)
   io.open_to_write("baskets").resize(20)
-  expect read(input, :comma, Budget {}, ".") fails io.Error { reason: :changed, .. }
+  expect read_all(input) fails io.Error { reason: :changed, .. }
 }
 
 test "a file that changes once it's open is said to have, whatever is in either version" (
@@ -149,7 +138,7 @@ test "a file that changes once it's open is said to have, whatever is in either 
     input = chunks.open("baskets", chunk_bytes)
     _ = tasks.sleep(1s)
     file_changes.create("baskets").add(texts[1])
-    expect read(input, :comma, Budget {}, ".") fails io.Error { reason: :changed, .. }
+    expect read_all(input) fails io.Error { reason: :changed, .. }
   }
 }
 
