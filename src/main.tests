@@ -1,8 +1,8 @@
 // The report and the options. The command's other tests are in src/command, by subject.
 import server/scenarios { CommandResult, run_command }
 import ./command/tool {
-  Scent, Small, by_order, header, model_result, names_of, no_baskets, only_singles, refusal, sample,
-  sample_report, too_rare, with_tool,
+  Scent, Small, by_order, header, model_result, names_of, no_baskets, only_singles, refusal,
+  report_of, sample, sample_report, too_rare, with_tool,
 }
 
 test "a report that was worked out by hand" with scenarios {
@@ -36,6 +36,41 @@ test "--all lists more than --top would" with scenarios {
   with_tool(() => {
     expect run_command("-m 1", input: "a,b,c,d,e,f,g,h").stdout.lines().size == 1 + 8 * 5
     expect run_command("-m 1 --all", input: "a,b,c,d,e,f,g,h").stdout.lines().size == 1 + 8 * 7
+    expect run_command("--all -t 1 -m 1 -s space", input: "Rose Oud  Iris\nRose Oud\nRose\n")
+      == report_of("""
+        Rose,Oud,2,3,2,1.000
+        Rose,Iris,1,3,1,1.000
+        Oud,Iris,1,2,1,1.500
+        Oud,Rose,2,2,3,1.000
+        Iris,Oud,1,1,2,1.500
+        Iris,Rose,1,1,3,1.000
+        """)
+  })
+}
+
+test "a pair needs five baskets by default" with scenarios {
+  with_tool(() => {
+    expect run_command("", input: "Rose,Oud,Iris\n".repeat(4) + "Rose,Oud\nMusk\n")
+      == report_of("Oud,Rose,5,5,5,1.200\nRose,Oud,5,5,5,1.200")
+  })
+}
+
+test "a lift that's halfway between two thousandths rounds up" with scenarios {
+  with_tool(() => {
+    expect run_command("-m 1", input: "Rose,Oud\nRose\nRose\nRose\nOud\nOud\nOud\nIris\nIris\n")
+      == report_of("Oud,Rose,1,4,4,0.563\nRose,Oud,1,4,4,0.563")
+  })
+}
+
+test "the report has commas whatever the separator, and keeps each name as it came" with scenarios {
+  with_tool(() => {
+    expect run_command("-m 1 -s tab", input: "rose\t5\" vial\nRose\tOud, Intense\n")
+      == report_of("""
+        "5"" vial",rose,1,1,1,2.000
+        "Oud, Intense",Rose,1,1,1,2.000
+        Rose,"Oud, Intense",1,1,1,2.000
+        rose,"5"" vial",1,1,1,2.000
+        """)
   })
 }
 

@@ -85,6 +85,12 @@ test "a CR that isn't at the end of a line is refused" with scenarios {
   })
 }
 
+test "a line with a misplaced CR and a zero byte is refused for the zero" with scenarios {
+  with_tool(() => {
+    expect run_command("-m 1", input: "Rose,Oud\nIris\rO\u{0}u\u{0}d\u{0}\n") == not_text(2)
+  })
+}
+
 test "CRs may come before an LF, and at the end of the input" with scenarios {
   with_tool(() => {
     expect run_command("-m 2", input: "Rose,Oud\r\r\nRose,Oud\r\nIris\nRose,Oud,Iris\r")

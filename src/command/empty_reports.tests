@@ -55,6 +55,7 @@ test "an empty report blames --max-basket just if that took all of the pairs" wi
       expect run_command("--max-basket 2 -m 2", input: input) == expected
     }
 
+    expect run_command("--max-basket 2 -m 1", input: "Rose,Oud,Iris\nMusk\n") == too_large
     expect run_command("{by_order} --max-basket 2", input: "order,product\n1,a\n2,a\n1,b\n1,c")
       == too_large
   })

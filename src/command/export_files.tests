@@ -135,6 +135,24 @@ test "an export that's given twice is read once, but a copy of it counts" with s
   })
 }
 
+test "standard input that's given twice is read once" with scenarios {
+  input = "order,product,qty\n1,Rose,1\n1,Oud,1\n1,Iris,1\n2,Musk,1\n"
+  with_tool(() => {
+    write_file("02.csv", "order,product,qty\n1,Rose,-1\n")
+    expect run_command("{with_returns} -m 1 - 02.csv -", input: input)
+      == report_of("Iris,Oud,1,1,1,2.000\nOud,Iris,1,1,1,2.000")
+  })
+}
+
+test "a missing export comes before a bad row in a later one" with scenarios {
+  with_tool(() => {
+    write_file("01.csv", "order,product,qty\n1,Rose,1\n1,Oud,1\n1,Iris,1\n2,Musk,1\n")
+    write_file("03.csv", "order,product,qty\n,Rose,1\n")
+    expect run_command("{with_returns} -m 1 01.csv missing.csv 03.csv")
+      == refusal(2, `"missing.csv": no such file or folder`)
+  })
+}
+
 test "the first bad row of the first bad export is named, and there's no report" with scenarios {
   with_tool(() => {
     write_file("a.csv", "order,product,qty\n1,Rose,1\n1,Oud,1\n")
