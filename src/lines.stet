@@ -13,8 +13,16 @@ pub table Separator | byte: u8 {
   space             | ' '
 }
 
-// Where a name is in the text, and how many lines come before its own.
-pub data Span { start: Size, end: Size, line: Size = 0 }
+// Where a name is in the text.
+pub data Span { start: Size, end: Size }
+
+// The names in some text. For each of `spans`, `lines` says how many lines come before its own.
+pub data Mentions { spans: List<Span> = [], lines: List<Size> = [] }
+
+pub fn Mentions.truncate(edit self, count: Size) {
+  @spans.truncate(count)
+  @lines.truncate(count)
+}
 
 pub table Problem | message: LogLine {
   bad_quotes      | "a quoted name must end at its closing quote"
@@ -33,17 +41,17 @@ const window_bytes = 4096
 // Positions in a window, with room for the few that are written ahead.
 type Stops = [u16; window_bytes + 4]
 
-// Replaces `spans` with the text's names, and returns the number of line feeds. Quoted names are
+// Replaces `found` with the text's names, and returns the number of line feeds. Quoted names are
 // unescaped in place, so that they are spans of the text too. The text has to be whole lines.
 //
-// Once there are `many` names, `thin_out` may remove some of the spans so far. It's called again
+// Once there are `many` names, `thin_out` may remove some of those so far. It's called again
 // whenever there are twice as many as it left, and at least `many`.
 pub fn split<E>(
   edit text: [u8],
   separator: u8,
-  edit spans: List<Span>,
+  edit found: Mentions,
   many: Size,
-  thin_out: fn([u8], edit List<Span>) fails E,
+  thin_out: fn([u8], edit Mentions) fails E,
 ) -> Size {
   claim if succeeds { not (old text).has(0) }
 
@@ -62,9 +70,9 @@ pub fn split<E>(
   }
 
   (line_start, problem) =
-    find_bad_line(text) else return find_names(edit text, separator, edit spans, many, thin_out)
+    find_bad_line(text) else return find_names(edit text, separator, edit found, many, thin_out)
 
-  good_lines = find_names(edit text[..line_start], separator, edit spans, many, thin_out)
+  good_lines = find_names(edit text[..line_start], separator, edit found, many, thin_out)
   fail BadLine { number: good_lines + 1, problem }
 }
 
@@ -109,35 +117,40 @@ spec fn are_good_before(text: [u8], end: Int) -> Bool {
 simd fn find_names<E>(
   edit text: [u8],
   separator: u8,
-  edit spans: List<Span>,
+  edit found: Mentions,
   many: Size,
-  thin_out: fn([u8], edit List<Span>) fails E,
+  thin_out: fn([u8], edit Mentions) fails E,
 ) -> Size {
   var stops: Stops = [0; window_bytes + 4], at: Size = 0, line: Size = 0, count: Size = 0
   var thin_at = many
   for base in 0..text.size by window_bytes {
     if count >= thin_at {
-      spans.truncate(count)
-      thin_out(text, edit spans)
-      count = spans.size
+      found.truncate(count)
+      thin_out(text, edit found)
+      count = found.spans.size
       thin_at = max(2 * count, many)
     }
 
     stop_count = find_stops(text[base..].first_items(window_bytes), separator, edit stops)
-    spans.grow_to(count + stop_count, Span { start: 0, end: 0 })
-    edit room = spans[..]
+    room = count + stop_count
+    found.spans.grow_to(room, Span { start: 0, end: 0 })
+    found.lines.grow_to(room, 0)
+    edit spans = found.spans[..room]
+    edit lines = found.lines[..room]
     for offset in stops[..stop_count] {
       stop = base + offset
       ends_line = text[stop] == '\n'
 
       // Every blank but the mark is below the quote in ASCII. A stop before `at` was inside quotes.
       if at < stop and text[at] != byte_order_mark[0] and text[at] > '"' and text[stop - 1] > ' ' {
-        room[count] = Span { start: at, end: stop, line }
+        spans[count] = Span { start: at, end: stop }
+        lines[count] = line
         count += 1
         at = stop + 1
       } else if at <= stop {
         (name, next) = unusual_field(edit text, at, stop, separator, line)
-        room[count] = name
+        spans[count] = name
+        lines[count] = line
         count += Int(name.start < name.end)
         at = next
       }
@@ -146,10 +159,13 @@ simd fn find_names<E>(
     }
   }
 
-  spans.truncate(count)
+  found.truncate(count)
   if at < text.size {
     (name, _) = unusual_field(edit text, at, text.size, separator, line)
-    if name.start < name.end { spans.push(name) }
+    if name.start < name.end {
+      found.spans.push(name)
+      found.lines.push(line)
+    }
   }
 
   line
@@ -205,7 +221,7 @@ inline fn unusual_field(
     (name, end) = (inside, field_end)
   }
 
-  (Span { ..name, line }, end + 1)
+  (name, end + 1)
 }
 
 pub inline fn trimmed(text: [u8], from: Size, to: Size) -> Span {

@@ -4,13 +4,13 @@ import ./model
 
 // Shows each name in brackets, and each line's end as a period.
 fn shown(input: Str, separator: Separator = :comma) -> Text {
-  var text = copy input.bytes, spans = [Span { start: 0, end: 0 }].list()
-  line_feeds = split(edit text, separator.byte, edit spans, 1, (_, edit _) => {})
+  var text = copy input.bytes, found = Mentions { spans: [Span { start: 0, end: 0 }], lines: [0] }
+  line_feeds = split(edit text, separator.byte, edit found, 1, (_, edit _) => {})
   expect line_feeds == input.count("\n")
 
   var lines = List<Text>.filled(input.bytes.split_inclusive('\n').size, "")
-  for span in spans {
-    lines[span.line].add("[{text[span.start..span.end].utf8_lossy()}]")
+  for at, span in found.spans {
+    lines[found.lines[at]].add("[{text[span.start..span.end].utf8_lossy()}]")
   }
 
   lines.map(line => line + ".").join("")

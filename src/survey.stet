@@ -7,7 +7,7 @@ import cores
 import ./budget { Budget }
 import ./chunks { Chunk, Input, Source }
 import ./ledger { Item }
-import ./lines { BadLine, Separator, Span }
+import ./lines { BadLine, Mentions, Separator, Span }
 import ./names { Id, Names, TooManyProducts, not_known }
 import ./orders { Orders }
 import ./pool { Pool }
@@ -157,7 +157,7 @@ type Worker {
   tally: Tally = Tally.new(),
   sieve: Sieve = Sieve.new(),
   text: List<u8> = [],
-  spans: List<Span> = [],
+  found: Mentions = Mentions {},
   ids: List<Id> = [],
   numbers: List<u8> = [],
 }
@@ -179,21 +179,21 @@ fn Worker.add_lines(
   line_count = lines.split(
     edit text,
     separator.byte,
-    edit @spans,
+    edit @found,
     budget.chunk_bytes,
-    (so_far, edit spans) => {
+    (so_far, edit found) => {
       // Only a chunk's last line can be of any length, so just that one loses its repeats.
-      number_the_rest(so_far, spans, known, edit ids, edit id_count)
-      first = spans.partition_point(span => span.line < spans[spans.size - 1].line)
+      number_the_rest(so_far, found.spans, known, edit ids, edit id_count)
+      first = found.lines.partition_point(line => line < found.lines[found.lines.size - 1])
       kept = first + repeats.drop_repeats(edit ids[first..], id_count)
       ids.truncate(kept)
-      spans.truncate(kept)
+      found.truncate(kept)
     },
   ) catch BadLine(bad) {
     return :bad_line(bad)
   }
 
-  number_the_rest(text, @spans, known, edit ids, edit id_count)
+  number_the_rest(text, @found.spans, known, edit ids, edit id_count)
   @add_baskets(id_count, budget)
   :lines(line_count)
 }
@@ -214,23 +214,22 @@ fn number_the_rest(
   }
 }
 
-// Each order stands for a line.
 fn Worker.add_items(edit self, items: [Item], id_count: Size, budget: Budget) {
   @ids = items.map(item => item.product)
-  @spans = items.map(item => Span { start: 0, end: 0, line: item.order })
+  @found.lines = items.map(item => Size(item.order))
   @add_baskets(id_count, budget)
 }
 
-// Counts and saves one of `ids` for each of `spans`, except in baskets that are too large.
+// Counts and saves one of `ids` for each name that was found, except in baskets that are too large.
 fn Worker.add_baskets(edit self, id_count: Size, budget: Budget) {
   if @max_basket is some(most) {
-    @too_large += trade.leave_out(edit @ids[..@spans.size], edit @spans, most)
+    @too_large += trade.leave_out(edit @ids[..@found.lines.size], edit @found.lines, most)
   }
 
   width = saved.width_for(Id(id_count))
-  @numbers.grow_to(width * @spans.size + saved.slack_bytes, 0)
+  @numbers.grow_to(width * @found.lines.size + saved.slack_bytes, 0)
   @tally.make_room(id_count)
-  size = @tally.add(@ids[..@spans.size], @spans, width, edit @numbers)
+  size = @tally.add(@ids[..@found.lines.size], @found.lines, width, edit @numbers)
   @save(size, width, budget)
 }
 

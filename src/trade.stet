@@ -1,17 +1,18 @@
 // Leaves out trade orders, which are the baskets with too many different products.
+//
+// `ids` and `baskets` are as in src/tally.stet.
 part proofs/trade
 
-import ./lines { Span }
 import ./names { Id }
-import ./tally { are_in_order, starts_line }
+import ./tally { are_in_order, starts_basket }
 
 pub type MaxBasket = Int where it >= 2, "must be at least 2"
 
-// A line's products, with their repeats, among the first `end` names.
-spec fn basket_of(line: Int, ids: [Id], spans: [Span], end: Int) -> [Id] {
-  if not 0 < end <= min(ids.size, spans.size) { return [] }
-  earlier = basket_of(line, ids, spans, end - 1)
-  if spans[end - 1].line == line { earlier + [ids[end - 1]] } else { earlier }
+// A basket's products, with their repeats, among the first `end` names.
+spec fn basket_of(number: Int, ids: [Id], baskets: [Size], end: Int) -> [Id] {
+  if not 0 < end <= min(ids.size, baskets.size) { return [] }
+  earlier = basket_of(number, ids, baskets, end - 1)
+  if baskets[end - 1] == number { earlier + [ids[end - 1]] } else { earlier }
 }
 
 spec fn different_products(basket: [Id]) -> Int {
@@ -22,105 +23,128 @@ spec fn different_products(basket: [Id]) -> Int {
   different_products(earlier) + Int(not earlier.has(last))
 }
 
-// Whether a name's line has at most `most` different products.
-spec fn stays(ids: [Id], spans: [Span], most: Int, at: Int) -> Bool {
-  0 <= at < spans.size
-    and different_products(basket_of(spans[at].line, ids, spans, ids.size)) <= most
+// Whether a name's basket has at most `most` different products.
+spec fn stays(ids: [Id], baskets: [Size], most: Int, at: Int) -> Bool {
+  0 <= at < baskets.size
+    and different_products(basket_of(baskets[at], ids, baskets, ids.size)) <= most
 }
 
 // The positions of the names that stay, among the first `end`.
-spec fn staying(ids: [Id], spans: [Span], most: Int, end: Int) -> [Int] {
+spec fn staying(ids: [Id], baskets: [Size], most: Int, end: Int) -> [Int] {
   claim every at in result { 0 <= at < end }
   claim every j in 0..result.size {
     every i in 0..j { result[i] < result[j] }
   }
 
   if end <= 0 { return [] }
-  earlier = staying(ids, spans, most, end - 1)
-  if stays(ids, spans, most, end - 1) { earlier + [end - 1] } else { earlier }
+  earlier = staying(ids, baskets, most, end - 1)
+  if stays(ids, baskets, most, end - 1) { earlier + [end - 1] } else { earlier }
 }
 
 // Whether the first `count` new names are just those that were at `positions`.
 spec fn are_moved_up(
   positions: [Int],
   ids: [Id],
-  spans: [Span],
+  baskets: [Size],
   new_ids: [Id],
-  new_spans: [Span],
+  new_baskets: [Size],
   count: Int,
 ) -> Bool {
   count == positions.size
-    and count <= min(new_ids.size, new_spans.size)
+    and count <= min(new_ids.size, new_baskets.size)
     and every to, from in positions {
-      ids.get(from) == new_ids[to] and spans.get(from) == new_spans[to]
+      ids.get(from) == new_ids[to] and baskets.get(from) == new_baskets[to]
     }
 }
 
-// The number of lines that don't stay, among those of the first `end` names.
-spec fn large_lines(ids: [Id], spans: [Span], most: Int, end: Int) -> Int {
+// The number of baskets that don't stay, among those of the first `end` names.
+spec fn large_baskets(ids: [Id], baskets: [Size], most: Int, end: Int) -> Int {
   if end <= 0 { return 0 }
-  large_lines(ids, spans, most, end - 1)
-    + Int(starts_line(spans, end - 1) and not stays(ids, spans, most, end - 1))
+  large_baskets(ids, baskets, most, end - 1)
+    + Int(starts_basket(baskets, end - 1) and not stays(ids, baskets, most, end - 1))
 }
 
-// Removes the spans of each line that has more than `most` different products, and moves the other
-// lines' `ids` up to match. Returns the number of lines that it removed.
-pub fn leave_out(edit ids: [Id], edit spans: List<Span>, most: MaxBasket) -> Size {
-  require ids.size == spans.size
+// Removes the names of each basket that has more than `most` different products. `baskets` gets
+// shorter, and `ids` move up to match. Returns the number of baskets that it removed.
+pub fn leave_out(edit ids: [Id], edit baskets: List<Size>, most: MaxBasket) -> Size {
+  require ids.size == baskets.size
 
-  // Just the names that should stay do, each with its own product and its own line.
-  claim if are_in_order(old spans) {
+  // Just the names that should stay do, each with its own product and its own basket.
+  claim if are_in_order(old baskets) {
     are_moved_up(
-      staying(old ids, old spans, most, ids.size),
+      staying(old ids, old baskets, most, ids.size),
       old ids,
-      old spans,
+      old baskets,
       ids,
-      spans,
-      spans.size,
+      baskets,
+      baskets.size,
     )
   }
 
-  claim if are_in_order(old spans) { result == large_lines(old ids, old spans, most, ids.size) }
-  claim if are_in_order(old spans) { are_in_order(spans) }
+  claim if are_in_order(old baskets) {
+    result == large_baskets(old ids, old baskets, most, ids.size)
+  }
+
+  claim if are_in_order(old baskets) { are_in_order(baskets) }
 
   // A shopper's basket never loses or gains a product, and no part of a trade order is left.
-  claim every line: Int {
-    if are_in_order(old spans) {
-      basket = basket_of(line, old ids, old spans, ids.size)
-      basket_of(line, ids, spans, spans.size)
+  claim every number: Int {
+    if are_in_order(old baskets) {
+      basket = basket_of(number, old ids, old baskets, ids.size)
+      basket_of(number, ids, baskets, baskets.size)
         == if different_products(basket) <= most { basket } else { [] }
     }
   } by {
-    baskets_stay_whole(line, old ids, old spans, most, ids, spans, ids.size)
+    baskets_stay_whole(number, old ids, old baskets, most, ids, baskets, ids.size)
   }
 
   var seen = Set<Id>(), start: Size = 0, kept: Size = 0, left_out: Size = 0
-  while start < spans.size {
-    invariant kept <= start <= spans.size and spans.size == ids.size
-    invariant every i in start..ids.size { ids[i] == (old ids)[i] and spans[i] == (old spans)[i] }
-    invariant start == spans.size or starts_line(old spans, start)
-    invariant if are_in_order(old spans) {
-      are_moved_up(staying(old ids, old spans, most, start), old ids, old spans, ids, spans, kept)
+  while start < baskets.size {
+    invariant kept <= start <= baskets.size and baskets.size == ids.size
+    invariant every i in start..ids.size {
+      ids[i] == (old ids)[i] and baskets[i] == (old baskets)[i]
     }
 
-    invariant if are_in_order(old spans) {
-      left_out == large_lines(old ids, old spans, most, start)
+    invariant start == baskets.size or starts_basket(old baskets, start)
+    invariant if are_in_order(old baskets) {
+      are_moved_up(
+        staying(old ids, old baskets, most, start),
+        old ids,
+        old baskets,
+        ids,
+        baskets,
+        kept,
+      )
     }
 
-    end = line_end(spans, start)
-    proof line_is_judged_whole(old ids, old spans, most, start, end, end)
+    invariant if are_in_order(old baskets) {
+      left_out == large_baskets(old ids, old baskets, most, start)
+    }
+
+    end = basket_end(baskets, start)
+    proof basket_is_judged_whole(old ids, old baskets, most, start, end, end)
     if is_too_large(ids[start..end], most, edit seen) {
       left_out += 1
     } else {
       for at in start..end {
-        invariant kept <= at and spans.size == ids.size
-        invariant every i in at..ids.size { ids[i] == (old ids)[i] and spans[i] == (old spans)[i] }
-        invariant if are_in_order(old spans) {
-          are_moved_up(staying(old ids, old spans, most, at), old ids, old spans, ids, spans, kept)
+        invariant kept <= at and baskets.size == ids.size
+        invariant every i in at..ids.size {
+          ids[i] == (old ids)[i] and baskets[i] == (old baskets)[i]
+        }
+
+        invariant if are_in_order(old baskets) {
+          are_moved_up(
+            staying(old ids, old baskets, most, at),
+            old ids,
+            old baskets,
+            ids,
+            baskets,
+            kept,
+          )
         }
 
         ids[kept] = ids[at]
-        spans[kept] = spans[at]
+        baskets[kept] = baskets[at]
         kept += 1
       }
     }
@@ -128,18 +152,18 @@ pub fn leave_out(edit ids: [Id], edit spans: List<Span>, most: MaxBasket) -> Siz
     start = end
   }
 
-  spans.truncate(kept)
+  baskets.truncate(kept)
   left_out
 }
 
-inline fn line_end(spans: [Span], start: Size) -> Size {
-  require start < spans.size
-  claim start < result <= spans.size
-  claim every at in start..result { spans[at].line == spans[start].line }
-  claim result == spans.size or spans[result].line != spans[start].line
+inline fn basket_end(baskets: [Size], start: Size) -> Size {
+  require start < baskets.size
+  claim start < result <= baskets.size
+  claim every at in start..result { baskets[at] == baskets[start] }
+  claim result == baskets.size or baskets[result] != baskets[start]
 
   var end = start + 1
-  while end < spans.size and spans[end].line == spans[start].line { end += 1 }
+  while end < baskets.size and baskets[end] == baskets[start] { end += 1 }
   end
 }
 

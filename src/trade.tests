@@ -3,14 +3,14 @@ import ./model
 type Product = Id where it < 6
 type Limit = Int where 2 <= it <= 6
 
-// Returns each line's products afterward, and the number of lines that were left out.
+// Returns each basket's products afterward, and the number of baskets that were left out.
 fn after_leaving_out(baskets: [List<Id>], most: MaxBasket) -> (List<List<Id>>, Size) {
-  var ids = baskets.flatten(), spans = List<Span>()
-  for line, basket in baskets { spans.grow_by(basket.size, Span { start: 0, end: 0, line }) }
+  var ids = baskets.flatten(), numbers = List<Size>()
+  for number, basket in baskets { numbers.grow_by(basket.size, number) }
 
-  left_out = leave_out(edit ids, edit spans, most)
+  left_out = leave_out(edit ids, edit numbers, most)
   var kept = List.filled(baskets.size, List<Id>())
-  for at, span in spans { kept[span.line].push(ids[at]) }
+  for at, number in numbers { kept[number].push(ids[at]) }
   (kept, left_out)
 }
 
