@@ -9,10 +9,11 @@ import ./chunks { Input }
 import ./ledger { Sale }
 import ./lines { Separator }
 import ./names { Id, Names }
-import ./orders { Spiller }
+import ./orders { Orders, Spiller }
+import ./pool { Pool }
 import ./repeats
 import ./rows { BadRow, Batch, Columns, Reader, Role }
-import ./survey { Survey }
+import ./survey { Share, Survey }
 import ./trade { MaxBasket }
 
 // Standard input has no name.
@@ -76,7 +77,7 @@ pub fn read(
   }
 
   Sales { names, spiller } = take sales
-  survey.of_orders(names, spiller.finish(), budget, folder, max_basket)
+  survey_of(names, spiller.finish(), budget, folder, max_basket)
 }
 
 type Export { input: Input, reader: Reader, text: List<u8> = [] }
@@ -121,5 +122,32 @@ fn Sales.add(edit self, batch: Batch) {
   for at, span in batch.orders {
     order = batch.text[span.start..span.end]
     @spiller.add(Sale { order, product: ids[at], quantity: batch.quantities[at] })
+  }
+}
+
+locked port Shares = Pool<Share>
+
+// Counts and saves the baskets that are left in the orders, after any returns.
+fn survey_of(
+  take names: Names,
+  take orders: Orders,
+  budget: Budget,
+  folder: Path,
+  max_basket: MaxBasket?,
+) -> Survey {
+  with Shares = Pool<Share>.new() {
+    _ = cores.map(orders.in_use, shelf => {
+      var share = Shares.borrow() else Share.new(budget, folder, max_basket)
+      orders.each_ledger(shelf, budget, folder, ledger => {
+        items = ledger.kept()
+        var ids = items.map(item => item.product)
+        var baskets: List<Size> = items.map(item => Size(item.order))
+        share.add(edit ids, edit baskets, names.size())
+      })
+
+      Shares.put_back(share)
+    })
+
+    Survey.of(names, Shares.take_all())
   }
 }

@@ -6,10 +6,8 @@
 import cores
 import ./budget { Budget }
 import ./chunks { Chunk, Input, Source }
-import ./ledger { Item }
 import ./lines { BadLine, Mentions, Separator, Span }
 import ./names { Id, Names, TooManyProducts, not_known }
-import ./orders { Orders }
 import ./pool { Pool }
 import ./saved { Block, Saved, Width }
 import ./scratch { Appender }
@@ -62,8 +60,7 @@ pub fn read(
         :in_order,
         line_count,
         (take chunk) => {
-          var worker = Workers.borrow()
-            else Worker { file: Appender.new(folder, budget.write_bytes), max_basket }
+          var worker = Workers.borrow() else Worker { share: Share.new(budget, folder, max_basket) }
           (start, end) = chunk.load(file, edit worker.text)
           outcome = worker.add_lines(start, end, separator, known, budget)
           Workers.put_back(worker)
@@ -84,30 +81,9 @@ pub fn read(
     }
 
     if file is some(finished) { finished.fail_if_changed() }
-    combine(known, Workers.take_all())
-  }
-}
-
-// The same as `read`, for the baskets that are left in some orders.
-pub fn of_orders(
-  take names: Names,
-  take orders: Orders,
-  budget: Budget,
-  folder: Path,
-  max_basket: MaxBasket?,
-) -> Survey {
-  with Workers = Pool<Worker>.new() {
-    _ = cores.map(orders.in_use, shelf => {
-      var worker = Workers.borrow()
-        else Worker { file: Appender.new(folder, budget.write_bytes), max_basket }
-      orders.each_ledger(shelf, budget, folder, ledger => {
-        worker.add_items(ledger.kept(), names.size(), budget)
-      })
-
-      Workers.put_back(worker)
-    })
-
-    combine(names, Workers.take_all())
+    var shares = List<Share>()
+    for worker in take Workers.take_all() { shares.push(take worker.share) }
+    Survey.of(known, shares)
   }
 }
 
@@ -149,17 +125,11 @@ pub fn NewNames.take_all(edit self) -> Names { replace(edit @names, Names.new())
 
 // One core's share of the survey, and the buffers that it uses for each chunk.
 type Worker {
-  file: Appender,
-  max_basket: MaxBasket?,
-  too_large: Size = 0,
-  blocks: List<Block> = [],
-  width: Width = 1,  // of the block that isn't sealed yet
-  tally: Tally = Tally.new(),
+  share: Share,
   sieve: Sieve = Sieve.new(),
   text: List<u8> = [],
   found: Mentions = Mentions {},
   ids: List<Id> = [],
-  numbers: List<u8> = [],
 }
 
 // Counts and saves the baskets in a part of `text`.
@@ -194,7 +164,7 @@ fn Worker.add_lines(
   }
 
   number_the_rest(text, @found.spans, known, edit ids, edit id_count)
-  @add_baskets(id_count, budget)
+  @share.add(edit ids, edit @found.lines, id_count)
   :lines(line_count)
 }
 
@@ -214,50 +184,63 @@ fn number_the_rest(
   }
 }
 
-fn Worker.add_items(edit self, items: [Item], id_count: Size, budget: Budget) {
-  @ids = items.map(item => item.product)
-  @found.lines = items.map(item => Size(item.order))
-  @add_baskets(id_count, budget)
+// The baskets that one core has counted and saved.
+pub type Share {
+  file: Appender,
+  block_bytes: Size,
+  max_basket: MaxBasket?,
+  too_large: Size = 0,
+  blocks: List<Block> = [],
+  width: Width = 1,  // of the block that isn't sealed yet
+  tally: Tally = Tally.new(),
+  numbers: List<u8> = [],
 }
 
-// Counts and saves one of `ids` for each name that was found, except in baskets that are too large.
-fn Worker.add_baskets(edit self, id_count: Size, budget: Budget) {
-  if @max_basket is some(most) {
-    @too_large += trade.leave_out(edit @ids[..@found.lines.size], edit @found.lines, most)
-  }
+// The saved baskets go in `folder`.
+pub fn Share.new(budget: Budget, folder: Path, max_basket: MaxBasket?) -> Share {
+  file = Appender.new(folder, budget.write_bytes)
+  Share { file, block_bytes: budget.block_bytes, max_basket }
+}
+
+// Counts and saves some whole baskets, apart from those that are too large. Each of `ids` is below
+// `id_count`, and `baskets` has the number of the basket that it's in. Those numbers never fall.
+pub fn Share.add(edit self, edit ids: [Id], edit baskets: List<Size>, id_count: Size) {
+  require ids.size == baskets.size
+
+  if @max_basket is some(most) { @too_large += trade.leave_out(edit ids, edit baskets, most) }
 
   width = saved.width_for(Id(id_count))
-  @numbers.grow_to(width * @found.lines.size + saved.slack_bytes, 0)
+  @numbers.grow_to(width * baskets.size + saved.slack_bytes, 0)
   @tally.make_room(id_count)
-  size = @tally.add(@ids[..@found.lines.size], @found.lines, width, edit @numbers)
-  @save(size, width, budget)
+  size = @tally.add(ids[..baskets.size], baskets, width, edit @numbers)
+  @save(size, width)
 }
 
 // Saves the first `size` bytes of `numbers`.
-fn Worker.save(edit self, size: Size, width: Width, budget: Budget) {
-  if width != @width or @file.unsealed() >= budget.block_bytes { @end_block() }
+fn Share.save(edit self, size: Size, width: Width) {
+  if width != @width or @file.unsealed() >= @block_bytes { @end_block() }
   @width = width
   @file.add(@numbers[..size])
 }
 
-fn Worker.end_block(edit self) {
+fn Share.end_block(edit self) {
   if @file.unsealed() > 0 {
     @blocks.push(Block { file: 0, extent: @file.seal(), width: @width })
   }
 }
 
-fn combine(take names: Names, take workers: List<Worker>) -> Survey {
+pub fn Survey.of(take names: Names, take shares: List<Share>) -> Survey {
   var sales = List<Size>.filled(names.size(), 0), basket_count = 0
-  pair_count = workers.sum(worker => worker.tally.pair_count)
-  too_large = workers.sum(worker => worker.too_large)
+  pair_count = shares.sum(share => share.tally.pair_count)
+  too_large = shares.sum(share => share.too_large)
   var baskets = Saved { files: [], blocks: [] }
-  for idle in take workers {
-    var worker = idle
-    worker.end_block()
-    worker.tally.add_sales_to(edit sales)
-    basket_count += worker.tally.basket_count
-    baskets.blocks.extend(worker.blocks.map(block => Block { ..block, file: baskets.files.size }))
-    baskets.files.push((take worker.file).finish())
+  for unfinished in take shares {
+    var share = unfinished
+    share.end_block()
+    share.tally.add_sales_to(edit sales)
+    basket_count += share.tally.basket_count
+    baskets.blocks.extend(share.blocks.map(block => Block { ..block, file: baskets.files.size }))
+    baskets.files.push((take share.file).finish())
   }
 
   pair_rate = 2.0 * pair_count / max(sales.sum(count => F64(count)), 1.0).powi(2)
