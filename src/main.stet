@@ -7,6 +7,7 @@ import cores
 import io
 import settings
 import system
+import ./basket_files
 import ./budget { Budget }
 import ./catalog { Catalog }
 import ./chunks
@@ -152,7 +153,7 @@ fn read_input(options: Options, columns: Columns?, sizes: Budget, folder: Path) 
     some(named) => exports.read(paths, named, options.separator, sizes, folder, options.max_basket)
     none => {
       input = chunks.open(paths[0], sizes.chunk_bytes)
-      survey.read(input, options.separator, sizes, folder, options.max_basket)
+      basket_files.read(input, options.separator, sizes, folder, options.max_basket)
     }
   }
 }

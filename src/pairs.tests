@@ -1,13 +1,13 @@
 import io
 import random
 import system { FakeDisk, OpenFile }
+import ./basket_files
 import ./catalog { Catalog }
 import ./chunks
 import ./labels
 import ./model
 import ./picks { Picks, Wanted }
 import ./report
-import ./survey
 
 with Fs, Disk, FileInfo, FileControl = FakeDisk.new()
 
@@ -22,7 +22,7 @@ fn full_report(
   top: Int = Int.max_value(),
 ) -> Text {
   Fs.files["baskets"] = baskets.map(basket => basket.join(",")).join("\n").into_bytes()
-  found = survey.read(chunks.open("baskets", budget.chunk_bytes), :comma, budget, ".")
+  found = basket_files.read(chunks.open("baskets", budget.chunk_bytes), :comma, budget, ".")
   catalog = Catalog.new(found.names, found.sales, found.basket_count, min_count)
   bands = Plan.new(catalog, found.pair_rate, min(dense, catalog.size()), budget)
 
