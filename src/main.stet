@@ -9,20 +9,15 @@ import settings
 import system
 import ./basket_files
 import ./budget { Budget }
-import ./catalog { Catalog }
 import ./chunks
 import ./exports { BadExport }
-import ./labels
+import ./job { Job, TriangleTooLarge }
 import ./lines { BadLine, Separator }
 import ./names { TooManyProducts }
-import ./pairs { Pairs }
-import ./picks { Picks, Wanted }
-import ./plan { Plan }
 import ./report
 import ./rows { Columns }
-import ./scratch { Scratch, ScratchFailed }
+import ./scratch { ScratchFailed }
 import ./survey { Survey }
-import ./tile
 import ./trade { MaxBasket }
 
 // The only files that it makes have no names.
@@ -116,16 +111,6 @@ fn print(text: [u8]) {
 // What a shell reports for a program whose reader went away, as after `| head`.
 const broken_pipe = 141
 
-data TriangleTooLarge { most_rows: Size }
-
-fn choose_boundary(dense: Size?, catalog: Catalog, pair_rate: F64, sizes: Budget) -> Size {
-  wanted = dense else return plan.best_boundary(catalog, pair_rate, sizes)
-  boundary = min(wanted, catalog.size())
-  most_rows = plan.most_dense_rows(sizes.triangle_cells)
-  if boundary > most_rows { fail TriangleTooLarge { most_rows } }
-  boundary
-}
-
 // What to say if the report turns out to list no pair.
 fn why_empty(found: Survey, options: Options) -> Text {
   // A basket that was left out had pairs, which would make the next two reasons false.
@@ -146,16 +131,38 @@ fn why_empty(found: Survey, options: Options) -> Text {
   "no pair reaches the minimum count of {options.min_count}; try a lower --min-count"
 }
 
-fn read_input(options: Options, columns: Columns?, sizes: Budget, folder: Path) -> Survey {
+fn read_input(options: Options, columns: Columns?, budget: Budget, folder: Path) -> Survey {
   var paths: List<Path?> = options.files.map(file => file.path())
   if paths.is_empty() { paths.push(none) }
   match columns {
-    some(named) => exports.read(paths, named, options.separator, sizes, folder, options.max_basket)
+    some(named) => exports.read(paths, named, options.separator, budget, folder, options.max_basket)
     none => {
-      input = chunks.open(paths[0], sizes.chunk_bytes)
-      basket_files.read(input, options.separator, sizes, folder, options.max_basket)
+      input = chunks.open(paths[0], budget.chunk_bytes)
+      basket_files.read(input, options.separator, budget, folder, options.max_basket)
     }
   }
+}
+
+// Starts as many cores as are worth their share of the memory, and returns how many that is.
+fn start_cores(memory: Size, folder: Path) -> Int {
+  cores.at_most(budget.useful_cores(memory))
+  scratch.start_cores(folder)
+  min(cores.count(), budget.most_cores)
+}
+
+// A tiny input is counted sooner by one core than it could be shared among them.
+fn is_tiny(found: Survey) -> Bool { found.sales.size < 256 and found.baskets.blocks.size <= 1 }
+
+fn print_stats(job: Job, options: Options) {
+  Job { found, catalog, boundary, bands, .. } = job
+  io.print_error("baskets: {catalog.basket_count}")
+  if options.max_basket is not none { io.print_error("too large: {found.too_large}") }
+  io.print_error("products: {found.product_count()}")
+  io.print_error("too rare: {found.product_count() - catalog.size()}")
+  io.print_error("dense: {boundary} in {bands.tiles.size.with_noun("tile", "tiles")}")
+  io.print_error(
+    "spilled: {catalog.size() - boundary} in {bands.spills.size.with_noun("band", "bands")}"
+  )
 }
 
 fn run(options: Options, columns: Columns?) {
@@ -174,38 +181,23 @@ fn run(options: Options, columns: Columns?) {
     any report.write returned has_listed { io.print_error.calls.size == Int(not has_listed) }
   }
 
-  cores.at_most(budget.useful_cores(options.memory.bytes))
-  core_count = min(cores.count(), budget.most_cores)
-  var sizes = Budget.within(options.memory.bytes, core_count)
   folder = io.temp_folder()
-  scratch.start_cores(folder)
-  found = read_input(options, columns, sizes, folder)
+  memory = options.memory.bytes
+  core_count = start_cores(memory, folder)
+
+  // The triangle's size depends on the input, so at first its whole share of the memory is set
+  // aside. Once it's known, a second budget gives the cores what the triangle doesn't need.
+  first_budget = Budget.within(memory, core_count)
+  found = read_input(options, columns, first_budget, folder)
   reason = why_empty(found, options)
+  if is_tiny(found) { cores.at_most(1) }
+  job = Job.new(found, options.min_count, options.dense, first_budget, dense_cells => {
+    Budget.within(memory, core_count, dense_cells)
+  })
 
-  // A tiny input is counted sooner than other cores could be started.
-  if found.sales.size < 256 and found.baskets.blocks.size <= 1 { cores.at_most(1) }
-  catalog = Catalog.new(found.names, found.sales, found.basket_count, options.min_count)
-
-  boundary = choose_boundary(options.dense, catalog, found.pair_rate, sizes)
-  sizes = Budget.within(options.memory.bytes, core_count, Size(tile.cells_before(boundary)))
-  bands = Plan.new(catalog, found.pair_rate, boundary, sizes)
-  if options.stats {
-    io.print_error("baskets: {catalog.basket_count}")
-    if options.max_basket is not none { io.print_error("too large: {found.too_large}") }
-    io.print_error("products: {found.product_count()}")
-    io.print_error("too rare: {found.product_count() - catalog.size()}")
-    io.print_error("dense: {boundary} in {bands.tiles.size.with_noun("tile", "tiles")}")
-    io.print_error(
-      "spilled: {catalog.size() - boundary} in {bands.spills.size.with_noun("band", "bands")}"
-    )
-  }
-
-  kept_names = labels.save(take found.names, catalog.ids, folder, sizes)
-  counted = Pairs.of(take found.baskets, catalog.ranks, bands, sizes, folder)
+  if options.stats { print_stats(job, options) }
   top = if options.all { Int.max_value() } else { options.top }
-  wanted = Wanted { sales: catalog.sales, min_count: options.min_count, top }
-  chosen = Picks.of(counted, wanted, sizes, folder)
-  has_listed = report.write(catalog, kept_names.load(), chosen, wanted, sizes, folder, print)
+  has_listed = job.write_report(top, folder, print)
   if not has_listed { io.print_error("together: {reason}") }
 }
 

@@ -2,12 +2,9 @@ import io
 import random
 import system { FakeDisk, OpenFile }
 import ./basket_files
-import ./catalog { Catalog }
 import ./chunks
-import ./labels
+import ./job { Job }
 import ./model
-import ./picks { Picks, Wanted }
-import ./report
 
 with Fs, Disk, FileInfo, FileControl = FakeDisk.new()
 
@@ -23,23 +20,9 @@ fn full_report(
 ) -> Text {
   Fs.files["baskets"] = baskets.map(basket => basket.join(",")).join("\n").into_bytes()
   found = basket_files.read(chunks.open("baskets", budget.chunk_bytes), :comma, budget, ".")
-  catalog = Catalog.new(found.names, found.sales, found.basket_count, min_count)
-  bands = Plan.new(catalog, found.pair_rate, min(dense, catalog.size()), budget)
-
-  names = labels.save(take found.names, catalog.ids, ".", budget)
-  counted = Pairs.of(take found.baskets, catalog.ranks, bands, budget, ".")
-  wanted = Wanted { sales: catalog.sales, min_count, top }
-  chosen = Picks.of(counted, wanted, budget, ".")
+  job = Job.new(found, min_count, dense, budget, _ => budget)
   with Printed = pool.Pool<List<u8>>.new() {
-    has_listed = report.write(
-      catalog,
-      names.load(),
-      chosen,
-      wanted,
-      budget,
-      ".",
-      bytes => Printed.put_back(copy bytes),
-    )
+    has_listed = job.write_report(top, ".", bytes => Printed.put_back(copy bytes))
     text = Printed.take_all().flatten().utf8_lossy()
     expect has_listed == (text.count("\n") > 1)
     text
