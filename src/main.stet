@@ -113,19 +113,18 @@ const broken_pipe = 141
 
 // What to say if the report turns out to list no pair.
 fn why_empty(found: Survey, options: Options) -> Text {
-  // A basket that was left out had pairs, which would make the next two reasons false.
-  if found.too_large > 0 and not found.has_pairs() {
-    return "every basket that has a pair was left out; try a higher --max-basket"
-  }
-
-  if found.basket_count == 0 { return "the input has no baskets" }
-  if not found.has_pairs() {
+  if not found.input_has_baskets() { return "the input has no baskets" }
+  if not found.input_has_pairs() {
     if options.order_column is not none {
       return "no basket has two different products; try another --order-column"
     }
 
     used = options.separator.name
     return "no basket has two different products with {used} as the separator; try --separator"
+  }
+
+  if not found.has_pairs() {
+    return "every basket that has a pair was left out; try a higher --max-basket"
   }
 
   "no pair reaches the minimum count of {options.min_count}; try a lower --min-count"

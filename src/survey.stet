@@ -18,8 +18,14 @@ pub data Survey {
   baskets: Saved,      // in no particular order, and each with no product repeated
 }
 
-// Whether any basket has two different products. Each adds one to the sales for each that it has.
+// Whether any basket that stays has two different products. Each adds one to the sales for each
+// that it has.
 pub fn Survey.has_pairs(self) -> Bool { @sales.sum() > @basket_count }
+
+// These two count the baskets that were too large as well, each of which has a pair.
+pub fn Survey.input_has_baskets(self) -> Bool { @basket_count > 0 or @too_large > 0 }
+
+pub fn Survey.input_has_pairs(self) -> Bool { @has_pairs() or @too_large > 0 }
 
 // Leaves out those that were always returned, or only in baskets that were too large.
 pub fn Survey.product_count(self) -> Int { @sales.count(count => count > 0) }
