@@ -4,7 +4,7 @@
 // rounds, and the names that are new in a round join that table when the round ends.
 import cores
 import ./budget { Budget }
-import ./chunks { Chunk, Input, Source }
+import ./chunks { Chunk, Input, InputFile, Source, Verdict }
 import ./lines { BadLine, Mentions, Separator, Span }
 import ./names { Id, Names, TooManyProducts, not_known }
 import ./pool { Pool }
@@ -32,41 +32,55 @@ pub fn read(
   }
 
   Input { source, file } = take input
-  var round = Round { source }, known = Names.new(), round_size = 1, line_count = 0
   with Workers = Pool<Worker>.new(), Newcomers = NewNames {} {
-    while round.chunks_left == 0 {
-      round.chunks_left = round_size
-      (line_count, round) = cores.fold_stream(
-        round,
-        Round.next,
-        :in_order,
-        line_count,
-        (take chunk) => {
-          var worker = Workers.borrow() else Worker { share: Share.new(budget, folder, max_basket) }
-          (start, end) = chunk.load(file, edit worker.text)
-          outcome = worker.add_lines(start, end, separator, known, budget)
-          Workers.put_back(worker)
-          outcome
-        },
-        (edit total, take outcome) => match outcome {
-          :lines(count) => total += count
-          :bad_line(bad) => fail BadLine { ..bad, number: total + bad.number }
-        },
-      ) catch BadLine(bad) {
-        // A line may only look bad because it was still being written.
-        if file is some(unfinished) { unfinished.fail_if_changed() }
-        fail bad
-      }
-
-      known.add_all(Newcomers.take_all())
-      round_size = min(round_size + round_size.ceil_div(2), longest_round)
+    verdict: Verdict<Names, BadLine> = {
+      :accepted(read_rounds(source, file, separator, budget, folder, max_basket))
+    } catch BadLine(bad) {
+      :refused(bad)
     }
 
-    if file is some(finished) { finished.fail_if_changed() }
+    known = chunks.confirm(verdict, file)
     var shares = List<Share>()
     for worker in take Workers.take_all() { shares.push(take worker.share) }
     Survey.of(known, shares)
   }
+}
+
+// Adds all of the baskets to the Workers' shares, and returns the names that were in them.
+fn read_rounds(
+  take source: Source,
+  file: InputFile?,
+  separator: Separator,
+  budget: Budget,
+  folder: Path,
+  max_basket: MaxBasket?,
+) -> Names {
+  var round = Round { source }, known = Names.new(), round_size = 1, line_count = 0
+  while round.chunks_left == 0 {
+    round.chunks_left = round_size
+    (line_count, round) = cores.fold_stream(
+      round,
+      Round.next,
+      :in_order,
+      line_count,
+      (take chunk) => {
+        var worker = Workers.borrow() else Worker { share: Share.new(budget, folder, max_basket) }
+        (start, end) = chunk.load(file, edit worker.text)
+        outcome = worker.add_lines(start, end, separator, known, budget)
+        Workers.put_back(worker)
+        outcome
+      },
+      (edit total, take outcome) => match outcome {
+        :lines(count) => total += count
+        :bad_line(bad) => fail BadLine { ..bad, number: total + bad.number }
+      },
+    )
+
+    known.add_all(Newcomers.take_all())
+    round_size = min(round_size + round_size.ceil_div(2), longest_round)
+  }
+
+  known
 }
 
 // A round that ends with chunks left has reached the end of the input.

@@ -9,8 +9,22 @@ pub data Input { source: Source, file: InputFile? }
 
 pub type InputFile { file: io.File, when_opened: io.Stat }
 
-// Call this after the last read, or the chunks may have come from two versions of the file.
-pub fn InputFile.fail_if_changed(self) {
+// How reading an input ended: with all that was in it, or at a bad line or row.
+pub type Verdict<T: Owned, Bad: Owned> = accepted(T) | refused(Bad)
+
+// Returns what was accepted, or fails with what was refused. But neither stands if the file has
+// changed, since its chunks may have come from two versions, and a line may only look bad because
+// it was still being written.
+pub fn confirm<T: Owned, Bad: Owned>(take verdict: Verdict<T, Bad>, file: InputFile?) -> T
+    fails Bad | io.Error {
+  if file is some(opened) { opened.fail_if_changed() }
+  match take verdict {
+    :accepted(contents) => contents
+    :refused(bad) => fail bad
+  }
+}
+
+fn InputFile.fail_if_changed(self) {
   now = @file.stat()
   if now.size != @when_opened.size or now.modified != @when_opened.modified {
     fail @file.error(:changed)

@@ -5,7 +5,7 @@
 import cores
 import system
 import ./budget { Budget }
-import ./chunks { Input }
+import ./chunks { Input, InputFile, Source, Verdict }
 import ./ledger { Sale }
 import ./lines { Separator }
 import ./names { Id, Names }
@@ -63,15 +63,7 @@ pub fn read(
     if are_repeats[at] { continue }
 
     input = chunks.open(path, budget.chunk_bytes)
-    export = Export { input, reader: Reader.new(columns, separator.byte) }
-    (sales, _) = cores.fold_stream(
-      export,
-      Export.next,
-      :in_order,
-      sales,
-      (take batch) => batch,
-      (edit so_far, take batch) => so_far.add(batch),
-    ) catch BadRow(row) {
+    sales = add_export(sales, input, columns, separator) catch BadRow(row) {
       fail BadExport { file: path.map(name => name.text()), row, columns }
     }
   }
@@ -80,34 +72,45 @@ pub fn read(
   survey_of(names, spiller.finish(), budget, folder, max_basket)
 }
 
-type Export { input: Input, reader: Reader, text: List<u8> = [] }
-
-fn Export.next(edit self) -> Batch? {
-  claim if fails BadRow { .. } or (succeeds and result is none) {
-    @input.file is none or chunks.InputFile.fail_if_changed returned _
+fn add_export(
+  take sales: Sales,
+  take input: Input,
+  columns: Columns,
+  separator: Separator,
+) -> Sales {
+  // Neither sales nor a bad row come from a file until it's known not to have changed.
+  claim if succeeds or fails BadRow { .. } {
+    input.file is none or chunks.InputFile.fail_if_changed returned _
   }
 
-  // A row may only look bad because it came from two versions of the file.
-  batch = @read_chunk() catch BadRow(bad) {
-    @fail_if_changed()
-    fail bad
+  Input { source, file } = take input
+  verdict: Verdict<Sales, BadRow> = {
+    (all_sales, _) = cores.fold_stream(
+      Export { source, reader: Reader.new(columns, separator.byte) },
+      (edit export) => export.next(file),
+      :in_order,
+      sales,
+      (take batch) => batch,
+      (edit so_far, take batch) => so_far.add(batch),
+    )
+
+    :accepted(all_sales)
+  } catch BadRow(bad) {
+    :refused(bad)
   }
 
-  if batch is none { @fail_if_changed() }
-  batch
+  chunks.confirm(verdict, file)
 }
 
-fn Export.fail_if_changed(self) {
-  if @input.file is some(file) { file.fail_if_changed() }
-}
+type Export { source: Source, reader: Reader, text: List<u8> = [] }
 
-fn Export.read_chunk(edit self) -> Batch? {
-  chunk = @input.source.next() else {
+fn Export.next(edit self, file: InputFile?) -> Batch? {
+  chunk = @source.next() else {
     @reader.finish()
     return none
   }
 
-  (start, end) = chunk.load(@input.file, edit @text)
+  (start, end) = chunk.load(file, edit @text)
   @reader.read(edit @text[start..end])
 }
 
