@@ -6,12 +6,12 @@ import cores
 import system
 import ./budget { Budget }
 import ./chunks { Input, InputFile, Source, Verdict }
+import ./distinct_files { DistinctFiles }
 import ./ledger { Sale }
 import ./lines { Separator }
 import ./names { Id, Names }
 import ./orders { Orders, Spiller }
 import ./pool { Pool }
-import ./repeats
 import ./rows { BadRow, Batch, Columns, Reader, Role }
 import ./survey { Share, Survey }
 import ./trade { MaxBasket }
@@ -57,11 +57,7 @@ pub fn read(
   claim if succeeds { Reader.read never failed and Reader.finish never failed }
 
   var sales = Sales { spiller: Spiller.new(budget.order_shelves, budget, folder) }
-  var are_repeats = List<Bool>()
-  for at, path in paths {
-    if at == are_repeats.size { are_repeats = repeats.find(paths, at) }
-    if are_repeats[at] { continue }
-
+  for path in DistinctFiles.of(paths) {
     input = chunks.open(path, budget.chunk_bytes)
     sales = add_export(sales, input, columns, separator) catch BadRow(row) {
       fail BadExport { file: path.map(name => name.text()), row, columns }
