@@ -9,7 +9,7 @@ import ./ledger { Ledger, Sale }
 import ./names { Id }
 import ./rows { Quantity }
 import ./scratch { ScratchFailed }
-import ./shelves { Filer, Shelves }
+import ./shelves { Packer, Shelves }
 
 inline fn put_sale(edit bytes: List<u8>, sale: Sale) {
   claim (old bytes).is_prefix_of(bytes)
@@ -35,15 +35,11 @@ inline fn read_number(bytes: [u8], edit at: Int) -> u64 {
 }
 
 // Sales on their way to the shelves. `depth` is how often they've been spilled before.
-pub unique type Spiller { filer: Filer, packets: List<List<u8>>, packet_bytes: Size, depth: u64 }
+pub unique type Spiller { packer: Packer, depth: u64 }
 
 pub fn Spiller.new(shelf_count: Positive, budget: Budget, folder: Path, depth: u64 = 0) -> Spiller {
-  Spiller {
-    filer: Filer.new(folder, shelf_count, budget.write_bytes),
-    packets: List.filled(shelf_count, List<u8>()),
-    packet_bytes: budget.sale_packet_bytes,
-    depth,
-  }
+  packer = Packer.new(folder, shelf_count, budget.write_bytes, budget.sale_packet_bytes)
+  Spiller { packer, depth }
 }
 
 // Orders that share a shelf at one depth have to part at a later one, whatever their bytes are.
@@ -52,24 +48,14 @@ inline fn shelf_of(order: [u8], depth: u64, shelf_count: Size) -> Size {
 }
 
 pub fn Spiller.add(edit self, sale: Sale) {
-  shelf = shelf_of(sale.order, @depth, @packets.size)
-  edit packet = @packets[shelf]
-  put_sale(edit packet, sale)
-  if packet.size < @packet_bytes { return }
-  @filer.add(shelf, packet)
-  packet.clear()
-
-  // Otherwise each shelf would keep room for its longest order.
-  if sale.order.size > @packet_bytes / 2 { packet.shrink_to_fit() }
+  shelf = shelf_of(sale.order, @depth, @packer.shelf_count())
+  @packer.add(shelf, (edit packet) => put_sale(edit packet, sale))
 }
 
 pub fn Spiller.finish(take self) -> Orders {
-  for shelf, packet in @packets {
-    if not packet.is_empty() { @filer.add(shelf, packet) }
-  }
-
-  shelves = Shelves.of([take @filer])
-  in_use = List.filled_by(@packets.size, shelf => shelf).filter(shelf => shelves.size(shelf) > 0)
+  all = List.filled_by(@packer.shelf_count(), shelf => shelf)
+  shelves = Shelves.of([(take @packer).finish()])
+  in_use = all.filter(shelf => shelves.size(shelf) > 0)
   Orders { shelves, in_use, depth: @depth }
 }
 

@@ -11,7 +11,7 @@ import ./companions { Bar, Companion, Total }
 import ./pairs { Pairs }
 import ./plan
 import ./pool { Pool }
-import ./shelves { Filer, Shelves }
+import ./shelves { Filer, Packer, Shelves }
 import ./spill { Counter }
 import ./strips { Band }
 
@@ -96,25 +96,28 @@ pub fn Picks.of(take pairs: Pairs, wanted: Wanted, budget: Budget, folder: Path)
 
     pairs.discard()
     var filers = List<Filer>()
-    for worker in take Workers.take_all() { filers.push((take worker.picker).finish()) }
+    for worker in take Workers.take_all() { filers.push((take worker.picker.packer).finish()) }
     Picks { unlisted: [Sections { bands: sections, shelves: Shelves.of(filers) }] }
   }
 }
 
-// One core's entries, on their way to the shelves.
+// Entries go to the shelf of their product's section.
+fn entry_packer(section_count: Size, budget: Budget, folder: Path) -> Packer {
+  Packer.new(folder, section_count, budget.write_bytes, budget.entry_packet_bytes)
+}
+
+// Chooses which of one core's totals may be listed, and spills those as entries.
 type Picker {
-  budget: Budget,
-  filer: Filer,
-  packets: List<List<u8>>,  // by section
-  bars: List<Bar> = [],     // by Rank, for the best sellers
-  unbarred: Size = 0,       // the entries so far for columns that had no bar
+  packer: Packer,
+  most_bars: Size,
+  bars: List<Bar> = [],  // by Rank, for the best sellers
+  unbarred: Size = 0,    // the entries so far for columns that had no bar
   candidates: List<Companion> = [],
   order: List<u64> = [],
 }
 
 fn Picker.new(section_count: Size, budget: Budget, folder: Path) -> Picker {
-  filer = Filer.new(folder, section_count, budget.write_bytes)
-  Picker { budget, filer, packets: List.filled(section_count, List<u8>()) }
+  Picker { packer: entry_packer(section_count, budget, folder), most_bars: budget.most_bars }
 }
 
 // Few products need a bar, unless `min_count` is low. So there's one more each time that this many
@@ -122,7 +125,7 @@ fn Picker.new(section_count: Size, budget: Budget, folder: Path) -> Picker {
 const entries_per_bar = 8
 
 fn Picker.add_row(edit self, row: Rank, totals: [Total], wanted: Wanted, section_of: [u32]) {
-  @bars.grow_to(min(@unbarred / wanted.top / entries_per_bar, @budget.most_bars), Bar.new())
+  @bars.grow_to(min(@unbarred / wanted.top / entries_per_bar, @most_bars), Bar.new())
   sales = wanted.sales[row]
   for total in totals {
     together = total.together
@@ -156,20 +159,7 @@ fn Picker.add_row(edit self, row: Rank, totals: [Total], wanted: Wanted, section
 }
 
 inline fn Picker.add(edit self, section: Int, entry: Entry) {
-  edit packet = @packets[section]
-  put_entry(edit packet, entry)
-  if packet.size >= @budget.entry_packet_bytes {
-    @filer.add(section, packet)
-    packet.clear()
-  }
-}
-
-fn Picker.finish(take self) -> Filer {
-  for section, packet in @packets {
-    if not packet.is_empty() { @filer.add(section, packet) }
-  }
-
-  take @filer
+  @packer.add(section, (edit packet) => put_entry(edit packet, entry))
 }
 
 // Returns about how many entries a section has on its shelf.
@@ -228,16 +218,19 @@ fn Sections.split(self, section: Int, budget: Budget, folder: Path) -> Sections 
     parts.push(Band { start, end: min(start + step, whole.end) })
   }
 
-  var picker = Picker.new(parts.size, budget, folder)
+  var packer = entry_packer(parts.size, budget, folder)
   var cursor = @shelves.open(section), bytes = List<u8>()
   while cursor.unread > 0 {
     size = @shelves.read(edit cursor, budget.write_bytes, 0, edit bytes)
     each_entry(bytes[..size], whole, (entry, _) => {
-      picker.add((entry.product - whole.start) / step, entry)
+      packer.add(
+        (entry.product - whole.start) / step,
+        (edit packet) => put_entry(edit packet, entry),
+      )
     })
   }
 
-  Sections { bands: parts, shelves: Shelves.of([picker.finish()]) }
+  Sections { bands: parts, shelves: Shelves.of([packer.finish()]) }
 }
 
 // Some consecutive lines of the report, as entries.

@@ -36,7 +36,8 @@ test "with a bar for every product, just the strongest are listed, in short batc
   }
 
   expect picker.bars.size >= product_count
-  var chosen = Picks { unlisted: [Sections { bands, shelves: Shelves.of([picker.finish()]) }] }
+  filled = Shelves.of([(take picker.packer).finish()])
+  var chosen = Picks { unlisted: [Sections { bands, shelves: filled }] }
   var found = List<Entry>()
   while chosen.next_batch(wanted, budget, ".") is some(pages) {
     listed = found.size

@@ -30,6 +30,43 @@ pub fn Filer.add(edit self, shelf: Int, packet: [u8]) {
   chain = Chain { last: @file.seal(), size: chain.size + packet.size }
 }
 
+// Gathers small items into a packet for each shelf, and files each packet once it's full.
+pub unique type Packer { filer: Filer, packets: List<List<u8>>, packet_bytes: Size }
+
+pub fn Packer.new(
+  folder: Path,
+  shelf_count: Size,
+  buffer_bytes: Size,
+  packet_bytes: Size,
+) -> Packer {
+  filer = Filer.new(folder, shelf_count, buffer_bytes)
+  Packer { filer, packets: List.filled(shelf_count, List<u8>()), packet_bytes }
+}
+
+pub inline fn Packer.shelf_count(self) -> Size { @packets.size }
+
+// `put` appends one item to the shelf's packet, so no item is split between two.
+pub inline fn Packer.add(edit self, shelf: Int, put: fn(edit List<u8>)) {
+  edit packet = @packets[shelf]
+  item_start = packet.size
+  put(edit packet)
+  if packet.size < @packet_bytes { return }
+  item_bytes = packet.size - item_start
+  @filer.add(shelf, packet)
+  packet.clear()
+
+  // Otherwise each shelf would keep room for its longest item.
+  if item_bytes > @packet_bytes / 2 { packet.shrink_to_fit() }
+}
+
+pub fn Packer.finish(take self) -> Filer {
+  for shelf, packet in @packets {
+    if not packet.is_empty() { @filer.add(shelf, packet) }
+  }
+
+  take @filer
+}
+
 pub unique type Shelves { files: List<Scratch>, chains: List<List<Chain>> }
 
 pub fn Shelves.of(take filers: List<Filer>) -> Shelves {
