@@ -74,6 +74,8 @@ fn add_export(
   columns: Columns,
   separator: Separator,
 ) -> Sales {
+  claim if succeeds { Reader.read never failed and Reader.finish never failed }
+
   // Neither sales nor a bad row come from a file until it's known not to have changed.
   claim if succeeds or fails BadRow { .. } {
     input.file is none or chunks.InputFile.fail_if_changed returned _
