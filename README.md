@@ -244,7 +244,7 @@ by other paths and links. These scripts run the built program:
 - test/memory.sh holds the peak to twice `--memory`, plus 12 MB and 160 bytes for each product, on
   many baskets, on large ones and with `--all`.
 - test/long_lines.sh holds the peak to ten times a line of 20 MB, with names of many kinds.
-- test/run.sh gives it a million baskets with lone CRs, from a file and a pipe, and a million lines or
+- test/messages.sh gives it a million baskets with lone CRs, from a file and a pipe, and a million lines or
   more for each reason that a report can be empty, on one core and on four.
 - test/failures.sh makes the input, the temporary files and the output fail, and kills a run. It also
   tries each limit on open files, from 4 up to what's enough.

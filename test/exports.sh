@@ -1,12 +1,8 @@
 #!/bin/sh
 # Runs the built program on exports that are far larger than the memory that it's given. They have to
 # give their baskets' report.
-set -eu
-export LC_ALL=C STET_CORES=4
-mkdir scratch
-export TMPDIR="$PWD/scratch"
-bench="$(dirname "$0")/../bench"
-columns="--order-column order --product-column product --quantity-column qty"
+. "$(dirname "$0")/helpers.sh"
+export STET_CORES=4
 
 sh "$bench/load.sh" 200000 > baskets
 sh "$bench/exports.sh" year < baskets
@@ -22,60 +18,44 @@ done
 cat year/01.csv | STET_CORES=3 "$PROGRAM" $columns -m 2 $(ls -r year/*.csv | head -n 11) - > found
 cmp expected found
 
-# expect_failure CODE MESSAGE COMMAND...
-expect_failure() {
-  expected_code=$1 message=$2 code=0
-  shift 2
-  "$@" > out 2> err || code=$?
-  if [ "$code" != "$expected_code" ] || ! grep -qF -- "$message" err || [ -s out ]; then
-    echo "expected $expected_code, '$message' and no report, but got $code and '$(cat err)'"
-    exit 1
-  fi
-}
-
 (
   ulimit -f 1000
-  expect_failure 3 "can't use a temporary file" "$PROGRAM" $columns year/*.csv
+  expect_no_report 3 "can't use a temporary file" "$PROGRAM" $columns year/*.csv
 )
 
 echo '2026-12-31,,Rose,1,9.50,' >> year/12.csv
-expect_failure 1 "12.csv\": line $(($(wc -l < year/12.csv))):" "$PROGRAM" $columns year/*.csv
-test -z "$(ls -A scratch)"
+expect_no_report 1 "12.csv\": line $(($(wc -l < year/12.csv))):" "$PROGRAM" $columns year/*.csv
 
-if ! /usr/bin/time -f %M true 2> /dev/null; then
-  echo "GNU time isn't installed, so memory wasn't measured" > "$SKIP_FILE"
-  exit 0
-fi
+need_gnu_time
 
-# expect_peak NAME AWK_PROGRAM checks an export whose rows are made by sell(), against the baskets that
-# the same program prints. It's allowed as much memory as in memory.sh, for 2,000 products.
-expect_peak() {
+# check_export NAME AWK_PROGRAM checks an export whose rows are made by sell(), against the baskets that
+# the same program prints. It's allowed the memory for 2,000 products.
+check_export() {
   awk 'function sell(order, product, note) { print order "," product ",1," note > "export" }
     BEGIN { print "order,product,qty,note" > "export"; '"$2"' }' > baskets
   "$PROGRAM" -m 1 baskets > expected
   for megabytes in 1 16; do
-    /usr/bin/time -f %M -o peak_kb "$PROGRAM" $columns -m 1 --memory ${megabytes}M export > found
-    echo "$1, --memory ${megabytes}M: $(cat peak_kb) KB"
+    measure $columns -m 1 --memory ${megabytes}M export > found
+    expect_peak "$(allowance $megabytes 2000)" "$1, --memory ${megabytes}M"
     cmp expected found
-    test "$(cat peak_kb)" -le $(((2 * megabytes + 12) * 1024 + 2000 * 160 / 1024))
   done
 }
 
-expect_peak "every order begins before any ends" '
+check_export "every order begins before any ends" '
   for (i = 0; i < 2000000; i++) sell(i, i % 50)
   for (i = 0; i < 2000000; i++) { sell(i, i % 77); print i % 50 "," i % 77 }'
 
-expect_peak "one order has most of the rows" '
+check_export "one order has most of the rows" '
   for (i = 0; i < 2000000; i++) sell("guest", i % 2000)
   for (i = 0; i < 2000; i++) printf "%d,", i
   for (i = 0; i < 200000; i++) { sell(i, i % 77); printf "\n%d", i % 77 }'
 
-expect_peak "orders are long" '
+check_export "orders are long" '
   for (i = 0; i < 200; i++) long = long "0123456789"
   for (i = 0; i < 20000; i++) sell(long i, i % 50)
   for (i = 0; i < 20000; i++) { sell(long i, i % 77); print i % 50 "," i % 77 }'
 
-expect_peak "a note has two million lines that look like rows" '
+check_export "a note has two million lines that look like rows" '
   sell(1, "Rose", "\"")
   for (i = 0; i < 2000000; i++) sell(i, "Musk")
   print "\"" > "export"

@@ -1,23 +1,7 @@
 #!/bin/sh
 # When the input, a temporary file or the output really fails, the built program says so, and leaves
 # no file behind.
-set -eu
-mkdir scratch
-export TMPDIR="$PWD/scratch"
-
-# Checks the exit code in $code, the message in the file err, and that nothing was left.
-expect_failure() {
-  if [ "$code" != "$1" ] || ! grep -qF -- "$2" err || [ -n "$(ls -A scratch)" ]; then
-    echo "expected $1 and '$2', but got $code and '$(cat err)', and found '$(ls -A scratch)'"
-    exit 1
-  fi
-}
-
-# Runs a command with its messages in err and its exit code in $code.
-try() {
-  code=0
-  "$@" 2> err || code=$?
-}
+. "$(dirname "$0")/helpers.sh"
 
 # Runs the program with files limited to this many blocks of 512 bytes.
 with_file_limit() (
@@ -38,25 +22,15 @@ with_open_files() (
 seq -s, -f 'a product with a long name %g' 500 > in
 "$PROGRAM" -m 1 --all in > report
 
-try "$PROGRAM" scratch > out
-expect_failure 2 "it's a folder"
-test ! -s out
+expect_no_report 2 "it's a folder" "$PROGRAM" scratch
 
-try env TMPDIR="$PWD/missing" "$PROGRAM" in > out
-expect_failure 3 "can't use a temporary file"
-test ! -s out
+expect_no_report 3 "can't use a temporary file" env TMPDIR="$PWD/missing" "$PROGRAM" in
 
-try with_file_limit 100 -m 1 --all in > out
-expect_failure 3 "can't use a temporary file"
-test ! -s out
+expect_no_report 3 "can't use a temporary file" with_file_limit 100 -m 1 --all in
 
 # With so few open files, there's room to make one temporary file, and for no more.
 echo Rose,Oud > basket
-try with_open_files 7 1 -m 1 basket > out
-expect_failure 3 "too many files are open"
-test ! -s out
-
-piped() { cat baskets | "$@"; }
+expect_no_report 3 "too many files are open" with_open_files 7 1 -m 1 basket
 
 # sweep_open_files CORES ARGUMENTS... raises the limit until it's enough, so that each file in turn is
 # the one that can't be opened. README.md says how many are enough.
@@ -64,19 +38,18 @@ sweep_open_files() {
   cores=$1 limit=4
   shift
   "$PROGRAM" "$@" < baskets > expected
-  while try piped with_open_files $limit "$cores" "$@" > out && [ "$code" != 0 ]; do
+  while try piped baskets with_open_files $limit "$cores" "$@" > out && [ "$code" != 0 ]; do
     if grep -qF "temporary file" err; then expected_code=3; else expected_code=2; fi
-    expect_failure $expected_code "too many files are open"
+    expect_exit $expected_code "too many files are open"
     limit=$((limit + 1))
     test $limit -le $((16 + 6 * cores))
   done
 
   echo "$cores cores, $*: $limit open files"
   cmp expected out
-  test -z "$(ls -A scratch)"
+  expect_no_temporary_files
 }
 
-bench="$(dirname "$0")/../bench"
 sh "$bench/load.sh" 30000 > baskets
 sh "$bench/exports.sh" year < baskets
 for cores in 1 4; do
@@ -87,10 +60,10 @@ done
 
 # The output fails at once, and then part of the way through. No temporary file reaches 5 MB.
 try "$PROGRAM" -m 1 in >&-
-expect_failure 3 "the report is incomplete"
+expect_exit 3 "the report is incomplete"
 
 try with_file_limit 10000 -m 1 --all in > out
-expect_failure 3 "the report is incomplete"
+expect_exit 3 "the report is incomplete"
 head -c 5120000 report | cmp - out
 
 if [ ! -e /dev/full ] || [ ! -d /proc/self/fd ]; then
@@ -99,7 +72,7 @@ if [ ! -e /dev/full ] || [ ! -d /proc/self/fd ]; then
 fi
 
 try "$PROGRAM" -m 1 in > /dev/full
-expect_failure 3 "the report is incomplete"
+expect_exit 3 "the report is incomplete"
 
 # Starts the program, and holds it up with most of its report still in temporary files.
 start_and_hold() {
@@ -123,11 +96,10 @@ for file in /proc/"$pid"/fd/*; do
   esac
 done
 finish
-expect_failure 3 "a temporary file was damaged"
+expect_exit 3 "a temporary file was damaged"
 head -c "$(wc -c < out)" report | cmp - out
 
 start_and_hold
 kill -KILL "$pid"
 finish 2> /dev/null
-test "$code" = 137
-test -z "$(ls -A scratch)"
+expect_exit 137

@@ -1,10 +1,7 @@
 #!/bin/sh
 # Runs the built program on two million baskets, whose table of pairs is far larger than the memory
 # that it's given, and checks it against awk's counts.
-set -eu
-export LC_ALL=C
-mkdir scratch
-export TMPDIR="$PWD/scratch"
+. "$(dirname "$0")/helpers.sh"
 
 # There are 50,000 products, whose sales fall off steeply. The best sellers' pairs pass 65,536.
 awk 'BEGIN {
@@ -54,15 +51,13 @@ test "$(grep '^p1,p2,' found | cut -d, -f3)" -gt 65536
 awk -F, '++listed[$1] <= 2' report > expected
 "$PROGRAM" --min-count 3 --top 2 baskets > found
 cmp expected found
+expect_no_temporary_files
 
 # One basket has 50 million pairs, whose keys would take 400 MB. The program itself takes about 6 MB.
+need_gnu_time
 seq -s, 10000 > one_basket
-if /usr/bin/time -f %M true 2> /dev/null; then
-  STET_CORES=4 /usr/bin/time -f %M -o peak_kb "$PROGRAM" -m 1 --memory 16M one_basket > found
-  test "$(wc -l < found)" -eq 50001
-  test "$(cat peak_kb)" -lt 32768 || { echo "it took $(cat peak_kb) KB"; exit 1; }
-else
-  echo "GNU time isn't installed, so memory wasn't measured" > "$SKIP_FILE"
-fi
-
-test -z "$(ls -A scratch)"
+export STET_CORES=4
+measure -m 1 --memory 16M one_basket > found
+expect_peak 32767 "one basket"
+test "$(wc -l < found)" -eq 50001
+expect_no_temporary_files

@@ -1,20 +1,14 @@
 #!/bin/sh
 # Measures the built program's peak memory on very long lines.
-set -eu
-export LC_ALL=C
+. "$(dirname "$0")/helpers.sh"
+need_gnu_time
 
-if ! /usr/bin/time -f %M true 2> /dev/null; then
-  echo "GNU time isn't installed, so memory wasn't measured" > "$SKIP_FILE"
-  exit 0
-fi
-
-# expect_line_peak ARGUMENTS... is for a longest line of 20 MB on one core, which is allowed ten
+# check_long_line ARGUMENTS... is for a longest line of 20 MB on one core, which is allowed ten
 # times that. The report has to be the one in the file expected.
-expect_line_peak() {
-  STET_CORES=1 /usr/bin/time -f %M -o peak_kb "$PROGRAM" -m 1 --memory 1M "$@" > found
-  echo "$(head -c 12 line)... $*: $(cat peak_kb) KB"
+check_long_line() {
+  (export STET_CORES=1; measure -m 1 --memory 1M "$@" > found)
+  expect_peak 200000 "$(head -c 12 line)... $*"
   cmp expected found
-  test "$(cat peak_kb)" -le 200000
 }
 
 # long_line TEXT repeats it to fill about 20 MB.
@@ -29,8 +23,8 @@ for names in '"a", b ,' ,,,,,,,a, "$(seq -s, 100 999)," "$(seq -s, 10 99)," a,b,
   { echo a,x; cat line; echo x,y; cat line; } > long
   for options in "" "--max-basket 90"; do
     printf 'a,x\n%s\nx,y\n%s\n' "$names" "$names" | "$PROGRAM" -m 1 $options > expected
-    expect_line_peak $options long
-    cat long | expect_line_peak $options
+    check_long_line $options long
+    cat long | check_long_line $options
   done
 done
 
@@ -38,4 +32,4 @@ done
 long_line ,a > line
 for row in order,product 1,a 1,b; do printf %s $row; cat line; done > long
 echo a,b | "$PROGRAM" -m 1 > expected
-expect_line_peak --order-column order --product-column product long
+check_long_line --order-column order --product-column product long

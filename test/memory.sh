@@ -1,25 +1,16 @@
 #!/bin/sh
 # Measures the built program's peak memory on inputs whose pairs would take far more than it's given.
-set -eu
-export LC_ALL=C STET_CORES=4
+. "$(dirname "$0")/helpers.sh"
+export STET_CORES=4
+need_gnu_time
 
-if ! /usr/bin/time -f %M true 2> /dev/null; then
-  echo "GNU time isn't installed, so memory wasn't measured" > "$SKIP_FILE"
-  exit 0
-fi
-
-# expect_peak MEGABYTES LEAST_LINES ARGUMENTS... runs it with that much --memory. The runtime keeps
-# what one step frees while the next runs, so it's allowed twice that, 12 MB for itself, and 160
-# bytes for each of $products.
-expect_peak() {
+# check_run MEGABYTES LEAST_LINES ARGUMENTS... runs it with that much --memory, on $products products.
+check_run() {
   megabytes=$1 least_lines=$2
   shift 2
-  /usr/bin/time -f '%x %M' -o usage "$PROGRAM" --memory "${megabytes}M" "$@" | wc -l > lines
-  read -r code peak_kb < usage
-  echo "--memory ${megabytes}M $*: exit code $code, $(cat lines) lines, $peak_kb KB"
-  test "$code" = 0
+  measure --memory "${megabytes}M" "$@" | wc -l > lines
+  expect_peak "$(allowance "$megabytes" "$products")" "--memory ${megabytes}M $*, $(cat lines) lines"
   test "$(cat lines)" -ge "$least_lines"
-  test "$peak_kb" -le $(((2 * megabytes + 12) * 1024 + products * 160 / 1024))
 }
 
 # baskets COUNT SIZE prints baskets of $products products, of which the first sell best.
@@ -39,21 +30,21 @@ products=10000
 # Four million small baskets have 110 million pairs, and their saved form alone takes 64 MB.
 baskets 500000 8 > some
 cat some some some some some some some some > small
-expect_peak 4 50000 small
-cat small | expect_peak 4 50000
+check_run 4 50000 small
+cat small | check_run 4 50000
 
 # 10,000 large baskets have 190 million pairs.
 baskets 10000 200 > large
-expect_peak 4 50000 large
-expect_peak 16 50000 large
-expect_peak 16 50000 --dense 2896 large
+check_run 4 50000 large
+check_run 16 50000 large
+check_run 16 50000 --dense 2896 large
 
 # The whole report doesn't fit, and with one basket of 10,000 products, nor does a section of it.
-expect_peak 4 10000000 --all large
+check_run 4 10000000 --all large
 seq -s, 10000 > one
-expect_peak 1 99990001 --min-count 1 --all one
+check_run 1 99990001 --min-count 1 --all one
 
 # The catalog is too large for 16 bits.
 products=200000
 baskets 1000000 8 > varied
-expect_peak 4 10000000 --min-count 1 --all varied
+check_run 4 10000000 --min-count 1 --all varied

@@ -1,7 +1,7 @@
 #!/bin/bash
 # Gives the built program an export twice, in the ways that only a real system has. Each run has to
 # give the report of 01.csv and 02.csv, where a Rose is sold and then returned.
-set -eu
+. "$(dirname "$0")/helpers.sh"
 
 printf 'order,product,qty\n1,Rose,1\n1,Oud,1\n2,Iris,1\n2,Oud,1\n3,Musk,1\n' > 01.csv
 printf 'order,product,qty\n1,Rose,-1\n' > 02.csv
@@ -14,8 +14,7 @@ END
 # The time limit is for a named pipe, which would wait for another writer if it were read again.
 expect_report() {
   echo "$*"
-  timeout 60 "$PROGRAM" --order-column order --product-column product --quantity-column qty -m 1 "$@" \
-    > found
+  timeout 60 "$PROGRAM" $columns -m 1 "$@" > found
   cmp expected found
 }
 

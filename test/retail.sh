@@ -1,10 +1,9 @@
 #!/bin/sh
 # Checks every pair in a small copy of the load that's timed against awk's counts. Unlike large.sh,
 # it has long names, trade orders, and more products than 16 bits can number.
-set -eu
-export LC_ALL=C
+. "$(dirname "$0")/helpers.sh"
 
-sh "$(dirname "$0")/../bench/load.sh" 80000 > baskets
+sh "$bench/load.sh" 80000 > baskets
 awk -F, '{
   size = 0
   for (i = 1; i <= NF; i++) {

@@ -1,9 +1,6 @@
 #!/bin/sh
 # Checks that --max-basket gives the report of just the baskets that awk finds to be small enough.
-set -eu
-export LC_ALL=C
-bench="$(dirname "$0")/../bench"
-columns="--order-column order --product-column product --quantity-column qty"
+. "$(dirname "$0")/helpers.sh"
 
 sh "$bench/load.sh" 100000 > baskets
 seq -s, 50000 >> baskets  # This one is longer than a chunk, and has over a billion pairs.
