@@ -127,6 +127,27 @@ companions. If your input has such orders, give a limit that's above what a shop
 - `--stats` says how many were left out, as `too large: K` just after `baskets:`. Its other lines
   describe only the baskets that stay.
 
+## Limits to watch for
+The program gives no warning of these.
+- **Two stray quotes in notes hide the rows between them.** If one note is `"Happy birthday` and a later
+  one is `ribbon 12"`, the rows in between are taken for part of one long note. Have your shop's system
+  quote its notes, or leave that column out of the export.
+- **A last line that was cut short is taken as it is,** so a file that ends at `2,Ou` sells a product
+  called `Ou`. Check that each file was copied in full, and that it ends its last line before you join it
+  to another.
+- **Without the column options, an export is read as baskets,** and its orders and quantities are listed as
+  products. **Without `--quantity-column`, returns count as sales.** Name all three columns if you have them.
+- **A no-break space or another encoding makes another product.** `Léa` in Latin-1 isn't `Léa` in UTF-8,
+  so its sales are split. Save all of your files in one encoding, and replace any no-break spaces.
+- **A name such as `=1+1` is printed as it came,** and a spreadsheet may take it for a formula. Import the
+  report's first two columns as text.
+- **A catch-all order such as `guest` becomes one huge basket,** which can take many GB of temporary space.
+  `--max-basket 1000` avoids that.
+- **A file with lone CRs is held whole in memory before it's refused,** whatever `--memory` says. Convert it
+  first with `tr`, as shown above.
+- **A change that keeps a file's size and time isn't noticed,** so the report may mix two versions. If
+  something may write to the file during a run, count a finished copy of it.
+
 ## How it works
 Each step runs on all cores.
 1. It reads the input once, counts single products and saves the baskets as numbers (src/survey.stet
@@ -165,7 +186,7 @@ These are held on top of `--memory`: the product names (64 bytes or more each), 
 product on each core, up to 5 MB for each GB of input, and up to ten times the longest line on each
 core, however short its names are. Printing holds up to 8,000 lines for each core, which matters only if
 names are very long. The runtime also keeps some of what each step frees, so counting can take about twice
-`--memory`. With `--memory 1M`, each GB of input can take 7 MB (see [REVIEWS.md](REVIEWS.md)).
+`--memory`. With `--memory 1M`, each GB of input can take 7 MB.
 
 Temporary files go in `$TMPDIR` or /tmp, which should be on a disk. They take about 3 bytes for each
 product in a basket, 2 to 4 for each pair that's spilled and 8 for each companion that may be
