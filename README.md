@@ -1,10 +1,17 @@
 # together
 
-Finds the products that sell together, across millions of baskets, when the table of all pairs won't
-fit in memory. Every count is exact.
+This command tells a shop which of its products sell together. You give it your sales, and it lists each
+product's strongest companions, as CSV that a spreadsheet can open. It counts every pair and takes no
+samples, even across millions of baskets, when a table of all the pairs wouldn't fit in memory.
 
-Build it with `stet build -o tmp/together`. Give it a file, or standard input, with one basket to a
-line, or [a shop's exports](#a-shops-exports) as they come:
+A *basket* is the products that were bought in one purchase. The program reads a file with one basket to a
+line, or [a shop's exports](#a-shops-exports) as they come, with a row for each order line. Before you act on
+a report, see [what you can rely on](#what-you-can-rely-on) and the [limits to watch for](#limits-to-watch-for).
+
+## Your first report
+Run `stet build -o tmp/together` in this folder to build the program. The examples on this page then run
+in order from the same folder, in bash or zsh. This one writes six baskets to a file, and lists the pairs
+that are in at least two of them:
 
     $ printf 'Rose,Oud,Rose\nRose,Oud,Iris\nRose,Musk\nIris,Amber\nIris,Amber,Rose\nRose\n' > tmp/baskets
     $ tmp/together --min-count 2 tmp/baskets
@@ -16,31 +23,41 @@ line, or [a shop's exports](#a-shops-exports) as they come:
     Amber,Iris,2,2,3,2.000
     Oud,Rose,2,2,5,1.200
 
-`together` is the number of baskets that have both products. `lift` is how many times more that is
-than chance would give: together × all baskets ÷ (product_baskets × companion_baskets). Products are
-listed from the best seller down, and their companions from the highest lift down.
+The first line under the header says that Rose and Oud were `together` in 2 baskets, while Rose was in 5
+baskets in all and Oud was in 2. A product counts once in a basket, however often it's named there.
 
-| Option | Default | |
+The `lift` compares that count with what chance would give, so a pair above 1 sells together more often than
+you'd expect. It's together × all baskets ÷ (product_baskets × companion_baskets). Products are listed from
+the best seller down, and their companions from the highest lift down.
+
+If you name no file, the program reads standard input. To save the report, add `> report.csv`.
+
+| Option | Default | What it does |
 |-|-|-|
-| `-m`, `--min-count N` | 5 | Leaves out pairs that are in fewer baskets |
-| `-t`, `--top N` | 5 | How many companions to list for each product |
-| `--all` | | Lists every companion, whatever `--top` says |
-| `--max-basket N` | no limit | Leaves out baskets with more than N different products, such as [trade orders](#trade-orders). N is at least 2 |
-| `-s`, `--separator NAME` | comma | Or semicolon, tab or space. A name that holds it goes in double quotes, as in CSV |
-| `--order-column NAME`, `--product-column NAME` | | Read exports, whose rows have an order and a product in these columns |
-| `--quantity-column NAME` | | Adds up that column too, so that returns cancel sales |
-| `--memory SIZE` | 256M | Roughly how much to use for grouping orders and for counting pairs, from 1M up |
-| `--dense N` | automatic | Moves the boundary: pairs among the N best sellers are dense, and the rest are spilled |
-| `--stats` | | Says on standard error how the counting was divided |
+| `-m`, `--min-count N` | 5 | It leaves out the pairs that are in fewer than N baskets. |
+| `-t`, `--top N` | 5 | It lists at most N companions for each product. |
+| `--all` | | It lists every companion, whatever `--top` says. |
+| `--max-basket N` | no limit | It leaves out baskets with more than N different products, such as [trade orders](#trade-orders). N must be at least 2. |
+| `-s`, `--separator NAME` | comma | It says what's between the names: comma, semicolon, tab or space. A name that holds the separator goes in double quotes, as in CSV. |
+| `--order-column NAME`, `--product-column NAME` | | They say that the files are exports, whose rows have an order and a product in these columns. |
+| `--quantity-column NAME` | | It adds up that column of the exports too, so that returns cancel sales. |
+| `--memory SIZE` | 256M | It says roughly how much memory to use for grouping orders and for counting pairs, from 1M up. |
+| `--dense N` | automatic | It moves the *boundary*. Pairs among the N best sellers are counted in memory ("dense"), and the rest by way of temporary files ("spilled"). |
+| `--stats` | | It says on standard error how many baskets and products there were, and how the counting was divided. |
 
-It exits with 1 for bad input, such as UTF-16 or a compressed file, 2 for a bad option or input that
+## When something is wrong
+The program exits with 1 for bad input, such as UTF-16 or a compressed file, 2 for a bad option or input that
 can't be read, and 3 if a temporary file or the output fails. A file that changes while it's read gets
 2 as well, even if a line looked bad. To count one that's still growing, use `cat FILE | tmp/together`.
 
 Lines must end with LF or CR LF. CRs may also end the input, but one anywhere else is bad input, even
 inside quotes. A spreadsheet's "CSV (Macintosh)" ends its lines with a lone CR, so convert it first:
 
-    LC_ALL=C tr '\r' '\n' < macintosh.csv > baskets.csv
+    $ printf 'Rose,Oud\rRose,Oud\r' > tmp/macintosh.csv
+    $ LC_ALL=C tr '\r' '\n' < tmp/macintosh.csv | tmp/together --min-count 2
+    product,companion,together,product_baskets,companion_baskets,lift
+    Oud,Rose,2,2,2,1.000
+    Rose,Oud,2,2,2,1.000
 
 A run that lists no pair still prints the header and exits with 0. It says why in one line on standard
 error, with the first of these that applies:
@@ -56,22 +73,12 @@ read as `Oud` and `Intense;Rose`.
 
 ## A shop's exports
 An export has a header, and then a row for each order line. Name its columns, and give any number of
-files, or standard input:
+files, or standard input. Here the first file has three orders, and the second returns one of
+A's two Roses and swaps B's Iris for an Oud:
 
-    $ cat tmp/01.csv
-    order,product,qty,note
-    A,Rose,2,"Wrap it,
-    please"
-    A,Oud,1,
-    B,Rose,1,
-    B,Iris,1,
-    B,,,shipping
-    C,Iris,1,
-    $ cat tmp/02.csv
-    qty,product,order
-    -1,Rose,A
-    -1,Iris,B
-    1,Oud,B
+    $ printf '%s\n' order,product,qty,note 'A,Rose,2,"Wrap it,' 'please"' A,Oud,1, \
+        B,Rose,1, B,Iris,1, B,,,shipping C,Iris,1, > tmp/01.csv
+    $ printf '%s\n' qty,product,order -1,Rose,A -1,Iris,B 1,Oud,B > tmp/02.csv
     $ tmp/together --order-column order --product-column product --quantity-column qty \
         --min-count 2 tmp/01.csv tmp/02.csv
     product,companion,together,product_baskets,companion_baskets,lift
@@ -99,10 +106,14 @@ These get no report, exit code 1, and a message with the file and the line where
 - broken quotes, a zero byte or a misplaced CR, in any column
 
 So exports can't be joined with `cat` or `zcat`, though files with one basket to a line can. If they're
-compressed, unpack them first, or in bash or zsh give each a pipe of its own:
+compressed, unpack them first, or give each a pipe of its own:
 
-    tmp/together --order-column order --product-column product \
-        <(gzip -dc 01.csv.gz) <(gzip -dc 02.csv.gz)
+    $ for month in 01 02; do gzip < tmp/$month.csv > tmp/$month.csv.gz; done
+    $ tmp/together --order-column order --product-column product --quantity-column qty \
+        --min-count 2 <(gzip -dc tmp/01.csv.gz) <(gzip -dc tmp/02.csv.gz)
+    product,companion,together,product_baskets,companion_baskets,lift
+    Oud,Rose,2,2,2,1.500
+    Rose,Oud,2,2,2,1.500
 
 A pipe looks finished even if gzip failed, so check the files with `gzip -t` first.
 
@@ -149,10 +160,11 @@ The program gives no warning of these.
   something may write to the file during a run, count a finished copy of it.
 
 ## How it works
-Each step runs on all cores.
-1. It reads the input once, counts single products and saves the baskets as numbers (src/survey.stet
-   and src/tally.stet). Any that are over `--max-basket` are left out before that (src/trade.stet). A
-   very long line loses its repeats as it's read (src/sieve.stet).
+This section is for programmers. Each step runs on all cores. src/main.stet starts the first, and
+src/job.stet joins the rest.
+1. It reads the input once (src/basket_files.stet), and counts single products and saves the baskets as
+   numbers (src/survey.stet and src/tally.stet). Any that are over `--max-basket` are left out before that
+   (src/trade.stet). A very long line loses its repeats as it's read (src/sieve.stet).
 2. It discards the products that are below the minimum count, and ranks the rest (src/catalog.stet).
 3. It cuts the triangle of pairs into bands of rows (src/plan.stet), and buffers each band's pairs
    (src/strips.stet). Popular bands are dense tiles of 16-bit counters, with carries (src/tile.stet).
