@@ -24,7 +24,6 @@
     runs out of memory in the moment that it's made.
 
 ## Other rules
-- How often a product "sells alone" is the number of baskets that have it, with or without others.
 - Names are compared byte for byte, so case matters. Blanks around a name are ignored, even inside quotes,
   and so are empty names. So is a byte-order mark before any name. Bytes that aren't UTF-8 are accepted.
 - With one basket to a line, there's no header, a name can't span lines, and only one file is taken.

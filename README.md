@@ -24,7 +24,8 @@ that are in at least two of them:
     Oud,Rose,2,2,5,1.200
 
 The first line under the header says that Rose and Oud were `together` in 2 baskets, while Rose was in 5
-baskets in all and Oud was in 2. A product counts once in a basket, however often it's named there.
+baskets in all, with or without other products, and Oud was in 2. A product counts once in a basket, however
+often it's named there.
 
 The `lift` compares that count with what chance would give, so a pair above 1 sells together more often than
 you'd expect. It's together × all baskets ÷ (product_baskets × companion_baskets). Products are listed from
@@ -138,8 +139,32 @@ companions. If your input has such orders, give a limit that's above what a shop
 - `--stats` says how many were left out, as `too large: K` just after `baskets:`. Its other lines
   describe only the baskets that stay.
 
+## What you can rely on
+Something is *proved* here if the compiler has checked it for every possible input. It's *tested* if it has
+been tried on many inputs, which could still miss a mistake.
+
+**That the whole report is right is tested, and not proved.** The tests compare it with a slow, simple count
+of the same baskets, and with a separate program's counts for some products in two million baskets. They also
+check that exports give the same report as their baskets, and that the memory, the boundary and the number of
+cores make no difference to it.
+
+These single steps are proved, each supposing that the steps before it gave it the right data:
+- A product counts once for each basket that has it, however many were bought.
+- With `--quantity-column`, a return is taken off its own order and product, and never off another.
+- With `--max-basket`, a basket that's over the limit is left out whole, and any other is left as it was.
+- A product is only set aside as too rare if it's in fewer baskets than `--min-count`.
+- The step that tallies a batch of pairs gets each total exactly. Getting every pair to that step once is only
+  tested.
+- Sorting a product's companions puts the strongest first. Gathering those companions is only tested.
+- Lift is worked out from its counts to the nearest thousandth.
+
+It's also proved that once a row of an export has been refused, no report is printed, and that a report
+which couldn't be written out never passes for a success. That the program notices bad input, a full disk or
+a file that changes is only tested as a whole, and so is keeping to about the memory that you allow.
+[The last section](#the-proofs-and-tests-in-detail) goes through each step.
+
 ## Limits to watch for
-The program gives no warning of these.
+The program can't protect you from these.
 - **Two stray quotes in notes hide the rows between them.** If one note is `"Happy birthday` and a later
   one is `ribbon 12"`, the rows in between are taken for part of one long note. Have your shop's system
   quote its notes, or leave that column out of the export.
@@ -229,43 +254,46 @@ Grouping keeps to about `--memory`, however many orders there are and however ma
 one order is never divided, so each core may hold about 128 bytes for each different product in the
 largest. The name of a product that's always returned is held like any other.
 
-## What's proved, and what's tested
-Most stages of the counting are proved one at a time, for every call that doesn't panic. **That they
-fit together into the right report, wherever the boundary is, is only tested.** That includes handing
-each stage's results to the next. Many proofs also suppose that the stage before did its job: that names
-come in order of line, say, or that buffered pairs are intact and in the right band.
+## The proofs and tests in detail
+`stet prove` checks the proofs, and `stet test --scripts` runs the tests.
 
-| Stage | What's proved | What's only tested |
+Each proof covers one step, and says nothing about a run that crashes in that step. Many also suppose that the
+step before did its job: that a basket's products arrive side by side, say, or that pairs arrive intact and
+where they belong. **That the steps fit together into the right report, wherever the boundary is, is only
+tested.** That includes handing each step's results to the next.
+
+| Step | This is proved | This is only tested |
 |-|-|-|
-| Reading | Wherever a file is divided among the cores, each line is read once, and whole, if the file doesn't change meanwhile. Text with a zero byte or a misplaced CR is refused, and a CR is only blamed if one is misplaced. Input that was found to be a file isn't accepted, or blamed for a bad line or row, without a check for changes. Dropping a long line's repeats leaves one of each product. | Telling a file from a pipe, and that the check comes last and notices a change. Reading a pipe, splitting lines into names, telling names apart, that repeats are dropped from the right line, and which line is blamed. |
-| Exports | Text with a zero byte or a misplaced CR is refused, and so is a header in which a named column wasn't found exactly once. A quantity is accepted just if it's one to nine digits after an optional minus sign, and gets that value. Going by the fields that were found, a row is refused just if it breaks a rule, and otherwise gives its quantity just if it has a product. No report is printed if a row was refused. | Finding a row's fields, counting them and matching them to columns. Noticing broken quotes, a second header, a blank row or a field that spans lines. That a good header is accepted, which line is blamed, and that a file that's given again is read once. |
-| Grouping | A row reads back from the form in which it's spilled. Adding a row changes its own order's total for its product by exactly its quantity, and no other total. Just the totals above 0 are kept, and they come out an order at a time. | That each row is added once, and with the rest of its order. |
-| Trade orders | A basket with at most N different products stays just as it was, and nothing is left of a larger one. Each that's left out is counted once. | That the limit is applied to each basket before it's counted, and adding up the counts for `too large`. |
-| Single products | A product counts once for each basket that has it. It's saved once for each too, in a form that reads back. | Putting the saved baskets together in files, adding up the cores' counts, and the number of baskets behind lift. |
-| Ranking | Just the products that reach the minimum are kept, with their counts. Each has its own rank, in order of sales and then of name. | Looking up a product's name. |
-| Baskets | A saved basket comes out sorted, and loses only the products that are too rare. | That it arrives whole, with no product repeated. |
-| Bands | Wherever the boundary is, the plan puts each row of the triangle in exactly one band, and each product in exactly one section of the report. | Splitting a long section. |
-| Buffering | Pairs read back from the short form in which they're buffered. | That each of a basket's pairs is buffered exactly once, and reaches its band intact. That a large basket's pairs refer to the right copy of that basket. |
-| Dense counting | A pair's total rises by one each time that it's in a buffer, however large the total gets. A row reads back as the exact totals of just the pairs that reach the minimum. | Sharing the tiles among the cores. |
-| Spilled counting | Sorting one buffer gives the exact totals of just its pairs that reach the minimum. A pair and its total read back from the form in which they're spilled. A merge adds up exactly what it's given. | Writing and reading whole runs, and feeding them to the merge. |
-| Choosing | Companions are compared in one consistent order. Sorting them loses none, and puts none of the top few ahead of a stronger one. The filter that drops weak ones early only does so if it keeps `--top` others that are at least as strong. | Giving each product its own companions and its own filter, and cutting its sorted list down to `--top`. |
-| Printing | Lift is worked out from the counts that it's given, to the nearest thousandth. Without `--stats`, a run that succeeds prints one message if the report was found to be empty, and otherwise none. | The text of a line, finding that the report is empty, and that the message gives the true reason. |
-| Memory | The automatic boundary's counters take at most half of `--memory`. The planned shares add up to at most `--memory` while orders are added up or pairs are buffered, and twice that while pairs are totaled. The copies of large baskets and the number of runs in a merge keep to their shares. | What the process really takes. |
-| Failures | Once the options are accepted, a run that fails never exits with 0. A failure to print the report fails the run. The program asks to create no files but temporary ones, and asks to remove each one's name before it's used. | Which exit code a failure gets. That a bad option, input that can't be read or a failing temporary file fails the run. That no temporary file is left behind. |
+| Reading the input | However a file is divided among the cores, each line is read once, and whole, if the file doesn't change meanwhile. Text with a zero byte or a misplaced CR is refused, and a CR is only blamed if one is misplaced. Input that was found to be a file isn't accepted, or blamed for a bad line or row, without a check for changes. Dropping a long line's repeated names leaves one of each product. | A file is told from a pipe, and a pipe is read properly. The check for changes comes last, and notices them. Lines are split into the right names, and different names are told apart. Repeated names are dropped from the right line, and the right line is blamed. |
+| Reading an export's rows | Text with a zero byte or a misplaced CR is refused, and so is a header in which a named column wasn't found exactly once. A quantity is accepted just if it's one to nine digits after an optional minus sign, and gets that value. Going by the fields that were found, a row is refused just if it breaks a rule, and otherwise it counts just if it has a product. No report is printed if a row was refused. | A row's fields are found, counted and matched to their columns. Broken quotes, a second header, a blank row and a field that spans lines are noticed. A good header is accepted, the right line is blamed, and a file that's given again is read once. |
+| Adding up each order | A row reads back from the form in which it's stored. Adding a row changes its own order's total for its product by exactly its quantity, and no other total. Just the totals above 0 are kept, and they come out an order at a time. | Each row is added once, and with the rest of its order. |
+| Leaving out trade orders | A basket with at most N different products stays just as it was, and nothing is left of a larger one. Each that's left out is counted once. | The limit is applied to each basket before it's counted, and `too large` is the sum of the cores' counts. |
+| Counting single products | A product counts once for each basket that has it. It's stored once for each too, in a form that reads back. | The stored baskets are put together in files properly. The cores' counts are added up, and lift is given the right number of baskets. |
+| Ranking the products | Just the products that reach the minimum count are kept, with their counts. Each has its own place, in order of sales and then of name. | A product's number leads back to its name. |
+| Reading the baskets back | A stored basket comes out sorted, and loses only the products that are too rare. | It arrives whole, with no product repeated. |
+| Dividing the work | Wherever the boundary is, the plan gives each product's pairs with better sellers to exactly one part of the counting. It gives each product's lines to exactly one part of the report. | A part of the report that's too long is split properly. |
+| Listing a basket's pairs | Pairs read back from the short form in which they wait to be counted. | Each of a basket's pairs is listed exactly once, and reaches its part of the counting intact. That includes a large basket's pairs, which share one copy of the basket. |
+| Counting pairs in memory | A pair's total rises by one each time that the pair arrives, however large the total gets. Just the pairs that reach the minimum count are read back, with their exact totals. | The cores share the counters without disturbing each other. |
+| Counting the other pairs | Sorting one batch gives the exact totals of just its pairs that reach the minimum count. A pair and its total read back from the form in which they're stored. The step that adds up several batches' totals adds exactly what it's given. | Whole batches are written, read back and given to that step properly. |
+| Choosing companions | Companions are compared in one consistent order. Sorting them loses none, and puts none of the top few ahead of a stronger one. The shortcut that drops weak ones early only does so if it keeps `--top` others that are at least as strong. | Each product gets its own companions and its own shortcut, and its sorted list is cut down to `--top`. |
+| Printing | Lift is worked out from the counts that it's given, to the nearest thousandth. Without `--stats`, a run that succeeds prints one message if the report was found to be empty, and otherwise none. | Each line has the right text. An empty report is noticed, and the message gives the true reason. |
+| Keeping to the memory | The automatic boundary's counters take at most half of `--memory`. The planned shares add up to at most `--memory` while orders are added up or pairs are listed, and twice that while pairs are totaled. The copies of large baskets keep to their share, and so does the number of batches that are added up at once. | The program really takes about that much. |
+| Failing | Once the options are accepted, a run that fails never exits with 0. A failure to print the report fails the run. The program asks to create no files but temporary ones, and asks to remove each one's name before it's used. | Each failure gets the right exit code. A bad option, input that can't be read or a failing temporary file fails the run. No temporary file is left behind, with the exception under [Time and memory](#time-and-memory). |
 
-**Checked as it runs:** each piece of a temporary file has a CRC-32C, which is checked before the piece
-is used. Damage gets past that about once in four billion times.
+**One thing is checked on every run.** Each piece of a temporary file has a checksum (CRC-32C), which is
+checked before the piece is used. Damage gets past that about once in four billion times.
 
-**The tests** compare the parser and the report with plain models, at every boundary of a small
-catalog, with tiny buffers, with cores that race, and on full and failing disks. They damage each byte
-of a small run's temporary files in turn, join exports of different styles and encodings, put CRs all
-over them, and write over the input at each moment of a run. The reason for an empty report is compared
-with a model's too, with each separator. Exports' rows, refusals and baskets are compared with a model's,
-with rows shuffled among files and a pipe, and ledgers so small that every order is split off. So
-are the baskets, the report and the reason with `--max-basket`. Exports are also joined, and given again
-by other paths and links. These scripts run the built program:
+**The tests** compare the program with a slow, simple one (src/model.tests) on generated input. They compare
+the names and rows that it reads, what it refuses, its baskets, its report and its reason for an empty report,
+with and without `--max-basket`. They try every boundary for a few products, each separator, tiny amounts of
+memory, cores that race, and full and failing disks. They damage each byte of a small run's temporary files in
+turn, join files of different styles and encodings, put CRs all over them, and write over the input at each
+moment of a run. They shuffle an export's rows among files and a pipe, join exports, and give them again by
+other paths and links. The tests of the whole command are in src/main.tests and src/command.
+
+These scripts run the built program, and share the helpers in test/helpers.sh:
 - test/exports.sh compares the report of a year's exports with that of their 200,000 baskets. It holds
-  the peak to memory.sh's limit on two million orders that all begin before any ends, on one huge order,
+  the peak memory to memory.sh's limit on two million orders that all begin before any ends, on one huge order,
   on long orders and on a huge note.
 - test/repeats.sh gives an export again through links, standard input and named pipes, and replaces
   files during a run.
@@ -274,10 +302,11 @@ by other paths and links. These scripts run the built program:
 - test/retail.sh compares every pair of 80,000 baskets with awk's counts.
 - test/large.sh checks two million baskets at several boundaries, and compares some products with
   awk's counts.
-- test/memory.sh holds the peak to twice `--memory`, plus 12 MB and 160 bytes for each product, on
+- test/memory.sh holds the peak memory to twice `--memory`, plus 12 MB and 160 bytes for each product, on
   many baskets, on large ones and with `--all`.
-- test/long_lines.sh holds the peak to ten times a line of 20 MB, with names of many kinds.
+- test/long_lines.sh holds the peak memory to ten times a line of 20 MB, with names of many kinds.
 - test/messages.sh gives it a million baskets with lone CRs, from a file and a pipe, and a million lines or
   more for each reason that a report can be empty, on one core and on four.
 - test/failures.sh makes the input, the temporary files and the output fail, and kills a run. It also
   tries each limit on open files, from 4 up to what's enough.
+- test/readme.sh runs the examples on this page that begin with `$`.
